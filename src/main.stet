@@ -10,7 +10,7 @@ import server/http
 import server/members
 import server/saved_state
 import ./accounts
-import ./state { database, tutor_role }
+import ./state { database, max_people, tutor_role }
 import ./streets
 
 fn add_routes(edit router: http.Router<Text>) {
@@ -31,7 +31,8 @@ fn main() {
 
   // Check the settings first, since opening the data may upgrade it, and that can't be undone.
   http_config.validate(host)
-  with saved_state.Store = database.open() {
+  options = saved_state.Options { members: members.Options { max_members: max_people } }
+  with saved_state.Store = database.open(options) {
     members.add_admin_from_env("TUTOR_NAME", "TUTOR_PASSWORD", database, role: tutor_role)
     cores.each(config.core_count(port), _ => {
       http.serve(

@@ -5,6 +5,7 @@ import server/store
 
 pub const tutor_role = 1
 pub const max_streets = 200
+pub const max_people = 100
 
 pub type StreetName = Text
   where it.char_count() <= 120 and not unicode.trim(it).is_empty(), "must have 1 to 120 characters"
@@ -23,8 +24,11 @@ pub StreetIndexes is store.Indexes<Text, Street> {
   }
 }
 
+pub data Invitation { expires: Moment }
+
 pub type State {
   pub streets: store.Table<Text, Street, store.InMemory, StreetIndexes> = store.Table(),
+  pub invitations: store.Table<[u8; 32], Invitation> = store.Table(),  // by the code's hash
 }
 
 pub State is store.Tables
@@ -36,7 +40,7 @@ pub State is saved_state.Stored {
 
   fn rules(before: State, after: State, edit tx: Tx) {
     // A new table won't compile until it's listed here.
-    State { streets } = after
+    State { streets, invitations } = after
     is_tutor = tx.role >= tutor_role
 
     tutor_keeps_streets = streets.all_changes(before.streets, (_, _, _) => is_tutor)
@@ -47,5 +51,9 @@ pub State is saved_state.Stored {
       streets.size() <= max_streets,
       message: "The survey has too many streets.",
     )
+
+    tutor_invites =
+      invitations.all_changes(before.invitations, (_, _, new) => new is none or is_tutor)
+    tx.guard_rule("only the tutor invites people", tutor_invites)
   }
 }

@@ -27,3 +27,9 @@ test "there are at most 200 streets" {
   expect is_allowed("tutor", state => for i in 1..200 { add_street(edit state, "{i}") })
   expect not is_allowed("tutor", state => for i in 1..201 { add_street(edit state, "{i}") })
 }
+
+test "only the tutor invites people" {
+  invitation = Invitation { expires: Moment.epoch() }
+  expect is_allowed("tutor", state => state.invitations.put([0; 32], invitation))
+  expect not is_allowed("ann", state => state.invitations.put([0; 32], invitation))
+}
