@@ -1,0 +1,23 @@
+fn minute(n: Int) -> Moment { Moment.epoch() + n * 1m }
+
+fn visit(start: Int, meters: Int) -> Visit {
+  Visit { place: walking.Place { x: meters, y: 0, z: 0 }, time: slot_at(minute(start)) }
+}
+
+test "five minutes between slots are enough for 270 meters" {
+  var diary = Diary()
+  expect diary.book("a", "high", visit(60, 0))
+  expect not diary.book("b", "high", visit(60, 0))
+  expect not diary.book("b", "low", visit(each(45, 75), 271))
+  expect diary.book("b", "low", visit(75, 270))
+}
+
+test "a slot between two others has to suit both, until one is canceled" {
+  var diary = Diary()
+  expect diary.book("late", "low", visit(30, 1_000))
+  expect diary.book("early", "high", visit(0, 0))
+  expect not diary.has_room_for(visit(15, each(0, 500, 1_000)))
+
+  diary.cancel(diary.find("late") else panic("it was booked"))
+  expect diary.has_room_for(visit(15, 0))
+}
