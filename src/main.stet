@@ -10,12 +10,14 @@ import server/http
 import server/members
 import server/saved_state
 import ./accounts
+import ./slots
 import ./state { database, max_people, tutor_role }
 import ./streets
 
 fn add_routes(edit router: http.Router<Text>) {
   accounts.add_routes(edit router)
   streets.add_routes(edit router)
+  slots.add_routes(edit router)
   router.health("/healthz", () => true)
 }
 

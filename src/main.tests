@@ -76,3 +76,63 @@ test "when two people use one invitation at once, only one joins" {
     expect statuses.sorted() == [201, 403]
   })
 }
+
+fn today(time: Str) -> Text { "2027-03-01T{time}:00.000Z" }
+
+fn claim_at(student: TestClient, street: Str, time: Str) -> Reply {
+  student.post("/slots", json.object().put("street", street).put("start", today(time)).finish())
+}
+
+test "a student can't claim slots without time to walk between them" {
+  with_server(() => {
+    tutor = log_in("tutor")
+    (high, far) = (add_street(tutor, "High"), add_street(tutor, "Far", meters: 1_000))
+    ann = enroll(tutor, "ann")
+    first = claim_at(ann, high, "12:00").text_at("id")
+    expect claim_at(ann, far, "12:15").text_at("error") == "no_time_to_walk"
+    expect claim_at(ann, far, "11:45").text_at("error") == "no_time_to_walk"
+    expect claim_at(ann, far, "12:30").text_at("end") == today("12:40")
+
+    expect ann.delete("/slots/{first}").status() == 204
+    expect claim_at(ann, far, "12:15").status() == 201
+    expect ann.get("/slots").text_at("slots.0.start") == today("12:15")
+  })
+}
+
+test "a claim needs a real street and a quarter hour that's still to come" {
+  with_server(() => {
+    tutor = log_in("tutor")
+    (high, ann) = (add_street(tutor, "High"), enroll(tutor, "ann"))
+    expect claim_at(ann, "unknown", "12:00").status() == 404
+    expect claim_at(ann, high, "12:05").status() == 400
+    expect claim_at(ann, high, "09:00").text_at("error") == "in_the_past"
+  })
+}
+
+test "a street can be removed only while it has no slots" {
+  with_server(() => {
+    tutor = log_in("tutor")
+    (high, ann) = (add_street(tutor, "High"), enroll(tutor, "ann"))
+    slot = claim_at(ann, high, "12:00").text_at("id")
+    expect tutor.delete("/streets/{high}").text_at("error") == "street_in_use"
+    _ = ann.delete("/slots/{slot}")
+    expect tutor.delete("/streets/{high}").status() == 204
+  })
+}
+
+test "claims that race can't share a slot or put one student in two places" {
+  with_server(() => {
+    tutor = log_in("tutor")
+    streets = [add_street(tutor, "High"), add_street(tutor, "Far", meters: 1_000)]
+    students = [enroll(tutor, "ann"), enroll(tutor, "bo")]
+    (shared, apart) = simulate(
+      only: [],
+      () => (
+        tasks.map_index(2, i => claim_at(students[i], streets[0], "10:00").status()),
+        tasks.map_index(2, i => claim_at(students[0], streets[i], ["14:00", "14:15"][i]).status()),
+      ),
+    )
+
+    expect shared.sorted() == [201, 409] and apart.sorted() == [201, 409]
+  })
+}

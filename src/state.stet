@@ -2,10 +2,13 @@
 import unicode
 import server/saved_state { Tx }
 import server/store
+import ./diaries { Diary }
+import ./walking { Place }
 
 pub const tutor_role = 1
 pub const max_streets = 200
 pub const max_people = 100
+pub const max_slots_each = 200
 
 pub type StreetName = Text
   where it.char_count() <= 120 and not unicode.trim(it).is_empty(), "must have 1 to 120 characters"
@@ -16,6 +19,8 @@ pub type Longitude = F64 where -180.0 <= it <= 180.0
 // The coordinates are those of the spot where the counter stands.
 pub data Street { name: StreetName, latitude: Latitude, longitude: Longitude }
 
+pub fn Street.place(self) -> Place { walking.place_at(@latitude, @longitude) }
+
 pub data StreetIndexes { name: store.Index<Text> }
 
 pub StreetIndexes is store.Indexes<Text, Street> {
@@ -24,10 +29,19 @@ pub StreetIndexes is store.Indexes<Text, Street> {
   }
 }
 
+pub data DiaryIndexes { booking: store.Index<(Text, Moment)> }  // by street and start
+
+pub DiaryIndexes is store.Indexes<Text, Diary> {
+  fn add_keys(edit self, _person: Text, diary: Diary) {
+    for slot in diary.slots { @booking.add_unique((slot.street, slot.booked.time.start)) }
+  }
+}
+
 pub data Invitation { expires: Moment }
 
 pub type State {
   pub streets: store.Table<Text, Street, store.InMemory, StreetIndexes> = store.Table(),
+  pub diaries: store.Table<Text, Diary, store.InMemory, DiaryIndexes> = store.Table(),  // by person
   pub invitations: store.Table<[u8; 32], Invitation> = store.Table(),  // by the code's hash
 }
 
@@ -35,12 +49,23 @@ pub State is store.Tables
 
 pub const database = saved_state.Database<State>.new()
 
+// Someone who has never claimed a slot has no row.
+pub fn State.diary(self, person: Str) -> Diary { @diaries.get(person) else Diary() }
+
+pub fn State.street_name(self, id: Str) -> Text {
+  (@streets.get(id) else panic("a slot's street is never removed")).name
+}
+
+pub fn State.is_booked(self, street: Str) -> Bool {
+  @diaries.all_by(it => it.booking).under(street).count() > 0
+}
+
 pub State is saved_state.Stored {
   keeps_members = true
 
   fn rules(before: State, after: State, edit tx: Tx) {
     // A new table won't compile until it's listed here.
-    State { streets, invitations } = after
+    State { streets, diaries: all_diaries, invitations } = after
     is_tutor = tx.role >= tutor_role
 
     tutor_keeps_streets = streets.all_changes(before.streets, (_, _, _) => is_tutor)
@@ -50,6 +75,26 @@ pub State is saved_state.Stored {
       "there are at most 200 streets",
       streets.size() <= max_streets,
       message: "The survey has too many streets.",
+    )
+
+    // A diary works out its walks from the places in its slots, so those have to stay true.
+    slots_match_streets = all_diaries.all_changes(before.diaries, (_, _, new) => {
+      new is not some(diary)
+        or diary.slots.all(slot => streets.get(slot.street)?.place() == slot.booked.place)
+    })
+
+    tx.guard_rule("a slot is where its street is", slots_match_streets)
+
+    booked_streets_stay = streets.all_changes(before.streets, (id, _, _) => not after.is_booked(id))
+    tx.guard_rule("a street that has slots doesn't change", booked_streets_stay)
+
+    own_diary = all_diaries.all_changes(before.diaries, (person, _, _) => person == tx.user_id)
+    tx.guard_rule("a student changes only their own diary", own_diary)
+
+    tx.guard_rule(
+      "a student has at most 200 slots",
+      after.diary(tx.user_id).slots.size <= max_slots_each,
+      message: "You have too many slots.",
     )
 
     tutor_invites =

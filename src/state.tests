@@ -5,10 +5,23 @@ fn add_street(edit state: State, id: Str) {
   state.streets.put(id, Street { name: "Street {id}", latitude: 0.0, longitude: 0.0 })
 }
 
-// Returns whether the rules let `user_id` make this edit, in a survey that has the street "high".
+fn add_slot(edit state: State, person: Str, hour: Int, street: Str = "high", latitude: F64 = 0.0) {
+  time = diaries.slot_at(Moment.epoch() + hour * 1h)
+  var diary = state.diary(person)
+  expect diary.book("{hour}", street, walking.Visit {
+    place: walking.place_at(latitude, 0.0),
+    time,
+  })
+
+  state.diaries.put(person, diary)
+}
+
+// Returns whether the rules let `user_id` make this edit, in a survey where Ann has a slot in the
+// street "high".
 fn is_allowed(user_id: Str, make_edit: fn(edit State)) -> Bool {
   var before = State {}
-  add_street(edit before, "high")
+  for id in ["high", "quiet"] { add_street(edit before, id) }
+  add_slot(edit before, "ann", 0)
 
   role = if user_id == "tutor" { tutor_role } else { 0 }
   var after = copy before, tx = saved_state.fake_tx(user_id, Moment.epoch(), role)
@@ -20,16 +33,40 @@ fn is_allowed(user_id: Str, make_edit: fn(edit State)) -> Bool {
 test "only the tutor changes the streets" {
   expect is_allowed("tutor", state => add_street(edit state, "low"))
   expect not is_allowed("ann", state => add_street(edit state, "low"))
-  expect not is_allowed("ann", state => state.streets.remove("high"))
+  expect not is_allowed("ann", state => state.streets.remove("quiet"))
 }
 
 test "there are at most 200 streets" {
-  expect is_allowed("tutor", state => for i in 1..200 { add_street(edit state, "{i}") })
-  expect not is_allowed("tutor", state => for i in 1..201 { add_street(edit state, "{i}") })
+  expect is_allowed("tutor", state => for i in 2..200 { add_street(edit state, "{i}") })
+  expect not is_allowed("tutor", state => for i in 2..201 { add_street(edit state, "{i}") })
 }
 
 test "only the tutor invites people" {
   invitation = Invitation { expires: Moment.epoch() }
   expect is_allowed("tutor", state => state.invitations.put([0; 32], invitation))
   expect not is_allowed("ann", state => state.invitations.put([0; 32], invitation))
+}
+
+test "a slot is where its street is" {
+  expect is_allowed("bo", state => add_slot(edit state, "bo", 1))
+  expect not is_allowed("bo", state => add_slot(edit state, "bo", 1, street: "unknown"))
+  expect not is_allowed("bo", state => add_slot(edit state, "bo", 1, latitude: 1.0))
+}
+
+test "a street that has slots doesn't change" {
+  expect is_allowed("tutor", state => state.streets.remove("quiet"))
+  expect not is_allowed("tutor", state => state.streets.remove("high"))
+  expect not is_allowed("tutor", state => {
+    _ = state.streets.update("high", street => { street.latitude = 1.0 })
+  })
+}
+
+test "a student changes only their own diary" {
+  expect not is_allowed("bo", state => add_slot(edit state, "ann", 1))
+  expect not is_allowed("bo", state => state.diaries.remove("ann"))
+}
+
+test "a student has at most 200 slots" {
+  expect is_allowed("ann", state => for hour in 1..200 { add_slot(edit state, "ann", hour) })
+  expect not is_allowed("ann", state => for hour in 1..201 { add_slot(edit state, "ann", hour) })
 }

@@ -8,6 +8,7 @@ import ./state { database, Latitude, Longitude, Street, StreetName }
 pub fn add_routes(edit router: http.Router<Text>) {
   router.read("GET /streets", list)
   router.write("POST /streets", add)
+  router.write("DELETE /streets/:id", remove)
 }
 
 data StreetView is Json { id: Text, name: Text, latitude: F64, longitude: F64 }
@@ -35,5 +36,19 @@ fn add(tutor: Staff<Text>, request: Request, new: NewStreet) -> Response {
 
     state.streets.insert(id, street)
     Created(view(id, street)).respond()
+  })
+}
+
+// A street can't be moved, since that could leave someone too little time to walk. To correct one,
+// the tutor removes it and adds it again.
+fn remove(tutor: Staff<Text>, request: Request, id: Str) -> Response {
+  database.write(request, tutor, (state, _) => {
+    _ = error.found(state.streets.get(id))
+    if state.is_booked(id) {
+      fail error.conflict("That street has slots.", code: "street_in_use")
+    }
+
+    state.streets.remove(id)
+    http.empty(204)
   })
 }
