@@ -9,7 +9,19 @@ pub const slot_length = 10m
 
 pub fn slot_at(start: Moment) -> Span { Span { start, end: start + slot_length } }
 
-pub data Slot { id: Text, street: Text, booked: Visit }
+pub type Pedestrians = Int where 0 <= it <= 100_000
+
+// What a student saw, and when they really saw it.
+pub data Count { time: Span, pedestrians: Pedestrians } where 1m <= time.length() <= 1h
+
+pub data Slot { id: Text, street: Text, booked: Visit, count: Count? = none }
+
+// Where and when the student really stood, which may be far from the time that they booked.
+fn Slot.counted(self) -> Visit? { Visit { place: @booked.place, time: (try @count).time } }
+
+fn Slot.was_counted_during(self, time: Span) -> Bool {
+  @count is some(count) and count.time.overlaps(time)
+}
 
 pub type Diary { pub readonly slots: List<Slot> = [] }
   // There's time to walk between any two slots, and not only between neighbors.
@@ -17,17 +29,35 @@ pub type Diary { pub readonly slots: List<Slot> = [] }
   claim every i in 0..@slots.size {
     every j in 0..i { can_make_both(@slots[i].booked, @slots[j].booked) }
   }
+  // Nobody makes two counts at once, which would link two streets that were never seen together.
+  // allow(slow-guard): as above.
+  claim every i in 0..@slots.size {
+    every j in 0..i {
+      not (@slots[i].count is some(count) and @slots[j].was_counted_during(count.time))
+    }
+  }
 
 pub Diary is store.Row
 
 pub fn Diary.new() -> Diary { Diary {} }
 
+// A count that ran late keeps the student at its street until it really ended.
 pub fn Diary.has_room_for(self, visit: Visit) -> Bool {
   claim result == every slot in @slots {
-    leaves_time_to_walk(visit, slot.booked) or leaves_time_to_walk(slot.booked, visit)
+    is_walkable(visit, slot.booked)
+      and if slot.count is some(count) {
+        is_walkable(visit, Visit { place: slot.booked.place, time: count.time })
+      }
   }
 
-  @slots.all(slot => can_make_both(visit, slot.booked))
+  @slots.all(slot => {
+    can_make_both(visit, slot.booked)
+      and (slot.counted() is not some(counted) or can_make_both(visit, counted))
+  })
+}
+
+spec fn is_walkable(a: Visit, b: Visit) -> Bool {
+  leaves_time_to_walk(a, b) or leaves_time_to_walk(b, a)
 }
 
 // Returns false if there's no time to walk to the visit, or away from it.
@@ -43,8 +73,27 @@ pub fn Diary.book(edit self, id: Str, street: Str, visit: Visit) -> Bool {
 
 pub fn Diary.find(self, id: Str) -> Size? { @slots.find_where(slot => slot.id == id) }
 
-pub fn Diary.cancel(edit self, at: Size) {
+// Returns false if the slot has a count, which is kept for good.
+pub fn Diary.cancel(edit self, at: Size) -> Bool {
   require at < @slots.size
+  claim result == ((old @slots)[at].count is none)
+  claim @slots == if result { (old @slots)[..at] + (old @slots)[at + 1..] } else { old @slots }
 
+  if @slots[at].count is not none { return false }
   _ = @slots.remove(at)
+  true
+}
+
+// Saves a slot's count, or corrects it. Returns false if it overlaps the count of another slot.
+pub fn Diary.report(edit self, at: Size, count: Count) -> Bool {
+  require at < @slots.size
+  claim result == every i, slot in old @slots { i == at or not slot.was_counted_during(count.time) }
+  claim if result { @slots[at].count == count } else { @slots == old @slots }
+
+  for i, slot in @slots {
+    if i != at and slot.was_counted_during(count.time) { return false }
+  }
+
+  @slots[at].count = count
+  true
 }

@@ -18,6 +18,25 @@ test "a slot between two others has to suit both, until one is canceled" {
   expect diary.book("early", "high", visit(0, 0))
   expect not diary.has_room_for(visit(15, each(0, 500, 1_000)))
 
-  diary.cancel(diary.find("late") else panic("it was booked"))
+  expect diary.cancel(diary.find("late") else panic("it was booked"))
   expect diary.has_room_for(visit(15, 0))
+}
+
+fn count(start: Int) -> Count { Count { time: slot_at(minute(start)), pedestrians: 40 } }
+
+test "a late count keeps the student from a slot that would have been in reach" {
+  var diary = Diary()
+  expect diary.book("a", "high", visit(0, 0))
+  expect diary.has_room_for(visit(30, 1_000))
+  expect diary.report(0, count(5))
+  expect not diary.has_room_for(visit(30, 1_000))
+}
+
+test "a count can be corrected, but can't be canceled or overlap another" {
+  var diary = Diary()
+  expect diary.book("a", "high", visit(0, 0)) and diary.book("b", "low", visit(15, 100))
+  expect diary.report(0, count(7)) and diary.report(0, count(8))
+  expect not diary.cancel(0)
+  expect not diary.report(1, count(17))
+  expect diary.report(1, count(18))
 }

@@ -136,3 +136,50 @@ test "claims that race can't share a slot or put one student in two places" {
     expect shared.sorted() == [201, 409] and apart.sorted() == [201, 409]
   })
 }
+
+fn report(student: TestClient, slot: Str, start: Str, end: Str, pedestrians: Int) -> Reply {
+  times = json.object().put("start", today(start)).put("end", today(end))
+  student.put("/slots/{slot}/count", times.put("pedestrians", pedestrians).finish())
+}
+
+test "a student reports when they really counted, and only they and the tutor see it" {
+  with_server(() => {
+    tutor = log_in("tutor")
+    (high, ann, bo) = (add_street(tutor, "High"), enroll(tutor, "ann"), enroll(tutor, "bo"))
+    slot = claim_at(ann, high, "10:00").text_at("id")
+    next = claim_at(ann, high, "10:15").text_at("id")
+    expect report(ann, slot, "10:07", "10:17", 80).text_at("error") == "in_the_future"
+
+    move_clock(2h)
+    expect report(bo, slot, "10:07", "10:17", 80).status() == 404
+    expect report(ann, slot, "10:17", "10:07", 80).text_at("error") == "bad_length"
+    expect report(ann, slot, "09:06", "10:07", 80).text_at("error") == "bad_length"
+    expect report(ann, slot, "10:07", "10:17", -1).status() == 400
+    expect report(ann, slot, "10:07", "10:17", 80).text_at("count.start") == today("10:07")
+    expect report(ann, next, "10:15", "10:25", 60).text_at("error") == "counts_overlap"
+    expect ann.delete("/slots/{slot}").text_at("error") == "already_counted"
+
+    path = "/people/{tutor.get("/people").text_at("people.1.id")}/slots"
+    expect tutor.get(path).int_at("slots.0.count.pedestrians") == 80
+    expect bo.get(path).status() == 403
+    expect bo.get("/slots").int_at("slots.size") == 0
+  })
+}
+
+// This runs many times, with a crash, a power loss or a disk fault at each write and sync in turn.
+test "whatever fails, a count that was accepted is kept" {
+  with_server(() => {
+    tutor = log_in("tutor")
+    (high, ann) = (add_street(tutor, "High"), enroll(tutor, "ann"))
+    slots = [10, 11].map(hour => claim_at(ann, high, "{hour}:00").text_at("id"))
+    move_clock(3h)
+    replies = simulate(() => tasks.map_index(2, i => {
+      report(ann, slots[i], "{10 + i}:00", "{10 + i}:10", 70 + i)
+    }))
+
+    saved = ann.get("/slots")
+    for i, reply in replies {
+      if reply.end is :status(200) { expect saved.int_at("slots.{i}.count.pedestrians") == 70 + i }
+    }
+  })
+}

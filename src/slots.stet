@@ -1,20 +1,35 @@
-// The routes by which a student claims slots.
+// The routes by which a student claims slots and reports their counts.
 import error
 import json { Json }
 import server/http { Created, Reply, Request, Response, SignedIn, Staff }
 import server/verbs { Verbs }
-import ./diaries { Slot, slot_at, slot_step }
+import ./diaries { Count, Pedestrians, Slot, slot_at, slot_step }
+import ./spans { Span }
 import ./state { database, State }
 import ./walking { Visit }
+
+// How far ahead of the server's clock a student's watch may be.
+const watch_error = 1m
 
 pub fn add_routes(edit router: http.Router<Text>) {
   router.read("GET /slots", list_own)
   router.write("POST /slots", claim_slot)
   router.write("DELETE /slots/:id", cancel)
+  router.write("PUT /slots/:id/count", report)
   router.read("GET /people/:person/slots", list_for_tutor)
 }
 
-data SlotView is Json { id: Text, street: Text, street_name: Text, start: Moment, end: Moment }
+data Report is Json { start: Moment, end: Moment, pedestrians: Pedestrians }
+
+data SlotView is Json {
+  id: Text,
+  street: Text,
+  street_name: Text,
+  start: Moment,
+  end: Moment,
+  count: Report?,
+}
+
 data SlotList is Json { slots: List<SlotView> }
 
 fn view(state: State, slot: Slot) -> SlotView {
@@ -24,6 +39,11 @@ fn view(state: State, slot: Slot) -> SlotView {
     street_name: state.street_name(slot.street),
     start: slot.booked.time.start,
     end: slot.booked.time.end,
+    count: slot.count.map(count => Report {
+      start: count.time.start,
+      end: count.time.end,
+      pedestrians: count.pedestrians,
+    }),
   }
 }
 
@@ -74,8 +94,38 @@ fn book(edit state: State, person: Str, id: Str, street: Str, start: Moment) -> 
 fn cancel(caller: SignedIn<Text>, request: Request, id: Str) -> Response {
   database.write(request, caller, (state, tx) => {
     var diary = state.diary(tx.user_id)
-    diary.cancel(error.found(diary.find(id)))
+    if not diary.cancel(error.found(diary.find(id))) {
+      fail error.conflict("That slot has been counted.", code: "already_counted")
+    }
+
     state.diaries.put(tx.user_id, diary)
     http.empty(204)
+  })
+}
+
+fn Report.to_count(self) -> Count {
+  if not (1m <= @end - @start <= 1h) {
+    fail error.bad_request("A count lasts from a minute to an hour.", code: "bad_length")
+  }
+
+  Count { time: Span { start: @start, end: @end }, pedestrians: @pedestrians }
+}
+
+// The times are always asked for, and never taken from the slot, since they decide what links.
+fn report(caller: SignedIn<Text>, request: Request, id: Str, sent: Report) -> Response {
+  count = sent.to_count()
+  database.write(request, caller, (state, tx) => {
+    var diary = state.diary(tx.user_id)
+    at = error.found(diary.find(id))
+    if count.time.end > tx.now + watch_error {
+      fail error.conflict("That count hasn't ended yet.", code: "in_the_future")
+    }
+
+    if not diary.report(at, count) {
+      fail error.conflict("You made another count at that time.", code: "counts_overlap")
+    }
+
+    state.diaries.put(tx.user_id, diary)
+    http.json_of(200, view(state, diary.slots[at]))
   })
 }
