@@ -1,4 +1,4 @@
-fn minute(n: Int) -> Moment { Moment.epoch() + n * 1m }
+import ./helpers { minute }
 
 fn visit(start: Int, meters: Int) -> Visit {
   Visit { place: walking.Place { x: meters, y: 0, z: 0 }, time: slot_at(minute(start)) }

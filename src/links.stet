@@ -1,0 +1,156 @@
+// Which counts were made together, and which streets that connects.
+import ./diaries { Count }
+
+// Less shared time than this is within the error of two students' watches.
+const min_overlap = 1m
+
+// A count, and its street's position in the survey's list.
+pub data Observation { street: Size, count: Count }
+
+// Two simultaneous observations, by their positions.
+pub data Link { a: Size, b: Size }
+
+pub type Network {
+  pub readonly observations: List<Observation>,
+  pub readonly links: List<Link>,
+  pub readonly group_of: List<Size>,  // For each street, one street that stands for its group.
+}
+  claim are_real(@links, @observations)
+  claim are_complete(@links, @observations)
+
+  // Streets share a group only if a chain of simultaneous counts connects them.
+  claim every street, group in @group_of { is_chained(@observations, street, group) }
+
+  // No chain is missed: linked counts always end up in one group.
+  claim every each in @observations { each.street < @group_of.size }
+  claim every link in @links {
+    @group_of[@observations[link.a].street] == @group_of[@observations[link.b].street]
+  }
+
+// The observations have to be in the order that they started.
+pub fn Network.new(street_count: Size, take observations: List<Observation>) -> Network {
+  require is_in_order(observations)
+  require every each in observations { each.street < street_count }
+  claim result.observations == old observations and result.group_of.size == street_count
+
+  links = find_links(observations)
+  group_of = find_groups(street_count, observations, links)
+  Network { observations, links, group_of }
+}
+
+pub fn Network.connects(self, a: Size, b: Size) -> Bool {
+  require a < @group_of.size, b < @group_of.size
+  claim if result { is_chained(@observations, a, b) }
+
+  @group_of[a] == @group_of[b]
+}
+
+// For each street, how many streets its group has.
+pub fn Network.group_sizes(self) -> List<Size> {
+  @group_of.map(group => @group_of.count(other => other == group))
+}
+
+// How long both counts were running, which is negative if there was a gap between them.
+pub fn shared_time(a: Count, b: Count) -> Duration {
+  min(a.time.end, b.time.end) - max(a.time.start, b.time.start)
+}
+
+// Each of the counts lasted until at least a minute after the other began.
+spec fn are_simultaneous(a: Observation, b: Observation) -> Bool {
+  a.count.time.end.micros() - b.count.time.start.micros() >= 60_000_000
+    and b.count.time.end.micros() - a.count.time.start.micros() >= 60_000_000
+}
+
+// A chain connects two streets when there's no way to part them without also parting two streets
+// that were counted together.
+pub spec fn is_chained(observations: [Observation], a: Int, b: Int) -> Bool {
+  every side: Set<Int> {
+    if parts_no_counts(side, observations) { side.has(a) == side.has(b) }
+  }
+}
+
+spec fn parts_no_counts(side: Set<Int>, observations: [Observation]) -> Bool {
+  every a in observations {
+    every b in observations {
+      if are_simultaneous(a, b) { side.has(a.street) == side.has(b.street) }
+    }
+  }
+}
+
+spec fn are_real(links: [Link], observations: [Observation]) -> Bool {
+  every link in links {
+    link.a < link.b < observations.size
+      and are_simultaneous(observations[link.a], observations[link.b])
+  }
+}
+
+spec fn are_complete(links: [Link], observations: [Observation]) -> Bool {
+  every a in 0..observations.size { has_links_from(a, observations.size, links, observations) }
+}
+
+spec fn has_links_from(a: Size, end: Int, links: [Link], observations: [Observation]) -> Bool {
+  every b in a + 1..min(end, observations.size) {
+    if are_simultaneous(observations[a], observations[b]) {
+      any link in links { link.a == a and link.b == b }
+    }
+  }
+}
+
+fn is_in_order(observations: [Observation]) -> Bool {
+  every i in 1..observations.size {
+    observations[i - 1].count.time.start <= observations[i].count.time.start
+  }
+}
+
+fn find_links(observations: [Observation]) -> List<Link> {
+  proved require is_in_order(observations)
+  claim are_real(result, observations)
+  claim are_complete(result, observations)
+
+  var links = List<Link>()
+  for a, earlier in observations {
+    invariant are_real(links, observations)
+    invariant every done in 0..a { has_links_from(done, observations.size, links, observations) }
+
+    // The first one that starts too late is followed only by others that do.
+    var b = a + 1
+    while b < observations.size
+        and shared_time(earlier.count, observations[b].count) >= min_overlap {
+      invariant a < b <= observations.size and are_real(links, observations)
+      invariant every done in 0..a { has_links_from(done, observations.size, links, observations) }
+      invariant has_links_from(a, b, links, observations)
+
+      links.push(Link { a, b })
+      b += 1
+    }
+  }
+
+  links
+}
+
+fn find_groups(street_count: Size, observations: [Observation], links: [Link]) -> List<Size> {
+  proved require are_real(links, observations)
+  proved require every each in observations { each.street < street_count }
+  claim result.size == street_count
+  claim every street, group in result { is_chained(observations, street, group) }
+  claim every link in links {
+    result[observations[link.a].street] == result[observations[link.b].street]
+  }
+
+  var group_of = List<Size>.filled_by(street_count, street => street)
+  for at, link in links {
+    invariant group_of.size == street_count
+    invariant every street, group in group_of { is_chained(observations, street, group) }
+    invariant every done in links[..at] {
+      group_of[observations[done.a].street] == group_of[observations[done.b].street]
+    }
+
+    kept = group_of[observations[link.a].street]
+    merged = group_of[observations[link.b].street]
+    if kept != merged {
+      group_of = group_of.map(group => if group == merged { kept } else { group })
+    }
+  }
+
+  group_of
+}
