@@ -1,4 +1,5 @@
 // What several modules' tests share.
+import random
 import ./diaries { Count }
 import ./links { Network, Observation }
 import ./spans { Span }
@@ -18,4 +19,41 @@ pub fn seen(
 
 pub fn network_of(street_count: Size, observations: [Observation]) -> Network {
   Network(street_count, observations.sorted_by(each => each.count.time.start))
+}
+
+// Whether two numbers differ by at most that share of the second.
+pub fn is_near(value: F64, expected: F64, share: F64 = 1e-9) -> Bool {
+  (value - expected).abs() <= share * expected.abs()
+}
+
+// A made-up town, whose streets' traffic ranges over a factor of about 50.
+pub fn true_traffic(street: Size) -> F64 { 10.0 * (F64(street * 7 % 50) / 12.5).exp() }
+
+// What a student would count there, when the town is `bustle` times as busy as usual. That's
+// Poisson's arrivals, at a rate that strays by about 15%.
+pub fn sample(edit rng: random.Rng, street: Size, bustle: F64) -> Int {
+  var stray = -6.0
+  for _ in 0..12 { stray += rng.float() }
+
+  var time_left = true_traffic(street) * bustle * (0.15 * stray).exp(), arrivals = 0
+  loop {
+    time_left += (1.0 - rng.float()).ln()
+    if time_left < 0.0 { return arrivals }
+    arrivals += 1
+  }
+}
+
+// Sixty rounds in that town, each of five of its 50 streets.
+pub fn fieldwork(seed: u64) -> List<Observation> {
+  var rng = random.new(seed), observations = List<Observation>()
+  var streets = List<Size>.filled_by(50, street => street)
+  for round in 0..60 {
+    if round % 10 == 0 { rng.shuffle(edit streets) }
+    bustle = 0.5 + 3.0 * rng.float()
+    for street in streets[round % 10 * 5..][..5] {
+      observations.push(seen(street, round * 15, sample(edit rng, street, bustle)))
+    }
+  }
+
+  observations
 }

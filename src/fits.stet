@@ -1,0 +1,139 @@
+// Estimates each street's traffic, relative to the others in its group.
+//
+// A count's rate is taken to be its street's traffic times a factor for the hour, which all streets
+// share. That factor cancels in the ratio of two simultaneous counts. So each link measures the
+// difference between two streets' *levels*, the logarithms of their traffic, and the levels are
+// those that suit all of the links best, by weighted least squares.
+import ./diaries { Count }
+import ./links { Network, is_chained, shared_time }
+import ./matrices { Matrix }
+
+// How far a street's rate strays from the town's daily rhythm, over and above chance. Without this,
+// any two large counts would seem to disagree.
+const local_variation = 0.15
+
+// A 95% interval reaches this many standard errors each way.
+const interval_width = 1.96
+
+pub type Fit {
+  pub readonly network: Network,
+  pub readonly weights: List<F64>,  // For each link, how much it's trusted.
+  pub readonly covariance: Matrix,  // Of the levels.
+  levels: List<F64>,                // They add up to 0 in each group.
+}
+
+// A ratio, and its 95% interval.
+pub data Ratio { value: F64, low: F64, high: F64 }
+
+pub fn Fit.new(take network: Network) -> Fit {
+  claim identical(result.network, old network)
+
+  weights = link_weights(network)
+  var fit = Fit { covariance: covariance_of(network, weights), network, weights, levels: [] }
+  fit.levels = fit.levels_for(fit.log_rates())
+  fit
+}
+
+// How many times as busy street `a` is as street `b`.
+pub fn Fit.compare(self, a: Size, b: Size) -> Ratio? {
+  require a < @network.group_of.size, b < @network.group_of.size
+  claim if result is not none { is_chained(@network.observations, a, b) }
+  claim (result is not none) == @network.connects(a, b)
+
+  if not @network.connects(a, b) { return none }
+  ratio_of(@levels[a] - @levels[b], @variance_between(a, b))
+}
+
+// How many times as busy a street is as the geometric mean of its group.
+pub fn Fit.relative_traffic(self, street: Size) -> Ratio {
+  ratio_of(@levels[street], @covariance.rows[street][street])
+}
+
+// How uncertain the difference between two levels is. It means something only within a group.
+pub fn Fit.variance_between(self, a: Size, b: Size) -> F64 {
+  @covariance.rows[a][a] + @covariance.rows[b][b] - 2.0 * @covariance.rows[a][b]
+}
+
+// For each observation, the logarithm of its pedestrians per minute.
+pub fn Fit.log_rates(self) -> List<F64> {
+  @network.observations.map(each => (padded(each.count) / minutes(each.count.time.length())).ln())
+}
+
+// The levels that would suit the links best, if the observations had these log rates.
+fn Fit.levels_for(self, log_rates: [F64]) -> List<F64> {
+  var by_street = List.filled(@network.group_of.size, 0.0)
+  for at, excess in @excesses(log_rates) { by_street[@network.observations[at].street] += excess }
+  @covariance.times(by_street)
+}
+
+// For each observation, the weighted sum of how far its value is above those that it's linked with.
+fn Fit.excesses(self, values: [F64]) -> List<F64> {
+  var excesses = List.filled(values.size, 0.0)
+  for at, link in @network.links {
+    excess = @weights[at] * (values[link.a] - values[link.b])
+    excesses[link.a] += excess
+    excesses[link.b] -= excess
+  }
+
+  excesses
+}
+
+fn ratio_of(level: F64, variance: F64) -> Ratio {
+  margin = interval_width * variance.abs().sqrt()  // Rounding can leave a zero just below 0.
+  Ratio { value: level.exp(), low: (level - margin).exp(), high: (level + margin).exp() }
+}
+
+// Half a pedestrian is added, so that an empty street has a logarithm.
+fn padded(count: Count) -> F64 { F64(count.pedestrians) + 0.5 }
+
+fn minutes(length: Duration) -> F64 { length.float_seconds() / 60.0 }
+
+// The reciprocal of the variance of a count's log rate, spread evenly over its minutes.
+fn precision_per_minute(count: Count) -> F64 {
+  variance = 1.0 / padded(count) + local_variation * local_variation
+  1.0 / variance / minutes(count.time.length())
+}
+
+// A link weighs only as much as the minutes that its counts shared. And ten counts made together
+// have 45 links but aren't 45 measurements, so each link is divided by its crowd's precision.
+// That's exact for counts that coincide, and cautious for those that partly overlap.
+fn link_weights(network: Network) -> List<F64> {
+  precisions = network.observations.map(each => precision_per_minute(each.count))
+  var crowds = copy precisions
+  for link in network.links {
+    crowds[link.a] += precisions[link.b]
+    crowds[link.b] += precisions[link.a]
+  }
+
+  network.links.map(link => {
+    shared = shared_time(network.observations[link.a].count, network.observations[link.b].count)
+    minutes(shared) * precisions[link.a] * precisions[link.b] / max(crowds[link.a], crowds[link.b])
+  })
+}
+
+// The pseudo-inverse of the links' Laplacian. Links say nothing about a group's mean level, so the
+// Laplacian is singular. Adding the matrix that takes each group's mean makes it invertible, and
+// the same matrix then comes off the inverse.
+fn covariance_of(network: Network, weights: [F64]) -> Matrix {
+  var matrix = Matrix.zeros(network.group_of.size)
+  for at, link in network.links {
+    (a, b) = (network.observations[link.a].street, network.observations[link.b].street)
+    matrix.rows[a][a] += weights[at]
+    matrix.rows[b][b] += weights[at]
+    matrix.rows[a][b] -= weights[at]
+    matrix.rows[b][a] -= weights[at]
+  }
+
+  add_group_means(edit matrix, network, 1.0)
+  matrix.invert()
+  add_group_means(edit matrix, network, -1.0)
+  matrix
+}
+
+fn add_group_means(edit matrix: Matrix, network: Network, factor: F64) {
+  for a, size in network.group_sizes() {
+    for b in 0..network.group_of.size {
+      if network.connects(a, b) { matrix.rows[a][b] += factor / F64(size) }
+    }
+  }
+}

@@ -1,0 +1,65 @@
+import ./helpers { fieldwork, is_near, network_of, seen, true_traffic }
+import ./links { Observation }
+
+fn compared(observations: [Observation], a: Size, b: Size) -> Ratio {
+  Fit(network_of(4, observations)).compare(a, b) else panic("they aren't connected")
+}
+
+fn width(ratio: Ratio) -> F64 { (ratio.high / ratio.value).ln() }
+
+test "noon and dusk are compared through the street that was counted at both" {
+  observations = [seen(0, 0, 200), seen(1, 0, 100), seen(1, 360, 30), seen(2, 360, 10)]
+  expect is_near(compared(observations, 0, 2).value, 200.5 / 100.5 * 30.5 / 10.5)
+  expect is_near(compared(observations, 2, 0).value, 100.5 / 200.5 * 10.5 / 30.5)
+  expect Fit(network_of(4, observations)).compare(0, 3) is none
+}
+
+test "counts of different lengths are compared by their rates" {
+  expect is_near(compared([seen(0, 0, 100, length: 5m), seen(1, 0, 100)], 0, 1).value, 2.0)
+}
+
+test "a pair's interval is that of its two counts, however many others were made with them" {
+  pair = [seen(0, 0, 200), seen(1, 0, 50)]
+  expected = 1.96 * (1.0 / 200.5 + 1.0 / 50.5 + 2.0 * 0.15 * 0.15).sqrt()
+  expect is_near(width(compared(pair, 0, 1)), expected)
+  expect is_near(width(compared(pair + [seen(2, 0, 7), seen(3, 0, 900)], 0, 1)), expected)
+}
+
+test "a tenth of the overlap carries a tenth of the weight" {
+  whole = compared([seen(0, 0), seen(1, 0)], 0, 1)
+  tenth = compared([seen(0, 0), seen(1, 9)], 0, 1)
+  expect is_near(width(tenth), width(whole) * 10.0.sqrt())
+}
+
+test "two rounds that contradict each other equally meet in the middle" {
+  observations = [seen(0, 0, 200), seen(1, 0, 100), seen(0, 60, 100), seen(1, 60, 200)]
+  expect is_near(compared(observations, 0, 1).value, 1.0)
+}
+
+test "an empty street is very quiet, with a wide interval" {
+  ratio = compared([seen(0, 0, 0), seen(1, 0, 100)], 0, 1)
+  expect ratio.value < 0.01 and ratio.high > 10.0 * ratio.value
+}
+
+test "each group's traffic is relative to its own geometric mean" {
+  fit = Fit(network_of(4, [seen(0, 0, 40), seen(1, 0, 4), seen(2, 60, 500), seen(3, 60, 500)]))
+  for street, expected in [3.0, 1.0 / 3.0, 1.0, 1.0] {
+    expect is_near(fit.relative_traffic(street).value, expected)
+  }
+}
+
+test "about 95% of the intervals hold the true ratio" {
+  var hits = 0, total = 0
+  for seed in 0..20 {
+    fit = Fit(network_of(50, fieldwork(u64(seed))))
+    for a in 0..50 {
+      for b in 0..a {
+        ratio = fit.compare(a, b) else panic("they aren't connected")
+        if ratio.low <= true_traffic(a) / true_traffic(b) <= ratio.high { hits += 1 }
+        total += 1
+      }
+    }
+  }
+
+  expect is_near(F64(hits) / F64(total), 0.95, share: 0.02)
+}

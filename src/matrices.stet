@@ -1,0 +1,37 @@
+// The little linear algebra that a least-squares fit needs.
+
+pub data Matrix { rows: List<List<F64>> }
+
+pub fn Matrix.zeros(size: Size) -> Matrix {
+  Matrix { rows: List.filled(size, List.filled(size, 0.0)) }
+}
+
+pub fn Matrix.times(self, vector: [F64]) -> List<F64> {
+  @rows.map(row => {
+    var total = 0.0
+    for i, cell in row { total += cell * vector[i] }
+    total
+  })
+}
+
+// Gauss-Jordan elimination. The matrix has to be positive definite, so no rows need swapping.
+pub fn Matrix.invert(edit self) {
+  for k in 0..@rows.size {
+    pivot = replace(edit @rows[k][k], 1.0)
+    if not (pivot > 0.0) { panic("the matrix isn't positive definite") }
+    pivot_row = @rows[k].map(cell => cell / pivot)
+    for edit row in @rows {
+      factor = replace(edit row[k], 0.0)
+      for i, cell in pivot_row { row[i] -= factor * cell }
+    }
+
+    @rows[k] = pivot_row
+  }
+}
+
+test "a matrix is inverted" {
+  var matrix = Matrix { rows: [[2.0, 2.0], [2.0, 4.0]] }
+  matrix.invert()
+  expect matrix.rows == [[1.0, -0.5], [-0.5, 0.5]]
+  expect matrix.times([6.0, 10.0]) == [1.0, 2.0]
+}
