@@ -4,6 +4,7 @@
 // share. That factor cancels in the ratio of two simultaneous counts. So each link measures the
 // difference between two streets' *levels*, the logarithms of their traffic, and the levels are
 // those that suit all of the links best, by weighted least squares.
+import json { Json }
 import ./diaries { Count }
 import ./links { Network, is_chained, shared_time }
 import ./matrices { Matrix }
@@ -24,6 +25,7 @@ pub type Fit {
 
 // A ratio, and its 95% interval.
 pub data Ratio { value: F64, low: F64, high: F64 }
+pub Ratio is Json
 
 pub fn Fit.new(take network: Network) -> Fit {
   claim identical(result.network, old network)

@@ -63,3 +63,13 @@ test "about 95% of the intervals hold the true ratio" {
 
   expect is_near(F64(hits) / F64(total), 0.95, share: 0.02)
 }
+
+test "a ratio too large for a float is sent as Infinity" {
+  var observations = List<Observation>()
+  for street in 0..199 {
+    observations += [seen(street, street * 15, 100_000), seen(street + 1, street * 15, 0)]
+  }
+
+  ratio = Fit(network_of(200, observations)).compare(0, 199) else panic("they aren't connected")
+  expect json.encode(ratio) == `{"value":"Infinity","low":"Infinity","high":"Infinity"}`
+}

@@ -1,0 +1,60 @@
+// The routes for what the tutor learns from the survey.
+import error
+import json { Json }
+import server/http { Request, Staff }
+import server/verbs { Verbs }
+import ./fits { Fit, Ratio }
+import ./state { database }
+import ./surveys { Survey }
+
+pub fn add_routes(edit router: http.Router<Text>) {
+  router.read("GET /estimates", list_estimates)
+  router.read("GET /comparison", compare)
+}
+
+data Estimate is Json { street: Text, street_name: Text, counts: Int, traffic: Ratio }
+data Group is Json { streets: List<Estimate> }
+data Unlinked is Json { street: Text, street_name: Text, counts: Int }
+data Estimates is Json { groups: List<Group>, unlinked: List<Unlinked> }
+
+fn list_estimates(_: Staff<Text>, request: Request) -> Estimates {
+  database.read(request, state => estimates_of(Survey.of(state)))
+}
+
+// The largest group comes first, and the busiest street in each. A street that's alone gets no
+// figure at all, which someone might compare with another's.
+fn estimates_of(survey: Survey) -> Estimates {
+  fit = Fit(survey.network())
+  var groups = Map<Size, List<Estimate>>(), unlinked = List<Unlinked>()
+  for at, group_size in fit.network.group_sizes() {
+    (street, street_name) = (survey.street_ids[at], survey.streets[at].name)
+    counts = fit.network.observations.count(each => each.street == at)
+    if group_size == 1 {
+      unlinked.push(Unlinked { street, street_name, counts })
+    } else {
+      estimate = Estimate { street, street_name, counts, traffic: fit.relative_traffic(at) }
+      groups.get_or_insert(fit.network.group_of[at], []).push(estimate)
+    }
+  }
+
+  largest_first = groups.values().sorted_by(group => -group.size)
+  Estimates {
+    groups: largest_first.map(group => Group { streets: group.sorted_by(it => -it.traffic.value) }),
+    unlinked,
+  }
+}
+
+data Pair is http.Query { street: Text, against: Text }
+data Comparison is Json { ratio: Ratio }
+
+fn compare(_: Staff<Text>, request: Request, pair: Pair) -> Comparison {
+  database.read(request, state => {
+    survey = Survey.of(state)
+    street = error.found(survey.street_ids.find(pair.street))
+    against = error.found(survey.street_ids.find(pair.against))
+    ratio = Fit(survey.network()).compare(street, against)
+      else fail error.conflict("No chain of simultaneous counts connects them.", code: "not_linked")
+
+    Comparison { ratio }
+  })
+}
