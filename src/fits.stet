@@ -61,6 +61,15 @@ pub fn Fit.log_rates(self) -> List<F64> {
   @network.observations.map(each => (padded(each.count) / minutes(each.count.time.length())).ln())
 }
 
+// For each observation, how far it's above those that it's linked with, beyond what the best levels
+// for these log rates explain. It's weighted, and linear in the rates.
+pub fn Fit.misfits(self, log_rates: [F64]) -> List<F64> {
+  levels = @levels_for(log_rates)
+  @excesses(
+    List.filled_by(log_rates.size, at => log_rates[at] - levels[@network.observations[at].street])
+  )
+}
+
 // The levels that would suit the links best, if the observations had these log rates.
 fn Fit.levels_for(self, log_rates: [F64]) -> List<F64> {
   var by_street = List.filled(@network.group_of.size, 0.0)

@@ -14,6 +14,20 @@ pub fn Matrix.times(self, vector: [F64]) -> List<F64> {
   })
 }
 
+// The vector times the matrix times the vector. It's quick when the vector is mostly zeros.
+pub fn Matrix.quadratic_form(self, vector: [F64]) -> F64 {
+  var used = List<Size>(), total = 0.0
+  for i, value in vector {
+    if value != 0.0 { used.push(i) }
+  }
+
+  for i in used {
+    for j in used { total += vector[i] * @rows[i][j] * vector[j] }
+  }
+
+  total
+}
+
 // Gauss-Jordan elimination. The matrix has to be positive definite, so no rows need swapping.
 pub fn Matrix.invert(edit self) {
   for k in 0..@rows.size {
@@ -34,4 +48,5 @@ test "a matrix is inverted" {
   matrix.invert()
   expect matrix.rows == [[1.0, -0.5], [-0.5, 0.5]]
   expect matrix.times([6.0, 10.0]) == [1.0, 2.0]
+  expect matrix.quadratic_form([6.0, 10.0]) == 26.0
 }

@@ -1,0 +1,82 @@
+import ./helpers { fieldwork, is_near, network_of, seen }
+import ./links { Observation }
+
+// The suspects of each disagreement, by their positions among observations that are in order.
+fn suspects_in(observations: [Observation]) -> List<List<Size>> {
+  findings = find(Fit(network_of(50, observations)))
+  findings.disagreements.map(each => each.suspects.map(suspect => suspect.observation).sorted())
+}
+
+// Rounds in which `width` equally busy streets all see 100 pedestrians.
+fn rounds(count: Size, width: Size) -> List<Observation> {
+  List.filled_by(count * width, at => seen(at % width, at / width * 15))
+}
+
+test "counts that agree, or that nothing can check, aren't listed" {
+  expect suspects_in([]) == []
+  expect suspects_in(rounds(4, 3)) == []
+  expect suspects_in([seen(0, 0, 100_000), seen(1, 0, 0), seen(1, 15, 9_000), seen(2, 15, 3)]) == []
+}
+
+test "one bad count is listed, and its honest partners aren't" {
+  var observations = rounds(4, 3)
+  observations[4].count.pedestrians = each(5, 100_000)
+  expect suspects_in(observations) == [[4]]
+
+  suspect = find(Fit(network_of(3, observations))).disagreements[0].suspects[0]
+  expect is_near(suspect.factor, (F64(observations[4].count.pedestrians) + 0.5) / 100.5)
+}
+
+test "when only two students counted, either may be wrong" {
+  var observations = rounds(4, 2)
+  observations[2].count.pedestrians = 1_000
+  expect suspects_in(observations) == [[2, 3]]
+}
+
+test "a single loop that doesn't close casts doubt on all of its counts" {
+  chain = [seen(0, 0), seen(1, 0), seen(1, 15), seen(2, 15)]
+  expect suspects_in(chain + [seen(2, 30), seen(0, 30, 5_000)]) == [[0, 1, 2, 3, 4, 5]]
+}
+
+test "two counts of one street at one time check each other" {
+  expect suspects_in([seen(0, 0, 100), seen(0, 2, 900)]) == [[0, 1]]
+}
+
+test "separate faults of the same size are listed apart, up to the limit" {
+  var observations = rounds(8, 4)
+  for at in [1, 14] { observations[at].count.pedestrians = 900 }
+  expect suspects_in(observations).sorted() == [[1], [14]]
+
+  fit = Fit(network_of(4, observations))
+  expect find(fit, limit: 1).has_more and not find(fit, limit: 2).has_more
+}
+
+test "in noisy fieldwork, slips are found and false alarms are rare" {
+  var false_alarms = 0
+  for seed in 0..10 {
+    var observations = fieldwork(u64(seed))
+    false_alarms += suspects_in(observations).size
+
+    for at in [17, 140, 263] {
+      observations[at].count.pedestrians = observations[at].count.pedestrians * 10 + 50
+    }
+
+    expect suspects_in(observations).first_items(3).sorted() == [[17], [140], [263]]
+  }
+
+  // Three standard errors are passed by chance in 8 of 3,000 counts.
+  expect false_alarms <= 16
+}
+
+test "allowing for a fault is the same as fitting again without that count" {
+  var observations = fieldwork(1)
+  observations[40].count.pedestrians = 50_000
+  observations[41].count.pedestrians = 9_000
+  both = find(Fit(network_of(50, observations))).disagreements
+  expect both[0].suspects[0].observation == 40
+
+  _ = observations.remove(40)
+  refitted = find(Fit(network_of(50, observations))).disagreements[0].suspects[0]
+  expect is_near(both[1].suspects[0].factor, refitted.factor)
+  expect is_near(both[1].suspects[0].standard_errors, refitted.standard_errors)
+}
