@@ -220,3 +220,37 @@ test "the tutor can compare only the streets whose counts really overlapped" {
     expect students[0].get("/estimates").status() == 403
   })
 }
+
+test "the tutor is shown a count that disagrees, and can set it aside" {
+  with_server(() => {
+    tutor = log_in("tutor")
+    streets = ["High", "Low", "Quay"].map(name => add_street(tutor, name))
+    students = ["ann", "bo", "cy"].map(name => enroll(tutor, name))
+    slots = List.filled_by(9, i => {
+      claim_at(students[i % 3], streets[i % 3], "{10 + i / 3}:00").text_at("id")
+    })
+
+    expect tutor.put("/set-aside/{slots[4]}", "").status() == 404
+
+    move_clock(4h)
+    for i, slot in slots {
+      pedestrians = if i == 4 { 1_000 } else { 100 }
+      _ = report(students[i % 3], slot, "{10 + i / 3}:00", "{10 + i / 3}:10", pedestrians)
+    }
+
+    found = tutor.get("/disagreements")
+    expect found.int_at("disagreements.size") == 1
+    expect found.int_at("disagreements.0.suspects.size") == 1
+    expect found.text_at("disagreements.0.suspects.0.slot") == slots[4]
+    expect rounded(found, "disagreements.0.suspects.0.factor") == "10.0"
+
+    expect students[1].put("/set-aside/{slots[4]}", "").status() == 403
+    expect tutor.put("/set-aside/{slots[4]}", "").status() == 204
+    expect tutor.get("/disagreements").int_at("disagreements.size") == 0
+    expect rounded(compare(tutor, streets[1], streets[0]), "ratio.value") == "1.0"
+    expect students[1].get("/slots").json_at("slots.1.is_set_aside") == "true"
+
+    expect tutor.delete("/set-aside/{slots[4]}").status() == 204
+    expect tutor.get("/disagreements").int_at("disagreements.size") == 1
+  })
+}

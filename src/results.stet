@@ -1,8 +1,9 @@
 // The routes for what the tutor learns from the survey.
 import error
 import json { Json }
-import server/http { Request, Staff }
+import server/http { Request, Response, Staff }
 import server/verbs { Verbs }
+import ./disagreements
 import ./fits { Fit, Ratio }
 import ./state { database }
 import ./surveys { Survey }
@@ -10,6 +11,9 @@ import ./surveys { Survey }
 pub fn add_routes(edit router: http.Router<Text>) {
   router.read("GET /estimates", list_estimates)
   router.read("GET /comparison", compare)
+  router.read("GET /disagreements", list_disagreements)
+  router.write("PUT /set-aside/:id", set_aside)
+  router.write("DELETE /set-aside/:id", restore)
 }
 
 data Estimate is Json { street: Text, street_name: Text, counts: Int, traffic: Ratio }
@@ -56,5 +60,64 @@ fn compare(_: Staff<Text>, request: Request, pair: Pair) -> Comparison {
       else fail error.conflict("No chain of simultaneous counts connects them.", code: "not_linked")
 
     Comparison { ratio }
+  })
+}
+
+data SuspectView is Json {
+  slot: Text,
+  person: Text,
+  street: Text,
+  street_name: Text,
+  start: Moment,
+  pedestrians: Int,
+  factor: F64,
+  standard_errors: F64,
+}
+
+data DisagreementView is Json { suspects: List<SuspectView> }
+data DisagreementList is Json { disagreements: List<DisagreementView>, has_more: Bool }
+
+fn list_disagreements(_: Staff<Text>, request: Request) -> DisagreementList {
+  database.read(request, state => disagreements_of(Survey.of(state)))
+}
+
+fn disagreements_of(survey: Survey) -> DisagreementList {
+  counted = survey.counted()
+  findings = disagreements.find(Fit(survey.network()))
+  views = findings.disagreements.map(disagreement => {
+    suspects = disagreement.suspects.map(suspect => {
+      (entry, observation) = counted[suspect.observation]
+      SuspectView {
+        slot: entry.slot.id,
+        person: entry.person,
+        street: entry.slot.street,
+        street_name: survey.streets[entry.street].name,
+        start: observation.count.time.start,
+        pedestrians: observation.count.pedestrians,
+        factor: suspect.factor,
+        standard_errors: suspect.standard_errors,
+      }
+    })
+
+    DisagreementView { suspects }
+  })
+
+  DisagreementList { disagreements: views, has_more: findings.has_more }
+}
+
+// A count that's set aside stays in its diary, but links with nothing.
+fn set_aside(tutor: Staff<Text>, request: Request, id: Str) -> Response {
+  database.write(request, tutor, (state, tx) => {
+    if state.diaries.count_by(it => it.counted, id) == 0 { fail error.not_found() }
+    if not state.set_aside.has(id) { state.set_aside.insert(id, tx.now) }
+    http.empty(204)
+  })
+}
+
+fn restore(tutor: Staff<Text>, request: Request, id: Str) -> Response {
+  database.write(request, tutor, (state, _) => {
+    _ = error.found(state.set_aside.get(id))
+    state.set_aside.remove(id)
+    http.empty(204)
   })
 }

@@ -28,6 +28,7 @@ data SlotView is Json {
   start: Moment,
   end: Moment,
   count: Report?,
+  is_set_aside: Bool,
 }
 
 data SlotList is Json { slots: List<SlotView> }
@@ -44,6 +45,7 @@ fn view(state: State, slot: Slot) -> SlotView {
       end: count.time.end,
       pedestrians: count.pedestrians,
     }),
+    is_set_aside: state.set_aside.has(slot.id),
   }
 }
 

@@ -29,11 +29,17 @@ pub StreetIndexes is store.Indexes<Text, Street> {
   }
 }
 
-pub data DiaryIndexes { booking: store.Index<(Text, Moment)> }  // by street and start
+pub data DiaryIndexes {
+  booking: store.Index<(Text, Moment)>,  // by street and start
+  counted: store.Index<Text>,            // by the id of each slot that has a count
+}
 
 pub DiaryIndexes is store.Indexes<Text, Diary> {
   fn add_keys(edit self, _person: Text, diary: Diary) {
-    for slot in diary.slots { @booking.add_unique((slot.street, slot.booked.time.start)) }
+    for slot in diary.slots {
+      @booking.add_unique((slot.street, slot.booked.time.start))
+      if slot.count is not none { @counted.add(slot.id) }
+    }
   }
 }
 
@@ -42,6 +48,7 @@ pub data Invitation { expires: Moment }
 pub type State {
   pub streets: store.Table<Text, Street, store.InMemory, StreetIndexes> = store.Table(),
   pub diaries: store.Table<Text, Diary, store.InMemory, DiaryIndexes> = store.Table(),  // by person
+  pub set_aside: store.Table<Text, Moment> = store.Table(),  // when, by the slot's id
   pub invitations: store.Table<[u8; 32], Invitation> = store.Table(),  // by the code's hash
 }
 
@@ -65,7 +72,7 @@ pub State is saved_state.Stored {
 
   fn rules(before: State, after: State, edit tx: Tx) {
     // A new table won't compile until it's listed here.
-    State { streets, diaries: all_diaries, invitations } = after
+    State { streets, diaries: all_diaries, set_aside, invitations } = after
     is_tutor = tx.role >= tutor_role
 
     tutor_keeps_streets = streets.all_changes(before.streets, (_, _, _) => is_tutor)
@@ -96,6 +103,9 @@ pub State is saved_state.Stored {
       after.diary(tx.user_id).slots.size <= max_slots_each,
       message: "You have too many slots.",
     )
+
+    tutor_sets_aside = set_aside.all_changes(before.set_aside, (_, _, _) => is_tutor)
+    tx.guard_rule("only the tutor sets counts aside", tutor_sets_aside)
 
     tutor_invites =
       invitations.all_changes(before.invitations, (_, _, new) => new is none or is_tutor)

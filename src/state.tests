@@ -70,3 +70,8 @@ test "a student has at most 200 slots" {
   expect is_allowed("ann", state => for hour in 1..200 { add_slot(edit state, "ann", hour) })
   expect not is_allowed("ann", state => for hour in 1..201 { add_slot(edit state, "ann", hour) })
 }
+
+test "only the tutor sets counts aside" {
+  expect is_allowed("tutor", state => state.set_aside.put("0", Moment.epoch()))
+  expect not is_allowed("ann", state => state.set_aside.put("0", Moment.epoch()))
+}
