@@ -10,6 +10,7 @@ import server/http
 import server/members
 import server/saved_state
 import ./accounts
+import ./queue
 import ./results
 import ./slots
 import ./state { database, max_people, tutor_role }
@@ -18,6 +19,7 @@ import ./streets
 fn add_routes(edit router: http.Router<Text>) {
   accounts.add_routes(edit router)
   streets.add_routes(edit router)
+  queue.add_routes(edit router)
   slots.add_routes(edit router)
   results.add_routes(edit router)
   router.health("/healthz", () => true)

@@ -254,3 +254,26 @@ test "the tutor is shown a count that disagrees, and can set it aside" {
     expect tutor.get("/disagreements").int_at("disagreements.size") == 1
   })
 }
+
+fn set_free(student: TestClient, start: Str, end: Str) -> Reply {
+  student.put(
+    "/free-hours",
+    `{"spans":[{"start":"` + today(start) + `","end":"` + today(end) + `"}]}`,
+  )
+}
+
+test "new free hours replace the old ones" {
+  with_server(() => {
+    ann = enroll(log_in("tutor"), "ann")
+    expect ann.get("/free-hours").int_at("spans.size") == 0
+    _ = set_free(ann, "10:00", "11:00")
+    _ = set_free(ann, "14:00", "15:00")
+    expect set_free(ann, "15:00", "14:00").status() == 400
+
+    year = `{"spans":[{"start":"2027-01-01T00:00:00Z","end":"2028-01-01T00:00:00Z"}]}`
+    expect ann.put("/free-hours", year).text_at("error") == "too_many_hours"
+
+    saved = ann.get("/free-hours")
+    expect saved.int_at("spans.size") == 1 and saved.text_at("spans.0.start") == today("14:00")
+  })
+}

@@ -3,6 +3,7 @@ import unicode
 import server/saved_state { Tx }
 import server/store
 import ./diaries { Diary }
+import ./free_hours { FreeHours }
 import ./walking { Place }
 
 pub const tutor_role = 1
@@ -48,6 +49,7 @@ pub data Invitation { expires: Moment }
 pub type State {
   pub streets: store.Table<Text, Street, store.InMemory, StreetIndexes> = store.Table(),
   pub diaries: store.Table<Text, Diary, store.InMemory, DiaryIndexes> = store.Table(),  // by person
+  pub free_hours: store.Table<Text, FreeHours> = store.Table(),  // by person
   pub set_aside: store.Table<Text, Moment> = store.Table(),  // when, by the slot's id
   pub invitations: store.Table<[u8; 32], Invitation> = store.Table(),  // by the code's hash
 }
@@ -72,7 +74,7 @@ pub State is saved_state.Stored {
 
   fn rules(before: State, after: State, edit tx: Tx) {
     // A new table won't compile until it's listed here.
-    State { streets, diaries: all_diaries, set_aside, invitations } = after
+    State { streets, diaries: all_diaries, free_hours: all_hours, set_aside, invitations } = after
     is_tutor = tx.role >= tutor_role
 
     tutor_keeps_streets = streets.all_changes(before.streets, (_, _, _) => is_tutor)
@@ -103,6 +105,9 @@ pub State is saved_state.Stored {
       after.diary(tx.user_id).slots.size <= max_slots_each,
       message: "You have too many slots.",
     )
+
+    own_hours = all_hours.all_changes(before.free_hours, (person, _, _) => person == tx.user_id)
+    tx.guard_rule("a student changes only their own free hours", own_hours)
 
     tutor_sets_aside = set_aside.all_changes(before.set_aside, (_, _, _) => is_tutor)
     tx.guard_rule("only the tutor sets counts aside", tutor_sets_aside)

@@ -75,3 +75,8 @@ test "only the tutor sets counts aside" {
   expect is_allowed("tutor", state => state.set_aside.put("0", Moment.epoch()))
   expect not is_allowed("ann", state => state.set_aside.put("0", Moment.epoch()))
 }
+
+test "a student changes only their own free hours" {
+  expect is_allowed("ann", state => state.free_hours.put("ann", FreeHours { spans: [] }))
+  expect not is_allowed("bo", state => state.free_hours.put("ann", FreeHours { spans: [] }))
+}
