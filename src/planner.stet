@@ -1,0 +1,141 @@
+// Chooses the slots in which a student would do the survey the most good.
+//
+// The slots that start together are a *round*. The planner assumes that the slots already claimed
+// will be counted as booked, so that it doesn't send two students to close the same gap.
+import ./diaries { Count, Diary, slot_at }
+import ./fits { Fit }
+import ./links { Network, Observation }
+import ./surveys { Entry, Survey }
+import ./walking { Place, Visit }
+
+// A slot that has no count this long after it ended is taken to have been missed.
+const report_grace = 1h
+
+// What a count that's still to come is expected to see.
+const typical_pedestrians = 100
+
+// In order, from the most useful.
+pub type Purpose =
+  | links_groups      // It joins a round whose streets this one isn't connected with.
+  | checks_weak_link  // It joins a round whose streets this one is the least sure against.
+  | opens_round       // It's the first slot at its time, for others to join.
+
+// A time at which the student could count, and how many others are free then.
+pub data Opening { start: Moment, others_free: Size }
+
+pub data Offer {
+  street: Size,
+  visit: Visit,
+  purpose: Purpose,
+  partners: Size,
+  others_free: Size,
+  need: F64,  // The higher, the more use it is, among offers with the same purpose.
+}
+
+data Round {
+  taken: Set<Size> = Set(),
+  partners: List<Size> = [],  // The streets that are still to be counted.
+}
+
+pub type Planner {
+  expected: Fit,
+  group_sizes: List<Size>,
+  places: List<Place>,
+  rounds: Map<Moment, Round>,
+}
+
+pub fn Planner.new(survey: Survey, now: Moment) -> Planner {
+  var rounds = Map<Moment, Round>()
+  for entry in survey.entries {
+    edit round = rounds.get_or_insert(entry.slot.booked.time.start, Round {})
+    _ = round.taken.add(entry.street)
+    if entry.slot.count is none { round.partners.push(entry.street) }
+  }
+
+  observations = survey.entries.filter_map(entry => expected_from(entry, now))
+  network = Network(survey.streets.size, observations.sorted_by(each => each.count.time.start))
+  Planner {
+    group_sizes: network.group_sizes(),
+    expected: Fit(network),
+    places: survey.streets.map(street => street.place()),
+    rounds,
+  }
+}
+
+fn expected_from(entry: Entry, now: Moment) -> Observation? {
+  if entry.slot.count is not none { return entry.observation() }
+
+  time = entry.slot.booked.time
+  if now > time.end + report_grace { return none }
+  Observation { street: entry.street, count: Count { time, pedestrians: typical_pedestrians } }
+}
+
+// Returns the best offer for each opening that has one, with the most useful first. They're
+// alternatives: claiming one changes the others.
+pub fn Planner.offers(self, diary: Diary, openings: [Opening], streets: [Size]) -> List<Offer> {
+  claim every offer in result { diary.has_room_for(offer.visit) }
+  claim every offer in result { streets.has(offer.street) }
+
+  offers = openings.filter_map(opening => @best_offer(diary, opening, streets))
+  offers.sorted_by(offer => (offer.rank(), offer.visit.time.start))
+}
+
+// Lower is better. A lone partner's count is wasted unless someone joins it, so that comes before
+// the need. A new round goes where the most students could join it.
+fn Offer.rank(self) -> (Int, Int, F64) {
+  company = match @purpose {
+    :links_groups | :checks_weak_link => if @partners == 1 { 0 } else { 1 }
+    :opens_round => -@others_free
+  }
+
+  (Int(@purpose), company, -@need)
+}
+
+fn Planner.best_offer(self, diary: Diary, opening: Opening, streets: [Size]) -> Offer? {
+  claim if result is some(offer) {
+    diary.has_room_for(offer.visit) and streets.has(offer.street)
+  }
+
+  round = @rounds.get(opening.start) else Round {}
+  var best: Offer? = none
+  for street in streets {
+    if round.taken.has(street) { continue }
+    (purpose, need) = @use_of(street, round.partners)
+    offer = Offer {
+      street,
+      visit: Visit { place: @places[street], time: slot_at(opening.start) },
+      purpose,
+      partners: round.partners.size,
+      others_free: opening.others_free,
+      need,
+    }
+
+    is_better = best is not some(leader) or offer.rank() < leader.rank()
+    if is_better and diary.has_room_for(offer.visit) { best = offer }
+  }
+
+  best
+}
+
+// Whether anyone else is already booked to count at that time.
+pub fn Planner.has_partners(self, start: Moment) -> Bool {
+  @rounds.get(start) is some(round) and not round.partners.is_empty()
+}
+
+fn Planner.use_of(self, street: Size, partners: [Size]) -> (Purpose, F64) {
+  group_size = @group_sizes[street]
+  partner = partners.first() else {
+    // While there are streets to link, rounds open in the largest group. That keeps the chains
+    // short. After that, they open in the street that's least well known.
+    is_all_linked = group_size == @places.size
+    variance = @expected.covariance.rows[street][street]
+    return (:opens_round, if is_all_linked { variance } else { F64(group_size) })
+  }
+
+  // The partners are counted together, so they're all in one group.
+  if not @expected.network.connects(street, partner) { return (:links_groups, F64(group_size)) }
+
+  var total = 0.0
+  for other in partners { total += @expected.variance_between(street, other) }
+  (:checks_weak_link, total / F64(partners.size))
+}
