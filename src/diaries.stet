@@ -7,6 +7,8 @@ import ./walking { Visit, can_make_both, leaves_time_to_walk }
 pub const slot_step = 15m
 pub const slot_length = 10m
 
+pub type SlotStart = Moment where it.round_down(slot_step) == it, "must be on a quarter hour"
+
 pub fn slot_at(start: Moment) -> Span { Span { start, end: start + slot_length } }
 
 pub type Pedestrians = Int where 0 <= it <= 100_000

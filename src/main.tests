@@ -277,3 +277,56 @@ test "new free hours replace the old ones" {
     expect saved.int_at("spans.size") == 1 and saved.text_at("spans.0.start") == today("14:00")
   })
 }
+
+test "the service brings two students together in the hours that they share" {
+  with_server(() => {
+    tutor = log_in("tutor")
+    streets = ["High", "Low"].map(name => add_street(tutor, name))
+    (ann, bo) = (enroll(tutor, "ann"), enroll(tutor, "bo"))
+    _ = set_free(ann, "09:00", "13:00")
+    expect ann.post("/slots", `{}`).text_at("error") == "no_useful_slot"
+
+    _ = set_free(bo, "12:30", "18:00")
+    offered = ann.get("/queue")
+    expect offered.int_at("offers.size") == 2
+      and offered.text_at("offers.0.purpose") == "opens_round"
+    expect ann.post("/slots", `{}`).text_at("start") == today("12:30")
+    expect bo.get("/queue").text_at("offers.0.purpose") == "links_groups"
+
+    joined = bo.post("/slots", `{}`)
+    expect joined.text_at("start") == today("12:30") and joined.text_at("street") == streets[1]
+  })
+}
+
+test "the service chooses whichever of the street and the time is left out" {
+  with_server(() => {
+    tutor = log_in("tutor")
+    streets = ["High", "Low", "Quay"].map(name => add_street(tutor, name))
+    (ann, bo, cy) = (enroll(tutor, "ann"), enroll(tutor, "bo"), enroll(tutor, "cy"))
+    for time in ["09:15", "15:00"] { _ = claim_at(ann, streets[0], time) }
+    _ = set_free(bo, "09:00", "18:00")
+
+    // 09:15 would be too short a notice.
+    by_street = bo.post("/slots", json.object().put("street", streets[1]).finish())
+    expect by_street.text_at("start") == today("15:00")
+    by_time = cy.post("/slots", json.object().put("start", today("15:00")).finish())
+    expect by_time.text_at("street") == streets[2]
+
+    expect cy.get("/queue?start={today("09:15")}").int_at("offers.0.partners") == 1
+    expect cy.get("/queue?start={today("08:00")}").text_at("error") == "in_the_past"
+    expect cy.get("/queue?street=unknown").status() == 404
+  })
+}
+
+test "students who ask at once are given different streets in one round" {
+  with_server(() => {
+    tutor = log_in("tutor")
+    for name in ["High", "Low", "Quay"] { _ = add_street(tutor, name) }
+    students = ["ann", "bo", "cy"].map(name => enroll(tutor, name))
+    for student in students { _ = set_free(student, "12:00", "14:00") }
+
+    slots = simulate(only: [], () => tasks.map_index(3, i => students[i].post("/slots", `{}`)))
+    expect slots.all(slot => slot.text_at("start") == today("12:00"))
+    expect slots.map(slot => slot.text_at("street_name")).sorted() == ["High", "Low", "Quay"]
+  })
+}

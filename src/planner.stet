@@ -2,6 +2,7 @@
 //
 // The slots that start together are a *round*. The planner assumes that the slots already claimed
 // will be counted as booked, so that it doesn't send two students to close the same gap.
+import json { Json }
 import ./diaries { Count, Diary, slot_at }
 import ./fits { Fit }
 import ./links { Network, Observation }
@@ -19,6 +20,8 @@ pub type Purpose =
   | links_groups      // It joins a round whose streets this one isn't connected with.
   | checks_weak_link  // It joins a round whose streets this one is the least sure against.
   | opens_round       // It's the first slot at its time, for others to join.
+
+pub Purpose is Json
 
 // A time at which the student could count, and how many others are free then.
 pub data Opening { start: Moment, others_free: Size }

@@ -3,7 +3,8 @@ import error
 import json { Json }
 import server/http { Created, Reply, Request, Response, SignedIn, Staff }
 import server/verbs { Verbs }
-import ./diaries { Count, Pedestrians, Slot, slot_at, slot_step }
+import ./diaries { Count, Pedestrians, Slot, slot_at }
+import ./queue { Wish }
 import ./spans { Span }
 import ./state { database, State }
 import ./walking { Visit }
@@ -63,19 +64,29 @@ fn list_for_tutor(_: Staff<Text>, request: Request, person: Str) -> SlotList {
   database.read(request, state => list(state, person))
 }
 
-type SlotStart = Moment where it.round_down(slot_step) == it, "must be on a quarter hour"
-data Claim is Json { street: Text, start: SlotStart }
-
-fn claim_slot(caller: SignedIn<Text>, request: Request, wanted: Claim) -> Response {
+// The choice is made inside the change, so students who claim at once see each other's slots.
+fn claim_slot(caller: SignedIn<Text>, request: Request, wish: Wish) -> Response {
   database.write(request, caller, (state, tx) => {
-    if wanted.start < tx.now {
-      fail error.conflict("That time has passed.", code: "in_the_past")
-    }
-
+    (street, start) = choose(state, tx.user_id, wish, tx.now)
     id = tx.new_id()
-    slot = book(edit state, tx.user_id, id, wanted.street, wanted.start)
+    slot = book(edit state, tx.user_id, id, street, start)
     Created(view(state, slot)).respond()
   })
+}
+
+fn choose(state: State, person: Str, wish: Wish, now: Moment) -> (Text, Moment) {
+  if wish.street is some(street) and wish.start is some(start) {
+    queue.check_still_to_come(start, now)
+    return (street, start)
+  }
+
+  offers = queue.best_offers(state, person, wish, now)
+  best = offers.first() else fail error.conflict(
+    "No slot is free, in reach and shared with another student.",
+    code: "no_useful_slot",
+  )
+
+  (best.street, best.start)
 }
 
 fn book(edit state: State, person: Str, id: Str, street: Str, start: Moment) -> Slot {
