@@ -1,4 +1,4 @@
-// Inviting students, and logging in and out.
+// Inviting and removing students, and logging in and out.
 import error
 import json { Json }
 import sha256
@@ -15,6 +15,7 @@ const invitation_lifetime = 24h * 7
 pub fn add_routes(edit router: http.Router<Text>) {
   router.write("POST /invitations", invite)
   router.read("GET /people", list_people)
+  router.write("DELETE /people/:id", remove_student)
   router.write("POST /logout", log_out)
 
   // These hash a password, so they get a longer time limit.
@@ -74,13 +75,29 @@ fn log_out(caller: SignedIn<Text>, request: Request) -> Response {
   members.log_out(request, caller, database)
 }
 
-data Person is Json { id: Text, name: Text, is_tutor: Bool }
+data Person is Json { id: Text, name: Text, is_tutor: Bool, is_removed: Bool }
 data People is Json { people: List<Person> }
 
 fn list_people(_: Staff<Text>) -> People {
-  people = database.members()
-    .list().items
-    .map(member => Person { id: member.id, name: member.name, is_tutor: member.role >= tutor_role })
+  people = database.members().list().items.map(member => Person {
+    id: member.id,
+    name: member.name,
+    is_tutor: member.role >= tutor_role,
+    is_removed: member.disabled,
+  })
 
   People { people }
+}
+
+// The account is disabled and not deleted, so that its counts keep their author.
+fn remove_student(tutor: Staff<Text>, request: Request, id: Str) -> Response {
+  database.write(request, tutor, (state, tx) => {
+    if error.found(tx.members.get(id)).role >= tutor_role {
+      fail error.forbidden("A tutor can't be removed.", code: "is_tutor")
+    }
+
+    members.disable(edit tx, id, members.as_staff(tutor), database)
+    state.release(id)
+    http.empty(204)
+  })
 }

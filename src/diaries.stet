@@ -86,6 +86,14 @@ pub fn Diary.cancel(edit self, at: Size) -> Bool {
   true
 }
 
+pub fn Diary.counted(self) -> List<Slot> { @slots.filter(slot => slot.count is not none) }
+
+pub fn Diary.cancel_uncounted(edit self) {
+  claim @slots == (old self).counted()
+
+  @slots.retain(slot => slot.count is not none)
+}
+
 // Saves a slot's count, or corrects it. Returns false if it overlaps the count of another slot.
 pub fn Diary.report(edit self, at: Size, count: Count) -> Bool {
   require at < @slots.size

@@ -330,3 +330,24 @@ test "students who ask at once are given different streets in one round" {
     expect slots.map(slot => slot.text_at("street_name")).sorted() == ["High", "Low", "Quay"]
   })
 }
+
+test "a student who is removed leaves their counts, and nobody is sent to partner them" {
+  with_server(() => {
+    tutor = log_in("tutor")
+    streets = ["High", "Low"].map(name => add_street(tutor, name))
+    (ann, bo) = (enroll(tutor, "ann"), enroll(tutor, "bo"))
+    slots = ["10:00", "15:00"].map(time => claim_at(ann, streets[0], time).text_at("id"))
+    for student in [ann, bo] { _ = set_free(student, "15:00", "16:00") }
+    move_clock(2h)
+    _ = report(ann, slots[0], "10:00", "10:10", 80)
+
+    people = tutor.get("/people")
+    expect tutor.delete("/people/{people.text_at("people.0.id")}").text_at("error") == "is_tutor"
+    expect tutor.delete("/people/{people.text_at("people.1.id")}").status() == 204
+    expect ann.get("/slots").status() == 401
+    expect bo.get("/queue").int_at("offers.size") == 0
+
+    left = tutor.get("/people/{people.text_at("people.1.id")}/slots")
+    expect left.int_at("slots.size") == 1 and left.text_at("slots.0.id") == slots[0]
+  })
+}

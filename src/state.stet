@@ -69,6 +69,12 @@ pub fn State.is_booked(self, street: Str) -> Bool {
   @diaries.all_by(it => it.booking).under(street).count() > 0
 }
 
+// Frees a leaver's slots and hours, so that nobody is sent to partner them. Their counts stay.
+pub fn State.release(edit self, person: Str) {
+  _ = @diaries.update(person, diary => diary.cancel_uncounted())
+  @free_hours.remove(person)
+}
+
 pub State is saved_state.Stored {
   keeps_members = true
 
@@ -97,8 +103,19 @@ pub State is saved_state.Stored {
     booked_streets_stay = streets.all_changes(before.streets, (id, _, _) => not after.is_booked(id))
     tx.guard_rule("a street that has slots doesn't change", booked_streets_stay)
 
-    own_diary = all_diaries.all_changes(before.diaries, (person, _, _) => person == tx.user_id)
-    tx.guard_rule("a student changes only their own diary", own_diary)
+    own_diary = all_diaries.all_changes(before.diaries, (person, _, _) => {
+      person == tx.user_id
+        or is_tutor and after.diary(person).slots == before.diary(person).counted()
+    })
+
+    tx.guard_rule("a diary is its student's, though the tutor may release its slots", own_diary)
+
+    counts_stay = all_diaries.all_changes(before.diaries, (person, _, _) => {
+      kept = after.diary(person).counted()
+      before.diary(person).counted().all(earlier => kept.any(slot => slot.id == earlier.id))
+    })
+
+    tx.guard_rule("a count is never removed", counts_stay)
 
     tx.guard_rule(
       "a student has at most 200 slots",
@@ -106,8 +123,11 @@ pub State is saved_state.Stored {
       message: "You have too many slots.",
     )
 
-    own_hours = all_hours.all_changes(before.free_hours, (person, _, _) => person == tx.user_id)
-    tx.guard_rule("a student changes only their own free hours", own_hours)
+    own_hours = all_hours.all_changes(
+      before.free_hours,
+      (person, _, new) => person == tx.user_id or is_tutor and new is none,
+    )
+    tx.guard_rule("free hours are their student's, though the tutor may clear them", own_hours)
 
     tutor_sets_aside = set_aside.all_changes(before.set_aside, (_, _, _) => is_tutor)
     tx.guard_rule("only the tutor sets counts aside", tutor_sets_aside)

@@ -16,12 +16,20 @@ fn add_slot(edit state: State, person: Str, hour: Int, street: Str = "high", lat
   state.diaries.put(person, diary)
 }
 
+fn add_count(edit state: State, person: Str, pedestrians: diaries.Pedestrians) {
+  var diary = state.diary(person)
+  expect diary.report(0, diaries.Count { time: diary.slots[0].booked.time, pedestrians })
+  state.diaries.put(person, diary)
+}
+
 // Returns whether the rules let `user_id` make this edit, in a survey where Ann has a slot in the
-// street "high".
+// street "high", and Cy has a count.
 fn is_allowed(user_id: Str, make_edit: fn(edit State)) -> Bool {
   var before = State {}
   for id in ["high", "quiet"] { add_street(edit before, id) }
   add_slot(edit before, "ann", 0)
+  add_slot(edit before, "cy", -1)
+  add_count(edit before, "cy", 40)
 
   role = if user_id == "tutor" { tutor_role } else { 0 }
   var after = copy before, tx = saved_state.fake_tx(user_id, Moment.epoch(), role)
@@ -79,4 +87,17 @@ test "only the tutor sets counts aside" {
 test "a student changes only their own free hours" {
   expect is_allowed("ann", state => state.free_hours.put("ann", FreeHours { spans: [] }))
   expect not is_allowed("bo", state => state.free_hours.put("ann", FreeHours { spans: [] }))
+}
+
+test "the tutor may release a student's slots, but can't book or count for them" {
+  expect is_allowed("tutor", state => state.release(each("ann", "cy")))
+  expect not is_allowed("bo", state => state.release("ann"))
+  expect not is_allowed("tutor", state => add_slot(edit state, "ann", 1))
+  expect not is_allowed("tutor", state => add_count(edit state, each("ann", "cy"), 41))
+  expect not is_allowed("tutor", state => state.free_hours.put("ann", FreeHours { spans: [] }))
+}
+
+test "a count is never removed, though its student may correct it" {
+  expect is_allowed("cy", state => add_count(edit state, "cy", 41))
+  expect not is_allowed(each("cy", "tutor"), state => state.diaries.remove("cy"))
 }
