@@ -98,6 +98,9 @@ fn remove_student(tutor: Staff<Text>, request: Request, id: Str) -> Response {
 
     members.disable(edit tx, id, members.as_staff(tutor), database)
     state.release(id)
+
+    // Nothing says who holds an unused invitation, and it could let this student back in.
+    state.invitations.clear()
     http.empty(204)
   })
 }

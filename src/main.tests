@@ -2,6 +2,8 @@
 // 2027-03-01, just after 09:00 UTC.
 import json
 import tasks
+import server/access_test { Customer }
+import server/request_search
 import server/scenarios { Reply, TestClient, anonymous, as_user, day, kill, move_clock, start }
 
 with scenarios
@@ -341,13 +343,70 @@ test "a student who is removed leaves their counts, and nobody is sent to partne
     move_clock(2h)
     _ = report(ann, slots[0], "10:00", "10:10", 80)
 
-    people = tutor.get("/people")
+    (people, unused) = (tutor.get("/people"), invite(tutor))
     expect tutor.delete("/people/{people.text_at("people.0.id")}").text_at("error") == "is_tutor"
     expect tutor.delete("/people/{people.text_at("people.1.id")}").status() == 204
     expect ann.get("/slots").status() == 401
+    expect join("ann2", unused).status() == 403
     expect bo.get("/queue").int_at("offers.size") == 0
 
     left = tutor.get("/people/{people.text_at("people.1.id")}/slots")
     expect left.int_at("slots.size") == 1 and left.text_at("slots.0.id") == slots[0]
   })
+}
+
+// The streets belong to the whole studio, so they're there before any student is.
+fn with_streets(scene: fn()) {
+  with_server(() => {
+    tutor = log_in("tutor")
+    for i in 0..4 { _ = add_street(tutor, "Street {i}", meters: 300 * i) }
+    scene()
+  })
+}
+
+// A customer here is one student, with a count that was set aside and a slot that's still open.
+fn set_up_student(name: Str) -> Customer {
+  tutor = log_in("tutor")
+  street =
+    tutor.get("/streets").text_at("streets.{tutor.get("/people").int_at("people.size") / 2}.id")
+  student = enroll(tutor, name)
+  _ = set_free(student, "12:00", "14:00")
+
+  slots = ["12:00", "13:00"].map(time => claim_at(student, street, time).text_at("id"))
+  _ = report(student, slots[0], "08:00", "08:10", 80)
+  _ = tutor.put("/set-aside/{slots[0]}", "")
+  _ = compare(tutor, street, street)
+
+  joined = join("{name}-spare", invite(tutor))
+  spare = as_user("{name}-spare").with_login(joined)
+  Customer {
+    people: [student],
+    staff: [tutor],
+    staff_only: [
+      "POST DELETE /streets/*",
+      "/invitations",
+      "/people/*",
+      "/estimates",
+      "/comparison",
+      "/disagreements",
+      "/set-aside/*",
+    ],
+    leavers: [(spare, tutor.new_request("DELETE", "/people/{joined.text_at("id")}", ""))],
+  }
+}
+
+// This tries every route, including any that's added later. The students share the streets, and
+// each one's queue depends on when the others are free.
+test "no route shows or changes another student's rows, or the tutor's" {
+  set_time_limit(5m)
+  access_test.run(with_streets, set_up_student, [
+    :shared_reply("GET /streets"),
+    :shared_reply("GET /queue"),
+    :shared_input("POST /join", "invitation"),
+  ])
+}
+
+test "no sequence of requests breaks a rule or causes a panic" (seed: request_search.Seed) {
+  set_time_limit(5m)
+  request_search.run(with_streets, seed, set_up_student)
 }
