@@ -1,0 +1,87 @@
+// The studio of SPEC.md: fifty streets, and twelve students with scattered free hours, who take
+// whatever the queue puts first.
+import random
+import ./diaries { Count, slot_at }
+import ./fits { Fit }
+import ./helpers { minute, sample, true_traffic }
+import ./state { Street }
+import ./walking { Visit }
+
+// The streets are spread over a square kilometer. Each student is free for two hours on each of
+// five days.
+fn new_studio(edit rng: random.Rng) -> State {
+  var state = State {}
+  for i in 0..50 {
+    (latitude, longitude) = (52.0 + 0.009 * rng.float(), 4.0 + 0.015 * rng.float())
+    state.streets.insert(i.zero_pad(2), Street { name: "Street {i}", latitude, longitude })
+  }
+
+  for student in 0..12 {
+    var spans = List<Span>()
+    for day in 0..5 {
+      start = minute(day * 1_440 + 480 + 30 * rng.below(20))
+      spans.push(Span { start, end: start + 2h })
+    }
+
+    state.free_hours.insert("{student}", FreeHours { spans })
+  }
+
+  state
+}
+
+// Each student in turn claims a slot, that many times over.
+fn claim_in_turn(edit state: State, turns: Int) {
+  for turn in 0..turns {
+    for student in 0..12 {
+      offers = best_offers(state, "{student}", Wish { street: none, start: none }, minute(0))
+      offer = offers.first() else panic("there's no slot for a student")
+      place = error.found(state.streets.get(offer.street)).place()
+      var diary = state.diary("{student}")
+      expect diary.book("{student}.{turn}", offer.street, Visit {
+        place,
+        time: slot_at(offer.start),
+      })
+
+      state.diaries.put("{student}", diary)
+    }
+  }
+}
+
+// Everyone counts on time, in a town that's four times as busy at some hours as at others.
+fn count_all(edit state: State, edit rng: random.Rng) {
+  for student in 0..12 {
+    var diary = state.diary("{student}")
+    for at, slot in copy diary.slots {
+      bustle = 2.5 + 1.5 * (F64(slot.booked.time.start.seconds()) / 7_000.0).sin()
+      pedestrians = sample(edit rng, slot.street.to_int() else panic("it's a number"), bustle)
+      expect diary.report(at, Count { time: slot.booked.time, pedestrians })
+    }
+
+    state.diaries.put("{student}", diary)
+  }
+}
+
+test "seven slots each connect all fifty streets" {
+  var rng = random.new(u64(each(0..5))), state = new_studio(edit rng)
+  claim_in_turn(edit state, 7)
+  count_all(edit state, edit rng)
+  expect Survey.of(state).network().group_sizes()[0] == 50
+}
+
+test "twenty slots each count every street again, and put nine in ten ratios within 60%" {
+  var rng = random.new(u64(each(0..3))), state = new_studio(edit rng)
+  claim_in_turn(edit state, 20)
+  count_all(edit state, edit rng)
+
+  fit = Fit(Survey.of(state).network())
+  var close = 0
+  for a in 0..50 {
+    expect fit.network.observations.count(observation => observation.street == a) >= 3
+    for b in 0..a {
+      ratio = fit.compare(a, b) else panic("they aren't connected")
+      if 1.0 / 1.6 <= ratio.value / (true_traffic(a) / true_traffic(b)) <= 1.6 { close += 1 }
+    }
+  }
+
+  expect close * 10 >= 9 * (50 * 49 / 2)
+}
