@@ -1,0 +1,101 @@
+#!/usr/bin/env python3
+"""Fills the built server to its limits, and times each costly route and a restart.
+
+Everyone counts at the same times, which makes the most links, and the counts are random, which
+makes the most disagreements. It takes over a minute. Run it in an empty folder, with the built
+program's path in PROGRAM and a free port in PORT.
+"""
+import http.client, json, os, random, subprocess, time
+from concurrent.futures import ThreadPoolExecutor
+from datetime import datetime, timedelta, timezone
+
+STREETS, PEOPLE, SLOTS_EACH, FREE_HOURS = 200, 100, 200, 200
+PASSWORD = "a long password"
+THIS_HOUR = datetime.now(timezone.utc).replace(minute=0, second=0, microsecond=0)
+
+
+def at(hours, minutes=0):
+    return (THIS_HOUR + timedelta(hours=hours, minutes=minutes)).isoformat()
+
+
+def start_server():
+    env = dict(os.environ, TUTOR_NAME="tutor", TUTOR_PASSWORD=PASSWORD)
+    with open("server.log", "a") as log:
+        server = subprocess.Popen([env["PROGRAM"]], env=env, stdout=subprocess.PIPE, stderr=log)
+    assert server.stdout.readline(), "the server didn't start"
+    return server
+
+
+def call(token, method, path, body=None, status=200):
+    headers = {"content-type": "application/json"}
+    if token:
+        headers["authorization"] = f"Bearer {token}"
+    connection = http.client.HTTPConnection("127.0.0.1", int(os.environ["PORT"]), timeout=60)
+    connection.request(method, path, None if body is None else json.dumps(body), headers)
+    reply = connection.getresponse()
+    text = reply.read()
+    connection.close()
+    assert reply.status == status, (method, path, reply.status, text)
+    return json.loads(text) if text else None
+
+
+def timed(name, work):
+    began = time.monotonic()
+    result = work()
+    print(f"{name}: {time.monotonic() - began:.2f} s", flush=True)
+    return result
+
+
+def enroll(tutor, name, status=201):
+    invitation = call(tutor, "POST", "/invitations", status=201)["invitation"]
+    form = {"name": name, "password": PASSWORD, "invitation": invitation}
+    return call(None, "POST", "/join", form, status).get("token")
+
+
+def do_fieldwork(number, token, streets):
+    rng = random.Random(number)
+    hours = {"spans": [{"start": at(2), "end": at(2 + FREE_HOURS)}]}
+    call(token, "PUT", "/free-hours", hours)
+
+    # The tutor's last slot is left for the service to choose.
+    for turn in range(SLOTS_EACH - (number == 0)):
+        wish = {"street": streets[(number + turn) % STREETS], "start": at(2 + turn)}
+        slot = call(token, "POST", "/slots", wish, 201)["id"]
+        count = {"start": at(-1 - turn), "end": at(-1 - turn, 10), "pedestrians": rng.randrange(999)}
+        call(token, "PUT", f"/slots/{slot}/count", count)
+
+
+def fill():
+    tutor = call(None, "POST", "/login", {"name": "tutor", "password": PASSWORD})["token"]
+    places = [{"name": f"{i}", "latitude": 52 + i / 20_000, "longitude": 4} for i in range(STREETS)]
+    streets = [call(tutor, "POST", "/streets", place, 201)["id"] for place in places]
+    people = [tutor] + [enroll(tutor, f"student{i}") for i in range(1, PEOPLE)]
+    with ThreadPoolExecutor(8) as pool:
+        list(pool.map(lambda i: do_fieldwork(i, people[i], streets), range(PEOPLE)))
+    return tutor, streets
+
+
+server = start_server()
+try:
+    tutor, streets = timed("filling", fill)
+    enroll(tutor, "toomany", 507)
+    assert timed("queue", lambda: call(tutor, "GET", "/queue"))["offers"]
+    timed("claim", lambda: call(tutor, "POST", "/slots", {}, 201))
+    call(tutor, "POST", "/slots", {"street": streets[0], "start": at(999)}, 409)
+
+    estimates = timed("estimates", lambda: call(tutor, "GET", "/estimates"))
+    assert len(estimates["groups"][0]["streets"]) == STREETS
+    pair = f"street={streets[0]}&against={streets[-1]}"
+    timed("comparison", lambda: call(tutor, "GET", f"/comparison?{pair}"))
+    assert timed("disagreements", lambda: call(tutor, "GET", "/disagreements"))["has_more"]
+
+    with open(f"/proc/{server.pid}/status") as status:
+        print(*(line for line in status if line.startswith("VmHWM")), end="")
+
+    server.kill()
+    server.wait()
+    server = timed("restart", start_server)
+    assert call(tutor, "GET", "/estimates") == estimates
+finally:
+    server.kill()
+    server.wait()
