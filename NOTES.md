@@ -16,3 +16,19 @@ SPEC.md is a brief, so these are decisions that the owner may want to change.
 4. Nobody is credited with two counts at the same time, and no two students are sent to the same street at the same time.
 5. Only I can report my counts, and only I and the tutor can see them. Only the tutor sees the results.
 6. A count that the service has accepted is never lost.
+
+## Other rules
+- A slot lasts ten minutes and starts on a quarter hour. A student who names a time needn't have given it as a free hour, and needn't have a partner.
+- When the service chooses the time, it gives at least 15 minutes' notice.
+- The queue puts joining a round to link two groups first, then joining one to check a link, then opening a round. A round with a lone counter is joined before a fuller one.
+- The queue assumes that claimed slots will be counted as booked. One with no count an hour after its end is planned again, but can still be reported or canceled.
+- A new slot has to be within walking time of the student's other slots, and of when they really counted. A late count doesn't cancel a slot that they already hold.
+- A count is accepted however early or late it was made, if it has ended (give or take a minute) and overlaps none of that student's others.
+- A student may correct a count, and it stays set aside if it was. A count can't be removed, and its slot can't be canceled.
+- Half a pedestrian is added to each count, so a count of 0 still links, with a wide interval.
+- Two counts of one street at one time check each other, but connect no streets.
+- A ratio too large for a float is sent as `"Infinity"`.
+- New free hours replace the old ones, and cancel no slots.
+- A street can't be edited, and can be removed only while it has no slots. Names that differ only in case or outer spaces are the same name.
+- An invitation works once, for a week. Removing a student withdraws every unused invitation, and releases their uncounted slots and free hours. Their name stays taken.
+- The tutor may claim and count like a student, and can't be removed. There's no password reset: a student who forgets theirs is removed and invited again.

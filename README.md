@@ -1,3 +1,73 @@
 # Counting the Passersby
 
-An HTTP service that arranges students' short pedestrian counts to overlap, so that streets counted at different hours can still be compared.
+An HTTP service that arranges students' short pedestrian counts to overlap, so that streets counted at different hours can still be compared. Students give their free hours and claim slots, and the service chooses the ones that link unconnected groups of streets or check weak links. The tutor gets relative traffic estimates, and the counts that disagree with the rest.
+
+## Running it
+
+    stet build
+    TUTOR_NAME=tutor TUTOR_PASSWORD='a long password' tmp/main
+
+It listens on `HOST` and `PORT` (127.0.0.1:8080), and keeps its data in `DATA` (data/). The tutor's account is made at the first start. With curl and jq, this sets up two streets and two students, and sends them out together:
+
+```sh
+api() { token=$1 path=$2; shift 2; curl -s "127.0.0.1:8080$path" -H "Authorization: Bearer $token" "$@"; }
+tutor=$(curl -s 127.0.0.1:8080/login --json '{"name": "tutor", "password": "a long password"}' | jq -r .token)
+api $tutor /streets --json '{"name": "High Street", "latitude": 52.011, "longitude": 4.358}'
+api $tutor /streets --json '{"name": "The Quay", "latitude": 52.013, "longitude": 4.361}'
+
+enroll() {
+  api $tutor /invitations -X POST | jq --arg name $1 '{$name, password: "another long one", invitation}' |
+    curl -s 127.0.0.1:8080/join --json @- | jq -r .token
+}
+ann=$(enroll ann) bo=$(enroll bo)
+for student in $ann $bo; do
+  api $student /free-hours -X PUT --json '{"spans": [{"start": "2040-05-01T12:00:00Z", "end": "2040-05-01T14:00:00Z"}]}'
+done
+
+ann_slot=$(api $ann /slots --json '{}' | jq -r .id)  # opens a round in High Street
+bo_slot=$(api $bo /slots --json '{}' | jq -r .id)    # joins it on The Quay
+
+# Each reports when they really counted. That has to be in the past, so these times are made up.
+api $ann /slots/$ann_slot/count -X PUT --json '{"start": "2025-05-01T12:00:00Z", "end": "2025-05-01T12:10:00Z", "pedestrians": 240}'
+api $bo /slots/$bo_slot/count -X PUT --json '{"start": "2025-05-01T12:02:00Z", "end": "2025-05-01T12:12:00Z", "pedestrians": 60}'
+api $tutor /estimates
+```
+
+## The API
+
+Bodies are JSON, times are RFC 3339, and a street, a slot or a person is named by its id. A refusal is `{"error": code, "message": text}`.
+
+| Who | Route | What it does |
+|-|-|-|
+| Anyone | `POST /join` `{name, password, invitation}`, `POST /login` `{name, password}` | Returns a bearer `token`, which `POST /logout` ends |
+| Student | `GET /streets` | Lists the streets |
+| | `GET`, `PUT /free-hours` `{spans: [{start, end}]}` | Shows or replaces their free hours |
+| | `GET /queue?street=&start=` | Offers up to 20 alternative slots, best first. Each has a `purpose`: `links_groups`, `checks_weak_link` or `opens_round`. Both filters are optional |
+| | `POST /slots` `{street, start}` | Claims a slot. The service chooses whichever is left out, so `{}` takes the top of the queue |
+| | `GET /slots`, `DELETE /slots/:id` | Lists their slots, or cancels one |
+| | `PUT /slots/:id/count` `{start, end, pedestrians}` | Reports or corrects a count, with the times that it really ran |
+| Tutor | `POST /streets` `{name, latitude, longitude}`, `DELETE /streets/:id` | Adds or removes a street |
+| | `POST /invitations` | Returns an `invitation` for one student |
+| | `GET /people`, `GET /people/:person/slots`, `DELETE /people/:id` | Lists people or one's slots and counts, or removes a student |
+| | `GET /estimates` | Lists the connected `groups`, and the `unlinked` streets, which get no figure |
+| | `GET /comparison?street=&against=` | Gives the ratio of two streets' traffic, or 409 `not_linked` |
+| | `GET /disagreements` | Lists up to 100 disagreements, worst first |
+| | `PUT`, `DELETE /set-aside/:id` | Leaves a slot's count out of the survey, or puts it back |
+
+**Estimates.** Each is a `value`, with a 95% interval from `low` to `high`. A street's `traffic` is relative to the geometric mean of its own group, so figures from different groups can't be compared. They come from a least-squares fit to the ratios of simultaneous counts, which assumes that all streets rise and fall together through the day, give or take 15%. A street with a rhythm of its own, such as one outside a school, shows up as a disagreement if it's counted often enough.
+
+**Disagreements.** A count disagrees when it's more than three standard errors from what the others imply, which about one honest count in 370 is. Its `factor` says how many times too high it looks. A disagreement has several `suspects` when the data can't say which is wrong. A count in the only link between two sets of streets can't be checked.
+
+**Limits.** 200 streets and 100 people, including any who were removed. Each person may have 200 slots, and 200 free hours at a time. A count lasts from a minute to an hour, and has at most 100,000 pedestrians. With 20,000 counts, in rounds of 100, slow/largest.py took about 1 s for the disagreements and 0.1 s for the queue, a claim or the estimates, in 115 MB.
+
+## What's proved, and what's only tested
+
+Proved, for every input:
+- Two counts are linked exactly when they ran together for at least a minute. Gathering the stored counts for that, with their reported times and without those set aside, is only tested.
+- Two streets share a group, or get a ratio, only when a chain of such counts connects them, and linked counts always end up in one group. Writing the groups into a reply is only tested.
+- Any two of a student's slots leave time to walk between them, at 0.9 m/s along the straight line. A new slot also leaves time to walk to and from their real counts, and a diary refuses it for no other reason. The queue offers only such slots. Turning latitude and longitude into meters is only tested.
+- No two of a student's counts overlap.
+
+Checked on every change to the data, and tested: no two slots have the same street and time, a slot is where its street is, only its student reports a count, no count is removed, and only the tutor changes streets, invites or sets counts aside.
+
+Only tested: the estimates, their intervals and the disagreements (against exact cases and a simulated town), how useful the queue's choices are (in a simulated studio of fifty streets and twelve students), who may see what, claims that race, and that accepted counts survive crashes and disk faults.
