@@ -7,7 +7,12 @@ import ./walking { Visit, can_make_both, leaves_time_to_walk }
 pub const slot_step = 15m
 pub const slot_length = 10m
 
-pub type SlotStart = Moment where it.round_down(slot_step) == it, "must be on a quarter hour"
+pub type SlotStart = Moment where can_start_slot(it), "must be on a quarter hour"
+
+// The very last quarter hour that a Moment can hold has no room for a whole slot.
+fn can_start_slot(start: Moment) -> Bool {
+  start.round_down(slot_step) == start and (start + slot_length) - start == slot_length
+}
 
 pub fn slot_at(start: Moment) -> Span { Span { start, end: start + slot_length } }
 

@@ -410,3 +410,18 @@ test "no sequence of requests breaks a rule or causes a panic" (seed: request_se
   set_time_limit(5m)
   request_search.run(with_streets, seed, set_up_student)
 }
+
+// Time arithmetic is clamped there, which once stored a slot of three seconds that broke the queue.
+test "a slot can't run past the end of the calendar" {
+  with_server(() => {
+    tutor = log_in("tutor")
+    (high, ann) = (add_street(tutor, "High"), enroll(tutor, "ann"))
+    last_start = Moment.from_seconds(576_460_752_300)
+    replies = [last_start, last_start - 15m].map(start => {
+      ann.post("/slots", json.object().put("street", high).put("start", start).finish())
+    })
+
+    expect tutor.get("/queue").status() == 200
+    expect replies.map(reply => reply.status()) == [400, 201]
+  })
+}
