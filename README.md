@@ -65,7 +65,7 @@ Bodies are JSON, times are RFC 3339, and a street, a slot or a person is named b
 Proved, for every input:
 - Two counts are linked exactly when they ran together for at least a minute. Gathering the stored counts for that, with their reported times and without those set aside, is only tested.
 - Two streets share a group, or get a ratio, only when a chain of such counts connects them, and linked counts always end up in one group. Writing the groups into a reply is only tested.
-- Any two of a student's slots leave time to walk between them, at 0.9 m/s along the straight line. A new slot also leaves time to walk to and from their real counts, and a diary refuses it for no other reason. The queue offers only such slots. Turning latitude and longitude into meters is only tested.
+- Any two of a student's slots leave time to walk between them, at 0.9 m/s along the straight line. A new slot also leaves time to walk to and from their real counts, and a diary refuses it for no other reason. The queue offers only such slots. Finding a street's place in meters, from its latitude and longitude, is only tested.
 - No two of a student's counts overlap.
 
 Checked on every change to the data, and tested: no two slots have the same street and time, a slot is where its street is, only its student reports a count, no count is removed, and only the tutor changes streets, invites or sets counts aside.

@@ -6,4 +6,8 @@ pub Span is Json
 
 pub fn Span.length(self) -> Duration { @end - @start }
 
-pub fn Span.overlaps(self, other: Span) -> Bool { @start < other.end and other.start < @end }
+pub fn Span.overlaps(self, other: Span) -> Bool {
+  claim result == (max(@start, other.start) < min(@end, other.end))
+
+  @start < other.end and other.start < @end
+}
