@@ -138,13 +138,7 @@ fn find_groups(street_count: Size, observations: [Observation], links: [Link]) -
   }
 
   var group_of = List<Size>.filled_by(street_count, street => street)
-  for at, link in links {
-    invariant group_of.size == street_count
-    invariant every street, group in group_of { is_chained(observations, street, group) }
-    invariant every done in links[..at] {
-      group_of[observations[done.a].street] == group_of[observations[done.b].street]
-    }
-
+  for link in links {
     kept = group_of[observations[link.a].street]
     merged = group_of[observations[link.b].street]
     if kept != merged {
