@@ -15,7 +15,7 @@ SPEC.md is a brief, so these are decisions that the owner may want to change.
 3. Nobody is given slots without enough time to walk between them.
 4. Nobody is credited with two counts at the same time, and no two students are sent to the same street at the same time.
 5. Only I can report my counts, and only I and the tutor can see them. Only the tutor sees the results.
-6. A count that the service has accepted is never lost.
+6. A count that the service has accepted is never lost. It stays with its slot and street, and only a correction of that same count replaces it.
 
 ## Other rules
 - A slot lasts ten minutes and starts on a quarter hour. A student who names a time needn't have given it as a free hour, and needn't have a partner.

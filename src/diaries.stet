@@ -103,7 +103,10 @@ pub fn Diary.cancel_uncounted(edit self) {
 pub fn Diary.report(edit self, at: Size, count: Count) -> Bool {
   require at < @slots.size
   claim result == every i, slot in old @slots { i == at or not slot.was_counted_during(count.time) }
-  claim if result { @slots[at].count == count } else { @slots == old @slots }
+
+  // Nothing else changes, in that slot or in any other.
+  spec reported = Slot { ..(old @slots)[at], count }
+  claim @slots == if result { (old @slots).with_item_at(at, reported) } else { old @slots }
 
   for i, slot in @slots {
     if i != at and slot.was_counted_during(count.time) { return false }

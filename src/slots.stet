@@ -117,6 +117,11 @@ fn cancel(caller: SignedIn<Text>, request: Request, id: Str) -> Response {
 }
 
 fn Report.to_count(self) -> Count {
+  claim succeeds == (1m <= @end - @start <= 1h)
+  claim if succeeds {
+    result.time.start == @start and result.time.end == @end and result.pedestrians == @pedestrians
+  }
+
   if not (1m <= @end - @start <= 1h) {
     fail error.bad_request("A count lasts from a minute to an hour.", code: "bad_length")
   }
@@ -128,17 +133,42 @@ fn Report.to_count(self) -> Count {
 fn report(caller: SignedIn<Text>, request: Request, id: Str, sent: Report) -> Response {
   count = sent.to_count()
   database.write(request, caller, (state, tx) => {
-    var diary = state.diary(tx.user_id)
-    at = error.found(diary.find(id))
-    if count.time.end > tx.now + watch_error {
-      fail error.conflict("That count hasn't ended yet.", code: "in_the_future")
-    }
-
-    if not diary.report(at, count) {
-      fail error.conflict("You made another count at that time.", code: "counts_overlap")
-    }
-
-    state.diaries.put(tx.user_id, diary)
-    http.json_of(200, view(state, diary.slots[at]))
+    slot = save_count(edit state, tx.user_id, id, count, tx.now)
+    http.json_of(200, view(state, slot))
   })
+}
+
+fn save_count(edit state: State, person: Str, id: Str, count: Count, now: Moment) -> Slot {
+  spec earlier = (old state).diary(person).slots
+
+  // The count goes in the slot that was named, and nothing else changes in anyone's diary.
+  claim if succeeds {
+    earlier.find_where(slot => slot.id == id) is some(at)
+      and result == Slot { ..earlier[at], count }
+      and state.diary(person).slots == earlier.with_item_at(at, result)
+  }
+
+  claim state.diaries.differs_only_at(old state.diaries, person)
+  claim identical(state, State { ..old state, diaries: state.diaries })
+
+  // It's accepted if it has ended, and overlaps none of the student's other counts.
+  claim succeeds
+    == (earlier.find_where(slot => slot.id == id) is some(at)
+      and count.time.end <= now + 1m
+      and every i, slot in earlier {
+        if i != at and slot.count is some(other) { not other.time.overlaps(count.time) }
+      })
+
+  var diary = state.diary(person)
+  at = error.found(diary.find(id))
+  if count.time.end > now + watch_error {
+    fail error.conflict("That count hasn't ended yet.", code: "in_the_future")
+  }
+
+  if not diary.report(at, count) {
+    fail error.conflict("You made another count at that time.", code: "counts_overlap")
+  }
+
+  state.diaries.put(person, diary)
+  diary.slots[at]
 }

@@ -2,7 +2,7 @@
 import unicode
 import server/saved_state { Tx }
 import server/store
-import ./diaries { Diary }
+import ./diaries { Diary, Slot }
 import ./free_hours { FreeHours }
 import ./walking { Place }
 
@@ -111,11 +111,16 @@ pub State is saved_state.Stored {
     tx.guard_rule("a diary is its student's, though the tutor may release its slots", own_diary)
 
     counts_stay = all_diaries.all_changes(before.diaries, (person, _, _) => {
-      kept = after.diary(person).counted()
-      before.diary(person).counted().all(earlier => kept.any(slot => slot.id == earlier.id))
+      keeps_counts(before.diary(person).slots, after.diary(person).slots)
     })
 
-    tx.guard_rule("a count is never removed", counts_stay)
+    tx.guard_rule("a count is never removed, or moved to another street or booking", counts_stay)
+
+    one_report = all_diaries.all_changes(before.diaries, (person, _, _) => {
+      reports_at_most_one(before.diary(person).slots, after.diary(person).slots)
+    })
+
+    tx.guard_rule("a change reports or corrects only one of a student's counts", one_report)
 
     tx.guard_rule(
       "a student has at most 200 slots",
@@ -136,4 +141,18 @@ pub State is saved_state.Stored {
       invitations.all_changes(before.invitations, (_, _, new) => new is none or is_tutor)
     tx.guard_rule("only the tutor invites people", tutor_invites)
   }
+}
+
+// Each slot that had a count still has one, and is otherwise as it was.
+fn keeps_counts(before: [Slot], after: [Slot]) -> Bool {
+  before.all(earlier => {
+    earlier.count is none
+      or after.any(slot => slot.count is not none and slot == Slot { ..earlier, count: slot.count })
+  })
+}
+
+// So a report can't overwrite another count along the way.
+fn reports_at_most_one(before: [Slot], after: [Slot]) -> Bool {
+  reported = after.filter(slot => slot.count is not none and not before.has(slot))
+  reported.all(slot => slot == reported[0])
 }

@@ -16,9 +16,9 @@ fn add_slot(edit state: State, person: Str, hour: Int, street: Str = "high", lat
   state.diaries.put(person, diary)
 }
 
-fn add_count(edit state: State, person: Str, pedestrians: diaries.Pedestrians) {
+fn add_count(edit state: State, person: Str, pedestrians: diaries.Pedestrians, at: Size = 0) {
   var diary = state.diary(person)
-  expect diary.report(0, diaries.Count { time: diary.slots[0].booked.time, pedestrians })
+  expect diary.report(at, diaries.Count { time: diary.slots[at].booked.time, pedestrians })
   state.diaries.put(person, diary)
 }
 
@@ -100,4 +100,31 @@ test "the tutor may release a student's slots, but can't book or count for them"
 test "a count is never removed, though its student may correct it" {
   expect is_allowed("cy", state => add_count(edit state, "cy", 41))
   expect not is_allowed(each("cy", "tutor"), state => state.diaries.remove("cy"))
+}
+
+// Replaces Cy's diary with one whose only slot has the id and the count of the old one.
+fn rebook_count(edit state: State, street: Str, shift: Duration) {
+  slot = state.diary("cy").slots[0]
+  time = diaries.slot_at(slot.booked.time.start + shift)
+  var diary = Diary()
+  expect diary.book(slot.id, street, walking.Visit { ..slot.booked, time })
+  expect diary.report(0, slot.count else panic("Cy has a count"))
+  state.diaries.put("cy", diary)
+}
+
+test "a count can't move to another street or booking, even if it keeps its id" {
+  expect is_allowed("cy", state => rebook_count(edit state, "high", 0s))
+  expect not is_allowed("cy", state => rebook_count(edit state, "quiet", 0s))
+  expect not is_allowed("cy", state => rebook_count(edit state, "high", 15m))
+}
+
+test "a report can't overwrite another count" {
+  overwrites = each(false, true)
+  is_saved = is_allowed("cy", state => {
+    add_slot(edit state, "cy", 1)
+    add_count(edit state, "cy", 41, at: 1)
+    if overwrites { add_count(edit state, "cy", 41) }
+  })
+
+  expect is_saved != overwrites
 }
