@@ -32,13 +32,19 @@ pub StreetIndexes is store.Indexes<Text, Street> {
 
 pub data DiaryIndexes {
   booking: store.Index<(Text, Moment)>,  // by street and start
-  counted: store.Index<Text>,            // by the id of each slot that has a count
+  street: store.Index<Text>,
+  counted: store.Index<Text>,  // by the id of each slot that has a count
 }
 
 pub DiaryIndexes is store.Indexes<Text, Diary> {
   fn add_keys(edit self, _person: Text, diary: Diary) {
+    claim every id: Text {
+      @street.has(id) == ((old @street).has(id) or diary.slots.any(slot => slot.street == id))
+    }
+
     for slot in diary.slots {
       @booking.add_unique((slot.street, slot.booked.time.start))
+      @street.add(slot.street)
       if slot.count is not none { @counted.add(slot.id) }
     }
   }
@@ -66,8 +72,23 @@ pub fn State.street_name(self, id: Str) -> Text {
 }
 
 pub fn State.is_booked(self, street: Str) -> Bool {
-  @diaries.all_by(it => it.booking).under(street).count() > 0
+  claim result == any person: Text { @diary(person).slots.any(slot => slot.street == street) }
+
+  @diaries.count_by(it => it.street, street) > 0
 }
+
+// Every slot's street exists, and is where the slot says. So the walks that a diary allows for are
+// those between the real streets.
+pub spec fn State.has_slots_on_streets(self) -> Bool {
+  every person: Text {
+    every slot in @diary(person).slots {
+      @streets.row(slot.street) is some(street)
+        and if street.place() returns place { place == slot.booked.place }
+    }
+  }
+}
+
+pub proof fn new_state_is_valid() { claim State {}.has_slots_on_streets() }
 
 // Frees a leaver's slots and hours, so that nobody is sent to partner them. Their counts stay.
 pub fn State.release(edit self, person: Str) {
@@ -84,7 +105,9 @@ pub State is saved_state.Stored {
     is_tutor = tx.role >= tutor_role
 
     tutor_keeps_streets = streets.all_changes(before.streets, (_, _, _) => is_tutor)
-    tx.guard_rule("only the tutor changes the streets", tutor_keeps_streets)
+    kept_tutor_keeps_streets =
+      tx.keeps_rule("only the tutor changes the streets", tutor_keeps_streets)
+    proved require kept_tutor_keeps_streets
 
     tx.guard_rule(
       "there are at most 200 streets",
@@ -108,19 +131,25 @@ pub State is saved_state.Stored {
         or is_tutor and after.diary(person).slots == before.diary(person).counted()
     })
 
-    tx.guard_rule("a diary is its student's, though the tutor may release its slots", own_diary)
+    kept_own_diary =
+      tx.keeps_rule("a diary is its student's, though the tutor may release its slots", own_diary)
+    proved require kept_own_diary
 
     counts_stay = all_diaries.all_changes(before.diaries, (person, _, _) => {
       keeps_counts(before.diary(person).slots, after.diary(person).slots)
     })
 
-    tx.guard_rule("a count is never removed, or moved to another street or booking", counts_stay)
+    kept_counts_stay =
+      tx.keeps_rule("a count is never removed, or moved to another street or booking", counts_stay)
+    proved require kept_counts_stay
 
     one_report = all_diaries.all_changes(before.diaries, (person, _, _) => {
       reports_at_most_one(before.diary(person).slots, after.diary(person).slots)
     })
 
-    tx.guard_rule("a change reports or corrects only one of a student's counts", one_report)
+    kept_one_report =
+      tx.keeps_rule("a change reports or corrects only one of a student's counts", one_report)
+    proved require kept_one_report
 
     tx.guard_rule(
       "a student has at most 200 slots",
@@ -132,14 +161,25 @@ pub State is saved_state.Stored {
       before.free_hours,
       (person, _, new) => person == tx.user_id or is_tutor and new is none,
     )
-    tx.guard_rule("free hours are their student's, though the tutor may clear them", own_hours)
+    kept_own_hours =
+      tx.keeps_rule("free hours are their student's, though the tutor may clear them", own_hours)
+    proved require kept_own_hours
 
     tutor_sets_aside = set_aside.all_changes(before.set_aside, (_, _, _) => is_tutor)
-    tx.guard_rule("only the tutor sets counts aside", tutor_sets_aside)
+    kept_tutor_sets_aside = tx.keeps_rule("only the tutor sets counts aside", tutor_sets_aside)
+    proved require kept_tutor_sets_aside
 
     tutor_invites =
       invitations.all_changes(before.invitations, (_, _, new) => new is none or is_tutor)
-    tx.guard_rule("only the tutor invites people", tutor_invites)
+    kept_tutor_invites = tx.keeps_rule("only the tutor invites people", tutor_invites)
+    proved require kept_tutor_invites
+
+    // These rest on rows that the change doesn't touch.
+    if not tx.skips_proof {
+      proved require if before.has_slots_on_streets() {
+        after.has_slots_on_streets() and slots_match_streets and booked_streets_stay
+      }
+    }
   }
 }
 
