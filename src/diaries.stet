@@ -11,10 +11,20 @@ pub type SlotStart = Moment where can_start_slot(it), "must be on a quarter hour
 
 // The very last quarter hour that a Moment can hold has no room for a whole slot.
 fn can_start_slot(start: Moment) -> Bool {
-  start.round_down(slot_step) == start and (start + slot_length) - start == slot_length
+  start.micros() % slot_step.micros() == 0 and (start + slot_length) - start == slot_length
 }
 
-pub fn slot_at(start: Moment) -> Span { Span { start, end: start + slot_length } }
+pub fn slot_at(start: Moment) -> Span {
+  claim result.start == start
+  claim if can_start_slot(start) { is_regular(result) }
+
+  Span { start, end: start + slot_length }
+}
+
+// Whether it's the ten minutes that follow a quarter hour.
+pub fn is_regular(time: Span) -> Bool {
+  time.start.micros() % 900_000_000 == 0 and time.end.micros() - time.start.micros() == 600_000_000
+}
 
 pub type Pedestrians = Int where 0 <= it <= 100_000
 

@@ -40,3 +40,8 @@ test "a count can be corrected, but can't be canceled or overlap another" {
   expect not diary.report(1, count(17))
   expect diary.report(1, count(18))
 }
+
+// Rounding is clamped there, which once made it pass for a quarter hour.
+test "the first moment of the calendar can't start a slot" {
+  expect SlotStart.of(Moment.epoch() - forever) is none
+}

@@ -3,7 +3,7 @@ import error
 import json { Json }
 import server/http { Created, Reply, Request, Response, SignedIn, Staff }
 import server/verbs { Verbs }
-import ./diaries { Count, Pedestrians, Slot, slot_at }
+import ./diaries { Count, Pedestrians, Slot, SlotStart, is_regular, slot_at }
 import ./queue { Wish }
 import ./spans { Span }
 import ./state { database, State }
@@ -89,14 +89,35 @@ fn choose(state: State, person: Str, wish: Wish, now: Moment) -> (Text, Moment) 
   (best.street, best.start)
 }
 
-fn book(edit state: State, person: Str, id: Str, street: Str, start: Moment) -> Slot {
+fn book(edit state: State, person: Str, id: Str, street: Str, start: SlotStart) -> Slot {
+  spec earlier = (old state).diary(person)
+
+  // The student gets that street at that time, and nothing else changes in anyone's diary.
+  claim if succeeds {
+    result.id == id
+      and result.street == street
+      and result.count is none
+      and result.booked.time.start == start
+      and is_regular(result.booked.time)
+      and state.diary(person).slots == earlier.slots + [result]
+  }
+
+  claim state.diaries.differs_only_at(old state.diaries, person)
+  claim identical(state, State { ..old state, diaries: state.diaries })
+
+  // It's refused only if the street is unknown, out of reach or taken.
+  claim succeeds
+    == (state.streets.row(street) is some(known)
+      and earlier.has_room_for(Visit { place: known.place(), time: slot_at(start) })
+      and not (old state).is_taken(street, start))
+
   visit = Visit { place: error.found(state.streets.get(street)).place(), time: slot_at(start) }
   var diary = state.diary(person)
   if not diary.book(id, street, visit) {
     fail error.conflict("That leaves no time to walk between your slots.", code: "no_time_to_walk")
   }
 
-  if state.diaries.has_conflict(person, diary) {
+  if state.is_taken(street, start) {
     fail error.conflict("Someone else has that street at that time.", code: "slot_taken")
   }
 

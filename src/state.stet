@@ -2,7 +2,7 @@
 import unicode
 import server/saved_state { Tx }
 import server/store
-import ./diaries { Diary, Slot }
+import ./diaries { Diary, Slot, is_regular }
 import ./free_hours { FreeHours }
 import ./walking { Place }
 
@@ -42,6 +42,12 @@ pub DiaryIndexes is store.Indexes<Text, Diary> {
       @street.has(id) == ((old @street).has(id) or diary.slots.any(slot => slot.street == id))
     }
 
+    claim every key: (Text, Moment) {
+      @booking.has(key)
+        == ((old @booking).has(key)
+          or diary.slots.any(slot => (slot.street, slot.booked.time.start) == key))
+    }
+
     for slot in diary.slots {
       @booking.add_unique((slot.street, slot.booked.time.start))
       @street.add(slot.street)
@@ -77,6 +83,14 @@ pub fn State.is_booked(self, street: Str) -> Bool {
   @diaries.count_by(it => it.street, street) > 0
 }
 
+pub fn State.is_taken(self, street: Str, start: Moment) -> Bool {
+  claim result == any person: Text {
+    @diary(person).slots.any(slot => slot.street == street and slot.booked.time.start == start)
+  }
+
+  @diaries.count_by(it => it.booking, (street, start)) > 0
+}
+
 // Every slot's street exists, and is where the slot says. So the walks that a diary allows for are
 // those between the real streets.
 pub spec fn State.has_slots_on_streets(self) -> Bool {
@@ -88,7 +102,29 @@ pub spec fn State.has_slots_on_streets(self) -> Bool {
   }
 }
 
-pub proof fn new_state_is_valid() { claim State {}.has_slots_on_streets() }
+pub spec fn State.has_regular_slots(self) -> Bool {
+  every person: Text {
+    every slot in @diary(person).slots { is_regular(slot.booked.time) }
+  }
+}
+
+// No two students are sent to one street for times that overlap at all.
+spec fn State.keeps_students_apart(self) -> Bool {
+  every one: Text {
+    every other: Text {
+      one == other or every a in @diary(one).slots {
+        every b in @diary(other).slots {
+          a.street != b.street or not a.booked.time.overlaps(b.booked.time)
+        }
+      }
+    }
+  }
+}
+
+pub proof fn new_state_is_valid() {
+  claim State {}.has_slots_on_streets()
+  claim State {}.has_regular_slots() and State {}.keeps_students_apart()
+}
 
 // Frees a leaver's slots and hours, so that nobody is sent to partner them. Their counts stay.
 pub fn State.release(edit self, person: Str) {
@@ -122,6 +158,13 @@ pub State is saved_state.Stored {
     })
 
     tx.guard_rule("a slot is where its street is", slots_match_streets)
+
+    // The index `booking` compares only starts, so it would miss slots that partly overlap.
+    slots_are_regular = all_diaries.all_changes(before.diaries, (person, _, _) => {
+      after.diary(person).slots.all(slot => is_regular(slot.booked.time))
+    })
+
+    tx.guard_rule("a slot lasts ten minutes from a quarter hour", slots_are_regular)
 
     booked_streets_stay = streets.all_changes(before.streets, (id, _, _) => not after.is_booked(id))
     tx.guard_rule("a street that has slots doesn't change", booked_streets_stay)
@@ -178,6 +221,10 @@ pub State is saved_state.Stored {
     if not tx.skips_proof {
       proved require if before.has_slots_on_streets() {
         after.has_slots_on_streets() and slots_match_streets and booked_streets_stay
+      }
+
+      proved require if before.has_regular_slots() and before.keeps_students_apart() {
+        after.has_regular_slots() and after.keeps_students_apart() and slots_are_regular
       }
     }
   }

@@ -1,6 +1,8 @@
 // These tests break each rule in `State.rules` on purpose. The routes never do, so nothing else
 // would notice if a rule were weakened or removed.
 
+import ./spans
+
 fn add_street(edit state: State, id: Str) {
   state.streets.put(id, Street { name: "Street {id}", latitude: 0.0, longitude: 0.0 })
 }
@@ -127,4 +129,16 @@ test "a report can't overwrite another count" {
   })
 
   expect is_saved != overwrites
+}
+
+test "a slot lasts ten minutes from a quarter hour" {
+  (start, length) = each((15m, 10m), (16m, 10m), (15m, 20m), (15m, 9m))
+  time = spans.Span { start: Moment.epoch() + start, end: Moment.epoch() + start + length }
+  is_saved = is_allowed("bo", state => {
+    var diary = Diary()
+    expect diary.book("a", "high", walking.Visit { place: walking.place_at(0.0, 0.0), time })
+    state.diaries.put("bo", diary)
+  })
+
+  expect is_saved == (start == 15m and length == 10m)
 }
