@@ -38,6 +38,11 @@ pub fn Network.new(street_count: Size, take observations: List<Observation>) -> 
   Network { observations, links, group_of }
 }
 
+pub proof fn links_share_groups(network: Network, a: Observation, b: Observation) {
+  require network.observations.has(a), network.observations.has(b), are_simultaneous(a, b)
+  claim network.group_of[a.street] == network.group_of[b.street]
+}
+
 pub fn Network.connects(self, a: Size, b: Size) -> Bool {
   require a < @group_of.size, b < @group_of.size
   claim if result { is_chained(@observations, a, b) }
@@ -56,7 +61,7 @@ pub fn shared_time(a: Count, b: Count) -> Duration {
 }
 
 // Each of the counts lasted until at least a minute after the other began.
-spec fn are_simultaneous(a: Observation, b: Observation) -> Bool {
+pub spec fn are_simultaneous(a: Observation, b: Observation) -> Bool {
   a.count.time.end.micros() - b.count.time.start.micros() >= 60_000_000
     and b.count.time.end.micros() - a.count.time.start.micros() >= 60_000_000
 }
@@ -64,12 +69,12 @@ spec fn are_simultaneous(a: Observation, b: Observation) -> Bool {
 // A chain connects two streets when there's no way to part them without also parting two streets
 // that were counted together.
 pub spec fn is_chained(observations: [Observation], a: Int, b: Int) -> Bool {
-  every side: Set<Int> {
+  every side: List<Int> {
     if parts_no_counts(side, observations) { side.has(a) == side.has(b) }
   }
 }
 
-spec fn parts_no_counts(side: Set<Int>, observations: [Observation]) -> Bool {
+pub spec fn parts_no_counts(side: [Int], observations: [Observation]) -> Bool {
   every a in observations {
     every b in observations {
       if are_simultaneous(a, b) { side.has(a.street) == side.has(b.street) }

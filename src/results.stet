@@ -3,9 +3,10 @@ import error
 import json { Json }
 import server/http { Request, Response, Staff }
 import server/verbs { Verbs }
+import ./chains { are_connected, groups_are_chains }
 import ./disagreements
 import ./fits { Fit, Ratio }
-import ./state { database }
+import ./state { database, State }
 import ./surveys { Survey }
 
 pub fn add_routes(edit router: http.Router<Text>) {
@@ -52,15 +53,24 @@ data Pair is http.Query { street: Text, against: Text }
 data Comparison is Json { ratio: Ratio }
 
 fn compare(_: Staff<Text>, request: Request, pair: Pair) -> Comparison {
-  database.read(request, state => {
-    survey = Survey.of(state)
-    street = error.found(survey.street_ids.find(pair.street))
-    against = error.found(survey.street_ids.find(pair.against))
-    ratio = Fit(survey.network()).compare(street, against)
-      else fail error.conflict("No chain of simultaneous counts connects them.", code: "not_linked")
+  database.read(request, state => comparison_of(state, pair))
+}
 
-    Comparison { ratio }
-  })
+fn comparison_of(state: State, pair: Pair) -> Comparison {
+  claim succeeds
+    == (state.streets.has(pair.street)
+      and state.streets.has(pair.against)
+      and are_connected(state, pair.street, pair.against))
+
+  survey = Survey.of(state)
+  street = error.found(survey.street_ids.find(pair.street))
+  against = error.found(survey.street_ids.find(pair.against))
+  fit = Fit(survey.network())
+  proof groups_are_chains(state, survey, fit.network, street, against)
+  ratio = fit.compare(street, against)
+    else fail error.conflict("No chain of simultaneous counts connects them.", code: "not_linked")
+
+  Comparison { ratio }
 }
 
 data SuspectView is Json {

@@ -73,6 +73,9 @@ pub const database = saved_state.Database<State>.new()
 // Someone who has never claimed a slot has no row.
 pub fn State.diary(self, person: Str) -> Diary { @diaries.get(person) else Diary() }
 
+// Everyone's slots.
+pub spec fn State.slots(self) -> [Slot] { @diaries.entries().flat_map(((_, diary)) => diary.slots) }
+
 pub fn State.street_name(self, id: Str) -> Text {
   (@streets.get(id) else panic("a slot's street is never removed")).name
 }
