@@ -25,6 +25,12 @@ pub spec fn are_connected(state: State, a: Str, b: Str) -> Bool {
   }
 }
 
+pub spec fn is_linked(state: State, street: Str) -> Bool {
+  any (other, _) in state.streets.entries() {
+    other != street and are_connected(state, street, other)
+  }
+}
+
 spec fn parts_no_slots(side: [Text], state: State) -> Bool {
   every a in state.slots() {
     every b in state.slots() {

@@ -50,6 +50,59 @@ pub fn Network.connects(self, a: Size, b: Size) -> Bool {
   @group_of[a] == @group_of[b]
 }
 
+pub spec fn Network.is_linked(self, street: Int) -> Bool {
+  any other, group in @group_of { other != street and @group_of.get(street) == group }
+}
+
+// Returns the streets of each group, with the largest group first, and then those that are alone.
+pub fn Network.partition(self) -> (List<List<Size>>, List<Size>) {
+  claim are_apart(result.0, @group_of)
+  claim every street in result.1 { street < @group_of.size }
+  claim every street in 0..@group_of.size {
+    @is_linked(street) == result.0.any(group => group.has(street))
+      and @is_linked(street) != result.1.has(street)
+  }
+
+  groups = @groups()
+  linked = groups.filter(group => group.size > 1)
+  alone = groups.filter(group => group.size == 1).map(group => group[0])
+  prove every group in groups {
+    every street in group { @is_linked(street) == (group.size > 1) }
+  }
+
+  prove are_apart(linked, @group_of)
+  (linked.sorted_by(group => -group.size), alone)
+}
+
+// Two streets are in the same list exactly when they're in the same group.
+spec fn are_apart(groups: [List<Size>], group_of: [Size]) -> Bool {
+  every group in groups {
+    every street in group { street < group_of.size }
+  }
+    and every i, group in groups {
+      every j, other in groups {
+        every a in group {
+          every b in other { (i == j) == (group_of[a] == group_of[b]) }
+        }
+      }
+    }
+}
+
+fn Network.groups(self) -> List<List<Size>> {
+  claim are_apart(result, @group_of)
+  claim every street in 0..@group_of.size { result.any(group => group.has(street)) }
+  claim every group in result {
+    every i in 1..group.size { group[i - 1] < group[i] }
+  }
+
+  streets = List<Size>.filled_by(@group_of.size, street => street)
+  streets.group_by(street => @group_of[street]).values()
+}
+
+pub fn Network.counts_of(self, street: Size) -> Size {
+  @observations.count(each => each.street == street)
+}
+
 // For each street, how many streets its group has.
 pub fn Network.group_sizes(self) -> List<Size> {
   @group_of.map(group => @group_of.count(other => other == group))

@@ -3,7 +3,7 @@ import error
 import json { Json }
 import server/http { Request, Response, Staff }
 import server/verbs { Verbs }
-import ./chains { are_connected, groups_are_chains }
+import ./chains { are_connected, groups_are_chains, is_linked }
 import ./disagreements
 import ./fits { Fit, Ratio }
 import ./state { database, State }
@@ -23,30 +23,83 @@ data Unlinked is Json { street: Text, street_name: Text, counts: Int }
 data Estimates is Json { groups: List<Group>, unlinked: List<Unlinked> }
 
 fn list_estimates(_: Staff<Text>, request: Request) -> Estimates {
-  database.read(request, state => estimates_of(Survey.of(state)))
+  database.read(request, state => estimates_of(state))
 }
 
 // The largest group comes first, and the busiest street in each. A street that's alone gets no
 // figure at all, which someone might compare with another's.
-fn estimates_of(survey: Survey) -> Estimates {
-  fit = Fit(survey.network())
-  var groups = Map<Size, List<Estimate>>(), unlinked = List<Unlinked>()
-  for at, group_size in fit.network.group_sizes() {
-    (street, street_name) = (survey.street_ids[at], survey.streets[at].name)
-    counts = fit.network.observations.count(each => each.street == at)
-    if group_size == 1 {
-      unlinked.push(Unlinked { street, street_name, counts })
-    } else {
-      estimate = Estimate { street, street_name, counts, traffic: fit.relative_traffic(at) }
-      groups.get_or_insert(fit.network.group_of[at], []).push(estimate)
+fn estimates_of(state: State) -> Estimates {
+  // Two streets are in one group exactly when a chain connects them.
+  claim every i, group in result.groups {
+    every j, other in result.groups {
+      every a in group.streets {
+        every b in other.streets { (i == j) == are_connected(state, a.street, b.street) }
+      }
     }
   }
 
-  largest_first = groups.values().sorted_by(group => -group.size)
-  Estimates {
-    groups: largest_first.map(group => Group { streets: group.sorted_by(it => -it.traffic.value) }),
-    unlinked,
+  // A street gets a figure exactly when a chain connects it with another.
+  claim every (id, _) in state.streets.entries() {
+    is_linked(state, id) == result.groups.any(group => group.has(id))
+      and is_linked(state, id) != result.unlinked.any(each => each.street == id)
   }
+
+  survey = Survey.of(state)
+  fit = Fit(survey.network())
+  spec ids = survey.street_ids
+  spec group_of = fit.network.group_of
+  prove every a in 0..ids.size {
+    every b in 0..ids.size {
+      (group_of[a] == group_of[b]) == are_connected(state, ids[a], ids[b])
+    }
+  } by {
+    groups_are_chains(state, survey, fit.network, a, b)
+  }
+
+  (linked, alone) = fit.network.partition()
+  groups = linked.map(group => group_view(survey, fit, group))
+  unlinked = alone.map(at => Unlinked {
+    street: survey.street_ids[at],
+    street_name: survey.streets[at].name,
+    counts: fit.network.counts_of(at),
+  })
+
+  prove every i in 0..ids.size {
+    every j in 0..ids.size { i == j or ids[i] != ids[j] }
+  }
+
+  prove every at in 0..ids.size { is_linked(state, ids[at]) == fit.network.is_linked(at) }
+  prove every i in 0..groups.size { groups[i].lists(linked[i], ids) }
+  prove every at in 0..ids.size {
+    groups.any(group => group.has(ids[at])) == linked.any(group => group.has(at))
+  }
+
+  prove every at in 0..ids.size {
+    unlinked.any(each => each.street == ids[at]) == alone.has(at)
+  }
+
+  Estimates { groups, unlinked }
+}
+
+spec fn Group.has(self, id: Str) -> Bool { @streets.any(each => each.street == id) }
+
+spec fn Group.lists(self, streets: [Size], ids: [Text]) -> Bool {
+  every each in @streets {
+    any at in streets { ids.get(at) == each.street }
+  } and every at in streets { ids.get(at) is some(id) and @has(id) }
+}
+
+fn group_view(survey: Survey, fit: Fit, group: [Size]) -> Group {
+  claim result.lists(group, survey.street_ids)
+
+  streets = group.map(at => Estimate {
+    street: survey.street_ids[at],
+    street_name: survey.streets[at].name,
+    counts: fit.network.counts_of(at),
+    traffic: fit.relative_traffic(at),
+  })
+
+  Group { streets: streets.sorted_by(it => -it.traffic.value) }
 }
 
 data Pair is http.Query { street: Text, against: Text }
@@ -88,10 +141,15 @@ data DisagreementView is Json { suspects: List<SuspectView> }
 data DisagreementList is Json { disagreements: List<DisagreementView>, has_more: Bool }
 
 fn list_disagreements(_: Staff<Text>, request: Request) -> DisagreementList {
-  database.read(request, state => disagreements_of(Survey.of(state)))
+  database.read(request, state => disagreements_of(state))
 }
 
-fn disagreements_of(survey: Survey) -> DisagreementList {
+fn disagreements_of(state: State) -> DisagreementList {
+  claim every disagreement in result.disagreements {
+    every suspect in disagreement.suspects { is_count_in_use(state, suspect) }
+  }
+
+  survey = Survey.of(state)
   counted = survey.counted()
   findings = disagreements.find(Fit(survey.network()))
   views = findings.disagreements.map(disagreement => {
@@ -113,6 +171,17 @@ fn disagreements_of(survey: Survey) -> DisagreementList {
   })
 
   DisagreementList { disagreements: views, has_more: findings.has_more }
+}
+
+// It's one of that person's counts, as they reported it, and hasn't been set aside.
+spec fn is_count_in_use(state: State, suspect: SuspectView) -> Bool {
+  state.set_aside.row(suspect.slot) is none and any slot in state.diary(suspect.person).slots {
+    slot.id == suspect.slot
+      and slot.street == suspect.street
+      and slot.count is some(count)
+      and count.time.start == suspect.start
+      and count.pedestrians == suspect.pedestrians
+  }
 }
 
 // A count that's set aside stays in its diary, but links with nothing.
