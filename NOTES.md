@@ -7,6 +7,7 @@ SPEC.md is a brief, so these are decisions that the owner may want to change.
 - **How much overlap is "simultaneous"?** At least one minute. Less than that is within the error of two students' watches.
 - **How long is a walk?** The service has no map. It allows 0.9 m/s along the straight line, which is 4.5 km/h on a route 40% longer. That's too little across a river with few bridges.
 - **Is a count that disagrees left out of the estimates?** Only when the tutor sets it aside, since the data often can't say which of several counts is the wrong one.
+- **How much may the queue give away?** It has to know where and when the others counted, so rule 5 lets a student learn that. It doesn't use their numbers, so it can't tell that a link between two quiet streets is weaker than one between two busy ones.
 - **How many studios?** One studio, with one survey, for each server.
 
 ## What must always hold
@@ -14,13 +15,19 @@ SPEC.md is a brief, so these are decisions that the owner may want to change.
 2. A count made late links only with those it really overlapped.
 3. Nobody is given slots without enough time to walk between them.
 4. Nobody is credited with two counts at the same time, and no two students are sent to the same street at the same time.
-5. Only I can report my counts, and only I and the tutor can see them. Only the tutor sees the results.
+5. Only I can report my counts, and only I and the tutor can see them. Only the tutor sees the results. From the queue, a claim or a refusal, a student may learn just this of the others:
+   - which streets are booked at which times, and whether each of those slots has a count
+   - whether that count is set aside, and if not, when it really started and ended, and so which streets are linked
+   - how many others are free at each quarter hour to come.
+
+   They never learn how many pedestrians another counted, or whose a slot, a count or a free hour is, though they may guess that from the times.
 6. A count that the service has accepted is never lost. It stays with its slot and street, and only a correction of that same count replaces it.
 
 ## Other rules
 - A slot lasts ten minutes and starts on a quarter hour. A student who names a time needn't have given it as a free hour, and needn't have a partner.
 - When the service chooses the time, it gives at least 15 minutes' notice.
 - The queue puts joining a round to link two groups first, then joining one to check a link, then opening a round. A round with a lone counter is joined before a fuller one.
+- The queue judges a link by how many counts make it, and the minutes that they shared.
 - The queue assumes that claimed slots will be counted as booked. One with no count an hour after its end is planned again, but can still be reported or canceled.
 - A new slot has to be within walking time of the student's other slots, and of when they really counted. A late count doesn't cancel a slot that they already hold.
 - A count is accepted however early or late it was made, if it has ended (give or take a minute) and overlaps none of that student's others.

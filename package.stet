@@ -7,3 +7,5 @@ limits src/main.stet
   // `including` lets an operator link a subfolder to another disk, which they name in MORE_DATA.
   may edit ($DATA or data) including $MORE_DATA
   nobody may use saved_state.Tx.skip_proof
+  // These read everyone's counts. The results are the tutor's, and a board leaves the numbers out.
+  only src/results, src/boards, src/chains may use src/surveys.stet

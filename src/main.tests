@@ -5,6 +5,7 @@ import tasks
 import server/access_test { Customer }
 import server/request_search
 import server/scenarios { Reply, TestClient, anonymous, as_user, day, kill, move_clock, start }
+import server/two_worlds
 
 with scenarios
 
@@ -396,7 +397,7 @@ fn set_up_student(name: Str) -> Customer {
 }
 
 // This tries every route, including any that's added later. The students share the streets, and
-// each one's queue depends on when the others are free.
+// each one's queue depends on the others' times. The `two_worlds` tests below cover the queue.
 test "no route shows or changes another student's rows, or the tutor's" {
   set_time_limit(5m)
   access_test.run(with_streets, set_up_student, [
@@ -423,5 +424,89 @@ test "a slot can't run past the end of the calendar" {
 
     expect tutor.get("/queue").status() == 200
     expect replies.map(reply => reply.status()) == [400, 201]
+  })
+}
+
+// High Street is to be linked once with each of three streets, and Cy is free to check one link.
+// Returns Ann, Bo, Cy, and Bo's slot in the last of those streets, which isn't reported.
+fn link_high_street() -> (TestClient, TestClient, TestClient, Text) {
+  tutor = log_in("tutor")
+  streets = ["High", "Low", "Mews", "Quay"].map(name => add_street(tutor, name))
+  (ann, bo, cy) = (enroll(tutor, "ann"), enroll(tutor, "bo"), enroll(tutor, "cy"))
+  var last = ""
+  for i in 1..4 {
+    _ = report(ann, claim_at(ann, streets[0], "1{i}:00").text_at("id"), "0{i}:00", "0{i}:10", 100)
+    last = claim_at(bo, streets[i], "1{i}:00").text_at("id")
+    if i < 3 { _ = report(bo, last, "0{i}:00", "0{i}:10", 100) }
+  }
+
+  _ = claim_at(ann, streets[0], "15:00")
+  _ = set_free(cy, "15:00", "17:00")
+  (ann, bo, cy, last)
+}
+
+// A low count makes a less certain link, which once drew the queue to its street.
+test "no student can tell how many pedestrians another counted" {
+  set_time_limit(5m)
+  two_worlds.run(with_server, worlds => {
+    (ann, bo, cy, slot) = link_high_street()
+    _ = worlds.secretly_either(
+      owner: bo,
+      outsiders: [ann, cy, anonymous()],
+      () => report(bo, slot, "03:00", "03:10", 10),
+      () => report(bo, slot, "03:00", "03:10", 500),
+    )
+
+    expect cy.get("/queue").text_at("offers.0.purpose") == "checks_weak_link"
+    claim_and_pry(cy, slot)
+  })
+}
+
+// `two_worlds` compares these replies too, and can't make up these requests by itself.
+fn claim_and_pry(student: TestClient, others_slot: Str) {
+  expect student.delete("/slots/{others_slot}").status() == 404
+  expect report(student, others_slot, "03:00", "03:10", 10).status() == 404
+  high = student.get("/streets").text_at("streets.0.id")
+  expect claim_at(student, high, "13:00").text_at("error") == "slot_taken"
+  expect student.get("/queue?start={today("13:00")}").status() == 200
+  expect student.delete("/slots/{student.post("/slots", `{}`).text_at("id")}").status() == 204
+}
+
+fn count_and_give_hours(student: TestClient) -> Reply {
+  low = student.get("/streets").text_at("streets.1.id")
+  _ = set_free(student, "16:00", "17:00")
+  _ = claim_at(student, low, "16:00")
+  report(student, claim_at(student, low, "17:00").text_at("id"), "04:00", "04:10", 60)
+}
+
+test "no student can tell whose a slot, a count or a free hour is" {
+  set_time_limit(5m)
+  two_worlds.run(with_server, worlds => {
+    (ann, bo, cy, slot) = link_high_street()
+    _ = worlds.secretly_either(
+      owner: bo,
+      outsiders: [cy, anonymous()],
+      () => count_and_give_hours(bo),
+      () => count_and_give_hours(ann),
+    )
+
+    expect cy.get("/queue?start={today("16:00")}").int_at("offers.0.others_free") == 1
+    claim_and_pry(cy, slot)
+  })
+}
+
+test "no student can tell anything of a count that's set aside, except that it is" {
+  set_time_limit(5m)
+  two_worlds.run(with_server, worlds => {
+    (ann, bo, cy, slot) = link_high_street()
+    _ = worlds.secretly_either(
+      owner: bo,
+      outsiders: [ann, cy],
+      () => report(bo, slot, "03:00", "03:10", 10),
+      () => report(bo, slot, "05:00", "05:30", 500),
+    )
+
+    expect log_in("tutor").put("/set-aside/{slot}", "").status() == 204
+    claim_and_pry(cy, slot)
   })
 }

@@ -3,16 +3,17 @@
 // The slots that start together are a *round*. The planner assumes that the slots already claimed
 // will be counted as booked, so that it doesn't send two students to close the same gap.
 import json { Json }
+import ./boards { Board, Booking }
 import ./diaries { Count, Diary, slot_at }
 import ./fits { Fit }
 import ./links { Network, Observation }
-import ./surveys { Entry, Survey }
 import ./walking { Place, Visit }
 
 // A slot that has no count this long after it ended is taken to have been missed.
 const report_grace = 1h
 
-// What a count that's still to come is expected to see.
+// What every count is taken to see. The real numbers would say more of how weak a link is, but a
+// student could then work them out from the queue.
 const typical_pedestrians = 100
 
 // In order, from the most useful.
@@ -47,30 +48,32 @@ pub type Planner {
   rounds: Map<Moment, Round>,
 }
 
-pub fn Planner.new(survey: Survey, now: Moment) -> Planner {
+pub fn Planner.new(board: Board, now: Moment) -> Planner {
   var rounds = Map<Moment, Round>()
-  for entry in survey.entries {
-    edit round = rounds.get_or_insert(entry.slot.booked.time.start, Round {})
-    _ = round.taken.add(entry.street)
-    if entry.slot.count is none { round.partners.push(entry.street) }
+  for booking in board.bookings {
+    edit round = rounds.get_or_insert(booking.time.start, Round {})
+    _ = round.taken.add(booking.street)
+    if booking.progress is :not_counted { round.partners.push(booking.street) }
   }
 
-  observations = survey.entries.filter_map(entry => expected_from(entry, now))
-  network = Network(survey.streets.size, observations.sorted_by(each => each.count.time.start))
+  observations = board.bookings.filter_map(booking => expected_from(booking, now))
+  network = Network(board.streets.size, observations.sorted_by(each => each.count.time.start))
   Planner {
     group_sizes: network.group_sizes(),
     expected: Fit(network),
-    places: survey.streets.map(street => street.place()),
+    places: board.streets.map(street => street.place()),
     rounds,
   }
 }
 
-fn expected_from(entry: Entry, now: Moment) -> Observation? {
-  if entry.slot.count is not none { return entry.observation() }
+fn expected_from(booking: Booking, now: Moment) -> Observation? {
+  time = match booking.progress {
+    :counted(really) => really
+    :not_counted if now <= booking.time.end + report_grace => booking.time
+    :not_counted | :set_aside => return none
+  }
 
-  time = entry.slot.booked.time
-  if now > time.end + report_grace { return none }
-  Observation { street: entry.street, count: Count { time, pedestrians: typical_pedestrians } }
+  Observation { street: booking.street, count: Count { time, pedestrians: typical_pedestrians } }
 }
 
 // Returns the best offer for each opening that has one, with the most useful first. They're

@@ -3,12 +3,12 @@ import error
 import json { Json }
 import server/http { Request, Response, SignedIn }
 import server/verbs { Verbs }
+import ./boards { Board }
 import ./free_hours { FreeHours }
 import ./diaries { SlotStart }
 import ./planner { Offer, Opening, Planner, Purpose }
 import ./spans { Span }
 import ./state { database, State }
-import ./surveys { Survey }
 
 // The service doesn't know where a student is now, so it gives this much notice of a slot.
 const notice = 15m
@@ -66,15 +66,15 @@ fn show_queue(caller: SignedIn<Text>, request: Request, query: WishQuery) -> Que
 
 // The most useful comes first.
 pub fn best_offers(state: State, person: Str, wish: Wish, now: Moment) -> List<OfferView> {
-  survey = Survey.of(state)
+  board = Board.of(state)
   streets: List<Size> = match wish.street {
-    some(id) => [error.found(survey.street_ids.find(id))]
-    none => List.filled_by(survey.streets.size, street => street)
+    some(id) => [error.found(board.street_ids.find(id))]
+    none => List.filled_by(board.streets.size, street => street)
   }
 
-  plan = Planner(survey, now)
+  plan = Planner(board, now)
   offers = plan.offers(state.diary(person), openings(state, plan, person, wish.start, now), streets)
-  offers.first_items(queue_length).map(offer => view(survey, offer))
+  offers.first_items(queue_length).map(offer => view(board, offer))
 }
 
 // A student who names a time is free then. Otherwise it's the times in their free hours at which
@@ -109,10 +109,10 @@ pub fn check_still_to_come(start: Moment, now: Moment) {
   }
 }
 
-fn view(survey: Survey, offer: Offer) -> OfferView {
+fn view(board: Board, offer: Offer) -> OfferView {
   OfferView {
-    street: survey.street_ids[offer.street],
-    street_name: survey.streets[offer.street].name,
+    street: board.street_ids[offer.street],
+    street_name: board.streets[offer.street].name,
     start: offer.visit.time.start,
     end: offer.visit.time.end,
     purpose: offer.purpose,

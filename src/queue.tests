@@ -1,10 +1,11 @@
 // The studio of SPEC.md: fifty streets, and twelve students with scattered free hours, who take
 // whatever the queue puts first.
 import random
-import ./diaries { Count, slot_at }
+import ./diaries { Count, Diary, slot_at }
 import ./fits { Fit }
 import ./helpers { minute, sample, true_traffic }
 import ./state { Street }
+import ./surveys { Survey }
 import ./walking { Visit }
 
 // The streets are spread over a square kilometer. Each student is free for two hours on each of
@@ -84,4 +85,28 @@ test "twenty slots each count every street again, and put nine in ten ratios wit
   }
 
   expect close * 10 >= 9 * (50 * 49 / 2)
+}
+
+// The planner's own tests start from a board, so this one starts from the stored rows.
+test "the queue goes by when counts really ran, and leaves out those set aside" {
+  var state = State {}
+  street = Street { name: "Street", latitude: 0.0, longitude: 0.0 }
+  (lateness, is_set_aside) = each((0m, false), (15m, false), (0m, true))
+  for id in ["a", "b"] {
+    state.streets.insert(id, Street { ..street, name: id })
+    var diary = Diary()
+    expect diary.book(id, id, Visit { place: street.place(), time: slot_at(minute(-120)) })
+    start = minute(-120) + if id == "b" { lateness } else { 0m }
+    expect diary.report(0, Count { time: slot_at(start), pedestrians: 7 })
+    if id == "a" {
+      expect diary.book("next", id, Visit { place: street.place(), time: slot_at(minute(60)) })
+    }
+
+    state.diaries.put(id, diary)
+  }
+
+  if is_set_aside { state.set_aside.put("b", minute(0)) }
+  offers = best_offers(state, "c", Wish { street: none, start: minute(60) }, minute(0))
+  is_linked = lateness == 0m and not is_set_aside
+  expect offers[0].purpose == if is_linked { :checks_weak_link } else { :links_groups }
 }

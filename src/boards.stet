@@ -1,0 +1,31 @@
+// What a student may learn of everyone's fieldwork. The queue is worked out from this, so it has no
+// people, no slots' ids and no numbers of pedestrians.
+import ./spans { Span }
+import ./state { State, Street }
+import ./surveys { Entry, Survey }
+
+// How far a slot has got. A count is known only by when it really ran.
+pub type Progress = not_counted | counted(Span) | set_aside
+
+// A slot, with its street's position in the board's lists.
+pub data Booking { time: Span, street: Size, progress: Progress }
+
+pub data Board { street_ids: List<Text>, streets: List<Street>, bookings: List<Booking> }
+
+pub fn Board.of(state: State) -> Board {
+  Survey { street_ids, streets, entries } = Survey.of(state)
+
+  // The entries are in order of whose they are, which could show in how the planner breaks a tie.
+  bookings = entries.map(booking_of).sorted_by(booking => (booking.time.start, booking.street))
+  Board { street_ids, streets, bookings }
+}
+
+fn booking_of(entry: Entry) -> Booking {
+  progress: Progress = match entry.slot.count {
+    none => :not_counted
+    some(_) if entry.is_set_aside => :set_aside
+    some(count) => :counted(count.time)
+  }
+
+  Booking { time: entry.slot.booked.time, street: entry.street, progress }
+}
