@@ -12,7 +12,20 @@ pub data Booking { time: Span, street: Size, progress: Progress }
 
 pub data Board { street_ids: List<Text>, streets: List<Street>, bookings: List<Booking> }
 
+// Whether anyone has that street at that time.
+pub spec fn Board.is_taken(self, street: Int, start: Moment) -> Bool {
+  any booking in @bookings { booking.street == street and booking.time.start == start }
+}
+
 pub fn Board.of(state: State) -> Board {
+  claim result.street_ids == state.streets.entries().map(((id, _)) => id)
+  claim identical(result.streets, state.streets.entries().map(((_, street)) => street))
+  claim every street, id in result.street_ids {
+    every start: Moment {
+      result.is_taken(street, start) == state.has_booking(id, start)
+    }
+  }
+
   Survey { street_ids, streets, entries } = Survey.of(state)
 
   // The entries are in order of whose they are, which could show in how the planner breaks a tie.

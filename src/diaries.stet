@@ -10,7 +10,7 @@ pub const slot_length = 10m
 pub type SlotStart = Moment where can_start_slot(it), "must be on a quarter hour"
 
 // The very last quarter hour that a Moment can hold has no room for a whole slot.
-fn can_start_slot(start: Moment) -> Bool {
+pub fn can_start_slot(start: Moment) -> Bool {
   start.micros() % slot_step.micros() == 0 and (start + slot_length) - start == slot_length
 }
 

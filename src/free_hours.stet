@@ -1,5 +1,5 @@
 // When a student is free to count.
-import ./diaries { slot_length, slot_step }
+import ./diaries { can_start_slot, slot_length, slot_step }
 import ./spans { Span }
 
 // This bounds the planner's search.
@@ -24,6 +24,10 @@ pub fn FreeHours.from_spans(spans: [Span]) -> FreeHours? {
 
 // The starts of the slots that fit wholly inside the free hours, in order.
 pub fn FreeHours.starts_from(self, earliest: Moment) -> List<Moment> {
+  claim every start in result {
+    start >= earliest and can_start_slot(start) and @has_slot(start)
+  }
+
   var starts = List<Moment>()
   for span in @spans {
     var start = max(span.start, earliest).round_up(slot_step)
@@ -34,4 +38,8 @@ pub fn FreeHours.starts_from(self, earliest: Moment) -> List<Moment> {
   }
 
   starts
+}
+
+pub spec fn FreeHours.has_slot(self, start: Moment) -> Bool {
+  any span in @spans { span.start <= start and span.end - start >= 10m }
 }

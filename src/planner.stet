@@ -4,7 +4,7 @@
 // will be counted as booked, so that it doesn't send two students to close the same gap.
 import json { Json }
 import ./boards { Board, Booking }
-import ./diaries { Count, Diary, slot_at }
+import ./diaries { Count, Diary, SlotStart, slot_at }
 import ./fits { Fit }
 import ./links { Network, Observation }
 import ./walking { Place, Visit }
@@ -25,7 +25,7 @@ pub type Purpose =
 pub Purpose is Json
 
 // A time at which the student could count, and how many others are free then.
-pub data Opening { start: Moment, others_free: Size }
+pub data Opening { start: SlotStart, others_free: Size }
 
 pub data Offer {
   street: Size,
@@ -44,16 +44,17 @@ data Round {
 pub type Planner {
   expected: Fit,
   group_sizes: List<Size>,
-  places: List<Place>,
+  pub readonly places: List<Place>,
   rounds: Map<Moment, Round>,
 }
 
 pub fn Planner.new(board: Board, now: Moment) -> Planner {
-  var rounds = Map<Moment, Round>()
-  for booking in board.bookings {
-    edit round = rounds.get_or_insert(booking.time.start, Round {})
-    _ = round.taken.add(booking.street)
-    if booking.progress is :not_counted { round.partners.push(booking.street) }
+  claim result.places.size == board.streets.size
+  claim every at, street in board.streets { result.places[at] == street.place() }
+  claim every street: Size {
+    every start: Moment {
+      result.is_taken(street, start) == board.is_taken(street, start)
+    }
   }
 
   observations = board.bookings.filter_map(booking => expected_from(booking, now))
@@ -62,8 +63,34 @@ pub fn Planner.new(board: Board, now: Moment) -> Planner {
     group_sizes: network.group_sizes(),
     expected: Fit(network),
     places: board.streets.map(street => street.place()),
-    rounds,
+    rounds: rounds_of(board.bookings),
   }
+}
+
+fn rounds_of(bookings: [Booking]) -> Map<Moment, Round> {
+  claim every street: Size {
+    every start: Moment {
+      has_taken(result, street, start)
+        == bookings.any(booking => booking.street == street and booking.time.start == start)
+    }
+  }
+
+  var rounds = Map<Moment, Round>()
+  for booking in bookings {
+    edit round = rounds.get_or_insert(booking.time.start, Round {})
+    _ = round.taken.add(booking.street)
+    if booking.progress is :not_counted { round.partners.push(booking.street) }
+  }
+
+  rounds
+}
+
+spec fn has_taken(rounds: Map<Moment, Round>, street: Size, start: Moment) -> Bool {
+  rounds.get(start) is some(round) and round.taken.has(street)
+}
+
+pub spec fn Planner.is_taken(self, street: Size, start: Moment) -> Bool {
+  has_taken(@rounds, street, start)
 }
 
 fn expected_from(booking: Booking, now: Moment) -> Observation? {
@@ -79,11 +106,28 @@ fn expected_from(booking: Booking, now: Moment) -> Observation? {
 // Returns the best offer for each opening that has one, with the most useful first. They're
 // alternatives: claiming one changes the others.
 pub fn Planner.offers(self, diary: Diary, openings: [Opening], streets: [Size]) -> List<Offer> {
-  claim every offer in result { diary.has_room_for(offer.visit) }
-  claim every offer in result { streets.has(offer.street) }
+  claim every offer in result {
+    streets.has(offer.street)
+      and @places.get(offer.street) == offer.visit.place
+      and not @is_taken(offer.street, offer.visit.time.start)
+      and diary.has_room_for(offer.visit)
+      and any opening in openings { offer.visit.time == slot_at(opening.start) }
+  }
+
+  // An opening is left out only if each street is taken or out of reach.
+  claim every opening in openings {
+    result.any(offer => offer.visit.time.start == opening.start)
+      or every street in streets { not @is_open(diary, street, opening.start) }
+  }
 
   offers = openings.filter_map(opening => @best_offer(diary, opening, streets))
   offers.sorted_by(offer => (offer.rank(), offer.visit.time.start))
+}
+
+pub spec fn Planner.is_open(self, diary: Diary, street: Size, start: Moment) -> Bool {
+  not @is_taken(street, start)
+    and @places.get(street) is some(place)
+    and diary.has_room_for(Visit { place, time: slot_at(start) })
 }
 
 // Lower is better. A lone partner's count is wasted unless someone joins it, so that comes before
@@ -99,7 +143,13 @@ fn Offer.rank(self) -> (Int, Int, F64) {
 
 fn Planner.best_offer(self, diary: Diary, opening: Opening, streets: [Size]) -> Offer? {
   claim if result is some(offer) {
-    diary.has_room_for(offer.visit) and streets.has(offer.street)
+    streets.has(offer.street)
+      and @places.get(offer.street) == offer.visit.place
+      and offer.visit.time == slot_at(opening.start)
+      and not @is_taken(offer.street, opening.start)
+      and diary.has_room_for(offer.visit)
+  } else {
+    every street in streets { not @is_open(diary, street, opening.start) }
   }
 
   round = @rounds.get(opening.start) else Round {}

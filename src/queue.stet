@@ -5,10 +5,11 @@ import server/http { Request, Response, SignedIn }
 import server/verbs { Verbs }
 import ./boards { Board }
 import ./free_hours { FreeHours }
-import ./diaries { SlotStart }
+import ./diaries { SlotStart, can_start_slot, slot_at }
 import ./planner { Offer, Opening, Planner, Purpose }
 import ./spans { Span }
-import ./state { database, State }
+import ./state { database, State, Street }
+import ./walking { Visit }
 
 // The service doesn't know where a student is now, so it gives this much notice of a slot.
 const notice = 15m
@@ -66,6 +67,27 @@ fn show_queue(caller: SignedIn<Text>, request: Request, query: WishQuery) -> Que
 
 // The most useful comes first.
 pub fn best_offers(state: State, person: Str, wish: Wish, now: Moment) -> List<OfferView> {
+  claim if succeeds {
+    every offer in result { can_be_claimed(state, person, offer) }
+  }
+
+  // It's what they asked for. If they named no time, it's in their free hours, with notice.
+  claim if succeeds {
+    every offer in result {
+      offer.street == (wish.street else offer.street)
+        and suits(state, person, wish.start, now, offer.start)
+    }
+  }
+
+  // At a time that they name, there's an offer if a street that they'd take is free and in reach.
+  claim if wish.start is some(start) and start >= now {
+    every (id, street) in state.streets.entries() {
+      if id == (wish.street else id) and is_open(state, person, id, street, start) {
+        succeeds and not result.is_empty()
+      }
+    }
+  }
+
   board = Board.of(state)
   streets: List<Size> = match wish.street {
     some(id) => [error.found(board.street_ids.find(id))]
@@ -73,8 +95,48 @@ pub fn best_offers(state: State, person: Str, wish: Wish, now: Moment) -> List<O
   }
 
   plan = Planner(board, now)
-  offers = plan.offers(state.diary(person), openings(state, plan, person, wish.start, now), streets)
+  diary = state.diary(person)
+  times = openings(state, plan, person, wish.start, now)
+  offers = plan.offers(diary, times, streets)
+  prove every at, id in board.street_ids {
+    if id == (wish.street else id) { streets.has(at) }
+  }
+
+  prove if wish.start is some(start) {
+    every at, id in board.street_ids {
+      if is_open(state, person, id, board.streets[at], start) { plan.is_open(diary, at, start) }
+    }
+  }
+
+  prove if wish.start is some(start) {
+    times[0].start == start
+      and (not offers.is_empty() or every at in streets { not plan.is_open(diary, at, start) })
+  }
+
   offers.first_items(queue_length).map(offer => view(board, offer))
+}
+
+// It's a regular slot in a real street, which is open to the student.
+pub spec fn can_be_claimed(state: State, person: Str, offer: OfferView) -> Bool {
+  can_start_slot(offer.start)
+    and offer.end == offer.start + 10m
+    and state.streets.row(offer.street) is some(street)
+    and street.name == offer.street_name
+    and is_open(state, person, offer.street, street, offer.start)
+}
+
+// Nobody has that slot, and the student has time to walk to it and from it.
+spec fn is_open(state: State, person: Str, id: Str, street: Street, start: Moment) -> Bool {
+  not state.has_booking(id, start)
+    and state.diary(person).has_room_for(Visit { place: street.place(), time: slot_at(start) })
+}
+
+spec fn suits(state: State, person: Str, named: Moment?, now: Moment, start: Moment) -> Bool {
+  match named {
+    some(wanted) => start == wanted and start >= now
+    none =>
+      start >= now + 15m and state.free_hours.row(person) is some(hours) and hours.has_slot(start)
+  }
 }
 
 // A student who names a time is free then. Otherwise it's the times in their free hours at which
@@ -83,9 +145,15 @@ fn openings(
   state: State,
   plan: Planner,
   person: Str,
-  named: Moment?,
+  named: SlotStart?,
   now: Moment,
 ) -> List<Opening> {
+  claim if succeeds {
+    every opening in result { suits(state, person, named, now, opening.start) }
+  }
+
+  claim if named is some(start) and start >= now { succeeds and not result.is_empty() }
+
   var others_free = Map<Moment, Size>()
   for row in state.free_hours.all() {
     if row.key() == person { continue }

@@ -67,11 +67,28 @@ fn list_for_tutor(_: Staff<Text>, request: Request, person: Str) -> SlotList {
 // The choice is made inside the change, so students who claim at once see each other's slots.
 fn claim_slot(caller: SignedIn<Text>, request: Request, wish: Wish) -> Response {
   database.write(request, caller, (state, tx) => {
-    (street, start) = choose(state, tx.user_id, wish, tx.now)
     id = tx.new_id()
-    slot = book(edit state, tx.user_id, id, street, start)
+    slot = grant(edit state, tx.user_id, id, wish, tx.now)
     Created(view(state, slot)).respond()
   })
+}
+
+fn grant(edit state: State, person: Str, id: Str, wish: Wish, now: Moment) -> Slot {
+  claim if succeeds {
+    result.street == (wish.street else result.street)
+      and (wish.start is not some(start) or result.booked.time.start == start)
+      and result.booked.time.start >= now
+  }
+
+  // Whatever the queue puts first can be had.
+  claim if queue.best_offers(old state, person, wish, now) returns offers {
+    if offers.first() is some(best) {
+      succeeds and result.street == best.street and result.booked.time.start == best.start
+    }
+  }
+
+  (street, start) = choose(state, person, wish, now)
+  book(edit state, person, id, street, start)
 }
 
 fn choose(state: State, person: Str, wish: Wish, now: Moment) -> (Text, Moment) {

@@ -86,10 +86,16 @@ pub fn State.is_booked(self, street: Str) -> Bool {
   @diaries.count_by(it => it.street, street) > 0
 }
 
+pub spec fn State.has_booking(self, street: Str, start: Moment) -> Bool {
+  any slot in @slots() { slot.street == street and slot.booked.time.start == start }
+}
+
 pub fn State.is_taken(self, street: Str, start: Moment) -> Bool {
   claim result == any person: Text {
     @diary(person).slots.any(slot => slot.street == street and slot.booked.time.start == start)
   }
+
+  claim result == @has_booking(street, start)
 
   @diaries.count_by(it => it.booking, (street, start)) > 0
 }
