@@ -1,5 +1,6 @@
 // What a student may learn of everyone's fieldwork. The queue is worked out from this, so it has no
 // people, no slots' ids and no numbers of pedestrians.
+import ./diaries { Slot }
 import ./spans { Span }
 import ./state { State, Street }
 import ./surveys { Entry, Survey }
@@ -26,7 +27,14 @@ pub fn Board.of(state: State) -> Board {
     }
   }
 
+  claim is_permutation(result.bookings, placed_all(result.street_ids, sightings(state)))
+  claim is_in_order(result.bookings)
+  claim every slot in state.slots() { result.street_ids.has(slot.street) }
+
   Survey { street_ids, streets, entries } = Survey.of(state)
+  prove every i, id in street_ids { street_ids.find(id) == i }
+  prove every i, entry in entries { booking_of(entry) == placed(street_ids, sightings(state)[i]) }
+  prove identical(entries.map(booking_of), placed_all(street_ids, sightings(state)))
 
   // The entries are in order of whose they are, which could show in how the planner breaks a tie.
   bookings = entries.map(booking_of).sorted_by(booking => (booking.time.start, booking.street))
@@ -41,4 +49,86 @@ fn booking_of(entry: Entry) -> Booking {
   }
 
   Booking { time: entry.slot.booked.time, street: entry.street, progress }
+}
+
+// All that may be learned of one slot.
+pub data Sighting { street: Text, booked: Span, progress: Progress }
+
+pub spec fn sightings(state: State) -> [Sighting] {
+  state.slots().map(slot => sighting_of(state, slot))
+}
+
+spec fn sighting_of(state: State, slot: Slot) -> Sighting {
+  progress: Progress = if slot.count is some(count) {
+    if state.set_aside.row(slot.id) is none { :counted(count.time) } else { :set_aside }
+  } else {
+    :not_counted
+  }
+
+  Sighting { street: slot.street, booked: slot.booked.time, progress }
+}
+
+spec fn placed(ids: [Text], sighting: Sighting) -> Booking {
+  street = Size.of(ids.find(sighting.street) else 0) else 0
+  Booking { time: sighting.booked, street, progress: sighting.progress }
+}
+
+spec fn placed_all(ids: [Text], seen: [Sighting]) -> [Booking] {
+  seen.map(each => placed(ids, each))
+}
+
+spec fn is_before(a: Booking, b: Booking) -> Bool {
+  a.time.start < b.time.start or a.time.start == b.time.start and a.street < b.street
+}
+
+spec fn is_in_order(bookings: [Booking]) -> Bool {
+  every i in 1..bookings.size { not is_before(bookings[i], bookings[i - 1]) }
+}
+
+pub proof fn same_boards(a: State, b: State) {
+  require a.keeps_students_apart()
+  require identical(a.streets, b.streets), is_permutation(sightings(a), sightings(b))
+  claim if Board.of(a) returns first and Board.of(b) returns second { identical(first, second) }
+
+  if Board.of(a) returns first and Board.of(b) returns second {
+    ids = first.street_ids
+    permutation_map(sightings(a), sightings(b), each => placed(ids, each))
+    prove is_permutation(first.bookings, second.bookings)
+    has_no_ties(a, ids)
+    prove every x in first.bookings {
+      every y in first.bookings { is_before(x, y) or is_before(y, x) or x == y }
+    }
+
+    prove every x in second.bookings { first.bookings.has(x) }
+    prove every i in 1..second.bookings.size {
+      is_before(second.bookings[i - 1], second.bookings[i])
+        or second.bookings[i - 1] == second.bookings[i]
+    }
+
+    permutation_sorted(first.bookings, second.bookings, (x, y) => is_before(x, y))
+  }
+}
+
+proof fn has_no_ties(state: State, ids: [Text]) {
+  require state.keeps_students_apart(), every slot in state.slots() { ids.has(slot.street) }
+  require ids.size <= 1 << 48
+  claim every x in placed_all(ids, sightings(state)) {
+    every y in placed_all(ids, sightings(state)) { is_before(x, y) or is_before(y, x) or x == y }
+  }
+
+  prove every person: Text {
+    every x in state.diary(person).slots {
+      every y in state.diary(person).slots { x.booked.time.start != y.booked.time.start or x == y }
+    }
+  }
+
+  prove every x in state.slots() {
+    any person: Text { state.diary(person).slots.has(x) }
+  }
+
+  prove every x in state.slots() {
+    every y in state.slots() {
+      x.street != y.street or x.booked.time.start != y.booked.time.start or x == y
+    }
+  }
 }

@@ -10,6 +10,7 @@ import server/http
 import server/members
 import server/saved_state
 import ./accounts
+import ./privacy
 import ./queue
 import ./results
 import ./slots

@@ -2,6 +2,7 @@
 import error
 import json { Json }
 import server/http { Request, Response, SignedIn }
+import server/store
 import server/verbs { Verbs }
 import ./boards { Board }
 import ./free_hours { FreeHours }
@@ -15,6 +16,8 @@ import ./walking { Visit }
 const notice = 15m
 
 const queue_length = 20
+
+type AllHours = store.Table<Text, FreeHours>
 
 pub fn add_routes(edit router: http.Router<Text>) {
   router.read("GET /free-hours", show_free_hours)
@@ -75,7 +78,7 @@ pub fn best_offers(state: State, person: Str, wish: Wish, now: Moment) -> List<O
   claim if succeeds {
     every offer in result {
       offer.street == (wish.street else offer.street)
-        and suits(state, person, wish.start, now, offer.start)
+        and suits(state.free_hours, person, wish.start, now, offer.start)
     }
   }
 
@@ -96,7 +99,7 @@ pub fn best_offers(state: State, person: Str, wish: Wish, now: Moment) -> List<O
 
   plan = Planner(board, now)
   diary = state.diary(person)
-  times = openings(state, plan, person, wish.start, now)
+  times = openings(state.free_hours, plan, person, wish.start, now)
   offers = plan.offers(diary, times, streets)
   prove every at, id in board.street_ids {
     if id == (wish.street else id) { streets.has(at) }
@@ -131,31 +134,36 @@ spec fn is_open(state: State, person: Str, id: Str, street: Street, start: Momen
     and state.diary(person).has_room_for(Visit { place: street.place(), time: slot_at(start) })
 }
 
-spec fn suits(state: State, person: Str, named: Moment?, now: Moment, start: Moment) -> Bool {
+spec fn suits(
+  all_hours: AllHours,
+  person: Str,
+  named: Moment?,
+  now: Moment,
+  start: Moment,
+) -> Bool {
   match named {
     some(wanted) => start == wanted and start >= now
-    none =>
-      start >= now + 15m and state.free_hours.row(person) is some(hours) and hours.has_slot(start)
+    none => start >= now + 15m and all_hours.row(person) is some(hours) and hours.has_slot(start)
   }
 }
 
 // A student who names a time is free then. Otherwise it's the times in their free hours at which
 // they could have a partner, since a count made alone says nothing.
 fn openings(
-  state: State,
+  all_hours: AllHours,
   plan: Planner,
   person: Str,
   named: SlotStart?,
   now: Moment,
 ) -> List<Opening> {
   claim if succeeds {
-    every opening in result { suits(state, person, named, now, opening.start) }
+    every opening in result { suits(all_hours, person, named, now, opening.start) }
   }
 
   claim if named is some(start) and start >= now { succeeds and not result.is_empty() }
 
   var others_free = Map<Moment, Size>()
-  for row in state.free_hours.all() {
+  for row in all_hours.all() {
     if row.key() == person { continue }
     for start in row.value().starts_from(now) { others_free.get_or_insert(start, 0) += 1 }
   }
@@ -165,7 +173,7 @@ fn openings(
     return [Opening { start, others_free: others_free.get(start) else 0 }]
   }
 
-  hours = state.free_hours.get(person) else return []
+  hours = all_hours.get(person) else return []
   hours.starts_from(now + notice)
     .map(start => Opening { start, others_free: others_free.get(start) else 0 })
     .filter(opening => opening.others_free > 0 or plan.has_partners(opening.start))

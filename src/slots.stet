@@ -20,9 +20,9 @@ pub fn add_routes(edit router: http.Router<Text>) {
   router.read("GET /people/:person/slots", list_for_tutor)
 }
 
-data Report is Json { start: Moment, end: Moment, pedestrians: Pedestrians }
+pub data Report is Json { start: Moment, end: Moment, pedestrians: Pedestrians }
 
-data SlotView is Json {
+pub data SlotView is Json {
   id: Text,
   street: Text,
   street_name: Text,
@@ -32,9 +32,9 @@ data SlotView is Json {
   is_set_aside: Bool,
 }
 
-data SlotList is Json { slots: List<SlotView> }
+pub data SlotList is Json { slots: List<SlotView> }
 
-fn view(state: State, slot: Slot) -> SlotView {
+pub fn view(state: State, slot: Slot) -> SlotView {
   SlotView {
     id: slot.id,
     street: slot.street,
@@ -50,7 +50,7 @@ fn view(state: State, slot: Slot) -> SlotView {
   }
 }
 
-fn list(state: State, person: Str) -> SlotList {
+pub fn list(state: State, person: Str) -> SlotList {
   slots = state.diary(person).slots.map(slot => view(state, slot))
   SlotList { slots: slots.sorted_by(slot => slot.start) }
 }
@@ -73,7 +73,7 @@ fn claim_slot(caller: SignedIn<Text>, request: Request, wish: Wish) -> Response 
   })
 }
 
-fn grant(edit state: State, person: Str, id: Str, wish: Wish, now: Moment) -> Slot {
+pub fn grant(edit state: State, person: Str, id: Str, wish: Wish, now: Moment) -> Slot {
   claim if succeeds {
     result.street == (wish.street else result.street)
       and (wish.start is not some(start) or result.booked.time.start == start)
@@ -144,14 +144,18 @@ fn book(edit state: State, person: Str, id: Str, street: Str, start: SlotStart) 
 
 fn cancel(caller: SignedIn<Text>, request: Request, id: Str) -> Response {
   database.write(request, caller, (state, tx) => {
-    var diary = state.diary(tx.user_id)
-    if not diary.cancel(error.found(diary.find(id))) {
-      fail error.conflict("That slot has been counted.", code: "already_counted")
-    }
-
-    state.diaries.put(tx.user_id, diary)
+    give_up(edit state, tx.user_id, id)
     http.empty(204)
   })
+}
+
+pub fn give_up(edit state: State, person: Str, id: Str) {
+  var diary = state.diary(person)
+  if not diary.cancel(error.found(diary.find(id))) {
+    fail error.conflict("That slot has been counted.", code: "already_counted")
+  }
+
+  state.diaries.put(person, diary)
 }
 
 fn Report.to_count(self) -> Count {
@@ -176,7 +180,7 @@ fn report(caller: SignedIn<Text>, request: Request, id: Str, sent: Report) -> Re
   })
 }
 
-fn save_count(edit state: State, person: Str, id: Str, count: Count, now: Moment) -> Slot {
+pub fn save_count(edit state: State, person: Str, id: Str, count: Count, now: Moment) -> Slot {
   spec earlier = (old state).diary(person).slots
 
   // The count goes in the slot that was named, and nothing else changes in anyone's diary.

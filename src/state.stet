@@ -118,7 +118,7 @@ pub spec fn State.has_regular_slots(self) -> Bool {
 }
 
 // No two students are sent to one street for times that overlap at all.
-spec fn State.keeps_students_apart(self) -> Bool {
+pub spec fn State.keeps_students_apart(self) -> Bool {
   every one: Text {
     every other: Text {
       one == other or every a in @diary(one).slots {
