@@ -187,6 +187,66 @@ test "whatever fails, a count that was accepted is kept" {
   })
 }
 
+test "whatever fails, a correction leaves the old count or the new one, and no other changes" {
+  with_server(() => {
+    tutor = log_in("tutor")
+    (high, ann) = (add_street(tutor, "High"), enroll(tutor, "ann"))
+    slots = [10, 11].map(hour => claim_at(ann, high, "{hour}:00").text_at("id"))
+    for i, slot in slots { _ = report(ann, slot, "0{i}:00", "0{i}:10", 70) }
+    before = ann.get("/slots")
+    reply = simulate(() => report(ann, slots[1], "01:05", "01:15", 90))
+
+    saved = ann.get("/slots")
+    expect saved.json_at("slots.0") == before.json_at("slots.0")
+    if reply.end is :status(200) or saved.json_at("slots.1") != before.json_at("slots.1") {
+      expect saved.text_at("slots.1.count.start") == today("01:05")
+      expect saved.int_at("slots.1.count.pedestrians") == 90
+    }
+  })
+}
+
+test "a count is kept exactly if it was accepted, when it races a cancellation or a removal" {
+  is_removal = each(false, true)
+  with_server(() => {
+    tutor = log_in("tutor")
+    (high, ann) = (add_street(tutor, "High"), enroll(tutor, "ann"))
+    slot = claim_at(ann, high, "10:00").text_at("id")
+    person = "/people/{tutor.get("/people").text_at("people.1.id")}"
+    statuses = simulate(only: [], () => tasks.map_index(2, i => match i {
+      0 => report(ann, slot, "08:00", "08:10", 70).status()
+      else => if is_removal {
+        tutor.delete(person).status()
+      } else {
+        ann.delete("/slots/{slot}").status()
+      }
+    }))
+
+    left = tutor.get("{person}/slots")
+    if statuses[0] == 200 {
+      expect statuses[1] == if is_removal { 204 } else { 409 }
+      expect left.int_at("slots.0.count.pedestrians") == 70
+    } else {
+      expect statuses == [if is_removal { 401 } else { 404 }, 204]
+        and left.int_at("slots.size") == 0
+    }
+  })
+}
+
+test "a student who is removed as they claim is left with no slot" {
+  with_server(() => {
+    tutor = log_in("tutor")
+    (high, ann) = (add_street(tutor, "High"), enroll(tutor, "ann"))
+    person = "/people/{tutor.get("/people").text_at("people.1.id")}"
+    statuses = simulate(only: [], () => tasks.map_index(2, i => match i {
+      0 => tutor.delete(person).status()
+      else => claim_at(ann, high, "10:00").status()
+    }))
+
+    expect statuses == [204, 201] or statuses == [204, 401]
+    expect tutor.get("{person}/slots").int_at("slots.size") == 0
+  })
+}
+
 fn compare(tutor: TestClient, street: Str, against: Str) -> Reply {
   tutor.get("/comparison?street={street}&against={against}")
 }

@@ -10,6 +10,9 @@ import ./state { database, State }
 import ./surveys { Survey }
 
 pub fn add_routes(edit router: http.Router<Text>) {
+  // Only the tutor may call any of these.
+  claim before http.Router.adds(_, route, _) { route.entry is :staff }
+
   router.read("GET /estimates", list_estimates)
   router.read("GET /comparison", compare)
   router.read("GET /disagreements", list_disagreements)

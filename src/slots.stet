@@ -150,6 +150,19 @@ fn cancel(caller: SignedIn<Text>, request: Request, id: Str) -> Response {
 }
 
 pub fn give_up(edit state: State, person: Str, id: Str) {
+  spec earlier = (old state).diary(person).slots
+
+  // A slot with no count can always be canceled, and it's the only one that goes.
+  claim match earlier.find_where(slot => slot.id == id) {
+    some(at) if earlier[at].count is none => {
+      succeeds and state.diary(person).slots == earlier.without(at)
+    }
+    else => fails and state.diary(person).slots == earlier
+  }
+
+  claim state.diaries.differs_only_at(old state.diaries, person)
+  claim identical(state, State { ..old state, diaries: state.diaries })
+
   var diary = state.diary(person)
   if not diary.cancel(error.found(diary.find(id))) {
     fail error.conflict("That slot has been counted.", code: "already_counted")
