@@ -27,6 +27,7 @@ pub fn Board.of(state: State) -> Board {
     }
   }
 
+  // These are what `same_boards` needs.
   claim is_permutation(result.bookings, placed_all(result.street_ids, sightings(state)))
   claim is_in_order(result.bookings)
   claim every slot in state.slots() { result.street_ids.has(slot.street) }
@@ -85,6 +86,7 @@ spec fn is_in_order(bookings: [Booking]) -> Bool {
   every i in 1..bookings.size { not is_before(bookings[i], bookings[i - 1]) }
 }
 
+// The board shows nothing but the streets and the sightings, not even the order that those are in.
 pub proof fn same_boards(a: State, b: State) {
   require a.keeps_students_apart()
   require identical(a.streets, b.streets), is_permutation(sightings(a), sightings(b))
@@ -92,17 +94,12 @@ pub proof fn same_boards(a: State, b: State) {
 
   if Board.of(a) returns first and Board.of(b) returns second {
     ids = first.street_ids
-    permutation_map(sightings(a), sightings(b), each => placed(ids, each))
     prove is_permutation(first.bookings, second.bookings)
+
+    // The bookings are the same, and with no ties they have only one sorted order.
     has_no_ties(a, ids)
     prove every x in first.bookings {
       every y in first.bookings { is_before(x, y) or is_before(y, x) or x == y }
-    }
-
-    prove every x in second.bookings { first.bookings.has(x) }
-    prove every i in 1..second.bookings.size {
-      is_before(second.bookings[i - 1], second.bookings[i])
-        or second.bookings[i - 1] == second.bookings[i]
     }
 
     permutation_sorted(first.bookings, second.bookings, (x, y) => is_before(x, y))
@@ -116,19 +113,7 @@ proof fn has_no_ties(state: State, ids: [Text]) {
     every y in placed_all(ids, sightings(state)) { is_before(x, y) or is_before(y, x) or x == y }
   }
 
-  prove every person: Text {
-    every x in state.diary(person).slots {
-      every y in state.diary(person).slots { x.booked.time.start != y.booked.time.start or x == y }
-    }
-  }
-
   prove every x in state.slots() {
     any person: Text { state.diary(person).slots.has(x) }
-  }
-
-  prove every x in state.slots() {
-    every y in state.slots() {
-      x.street != y.street or x.booked.time.start != y.booked.time.start or x == y
-    }
   }
 }

@@ -25,6 +25,7 @@ pub spec fn are_connected(state: State, a: Str, b: Str) -> Bool {
   }
 }
 
+// Whether a chain connects it with any other street.
 pub spec fn is_linked(state: State, street: Str) -> Bool {
   any (other, _) in state.streets.entries() {
     other != street and are_connected(state, street, other)
@@ -48,13 +49,13 @@ pub proof fn groups_are_chains(state: State, survey: Survey, network: Network, a
 
   ids = survey.street_ids
   if network.group_of[a] == network.group_of[b] {
-    prove is_chained(network.observations, a, b)
     prove every side: List<Text> {
       if parts_no_slots(side, state) { side.has(ids[a]) == side.has(ids[b]) }
     } by {
       follows_chain(state, survey, network, side, a, b)
     }
   } else {
+    // The streets of a's group are a side that parts no counts, and b isn't on it.
     side = range_list(0, ids.size)
       .filter(at => network.group_of[at] == network.group_of[a])
       .map(at => ids[at])
@@ -69,8 +70,6 @@ pub proof fn groups_are_chains(state: State, survey: Survey, network: Network, a
     } by {
       shares_group(state, survey, network, x, y)
     }
-
-    prove parts_no_slots(side, state)
   }
 }
 
@@ -90,7 +89,6 @@ proof fn follows_chain(
   ids = survey.street_ids
   positions = range_list(0, ids.size).filter(at => side.has(ids[at]))
   prove every at in 0..ids.size { positions.has(at) == side.has(ids[at]) }
-  prove every entry in survey.entries { state.slots().has(entry.slot) }
   prove parts_no_counts(positions, network.observations)
 }
 

@@ -38,11 +38,6 @@ pub fn Network.new(street_count: Size, take observations: List<Observation>) -> 
   Network { observations, links, group_of }
 }
 
-pub proof fn links_share_groups(network: Network, a: Observation, b: Observation) {
-  require network.observations.has(a), network.observations.has(b), are_simultaneous(a, b)
-  claim network.group_of[a.street] == network.group_of[b.street]
-}
-
 pub fn Network.connects(self, a: Size, b: Size) -> Bool {
   require a < @group_of.size, b < @group_of.size
   claim if result { is_chained(@observations, a, b) }
@@ -50,6 +45,7 @@ pub fn Network.connects(self, a: Size, b: Size) -> Bool {
   @group_of[a] == @group_of[b]
 }
 
+// Whether its group has another street.
 pub spec fn Network.is_linked(self, street: Int) -> Bool {
   any other, group in @group_of { other != street and @group_of.get(street) == group }
 }

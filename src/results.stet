@@ -86,6 +86,7 @@ fn estimates_of(state: State) -> Estimates {
 
 spec fn Group.has(self, id: Str) -> Bool { @streets.any(each => each.street == id) }
 
+// It has the streets at these positions, and no others.
 spec fn Group.lists(self, streets: [Size], ids: [Text]) -> Bool {
   every each in @streets {
     any at in streets { ids.get(at) == each.street }

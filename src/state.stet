@@ -71,7 +71,16 @@ pub State is store.Tables
 pub const database = saved_state.Database<State>.new()
 
 // Someone who has never claimed a slot has no row.
-pub fn State.diary(self, person: Str) -> Diary { @diaries.get(person) else Diary() }
+pub fn State.diary(self, person: Str) -> Diary {
+  // The rules and the routes both call this, so only this claim would notice a mistake in it.
+  claim if @diaries.row(person) is some(stored) {
+    result == stored
+  } else {
+    result.slots.is_empty()
+  }
+
+  @diaries.get(person) else Diary()
+}
 
 // Everyone's slots.
 pub spec fn State.slots(self) -> [Slot] { @diaries.entries().flat_map(((_, diary)) => diary.slots) }

@@ -31,7 +31,6 @@ pub fn Survey.of(state: State) -> Survey {
   rows = state.diaries.all().to_list()
   for done, (person, diary) in rows {
     invariant entries.map(entry => entry.slot) == rows[..done].flat_map(((_, each)) => each.slots)
-    invariant every entry in entries { entry.describes(state, street_ids) }
 
     entries.append(diary.slots.map(slot => Entry {
       person,
