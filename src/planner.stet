@@ -153,11 +153,9 @@ fn Planner.best_offer(self, diary: Diary, opening: Opening, streets: [Size]) -> 
   }
 
   round = @rounds.get(opening.start) else Round {}
-  var best: Offer? = none
-  for street in streets {
-    if round.taken.has(street) { continue }
+  offers = streets.filter(street => not round.taken.has(street)).map(street => {
     (purpose, need) = @use_of(street, round.partners)
-    offer = Offer {
+    Offer {
       street,
       visit: Visit { place: @places[street], time: slot_at(opening.start) },
       purpose,
@@ -165,12 +163,10 @@ fn Planner.best_offer(self, diary: Diary, opening: Opening, streets: [Size]) -> 
       others_free: opening.others_free,
       need,
     }
+  })
 
-    is_better = best is not some(leader) or offer.rank() < leader.rank()
-    if is_better and diary.has_room_for(offer.visit) { best = offer }
-  }
-
-  best
+  // Testing the walks costs the most, so it's done from the best down, until one passes.
+  offers.sorted_by(offer => offer.rank()).first_where(offer => diary.has_room_for(offer.visit))
 }
 
 // Whether anyone else is already booked to count at that time.
