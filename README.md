@@ -62,12 +62,35 @@ Bodies are JSON, times are RFC 3339, and a street, a slot or a person is named b
 
 ## What's proved, and what's only tested
 
-Proved, for every input:
-- Two counts are linked exactly when they ran together for at least a minute. Gathering the stored counts for that, with their reported times and without those set aside, is only tested.
-- Two streets share a group, or get a ratio, only when a chain of such counts connects them, and linked counts always end up in one group. Writing the groups into a reply is only tested.
-- Any two of a student's slots leave time to walk between them, at 0.9 m/s along the straight line. A new slot also leaves time to walk to and from their real counts, and a diary refuses it for no other reason. The queue offers only such slots. Finding a street's place in meters, from its latitude and longitude, is only tested.
-- No two of a student's counts overlap.
+The numbers are those of the rules in NOTES.md.
 
-Checked on every change to the data, and tested: no two slots have the same street and time, a slot is where its street is, only its student reports a count, no count is removed, and only the tutor changes streets, invites or sets counts aside.
+**Comparing streets (1 and 2).** Proved, from the stored rows to the reply:
+- Two counts are linked exactly when their reported times share at least a minute, and neither is set aside.
+- A comparison is given exactly when a chain of such counts connects the two streets. The estimates put two streets in one group exactly then too, and a street that's connected with no other is listed as unlinked, with no figure.
+- Each suspect in a disagreement is a stored count that isn't set aside, with its real student, street, start and number.
 
-Only tested: the estimates, their intervals and the disagreements (against exact cases and a simulated town), how useful the queue's choices are (in a simulated studio of fifty streets and twelve students), who may see what, claims that race, and that accepted counts survive crashes and disk faults.
+The figures, their intervals, and which counts are blamed are only tested, against exact cases and a simulated town. So is that a count moves no ratio outside its own group.
+
+**Slots (3 and 4).** Proved:
+- Any two of a student's slots leave time to walk between their streets, at 0.9 m/s along the straight line. A new slot also leaves time to walk to and from their real counts. Finding a street's place in meters, from its latitude and longitude, is only tested.
+- Every slot lasts ten minutes from a quarter hour, and no two students have one street at times that overlap. No two of a student's counts overlap.
+- Each offer in the queue is for a real street that nobody has then, and that the student can walk to and from. It has the street or the time that they named, and if they named no time, it's in their stored free hours, with 15 minutes' notice.
+- If they name a time that's still to come, there's an offer whenever a street that they'd take is free and in reach. A claim gets what the queue would put first at that moment.
+- A slot with no count can always be canceled, and no other goes with it.
+
+Which times are offered when the student names none, and how useful the choices are, is only tested, in a simulated studio of fifty streets and twelve students. So is joining up the free hours that a student sends.
+
+**Counts and other saved data (5 and 6).** Proved:
+- A report puts the times and the number that were sent in the slot that was named, and changes nothing else. A well-formed one is accepted exactly when the slot is the student's, and the count has ended (give or take a minute) and overlaps none of their others.
+- No route removes a count, moves it to another street or booking, or changes two of a student's counts at once.
+- Only a student changes their own slots, counts and free hours, though the tutor may release their uncounted slots and clear their hours. Only the tutor changes streets, invites or sets counts aside, and a street that has slots doesn't change.
+
+The last two of those are checked on every change as well, as are a slot's place and length, and that no two slots have the same street and start. The limits of 200 streets and 200 slots are checked on every change, and not proved. That accepted counts survive crashes, disk faults and races is only tested.
+
+**Who sees what (5).** Proved:
+- A student's queue, their list of slots, and the reply or refusal to a claim, a cancellation or a report depend on the others' slots only as rule 5 allows. Changing the others' numbers, whose each slot is, or the times of a count that's set aside makes no difference (src/privacy.stet).
+- The routes for estimates, comparisons, disagreements and setting aside need a staff caller.
+
+Only tested: that only the tutor is staff, who may call the other routes, that those give nothing away, and that the queue doesn't show whose the free hours are. Nothing checks what the time that a reply takes might show.
+
+**Where the proofs stop.** They cover the calls that return, and take the store and the sign-in on trust. What they say of replies is about the function that each handler calls. That the handler passes it the real caller and request, and sends its answer as JSON, is only tested. That slots are where their streets are, are regular and keep students apart is proved of a new server and of every change, and isn't checked for rows that an older version saved.
