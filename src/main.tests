@@ -381,6 +381,25 @@ test "the service chooses whichever of the street and the time is left out" {
   })
 }
 
+test "two students who take turns link three streets that are 400 meters apart" {
+  with_server(() => {
+    tutor = log_in("tutor")
+    for i in 0..3 { _ = add_street(tutor, "Street {i}", meters: 400 * i) }
+    students = ["ann", "bo"].map(name => enroll(tutor, name))
+    for student in students { _ = set_free(student, "12:00", "14:00") }
+
+    slots = List.filled_by(4, i => students[i % 2].post("/slots", `{}`))
+    move_clock(5h)
+    for i, slot in slots {
+      times = json.object().put("start", slot.text_at("start")).put("end", slot.text_at("end"))
+      count = times.put("pedestrians", 100).finish()
+      expect students[i % 2].put("/slots/{slot.text_at("id")}/count", count).status() == 200
+    }
+
+    expect tutor.get("/estimates").int_at("groups.0.streets.size") == 3
+  })
+}
+
 test "students who ask at once are given different streets in one round" {
   with_server(() => {
     tutor = log_in("tutor")
