@@ -8,12 +8,13 @@ import ./state { Street }
 import ./surveys { Survey }
 import ./walking { Visit }
 
-// The streets are spread over a square kilometer. Each student is free for two hours on each of
-// five days.
-fn new_studio(edit rng: random.Rng) -> State {
+// The streets are spread over a square that's `kilometers` wide. Each student is free for two hours
+// on each of five days.
+fn new_studio(edit rng: random.Rng, kilometers: F64 = 1.0) -> State {
   var state = State {}
   for i in 0..50 {
-    (latitude, longitude) = (52.0 + 0.009 * rng.float(), 4.0 + 0.015 * rng.float())
+    latitude = 52.0 + 0.009 * kilometers * rng.float()
+    longitude = 4.0 + 0.015 * kilometers * rng.float()
     state.streets.insert(i.zero_pad(2), Street { name: "Street {i}", latitude, longitude })
   }
 
@@ -31,9 +32,9 @@ fn new_studio(edit rng: random.Rng) -> State {
 }
 
 // Each student in turn claims a slot, that many times over.
-fn claim_in_turn(edit state: State, turns: Int) {
+fn claim_in_turn(edit state: State, turns: Int, students: Int = 12) {
   for turn in 0..turns {
-    for student in 0..12 {
+    for student in 0..students {
       offers = best_offers(state, "{student}", Wish { street: none, start: none }, minute(0))
       offer = offers.first() else panic("there's no slot for a student")
       place = error.found(state.streets.get(offer.street)).place()
@@ -62,11 +63,30 @@ fn count_all(edit state: State, edit rng: random.Rng) {
   }
 }
 
-test "seven slots each connect all fifty streets" {
-  var rng = random.new(u64(each(0..5))), state = new_studio(edit rng)
+test "seven slots each connect all fifty streets, in a small town or a large one" {
+  var rng = random.new(u64(each(0..5))), state = new_studio(edit rng, each(1.0, 3.0, 5.0))
   claim_in_turn(edit state, 7)
   count_all(edit state, edit rng)
   expect Survey.of(state).network().group_sizes()[0] == 50
+}
+
+// No plan could do better, since a round of two links only two groups. Each unit is about 20
+// meters.
+test "two students with time to spare link a new street in every round" (spots: List<(u8, u8)>) {
+  var state = State {}
+  for i, (north, east) in spots.first_items(12) {
+    (latitude, longitude) = (F64(north) / 5_500.0, F64(east) / 5_500.0)
+    state.streets.insert("{i}", Street { name: "Street {i}", latitude, longitude })
+  }
+
+  hours = FreeHours { spans: [Span { start: minute(60), end: minute(60) + 48h }] }
+  for student in 0..2 { state.free_hours.insert("{student}", hours) }
+
+  streets = state.streets.size()
+  claim_in_turn(edit state, streets - 1, students: 2)
+  var rng = random.new(0)
+  count_all(edit state, edit rng)
+  expect Survey.of(state).network().group_sizes().all(size => size == streets)
 }
 
 test "twenty slots each count every street again, and put nine in ten ratios within 60%" {
