@@ -99,6 +99,13 @@ pub fn Network.counts_of(self, street: Size) -> Size {
   @observations.count(each => each.street == street)
 }
 
+// The observation that started the closest to that time, or the earlier of two.
+pub fn Network.nearest_to(self, time: Moment) -> Observation? {
+  later = @observations.partition_point(each => each.count.time.start < time)
+  neighbors = @observations[max(later - 1, 0)..].first_items(2)
+  neighbors.min_by(each => (each.count.time.start - time).abs())
+}
+
 // For each street, how many streets its group has.
 pub fn Network.group_sizes(self) -> List<Size> {
   @group_of.map(group => @group_of.count(other => other == group))

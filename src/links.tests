@@ -1,4 +1,4 @@
-import ./helpers { network_of, seen }
+import ./helpers { minute, network_of, seen }
 
 test "a chain connects streets that were counted at different hours" {
   network = network_of(5, [seen(0, 0), seen(1, 0), seen(1, 360), seen(2, 360), seen(3, 720)])
@@ -22,6 +22,13 @@ test "a link takes a whole minute of overlap" {
 test "a long count links with each short one inside it" {
   network = network_of(3, [seen(0, 0, length: 1h), seen(1, 5, length: 1m), seen(2, 50)])
   expect network.links == [Link { a: 0, b: 1 }, Link { a: 0, b: 2 }]
+}
+
+test "the nearest count may be before or after" {
+  network = network_of(3, [seen(0, 0), seen(1, 60), seen(2, 90)])
+  (time, street) = each((-15, 0), (30, 0), (31, 1), (60, 1), (80, 2), (999, 2))
+  expect network.nearest_to(minute(time))?.street == street
+  expect network_of(3, []).nearest_to(minute(time)) is none
 }
 
 type StreetNumber = Int where 0 <= it < 6

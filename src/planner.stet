@@ -33,7 +33,8 @@ pub data Offer {
   purpose: Purpose,
   partners: Size,
   others_free: Size,
-  need: F64,  // The higher, the more use it is, among offers with the same purpose.
+  stays_in_group: Bool,  // Its street is already connected with the count that's nearest in time.
+  need: F64,             // The higher, the more use it is, among offers with the same purpose.
 }
 
 data Round {
@@ -131,14 +132,18 @@ pub spec fn Planner.is_open(self, diary: Diary, street: Size, start: Moment) -> 
 }
 
 // Lower is better. A lone partner's count is wasted unless someone joins it, so that comes before
-// the need. A new round goes where the most students could join it.
-fn Offer.rank(self) -> (Int, Int, F64) {
-  company = match @purpose {
-    :links_groups | :checks_weak_link => if @partners == 1 { 0 } else { 1 }
-    :opens_round => -@others_free
+// the need.
+//
+// Whoever joins a new round may come from the nearest one, with no time to walk anywhere else. So
+// it opens in another group if it can, which they link even by staying where they are. Then it goes
+// where the most students could join it.
+fn Offer.rank(self) -> (Int, Bool, Int, F64) {
+  (is_set_back, company) = match @purpose {
+    :links_groups | :checks_weak_link => (@partners > 1, 0)
+    :opens_round => (@stays_in_group, -@others_free)
   }
 
-  (Int(@purpose), company, -@need)
+  (Int(@purpose), is_set_back, company, -@need)
 }
 
 fn Planner.best_offer(self, diary: Diary, opening: Opening, streets: [Size]) -> Offer? {
@@ -153,6 +158,8 @@ fn Planner.best_offer(self, diary: Diary, opening: Opening, streets: [Size]) -> 
   }
 
   round = @rounds.get(opening.start) else Round {}
+  network = @expected.network
+  nearest = network.nearest_to(opening.start)
   offers = streets.filter(street => not round.taken.has(street)).map(street => {
     (purpose, need) = @use_of(street, round.partners)
     Offer {
@@ -161,6 +168,7 @@ fn Planner.best_offer(self, diary: Diary, opening: Opening, streets: [Size]) -> 
       purpose,
       partners: round.partners.size,
       others_free: opening.others_free,
+      stays_in_group: nearest is some(count) and network.connects(street, count.street),
       need,
     }
   })
@@ -177,8 +185,8 @@ pub fn Planner.has_partners(self, start: Moment) -> Bool {
 fn Planner.use_of(self, street: Size, partners: [Size]) -> (Purpose, F64) {
   group_size = @group_sizes[street]
   partner = partners.first() else {
-    // While there are streets to link, rounds open in the largest group. That keeps the chains
-    // short. After that, they open in the street that's least well known.
+    // While there are streets to link, a larger group is better, since that keeps the chains short.
+    // After that, rounds open in the street that's least well known.
     is_all_linked = group_size == @places.size
     variance = @expected.covariance.rows[street][street]
     return (:opens_round, if is_all_linked { variance } else { F64(group_size) })

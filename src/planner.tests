@@ -42,11 +42,20 @@ fn queue(
   offers.map(offer => (offer.purpose, offer.street, offer.visit.time.start.seconds() / 60))
 }
 
-test "a round opens in the largest group, when the most others are free" {
-  var board = town(4)
+test "a round opens in the largest group but the nearest count's, when the most others are free" {
+  var board = town(7)
   add_round(edit board, -60, [2, 3])
+  add_round(edit board, -30, [4, 5, 6])
   expect queue(board, [(30, 1), (60, 3)]) == [(:opens_round, 2, 60), (:opens_round, 2, 30)]
   expect queue(town(0), [(30, 1)]) == []
+}
+
+test "a round opens later, if that gives time to walk to another group" {
+  var board = town(8), diary = Diary()
+  add_round(edit board, -60, [4, 5, 6, 7])
+  add_round(edit board, 30, [0, 1, 2, 3])
+  expect diary.book("a", "0", visit(board, 0, 30))
+  expect queue(board, [(45, 2), (60, 1)], diary) == [(:opens_round, 4, 60), (:opens_round, 0, 45)]
 }
 
 test "joining a round comes first, and brings in the largest unconnected group" {

@@ -63,9 +63,10 @@ fn count_all(edit state: State, edit rng: random.Rng) {
   }
 }
 
-test "seven slots each connect all fifty streets, in a small town or a large one" {
-  var rng = random.new(u64(each(0..5))), state = new_studio(edit rng, each(1.0, 3.0, 5.0))
-  claim_in_turn(edit state, 7)
+test "seven slots each connect all fifty streets, or eight in a town that's 5 km wide" {
+  (kilometers, turns) = each((1.0, 7), (3.0, 7), (5.0, 8))
+  var rng = random.new(u64(each(0..5))), state = new_studio(edit rng, kilometers)
+  claim_in_turn(edit state, turns)
   count_all(edit state, edit rng)
   expect Survey.of(state).network().group_sizes()[0] == 50
 }
