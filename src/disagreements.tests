@@ -27,6 +27,13 @@ test "one bad count is listed, and its honest partners aren't" {
   expect is_near(suspect.factor, (F64(observations[4].count.pedestrians) + 0.5) / 100.5)
 }
 
+test "a count of 0 among counts of 30 is listed" {
+  var observations = rounds(4, 3)
+  for edit observation in observations { observation.count.pedestrians = 30 }
+  observations[4].count.pedestrians = each(1, 0)
+  expect suspects_in(observations) == [[4]]
+}
+
 test "when only two students counted, either may be wrong" {
   var observations = rounds(4, 2)
   observations[2].count.pedestrians = 1_000
