@@ -1,4 +1,4 @@
-import ./helpers { fieldwork, is_near, network_of, seen }
+import ./helpers { fieldwork, is_near, network_of, quiet_and_busy, seen }
 import ./links { Observation }
 
 // The suspects of each disagreement, by their positions among observations that are in order.
@@ -32,6 +32,27 @@ test "a count of 0 among counts of 30 is listed" {
   for edit observation in observations { observation.count.pedestrians = 30 }
   observations[4].count.pedestrians = each(1, 0)
   expect suspects_in(observations) == [[4]]
+}
+
+// Whether that count is a suspect, among rounds in which every other count saw `usual`.
+fn is_listed(pedestrians: Int, usual: Int, width: Size) -> Bool {
+  var observations = rounds(5, width)
+  for edit observation in observations { observation.count.pedestrians = usual }
+  observations[0].count.pedestrians = pedestrians
+  suspects_in(observations).any(suspects => suspects.has(0))
+}
+
+test "a count that's further from the rest than a listed one is listed too" {
+  (usual, width) = (each(1..=100), Size(each(2..=4)))
+  lower = List.filled_by(12, step => usual >> step)
+  higher = List.filled_by(9, step => usual << step)
+  for numbers in [lower, higher] {
+    listed = numbers.map(pedestrians => is_listed(pedestrians, usual, width))
+    expect listed.is_sorted() and not listed[0]
+
+    // Where 15 usually pass, chance gives an empty street about once in a million counts.
+    if usual >= 15 { expect listed.last() == true }
+  }
 }
 
 test "when only two students counted, either may be wrong" {
@@ -73,6 +94,17 @@ test "in noisy fieldwork, slips are found and false alarms are rare" {
 
   // Three standard errors are passed by chance in 8 of 3,000 counts.
   expect false_alarms <= 16
+}
+
+test "honest counts of quiet streets are rarely listed" {
+  mean = each(1.0, 3.0, 5.0, 10.0)
+  var false_alarms = 0
+  for seed in 0..50 {
+    false_alarms += suspects_in(quiet_and_busy(u64(seed), mean)).size
+  }
+
+  // Three standard errors are passed by chance in 4 of 1,500 counts.
+  expect false_alarms <= 8
 }
 
 test "allowing for a fault is the same as fitting again without that count" {

@@ -57,3 +57,17 @@ pub fn fieldwork(seed: u64) -> List<Observation> {
 
   observations
 }
+
+// Ten rounds of streets 0, 1 and 2, which a count finds `mean`, 100 and 100 pedestrians in on
+// average.
+pub fn quiet_and_busy(seed: u64, mean: F64) -> List<Observation> {
+  var rng = random.new(seed), observations = List<Observation>()
+  for round in 0..10 {
+    for street, usual in [mean, 100.0, 100.0] {
+      pedestrians = sample(edit rng, street, usual / true_traffic(street))
+      observations.push(seen(street, round * 15, pedestrians))
+    }
+  }
+
+  observations
+}
