@@ -56,7 +56,7 @@ Bodies are JSON, times are RFC 3339, and a street, a slot or a person is named b
 
 **Estimates.** Each is a `value`, with a 95% interval from `low` to `high`. A street's `traffic` is relative to the geometric mean of its own group, so figures from different groups can't be compared. They come from a least-squares fit to the ratios of simultaneous counts, which assumes that all streets rise and fall together through the day, give or take 15%. A street with a rhythm of its own, such as one outside a school, shows up as a disagreement if it's counted often enough.
 
-**Disagreements.** A count disagrees when it's more than three standard errors from what the others imply, which about one honest count in 370 is. Its `factor` says how many times too high it looks. A disagreement has several `suspects` when the data can't say which is wrong. A count in the only link between two sets of streets can't be checked.
+**Disagreements.** A count disagrees when it's more than three standard errors from what the others imply, which about one honest count in 370 is, or fewer in a quiet street. Its `factor` says how many times too high it looks. A disagreement has several `suspects` when the data can't say which is wrong. A count in the only link between two sets of streets can't be checked.
 
 **Limits.** 200 streets and 100 people, including any who were removed. Each person may have 200 slots, and 200 free hours at a time. A count lasts from a minute to an hour, and has at most 100,000 pedestrians. With 20,000 counts, in rounds of 100, slow/largest.py took about 1 s for the disagreements and 0.1 s for the queue, a claim or the estimates, in 115 MB.
 

@@ -3,7 +3,7 @@
 // Each count is given the chance to be wrong by a factor of its own. If that improves the fit by
 // more than chance would, the count disagrees. One bad count also makes its honest partners look
 // wrong, so the worst is allowed for first, and the others are then judged again.
-import ./fits { Fit }
+import ./fits { Fit, padded }
 
 const max_disagreements = 100
 
@@ -35,6 +35,18 @@ fn Check.surprise(self) -> F64 {
 }
 
 pub fn find(fit: Fit, limit: Size = max_disagreements) -> Findings {
+  // By its own number, a count of 0 is too vague to disagree with much. By the expected number,
+  // a quiet street's honest 0 is far too low. This mean of the two is the one for which a squared
+  // log ratio comes closest to Poisson's deviance.
+  expected = fit.expected_numbers()
+  numbers = List.filled_by(expected.size, at => {
+    (padded(fit.network.observations[at].count) * expected[at] * expected[at]).cbrt()
+  })
+
+  search(Fit.weighed_by(fit.network, numbers), limit)
+}
+
+fn search(fit: Fit, limit: Size) -> Findings {
   var checks = first_checks(fit), effects = List<List<F64>>(), disagreements = List<Disagreement>()
   loop {
     worst = checks.find_max_by(check => check.surprise()) else break

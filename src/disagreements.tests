@@ -107,15 +107,41 @@ test "honest counts of quiet streets are rarely listed" {
   expect false_alarms <= 8
 }
 
+// Each count is weighed by its own number, so that leaving one out changes no other's weight.
+fn search_by_own_numbers(observations: [Observation]) -> List<Disagreement> {
+  network = network_of(50, observations)
+  numbers = network.observations.map(each => padded(each.count))
+  search(Fit.weighed_by(network, numbers), max_disagreements).disagreements
+}
+
 test "allowing for a fault is the same as fitting again without that count" {
   var observations = fieldwork(1)
   observations[40].count.pedestrians = 50_000
   observations[41].count.pedestrians = 9_000
-  both = find(Fit(network_of(50, observations))).disagreements
+  both = search_by_own_numbers(observations)
   expect both[0].suspects[0].observation == 40
 
   _ = observations.remove(40)
-  refitted = find(Fit(network_of(50, observations))).disagreements[0].suspects[0]
+  refitted = search_by_own_numbers(observations)[0].suspects[0]
   expect is_near(both[1].suspects[0].factor, refitted.factor)
   expect is_near(both[1].suspects[0].standard_errors, refitted.standard_errors)
+}
+
+test "a long loop of wild counts, closed by one weak link, still gives figures" {
+  var observations = List<Observation>()
+  for street in 0..199 {
+    for round in 0..3 {
+      start = (street * 3 + round) * 15
+      observations += [
+        seen(street, start, 100_000, length: 1m),
+        seen(street + 1, start, 15, length: 1m),
+      ]
+    }
+  }
+
+  observations += [seen(0, -30, 0), seen(199, -21, 0)]
+  fit = Fit(network_of(200, observations))
+  expect fit.expected_numbers().all(number => number >= 0.5)
+  suspects = find(fit).disagreements[0].suspects
+  expect suspects.all(suspect => suspect.standard_errors > 3.0)
 }

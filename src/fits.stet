@@ -13,6 +13,9 @@ import ./matrices { Matrix }
 // any two large counts would seem to disagree.
 const local_variation = 0.15
 
+// Half a pedestrian is added to each count, so that an empty street has a logarithm.
+const padding = 0.5
+
 // A 95% interval reaches this many standard errors each way.
 const interval_width = 1.96
 
@@ -21,6 +24,7 @@ pub type Fit {
   pub readonly weights: List<F64>,  // For each link, how much it's trusted.
   pub readonly covariance: Matrix,  // Of the levels.
   levels: List<F64>,                // They add up to 0 in each group.
+  precisions: List<F64>,            // For each observation, per minute.
 }
 
 // A ratio, and its 95% interval.
@@ -30,8 +34,22 @@ pub Ratio is Json
 pub fn Fit.new(take network: Network) -> Fit {
   claim identical(result.network, old network)
 
-  weights = link_weights(network)
-  var fit = Fit { covariance: covariance_of(network, weights), network, weights, levels: [] }
+  numbers = network.observations.map(each => padded(each.count))
+  Fit.weighed_by(network, numbers)
+}
+
+// Trusts each observation as much as a count of that many pedestrians.
+pub fn Fit.weighed_by(take network: Network, numbers: [F64]) -> Fit {
+  claim identical(result.network, old network)
+
+  precisions = List.filled_by(
+    numbers.size,
+    at => precision_per_minute(numbers[at], network.observations[at].count.time.length()),
+  )
+
+  weights = link_weights(network, precisions)
+  covariance = covariance_of(network, weights)
+  var fit = Fit { network, weights, covariance, levels: [], precisions }
   fit.levels = fit.levels_for(fit.log_rates())
   fit
 }
@@ -59,6 +77,24 @@ pub fn Fit.variance_between(self, a: Size, b: Size) -> F64 {
 // For each observation, the logarithm of its pedestrians per minute.
 pub fn Fit.log_rates(self) -> List<F64> {
   @network.observations.map(each => (padded(each.count) / minutes(each.count.time.length())).ln())
+}
+
+// For each observation, how many pedestrians it would have seen by its street's level, and by how
+// busy it and those that it's linked with found the hour.
+pub fn Fit.expected_numbers(self) -> List<F64> {
+  observations = @network.observations
+  log_rates = @log_rates()
+  hours = List.filled_by(observations.size, at => {
+    @precisions[at] * (log_rates[at] - @levels[observations[at].street])
+  })
+
+  (totals, crowds) = (crowd_sums(@network, hours), crowd_sums(@network, @precisions))
+  List.filled_by(observations.size, at => {
+    rate = (@levels[observations[at].street] + totals[at] / crowds[at]).exp()
+
+    // Wild counts can take the rate down to 0, and then a link would have no weight at all.
+    max(rate * minutes(observations[at].count.time.length()), padding)
+  })
 }
 
 // For each observation, how far it's above those that it's linked with, beyond what the best levels
@@ -94,28 +130,32 @@ fn ratio_of(level: F64, variance: F64) -> Ratio {
   Ratio { value: level.exp(), low: (level - margin).exp(), high: (level + margin).exp() }
 }
 
-// Half a pedestrian is added, so that an empty street has a logarithm.
-fn padded(count: Count) -> F64 { F64(count.pedestrians) + 0.5 }
+pub fn padded(count: Count) -> F64 { F64(count.pedestrians) + padding }
 
 fn minutes(length: Duration) -> F64 { length.float_seconds() / 60.0 }
 
 // The reciprocal of the variance of a count's log rate, spread evenly over its minutes.
-fn precision_per_minute(count: Count) -> F64 {
-  variance = 1.0 / padded(count) + local_variation * local_variation
-  1.0 / variance / minutes(count.time.length())
+fn precision_per_minute(pedestrians: F64, length: Duration) -> F64 {
+  variance = 1.0 / pedestrians + local_variation * local_variation
+  1.0 / variance / minutes(length)
+}
+
+// For each observation, its own value plus those of the observations that it's linked with.
+fn crowd_sums(network: Network, values: [F64]) -> List<F64> {
+  var sums = copy values
+  for link in network.links {
+    sums[link.a] += values[link.b]
+    sums[link.b] += values[link.a]
+  }
+
+  sums
 }
 
 // A link weighs only as much as the minutes that its counts shared. And ten counts made together
 // have 45 links but aren't 45 measurements, so each link is divided by its crowd's precision.
 // That's exact for counts that coincide, and cautious for those that partly overlap.
-fn link_weights(network: Network) -> List<F64> {
-  precisions = network.observations.map(each => precision_per_minute(each.count))
-  var crowds = copy precisions
-  for link in network.links {
-    crowds[link.a] += precisions[link.b]
-    crowds[link.b] += precisions[link.a]
-  }
-
+fn link_weights(network: Network, precisions: [F64]) -> List<F64> {
+  crowds = crowd_sums(network, precisions)
   network.links.map(link => {
     shared = shared_time(network.observations[link.a].count, network.observations[link.b].count)
     minutes(shared) * precisions[link.a] * precisions[link.b] / max(crowds[link.a], crowds[link.b])
