@@ -64,6 +64,17 @@ test "about 95% of the intervals hold the true ratio" {
   expect is_near(F64(hits) / F64(total), 0.95, share: 0.02)
 }
 
+test "a street that sees 0 to 6 pedestrians, 3 on average, is 3% of one that sees 100" {
+  var observations = List<Observation>()
+  for round in 0..40 {
+    pedestrians = [0, 1, 2, 2, 3, 3, 4, 4, 5, 6][round % 10]
+    observations += [seen(0, round * 15, pedestrians), seen(1, round * 15, 100)]
+  }
+
+  ratio = compared(observations, 0, 1)
+  expect ratio.low <= 0.03 <= ratio.high
+}
+
 test "a ratio too large for a float is sent as Infinity" {
   var observations = List<Observation>()
   for street in 0..199 {
