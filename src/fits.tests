@@ -1,5 +1,6 @@
-import ./helpers { fieldwork, is_near, network_of, seen, true_traffic }
+import ./helpers { fieldwork, is_near, network_of, quiet_and_busy, seen, true_traffic }
 import ./links { Observation }
+import ./spans { Span }
 
 fn compared(observations: [Observation], a: Size, b: Size) -> Ratio {
   Fit(network_of(4, observations)).compare(a, b) else panic("they aren't connected")
@@ -73,6 +74,29 @@ test "a street that sees 0 to 6 pedestrians, 3 on average, is 3% of one that see
 
   ratio = compared(observations, 0, 1)
   expect ratio.low <= 0.03 <= ratio.high
+}
+
+// Below two pedestrians a count, the half that's added makes a street look busier. See NOTES.md.
+test "the ratios are centered on the truth and the intervals hold it, however quiet the street" {
+  mean = each(2.0, 3.0, 5.0, 10.0, 30.0, 300.0)
+  lateness = each(0m, 5m)
+  var hits = 0, errors = 0.0
+  for seed in 0..400 {
+    var observations = quiet_and_busy(u64(seed), mean)
+    for edit observation in observations {
+      time = observation.count.time
+      if observation.street == 0 {
+        observation.count.time = Span { start: time.start + lateness, end: time.end + lateness }
+      }
+    }
+
+    ratio = compared(observations, 0, 1)
+    if ratio.low <= mean / 100.0 <= ratio.high { hits += 1 }
+    errors += (ratio.value / (mean / 100.0)).ln()
+  }
+
+  expect is_near((errors / 400.0).exp(), 1.0, share: 0.08)
+  expect hits >= 368  // That's 92%.
 }
 
 test "a ratio too large for a float is sent as Infinity" {
