@@ -34,6 +34,7 @@ SPEC.md is a brief, so these are decisions that the owner may want to change.
 - A count is accepted however early or late it was made, if it has ended (give or take a minute) and overlaps none of that student's others.
 - A student may correct a count, and it stays set aside if it was. A count can't be removed, and its slot can't be canceled.
 - Half a pedestrian is added to each count, so a count of 0 still links, with a wide interval.
+- The estimates trust a count by the number that's expected there and then, and not by the number that it saw. So a wrong 0 moves them as any other wrong count does, until it's set aside.
 - Two counts of one street at one time check each other, but connect no streets.
 - A ratio too large for a float is sent as `"Infinity"`.
 - New free hours replace the old ones, and cancel no slots.

@@ -16,6 +16,9 @@ const local_variation = 0.15
 // Half a pedestrian is added to each count, so that an empty street has a logarithm.
 const padding = 0.5
 
+// After one, a quiet street's interval is still too narrow. A third changes little.
+const refits = 2
+
 // A 95% interval reaches this many standard errors each way.
 const interval_width = 1.96
 
@@ -31,11 +34,20 @@ pub type Fit {
 pub data Ratio { value: F64, low: F64, high: F64 }
 pub Ratio is Json
 
+// If each count were trusted by its own number, a quiet street's high counts would outweigh its low
+// ones, and it would look too busy. So that's only a start, and the counts are then trusted by the
+// numbers that the last fit expects.
 pub fn Fit.new(take network: Network) -> Fit {
   claim identical(result.network, old network)
 
   numbers = network.observations.map(each => padded(each.count))
-  Fit.weighed_by(network, numbers)
+  var fit = Fit.weighed_by(network, numbers)
+  for _ in 0..refits {
+    expected = fit.expected_numbers()
+    fit = Fit.weighed_by(fit.network, expected)
+  }
+
+  fit
 }
 
 // Trusts each observation as much as a count of that many pedestrians.

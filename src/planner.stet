@@ -60,9 +60,10 @@ pub fn Planner.new(board: Board, now: Moment) -> Planner {
 
   observations = board.bookings.filter_map(booking => expected_from(booking, now))
   network = Network(board.streets.size, observations.sorted_by(each => each.count.time.start))
+  numbers = List.filled(observations.size, F64(typical_pedestrians))
   Planner {
     group_sizes: network.group_sizes(),
-    expected: Fit(network),
+    expected: Fit.weighed_by(network, numbers),
     places: board.streets.map(street => street.place()),
     rounds: rounds_of(board.bookings),
   }
