@@ -4,6 +4,7 @@
 // more than chance would, the count disagrees. One bad count also makes its honest partners look
 // wrong, so the worst is allowed for first, and the others are then judged again.
 import ./fits { Fit, padded }
+import ./links { Network }
 
 const max_disagreements = 100
 
@@ -16,6 +17,11 @@ const surprise_tie = 4.0
 // A count with less support than this can't be checked, as when it's in the only link between two
 // sets of streets. Its true support is then 0, and the rest is rounding.
 const min_support = 0.01
+
+// A count is trusted as if it had seen this many more, or a 0 would be too vague to disagree with
+// much. It's then listed where about seven usually pass, which is as rare as three standard errors.
+// The numbers that the estimates expect won't do here, since a wild count distorts them.
+const extra_weight = 1.0
 
 // An observation that saw `factor` times as many pedestrians as the others imply.
 pub data Suspect { observation: Size, factor: F64, standard_errors: F64 }
@@ -34,19 +40,9 @@ fn Check.surprise(self) -> F64 {
   if @support < min_support { 0.0 } else { @misfit * @misfit / @support }
 }
 
-pub fn find(fit: Fit, limit: Size = max_disagreements) -> Findings {
-  // By its own number, a count of 0 is too vague to disagree with much. By the expected number,
-  // a quiet street's honest 0 is far too low. This mean of the two is the one for which a squared
-  // log ratio comes closest to Poisson's deviance.
-  expected = fit.expected_numbers()
-  numbers = List.filled_by(expected.size, at => {
-    (padded(fit.network.observations[at].count) * expected[at] * expected[at]).cbrt()
-  })
-
-  search(Fit.weighed_by(fit.network, numbers), limit)
-}
-
-fn search(fit: Fit, limit: Size) -> Findings {
+pub fn find(take network: Network, limit: Size = max_disagreements) -> Findings {
+  numbers = network.observations.map(each => padded(each.count) + extra_weight)
+  fit = Fit.weighed_by(network, numbers)
   var checks = first_checks(fit), effects = List<List<F64>>(), disagreements = List<Disagreement>()
   loop {
     worst = checks.find_max_by(check => check.surprise()) else break

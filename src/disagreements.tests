@@ -3,7 +3,7 @@ import ./links { Observation }
 
 // The suspects of each disagreement, by their positions among observations that are in order.
 fn suspects_in(observations: [Observation]) -> List<List<Size>> {
-  findings = find(Fit(network_of(50, observations)))
+  findings = find(network_of(50, observations))
   findings.disagreements.map(each => each.suspects.map(suspect => suspect.observation).sorted())
 }
 
@@ -23,7 +23,7 @@ test "one bad count is listed, and its honest partners aren't" {
   observations[4].count.pedestrians = each(5, 100_000)
   expect suspects_in(observations) == [[4]]
 
-  suspect = find(Fit(network_of(3, observations))).disagreements[0].suspects[0]
+  suspect = find(network_of(3, observations)).disagreements[0].suspects[0]
   expect is_near(suspect.factor, (F64(observations[4].count.pedestrians) + 0.5) / 100.5)
 }
 
@@ -75,8 +75,8 @@ test "separate faults of the same size are listed apart, up to the limit" {
   for at in [1, 14] { observations[at].count.pedestrians = 900 }
   expect suspects_in(observations).sorted() == [[1], [14]]
 
-  fit = Fit(network_of(4, observations))
-  expect find(fit, limit: 1).has_more and not find(fit, limit: 2).has_more
+  network = network_of(4, observations)
+  expect find(network, limit: 1).has_more and not find(network, limit: 2).has_more
 }
 
 test "in noisy fieldwork, slips are found and false alarms are rare" {
@@ -96,52 +96,28 @@ test "in noisy fieldwork, slips are found and false alarms are rare" {
   expect false_alarms <= 16
 }
 
-test "honest counts of quiet streets are rarely listed" {
-  mean = each(1.0, 3.0, 5.0, 10.0)
+test "honest counts of quiet streets are rarely listed, even beside a wild one" {
+  (mean, has_slip) = (each(1.0, 2.0, 3.0, 5.0, 10.0), each(false, true))
   var false_alarms = 0
   for seed in 0..50 {
-    false_alarms += suspects_in(quiet_and_busy(u64(seed), mean)).size
+    var observations = quiet_and_busy(u64(seed), mean)
+    if has_slip { observations[0].count.pedestrians = 100_000 }
+    false_alarms += suspects_in(observations).count(suspects => not (has_slip and suspects == [0]))
   }
 
   // Three standard errors are passed by chance in 4 of 1,500 counts.
   expect false_alarms <= 8
 }
 
-// Each count is weighed by its own number, so that leaving one out changes no other's weight.
-fn search_by_own_numbers(observations: [Observation]) -> List<Disagreement> {
-  network = network_of(50, observations)
-  numbers = network.observations.map(each => padded(each.count))
-  search(Fit.weighed_by(network, numbers), max_disagreements).disagreements
-}
-
 test "allowing for a fault is the same as fitting again without that count" {
   var observations = fieldwork(1)
   observations[40].count.pedestrians = 50_000
   observations[41].count.pedestrians = 9_000
-  both = search_by_own_numbers(observations)
+  both = find(network_of(50, observations)).disagreements
   expect both[0].suspects[0].observation == 40
 
   _ = observations.remove(40)
-  refitted = search_by_own_numbers(observations)[0].suspects[0]
+  refitted = find(network_of(50, observations)).disagreements[0].suspects[0]
   expect is_near(both[1].suspects[0].factor, refitted.factor)
   expect is_near(both[1].suspects[0].standard_errors, refitted.standard_errors)
-}
-
-test "a long loop of wild counts, closed by one weak link, still gives figures" {
-  var observations = List<Observation>()
-  for street in 0..199 {
-    for round in 0..3 {
-      start = (street * 3 + round) * 15
-      observations += [
-        seen(street, start, 100_000, length: 1m),
-        seen(street + 1, start, 15, length: 1m),
-      ]
-    }
-  }
-
-  observations += [seen(0, -30, 0), seen(199, -21, 0)]
-  fit = Fit(network_of(200, observations))
-  expect fit.expected_numbers().all(number => number >= 0.5)
-  suspects = find(fit).disagreements[0].suspects
-  expect suspects.all(suspect => suspect.standard_errors > 3.0)
 }

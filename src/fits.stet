@@ -93,7 +93,7 @@ pub fn Fit.log_rates(self) -> List<F64> {
 
 // For each observation, how many pedestrians it would have seen by its street's level, and by how
 // busy it and those that it's linked with found the hour.
-pub fn Fit.expected_numbers(self) -> List<F64> {
+fn Fit.expected_numbers(self) -> List<F64> {
   observations = @network.observations
   log_rates = @log_rates()
   hours = List.filled_by(observations.size, at => {

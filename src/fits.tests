@@ -108,3 +108,24 @@ test "a ratio too large for a float is sent as Infinity" {
   ratio = Fit(network_of(200, observations)).compare(0, 199) else panic("they aren't connected")
   expect json.encode(ratio) == `{"value":"Infinity","low":"Infinity","high":"Infinity"}`
 }
+
+// The numbers that it expects of that link are too large and too small for a float.
+test "a long loop of wild counts, closed by one weak link, still gives figures" {
+  var observations = List<Observation>()
+  for street in 0..199 {
+    for round in 0..3 {
+      start = (street * 3 + round) * 15
+      observations += [
+        seen(street, start, 100_000, length: 1m),
+        seen(street + 1, start, 15, length: 1m),
+      ]
+    }
+  }
+
+  observations += [seen(0, -30, 0), seen(199, -21, 0)]
+  fit = Fit(network_of(200, observations))
+  for street in 0..199 {
+    ratio = fit.compare(street, street + 1) else panic("they aren't connected")
+    expect 1.0 < ratio.low < ratio.value < ratio.high < 100_000.0
+  }
+}

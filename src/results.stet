@@ -155,7 +155,7 @@ fn disagreements_of(state: State) -> DisagreementList {
 
   survey = Survey.of(state)
   counted = survey.counted()
-  findings = disagreements.find(Fit(survey.network()))
+  findings = disagreements.find(survey.network())
   views = findings.disagreements.map(disagreement => {
     suspects = disagreement.suspects.map(suspect => {
       (entry, observation) = counted[suspect.observation]
