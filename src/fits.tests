@@ -109,10 +109,10 @@ test "a ratio too large for a float is sent as Infinity" {
   expect json.encode(ratio) == `{"value":"Infinity","low":"Infinity","high":"Infinity"}`
 }
 
-// The numbers that it expects of that link are too large and too small for a float.
-test "a long loop of wild counts, closed by one weak link, still gives figures" {
+// Those links take up the loop's misfit, so almost nobody is expected in one count of each.
+test "a long loop of wild counts, closed by two weak links, still gives figures" {
   var observations = List<Observation>()
-  for street in 0..199 {
+  for street in 0..198 {
     for round in 0..3 {
       start = (street * 3 + round) * 15
       observations += [
@@ -122,10 +122,14 @@ test "a long loop of wild counts, closed by one weak link, still gives figures" 
     }
   }
 
-  observations += [seen(0, -30, 0), seen(199, -21, 0)]
+  observations += [seen(0, -30, 0), seen(199, -21, 0), seen(199, -90, 0), seen(198, -81, 0)]
   fit = Fit(network_of(200, observations))
-  for street in 0..199 {
+  for street in 0..198 {
     ratio = fit.compare(street, street + 1) else panic("they aren't connected")
     expect 1.0 < ratio.low < ratio.value < ratio.high < 100_000.0
   }
+
+  // Its two links are alike, so the street between them comes halfway.
+  (first, last, between) = (fit.levels[0], fit.levels[198], fit.levels[199])
+  expect is_near(first - between, between - last, share: 1e-6)
 }
