@@ -75,7 +75,7 @@ The figures, their intervals, and which counts are blamed are only tested, again
 - Any two of a student's slots leave time to walk between their streets, at 0.9 m/s along the straight line. A new slot also leaves time to walk to and from their real counts. Finding a street's place in meters, from its latitude and longitude, is only tested.
 - Every slot lasts ten minutes from a quarter hour, and no two students have one street at times that overlap. No two of a student's counts overlap.
 - Each offer in the queue is for a real street that nobody has then, and that the student can walk to and from. It has the street or the time that they named, and if they named no time, it's in their stored free hours, with 15 minutes' notice.
-- If they name a time that's still to come, there's an offer whenever a street that they'd take is free and in reach. Within their limit of slots, a claim gets what the queue would put first at that moment.
+- If they name a time that's still to come, there's an offer whenever a street that they'd take is free and in reach. Within their limit of slots, a claim gets what the queue would put first at that moment, and the slot in its reply is the one that's saved.
 - A slot with no count can always be canceled, and no other goes with it.
 
 Which times are offered when the student names none, and how useful the choices are, is only tested, in a simulated studio of fifty streets and twelve students. So is joining up the free hours that a student sends.

@@ -80,6 +80,9 @@ pub fn grant(edit state: State, person: Str, id: Str, wish: Wish, now: Moment) -
       and result.booked.time.start >= now
   }
 
+  // The slot that they're told of is the one that's saved.
+  claim if succeeds { state.diary(person).slots == (old state).diary(person).slots + [result] }
+
   // Whatever the queue puts first can be had.
   claim if queue.best_offers(old state, person, wish, now) returns offers {
     if offers.first() is some(best) {
