@@ -8,6 +8,11 @@ SPEC.md is a brief, so these are decisions that the owner may want to change.
 - **How long is a walk?** The service has no map. It allows 0.9 m/s along the straight line, which is 4.5 km/h on a route 40% longer. That's too little across a river with few bridges.
 - **Is a count that disagrees left out of the estimates?** Only when the tutor sets it aside, since the data often can't say which of several counts is the wrong one.
 - **How much may the queue give away?** It has to know where and when the others counted, so rule 5 lets a student learn that. It doesn't use their numbers, so it can't tell that a link between two quiet streets is weaker than one between two busy ones.
+- **May a count be taken back?** No. One that's sent to the wrong slot stays with the wrong street. The tutor can set it aside, but the student can't send it to the right slot until they've given the wrong one other times. The alternative is to let a student withdraw a count.
+- **Should a count that can't be true be refused?** It's accepted, even for a slot that's still to come, or straight after the student's count a kilometer away. So a mistyped day or hour can link it with another round. The alternative is to refuse or flag one that's far from its booking.
+- **What if a street is put in the wrong place?** With its latitude and longitude swapped, one slot there keeps a student from all other streets for months. The tutor can't cancel that slot, and once it's counted the street stays for good. The alternative is to let the tutor move a street, and cancel the slots that no longer leave time to walk.
+- **Should linking come before every check?** A student who can't reach a new street is sent to check a link in an open round, and not to open another. With few free hours in a wide town, some streets stay unlinked: twelve students with four hours each link fifty streets over 3 km, but not over 5 km.
+- **Do nearly empty streets matter?** The half pedestrian that's added makes a street with 1 a count look about 20% too busy, and one with 0.5 about 60%, and its interval doesn't allow for that. Longer counts there would mend it.
 - **How many studios?** One studio, with one survey, for each server.
 
 ## What must always hold
@@ -25,6 +30,7 @@ SPEC.md is a brief, so these are decisions that the owner may want to change.
 
 ## Other rules
 - A slot lasts ten minutes and starts on a quarter hour. A student who names a time needn't have given it as a free hour, and needn't have a partner.
+- A student who has 200 slots still sees offers, but can't claim them.
 - When the service chooses the time, it gives at least 15 minutes' notice.
 - The queue puts joining a round to link two groups first, then joining one to check a link, then opening a round. A round with a lone counter is joined before a fuller one.
 - While some streets are unlinked, a round opens outside the group of the count that's nearest in time, even if that means a later slot or fewer students free.
@@ -40,4 +46,4 @@ SPEC.md is a brief, so these are decisions that the owner may want to change.
 - New free hours replace the old ones, and cancel no slots.
 - A street can't be edited, and can be removed only while it has no slots. Names that differ only in case or outer spaces are the same name.
 - An invitation works once, for a week. Removing a student withdraws every unused invitation, and releases their uncounted slots and free hours. Their name stays taken.
-- The tutor may claim and count like a student, and can't be removed. There's no password reset: a student who forgets theirs is removed and invited again.
+- The tutor may claim and count like a student, and can't be removed. There's no password reset: a student who forgets theirs is removed and invited again, and their new slots and counts aren't checked against the old ones.

@@ -7,7 +7,7 @@ An HTTP service that arranges students' short pedestrian counts to overlap, so t
     stet build
     TUTOR_NAME=tutor TUTOR_PASSWORD='a long password' tmp/main
 
-It listens on `HOST` and `PORT` (127.0.0.1:8080), and keeps its data in `DATA` (data/). The tutor's account is made at the first start. With curl and jq, this sets up two streets and two students, and sends them out together:
+It listens on `HOST` and `PORT` (127.0.0.1:8080), and keeps its data in `DATA` (data/). The tutor's account is made at the first start, and starting with a new name adds another tutor. With curl and jq, this sets up two streets and two students, and sends them out together:
 
 ```sh
 api() { token=$1 path=$2; shift 2; curl -s "127.0.0.1:8080$path" -H "Authorization: Bearer $token" "$@"; }
@@ -54,9 +54,9 @@ Bodies are JSON, times are RFC 3339, and a street, a slot or a person is named b
 | | `GET /disagreements` | Lists up to 100 disagreements, worst first |
 | | `PUT`, `DELETE /set-aside/:id` | Leaves a slot's count out of the survey, or puts it back |
 
-**Estimates.** Each is a `value`, with a 95% interval from `low` to `high`. A street's `traffic` is relative to the geometric mean of its own group, so figures from different groups can't be compared. They come from a least-squares fit to the ratios of simultaneous counts, which assumes that all streets rise and fall together through the day, give or take 15%. A street with a rhythm of its own, such as one outside a school, shows up as a disagreement if it's counted often enough.
+**Estimates.** Each is a `value`, with a 95% interval from `low` to `high`. A street's `traffic` is relative to the geometric mean of its own group, so figures from different groups can't be compared. They come from a least-squares fit to the ratios of simultaneous counts, which assumes that all streets rise and fall together through the day, give or take 15%. A street with under two pedestrians a count looks busier than it is. A street with a rhythm of its own, such as one outside a school, shows up as a disagreement if it's counted often enough.
 
-**Disagreements.** A count disagrees when it's more than three standard errors from what the others imply, which about one honest count in 370 is, or fewer in a quiet street. Its `factor` says how many times too high it looks. A disagreement has several `suspects` when the data can't say which is wrong. A count in the only link between two sets of streets can't be checked.
+**Disagreements.** A count disagrees when it's more than three standard errors from what the others imply, which about one honest count in 370 is. Its `factor` says how many times too high it looks. A disagreement has several `suspects` when the data can't say which is wrong. A count in the only link between two sets of streets can't be checked.
 
 **Limits.** 200 streets and 100 people, including any who were removed. Each person may have 200 slots, and 200 free hours at a time. A count lasts from a minute to an hour, and has at most 100,000 pedestrians. With 20,000 counts, in rounds of 100, slow/largest.py took about 1 s for the disagreements and 0.1 s for the queue, a claim or the estimates, in 115 MB.
 
@@ -69,7 +69,7 @@ The numbers are those of the rules in NOTES.md.
 - A comparison is given exactly when a chain of such counts connects the two streets. The estimates put two streets in one group exactly then too, and a street that's connected with no other is listed as unlinked, with no figure.
 - Each suspect in a disagreement is a stored count that isn't set aside, with its real student, street, start and number.
 
-The figures, their intervals, and which counts are blamed are only tested, against exact cases and a simulated town. So is that a count moves no ratio outside its own group.
+The figures, their intervals, and which counts are blamed are only tested, against exact cases, a simulated town and quiet streets. So is that a count moves no ratio outside its own group.
 
 **Slots (3 and 4).** Proved:
 - Any two of a student's slots leave time to walk between their streets, at 0.9 m/s along the straight line. A new slot also leaves time to walk to and from their real counts. Finding a street's place in meters, from its latitude and longitude, is only tested.
@@ -78,7 +78,7 @@ The figures, their intervals, and which counts are blamed are only tested, again
 - If they name a time that's still to come, there's an offer whenever a street that they'd take is free and in reach. Within their limit of slots, a claim gets what the queue would put first at that moment, and the slot in its reply is the one that's saved.
 - A slot with no count can always be canceled, and no other goes with it.
 
-Which times are offered when the student names none, and how useful the choices are, is only tested, in a simulated studio of fifty streets and twelve students. So is joining up the free hours that a student sends.
+Which times are offered when the student names none, and how useful the choices are, is only tested, in simulated studios of fifty streets and twelve students, up to 5 km wide, and of two students. So is joining up the free hours that a student sends.
 
 **Counts and other saved data (5 and 6).** Proved:
 - A report puts the times and the number that were sent in the slot that was named, and changes nothing else. A well-formed one is accepted exactly when the slot is the student's, and the count has ended (give or take a minute) and overlaps none of their others.
