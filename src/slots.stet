@@ -81,7 +81,9 @@ pub fn grant(edit state: State, person: Str, id: Str, wish: Wish, now: Moment) -
   }
 
   // The slot that they're told of is the one that's saved.
-  claim if succeeds { state.diary(person).slots == (old state).diary(person).slots + [result] }
+  claim if succeeds {
+    state.diary(person).slots == (old state).diary(person).slots + [result]
+  }
 
   // Whatever the queue puts first can be had.
   claim if queue.best_offers(old state, person, wish, now) returns offers {
