@@ -589,3 +589,77 @@ test "no student can tell anything of a count that's set aside, except that it i
     claim_and_pry(cy, slot)
   })
 }
+
+fn street_json(name: Str, latitude: F64, longitude: F64) -> Text {
+  json.object().put("name", name).put("latitude", latitude).put("longitude", longitude).finish()
+}
+
+data Town { tutor: TestClient, ann: TestClient, bo: TestClient, high: Text, mill: Text, quay: Text }
+
+// Mill Lane is 130 meters from High Street, and The Quay is 303.
+fn new_town(quay_at: (F64, F64) = (52.013, 4.361)) -> Town {
+  tutor = log_in("tutor")
+  Town {
+    high: tutor.post("/streets", street_json("High Street", 52.011, 4.358)).text_at("id"),
+    mill: tutor.post("/streets", street_json("Mill Lane", 52.012, 4.359)).text_at("id"),
+    quay: tutor.post("/streets", street_json("The Quay", quay_at.0, quay_at.1)).text_at("id"),
+    ann: enroll(tutor, "ann"),
+    bo: enroll(tutor, "bo"),
+    tutor,
+  }
+}
+
+test "a street in the wrong place is corrected, and walks are then measured to the new one" {
+  with_server(() => {
+    Town { tutor, bo, high, quay, .. } = new_town(quay_at: (4.361, 52.013))
+    slot = claim_at(bo, quay, "12:00").text_at("id")
+    expect claim_at(bo, high, "12:30").text_at("error") == "no_time_to_walk"
+
+    corrected = tutor.put("/streets/{quay}", street_json("The Quay", 52.013, 4.361))
+    expect corrected.status() == 200 and corrected.text_at("id") == quay
+    expect bo.get("/slots").text_at("slots.0.id") == slot
+    expect claim_at(bo, high, "12:15").text_at("error") == "no_time_to_walk"
+    expect bo.get("/queue?street={high}&start={today("12:30")}").int_at("offers.size") == 1
+    expect claim_at(bo, high, "12:30").status() == 201
+
+    kill()
+    start([])
+    saved = tutor.get("/streets")
+    expect saved.json_at("streets.2") == corrected.body
+    expect saved.json_at("streets.2.latitude") == "52.013"
+    expect saved.json_at("streets.2.longitude") == "4.361"
+  })
+}
+
+test "a street can't be corrected to a place that leaves a student no time to walk" {
+  with_server(() => {
+    Town { tutor, ann, high, mill, .. } = new_town()
+    _ = claim_at(ann, high, "12:00")
+    _ = claim_at(ann, mill, "12:15")
+    before = tutor.get("/streets").body
+
+    refused = tutor.put("/streets/{mill}", street_json("Mill Road", 52.016, 4.359))
+    expect refused.status() == 409 and refused.text_at("error") == "no_time_to_walk"
+    for part in ["ann", today("12:00"), today("12:15")] {
+      expect refused.text_at("message").contains(part)
+    }
+
+    expect tutor.get("/streets").body == before
+    expect tutor.put("/streets/{mill}", street_json("Mill Road", 52.013, 4.358)).status() == 200
+    expect ann.get("/slots").text_at("slots.1.street_name") == "Mill Road"
+  })
+}
+
+test "a street's correction is checked as a new street is, but may keep its name" {
+  with_server(() => {
+    Town { tutor, ann, mill, .. } = new_town()
+    path = "/streets/{mill}"
+    taken = tutor.put(path, street_json("the quay", 52.012, 4.359))
+    expect taken.status() == 409 and taken.text_at("error") == "name_taken"
+    expect tutor.put(path, street_json("MILL LANE", 52.012, 4.359)).text_at("name") == "MILL LANE"
+    expect tutor.put(path, street_json("Mill Lane", 91.0, 4.359)).status() == 400
+    expect tutor.put(path, street_json(" ", 52.012, 4.359)).status() == 400
+    expect tutor.put("/streets/unknown", street_json("The Quay", 52.012, 4.359)).status() == 404
+    expect ann.put(path, street_json("Mill Lane", 52.012, 4.359)).status() == 403
+  })
+}
