@@ -663,3 +663,99 @@ test "a street's correction is checked as a new street is, but may keep its name
     expect ann.put(path, street_json("Mill Lane", 52.012, 4.359)).status() == 403
   })
 }
+
+type Student = ann | bo
+type StreetNumber = Int where 0 <= it < 3
+type Quarter = Int where 0 <= it < 4
+
+// How far north of the town's center a street is. No walk between two of these is a close call.
+table Spot | meters: Int {
+  center   | 0
+  near     | 200
+  further  | 400
+  far      | 1_400
+}
+
+type StreetStep =
+  | book(Student, StreetNumber, Quarter)
+  | count_last
+  | correct(StreetNumber, Spot)
+  | crash
+
+type StreetSteps = List<StreetStep> where it.size <= 30
+
+data Held { id: Text, student: Student, street: StreetNumber, quarter: Quarter }
+
+fn quarter_past_noon(quarter: Quarter) -> Text { "12:{(15 * quarter).zero_pad(2)}" }
+
+// Each pair of one student's slots that leaves no time to walk, if the streets are at these spots.
+fn too_far_apart(held: [Held], spots: [Spot]) -> List<(Held, Held)> {
+  var pairs = List<(Held, Held)>()
+  for i, a in held {
+    for b in held[..i] {
+      seconds = 900 * (a.quarter - b.quarter).abs() - 600
+      meters = (spots[a.street].meters - spots[b.street].meters).abs()
+      if a.student == b.student and 9 * seconds < 10 * meters { pairs.push((a, b)) }
+    }
+  }
+
+  pairs
+}
+
+fn all_slots(students: [TestClient]) -> List<Text> {
+  students.map(student => student.get("/slots").body)
+}
+
+test "walks are always measured between the streets as they now stand" (steps: StreetSteps) {
+  set_time_limit(120s)
+  with_server(() => {
+    tutor = log_in("tutor")
+    streets = List.filled_by(3, i => add_street(tutor, "Street {i}"))
+    students = Student.all.map(student => enroll(tutor, student.name))
+    var spots = List.filled(3, Spot.center), held = List<Held>()
+    for step in steps {
+      match step {
+        :book(student, street, quarter) => {
+          wanted = Held { id: "", student, street, quarter }
+          is_open = too_far_apart(held + [wanted], spots).is_empty()
+            and not held.any(slot => slot.street == street and slot.quarter == quarter)
+
+          reply = claim_at(students[Int(student)], streets[street], quarter_past_noon(quarter))
+          expect reply.status() == if is_open { 201 } else { 409 }
+          if is_open { held.push(Held { ..wanted, id: reply.text_at("id") }) }
+        }
+        // The counts are hours apart, which mustn't excuse the slots as they were booked.
+        :count_last => if held.last() is some(slot) {
+          (from, to) = ("0{slot.quarter}:00", "0{slot.quarter}:10")
+          expect report(students[Int(slot.student)], slot.id, from, to, 70).status() == 200
+        }
+        :correct(street, spot) => {
+          var moved = copy spots
+          moved[street] = spot
+          (slots_before, streets_before) = (all_slots(students), tutor.get("/streets").body)
+          body = street_json("Street {street}", 52.0 + F64(spot.meters) / 111_195.0, 4.0)
+          reply = tutor.put("/streets/{streets[street]}", body)
+          expect all_slots(students) == slots_before
+
+          clashes = too_far_apart(held, moved)
+          if clashes.is_empty() {
+            expect reply.status() == 200
+            expect tutor.get("/streets").json_at("streets.{street}") == reply.body
+            spots = moved
+          } else {
+            expect reply.status() == 409 and tutor.get("/streets").body == streets_before
+            expect clashes.any(((a, b)) => {
+              [a.student.name, quarter_past_noon(a.quarter), quarter_past_noon(b.quarter)].all(
+                part => reply.text_at("message").contains(part)
+              )
+            })
+          }
+        }
+        :crash => {
+          kill()
+          start([])
+        }
+      }
+    }
+  })
+}
