@@ -10,7 +10,6 @@ SPEC.md is a brief, so these are decisions that the owner may want to change.
 - **How much may the queue give away?** It has to know where and when the others counted, so rule 5 lets a student learn that. It doesn't use their numbers, so it can't tell that a link between two quiet streets is weaker than one between two busy ones.
 - **May a count be taken back?** No. One that's sent to the wrong slot stays with the wrong street. The tutor can set it aside, but the student can't send it to the right slot until they've given the wrong one other times. The alternative is to let a student withdraw a count.
 - **Should a count that can't be true be refused?** It's accepted, even for a slot that's still to come, or straight after the student's count a kilometer away. So a mistyped day or hour can link it with another round. The alternative is to refuse or flag one that's far from its booking.
-- **What if a street is put in the wrong place?** With its latitude and longitude swapped, one slot there keeps a student from all other streets for months. The tutor can't cancel that slot, and once it's counted the street stays for good. The alternative is to let the tutor move a street, and cancel the slots that no longer leave time to walk.
 - **Should linking come before every check?** A student who can't reach a new street is sent to check a link in an open round, and not to open another. With few free hours in a wide town, some streets stay unlinked: twelve students with four hours each link fifty streets over 3 km, but not over 5 km.
 - **Do nearly empty streets matter?** The half pedestrian that's added makes a street with 1 a count look about 20% too busy, and one with 0.5 about 60%, and its interval doesn't allow for that. Longer counts there would mend it.
 - **How many studios?** One studio, with one survey, for each server.
@@ -18,7 +17,7 @@ SPEC.md is a brief, so these are decisions that the owner may want to change.
 ## What must always hold
 1. Two streets are compared only when a chain of simultaneous counts connects them.
 2. A count made late links only with those it really overlapped.
-3. Nobody is given slots without enough time to walk between them.
+3. Nobody holds slots without enough time to walk between the streets as they now stand.
 4. Nobody is credited with two counts at the same time, and no two students are sent to the same street at the same time.
 5. Only I can report my counts, and only I and the tutor can see them. Only the tutor sees the results. From the queue, a claim or a refusal, a student may learn just this of the others:
    - which streets are booked at which times, and whether each of those slots has a count
@@ -27,6 +26,7 @@ SPEC.md is a brief, so these are decisions that the owner may want to change.
 
    They never learn how many pedestrians another counted, or whose a slot, a count or a free hour is, though they may guess that from the times.
 6. A count that the service has accepted is never lost. It stays with its slot and street, and only a correction of that same count replaces it.
+7. A refused request changes nothing.
 
 ## Other rules
 - A slot lasts ten minutes and starts on a quarter hour. A student who names a time needn't have given it as a free hour, and needn't have a partner.
@@ -44,6 +44,7 @@ SPEC.md is a brief, so these are decisions that the owner may want to change.
 - Two counts of one street at one time check each other, but connect no streets.
 - A ratio too large for a float is sent as `"Infinity"`.
 - New free hours replace the old ones, and cancel no slots.
-- A street can't be edited, and can be removed only while it has no slots. Names that differ only in case or outer spaces are the same name.
+- A street's correction is refused for an unknown street first, then for its name, and then for a walk.
+- A street can be removed only while it has no slots. Names that differ only in case or outer spaces are the same name.
 - An invitation works once, for a week. Removing a student withdraws every unused invitation, and releases their uncounted slots and free hours. Their name stays taken.
 - The tutor may claim and count like a student, and can't be removed. There's no password reset: a student who forgets theirs is removed and invited again, and their new slots and counts aren't checked against the old ones.

@@ -47,12 +47,15 @@ Bodies are JSON, times are RFC 3339, and a street, a slot or a person is named b
 | | `GET /slots`, `DELETE /slots/:id` | Lists their slots, or cancels one |
 | | `PUT /slots/:id/count` `{start, end, pedestrians}` | Reports or corrects a count, with the times that it really ran |
 | Tutor | `POST /streets` `{name, latitude, longitude}`, `DELETE /streets/:id` | Adds or removes a street |
+| | `PUT /streets/:id` `{name, latitude, longitude}` | Corrects a street, which keeps its id, slots and counts |
 | | `POST /invitations` | Returns an `invitation` for one student |
 | | `GET /people`, `GET /people/:person/slots`, `DELETE /people/:id` | Lists people or one's slots and counts, or removes a student |
 | | `GET /estimates` | Lists the connected `groups`, and the `unlinked` streets, which get no figure |
 | | `GET /comparison?street=&against=` | Gives the ratio of two streets' traffic, or 409 `not_linked` |
 | | `GET /disagreements` | Lists up to 100 disagreements, worst first |
 | | `PUT`, `DELETE /set-aside/:id` | Leaves a slot's count out of the survey, or puts it back |
+
+**A street in the wrong place.** Once it's corrected, walks are measured to the new place. If that would leave any student two slots without time to walk between them, the answer is 409 `no_time_to_walk`, which names one such student and the starts of both slots, and nothing changes. That goes by the booked times, whether the slots are counted or not, and includes students who were removed. The student can cancel a slot that has no count, but the tutor can't override the refusal, so two counted slots can keep a street from its true place.
 
 **Estimates.** Each is a `value`, with a 95% interval from `low` to `high`. A street's `traffic` is relative to the geometric mean of its own group, so figures from different groups can't be compared. They come from a least-squares fit to the ratios of simultaneous counts, which assumes that all streets rise and fall together through the day, give or take 15%. A street with under two pedestrians a count looks busier than it is. A street with a rhythm of its own, such as one outside a school, shows up as a disagreement if it's counted often enough.
 

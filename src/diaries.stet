@@ -1,7 +1,7 @@
 // One student's slots. Only this module can change them, and Diary's claims cover every change.
 import server/store
 import ./spans { Span }
-import ./walking { Visit, can_make_both, leaves_time_to_walk }
+import ./walking { Place, Visit, can_make_both, leaves_time_to_walk }
 
 // Slots start on the quarter hour, so two of them either coincide or don't overlap at all.
 pub const slot_step = 15m
@@ -40,6 +40,10 @@ fn Slot.was_counted_during(self, time: Span) -> Bool {
   @count is some(count) and count.time.overlaps(time)
 }
 
+pub fn Slot.placed_at(self, place: Place) -> Slot {
+  Slot { ..self, booked: Visit { place, time: @booked.time } }
+}
+
 pub type Diary { pub readonly slots: List<Slot> = [] }
   // There's time to walk between any two slots, and not only between neighbors.
   // allow(slow-guard): `State.rules` keeps a diary to 200 slots.
@@ -73,7 +77,7 @@ pub fn Diary.has_room_for(self, visit: Visit) -> Bool {
   })
 }
 
-spec fn is_walkable(a: Visit, b: Visit) -> Bool {
+pub spec fn is_walkable(a: Visit, b: Visit) -> Bool {
   leaves_time_to_walk(a, b) or leaves_time_to_walk(b, a)
 }
 
@@ -86,6 +90,47 @@ pub fn Diary.book(edit self, id: Str, street: Str, visit: Visit) -> Bool {
   if not @has_room_for(visit) { return false }
   @slots.push(Slot { id, street, booked: visit })
   true
+}
+
+// The starts of two slots that leave no time to walk between them.
+pub data Clash { earlier: Moment, later: Moment }
+
+// Returns the diary as it would be with that street at that place, or fails with a Clash.
+pub fn Diary.with_street_at(self, street: Str, place: Place) -> Diary {
+  spec wanted = slots_with_street_at(@slots, street, place)
+  claim succeeds == are_walkable(wanted)
+  claim if succeeds { result.slots == wanted }
+
+  slots = @slots.map(slot => if slot.street == street { slot.placed_at(place) } else { slot })
+  for i in 0..slots.size {
+    for j in 0..i {
+      (a, b) = (slots[i].booked, slots[j].booked)
+      if not can_make_both(a, b) {
+        fail Clash {
+          earlier: min(a.time.start, b.time.start),
+          later: max(a.time.start, b.time.start),
+        }
+      }
+    }
+  }
+
+  Diary { slots }
+}
+
+pub spec fn slots_with_street_at(slots: [Slot], street: Str, place: Place) -> [Slot] {
+  slots.map(slot => {
+    if slot.street == street {
+      Slot { ..slot, booked: Visit { ..slot.booked, place } }
+    } else {
+      slot
+    }
+  })
+}
+
+pub spec fn are_walkable(slots: [Slot]) -> Bool {
+  every i in 0..slots.size {
+    every j in 0..i { is_walkable(slots[i].booked, slots[j].booked) }
+  }
 }
 
 pub fn Diary.find(self, id: Str) -> Size? { @slots.find_where(slot => slot.id == id) }

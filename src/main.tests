@@ -463,7 +463,7 @@ fn set_up_student(name: Str) -> Customer {
     people: [student],
     staff: [tutor],
     staff_only: [
-      "POST DELETE /streets/*",
+      "POST PUT DELETE /streets/*",
       "/invitations",
       "/people/*",
       "/estimates",
@@ -661,6 +661,48 @@ test "a street's correction is checked as a new street is, but may keep its name
     expect tutor.put(path, street_json(" ", 52.012, 4.359)).status() == 400
     expect tutor.put("/streets/unknown", street_json("The Quay", 52.012, 4.359)).status() == 404
     expect ann.put(path, street_json("Mill Lane", 52.012, 4.359)).status() == 403
+  })
+}
+
+test "a student who was removed still keeps a street from moving away from their counts" {
+  with_server(() => {
+    Town { tutor, ann, high, mill, .. } = new_town()
+    slots = [claim_at(ann, high, "12:00"), claim_at(ann, mill, "12:15")]
+    move_clock(4h)
+    _ = report(ann, slots[0].text_at("id"), "12:00", "12:10", 70)
+    _ = report(ann, slots[1].text_at("id"), "12:15", "12:25", 70)
+    expect tutor.delete("/people/{tutor.get("/people").text_at("people.1.id")}").status() == 204
+
+    refused = tutor.put("/streets/{mill}", street_json("Mill Lane", 52.016, 4.359))
+    expect refused.text_at("message").contains("ann")
+    expect tutor.put("/streets/{mill}", street_json("Mill Lane", 52.013, 4.358)).status() == 200
+  })
+}
+
+test "when a correction races a claim that it would put out of reach, only one is accepted" {
+  with_server(() => {
+    Town { tutor, ann, high, mill, .. } = new_town()
+    _ = claim_at(ann, high, "12:00")
+    statuses = simulate(only: [], () => tasks.map_index(2, i => match i {
+      0 => tutor.put("/streets/{mill}", street_json("Mill Lane", 52.016, 4.359)).status()
+      else => claim_at(ann, mill, "12:15").status()
+    }))
+
+    expect statuses == [200, 409] or statuses == [409, 201]
+  })
+}
+
+test "whatever fails, a street and its slots move together or not at all" {
+  with_server(() => {
+    Town { tutor, ann, bo, high, quay, .. } = new_town(quay_at: (4.361, 52.013))
+    _ = claim_at(ann, quay, "12:00")
+    _ = claim_at(bo, quay, "13:00")
+    reply = simulate(() => tutor.put("/streets/{quay}", street_json("The Quay", 52.013, 4.361)))
+
+    has_moved = tutor.get("/streets").json_at("streets.2.latitude") == "52.013"
+    if reply.end is :status(200) { expect has_moved }
+    statuses = [claim_at(ann, high, "15:00").status(), claim_at(bo, high, "16:00").status()]
+    expect statuses == if has_moved { [201, 201] } else { [409, 409] }
   })
 }
 

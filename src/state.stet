@@ -2,9 +2,9 @@
 import unicode
 import server/saved_state { Tx }
 import server/store
-import ./diaries { Diary, Slot, is_regular }
+import ./diaries { Diary, Slot, is_regular, is_walkable }
 import ./free_hours { FreeHours }
-import ./walking { Place }
+import ./walking { Place, Visit }
 
 pub const tutor_role = 1
 pub const max_streets = 200
@@ -144,6 +144,20 @@ pub proof fn new_state_is_valid() {
   claim State {}.has_regular_slots() and State {}.keeps_students_apart()
 }
 
+// Nobody holds two slots without time to walk between the streets as they now stand.
+pub proof fn walks_are_between_streets(state: State, person: Str, i: Size, j: Size) {
+  spec slots = state.diary(person).slots
+
+  require state.has_slots_on_streets(), j < i < slots.size
+
+  claim state.streets.row(slots[i].street) is some(a)
+    and state.streets.row(slots[j].street) is some(b)
+    and is_walkable(
+      Visit { place: a.place(), time: slots[i].booked.time },
+      Visit { place: b.place(), time: slots[j].booked.time },
+    )
+}
+
 // Frees a leaver's slots and hours, so that nobody is sent to partner them. Their counts stay.
 pub fn State.release(edit self, person: Str) {
   _ = @diaries.update(person, diary => diary.cancel_uncounted())
@@ -184,20 +198,30 @@ pub State is saved_state.Stored {
 
     tx.guard_rule("a slot lasts ten minutes from a quarter hour", slots_are_regular)
 
-    booked_streets_stay = streets.all_changes(before.streets, (id, _, _) => not after.is_booked(id))
-    tx.guard_rule("a street that has slots doesn't change", booked_streets_stay)
-
-    own_diary = all_diaries.all_changes(before.diaries, (person, _, _) => {
-      person == tx.user_id
-        or is_tutor and after.diary(person).slots == before.diary(person).counted()
+    slots_follow_streets = streets.all_changes(before.streets, (id, _, new) => {
+      all_diaries.all_with_key(it => it.street, id).keys().all(person => {
+        after.diary(person).slots
+          .all(slot => slot.street != id or new?.place() == slot.booked.place)
+      })
     })
 
-    kept_own_diary =
-      tx.keeps_rule("a diary is its student's, though the tutor may release its slots", own_diary)
+    tx.guard_rule("a street that has slots stays, and they move with it", slots_follow_streets)
+
+    own_diary = all_diaries.all_changes(before.diaries, (person, _, _) => {
+      (earlier, later) = (before.diary(person), after.diary(person).slots)
+      person == tx.user_id
+        or is_tutor and (later == earlier.counted() or differ_only_in_places(earlier.slots, later))
+    })
+
+    kept_own_diary = tx.keeps_rule(
+      "a diary is its student's, though the tutor may release or relocate its slots",
+      own_diary,
+    )
     proved require kept_own_diary
 
     counts_stay = all_diaries.all_changes(before.diaries, (person, _, _) => {
-      keeps_counts(before.diary(person).slots, after.diary(person).slots)
+      (earlier, later) = (before.diary(person).slots, after.diary(person).slots)
+      differ_only_in_places(earlier, later) or keeps_counts(earlier, later)
     })
 
     kept_counts_stay =
@@ -205,7 +229,8 @@ pub State is saved_state.Stored {
     proved require kept_counts_stay
 
     one_report = all_diaries.all_changes(before.diaries, (person, _, _) => {
-      reports_at_most_one(before.diary(person).slots, after.diary(person).slots)
+      (earlier, later) = (before.diary(person).slots, after.diary(person).slots)
+      differ_only_in_places(earlier, later) or reports_at_most_one(earlier, later)
     })
 
     kept_one_report =
@@ -238,7 +263,7 @@ pub State is saved_state.Stored {
     // These rest on rows that the change doesn't touch.
     if not tx.skips_proof {
       proved require if before.has_slots_on_streets() {
-        after.has_slots_on_streets() and slots_match_streets and booked_streets_stay
+        after.has_slots_on_streets() and slots_match_streets and slots_follow_streets
       }
 
       proved require if before.has_regular_slots() and before.keeps_students_apart() {
@@ -246,6 +271,12 @@ pub State is saved_state.Stored {
       }
     }
   }
+}
+
+// This is all that a street's correction does to a diary.
+fn differ_only_in_places(before: [Slot], after: [Slot]) -> Bool {
+  before.size == after.size
+    and every i in 0..after.size { after[i] == before[i].placed_at(after[i].booked.place) }
 }
 
 // Each slot that had a count still has one, and is otherwise as it was.

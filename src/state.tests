@@ -63,11 +63,27 @@ test "a slot is where its street is" {
   expect not is_allowed("bo", state => add_slot(edit state, "bo", 1, latitude: 1.0))
 }
 
-test "a street that has slots doesn't change" {
+// Moves the street "high" north, along with these people's slots.
+fn move_high_street(edit state: State, people: [Str]) {
+  _ = state.streets.update("high", street => { street.latitude = 1.0 })
+  for person in people {
+    diary = state.diary(person).with_street_at("high", walking.place_at(1.0, 0.0))
+    state.diaries.put(person, diary)
+  }
+}
+
+test "a street that has slots stays, and they move with it" {
   expect is_allowed("tutor", state => state.streets.remove("quiet"))
   expect not is_allowed("tutor", state => state.streets.remove("high"))
+  expect not is_allowed("tutor", state => move_high_street(edit state, []))
+  expect not is_allowed("tutor", state => move_high_street(edit state, [each("ann", "cy")]))
+  expect is_allowed("tutor", state => move_high_street(edit state, ["ann", "cy"]))
+}
+
+test "a street's correction can't change anyone's count" {
   expect not is_allowed("tutor", state => {
-    _ = state.streets.update("high", street => { street.latitude = 1.0 })
+    move_high_street(edit state, ["ann", "cy"])
+    add_count(edit state, each("ann", "cy"), 41)
   })
 }
 

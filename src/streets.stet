@@ -3,11 +3,13 @@ import error
 import json { Json }
 import server/http { Created, Reply, Request, Response, SignedIn, Staff }
 import server/verbs { Verbs }
-import ./state { database, Latitude, Longitude, Street, StreetName }
+import ./diaries { Clash, Diary, are_walkable, slots_with_street_at }
+import ./state { database, Latitude, Longitude, State, Street, StreetName }
 
 pub fn add_routes(edit router: http.Router<Text>) {
   router.read("GET /streets", list)
   router.write("POST /streets", add)
+  router.write("PUT /streets/:id", correct)
   router.write("DELETE /streets/:id", remove)
 }
 
@@ -26,21 +28,82 @@ fn list(_: SignedIn<Text>, request: Request) -> StreetList {
 
 data NewStreet is Json { name: StreetName, latitude: Latitude, longitude: Longitude }
 
+fn NewStreet.to_street(self) -> Street {
+  Street { name: @name, latitude: @latitude, longitude: @longitude }
+}
+
+fn check_name_is_free(state: State, id: Str, street: Street) {
+  if state.streets.has_conflict(id, street) {
+    fail error.conflict("Another street has that name.", code: "name_taken")
+  }
+}
+
 fn add(tutor: Staff<Text>, request: Request, new: NewStreet) -> Response {
+  street = new.to_street()
   database.write(request, tutor, (state, tx) => {
     id = tx.new_id()
-    street = Street { name: new.name, latitude: new.latitude, longitude: new.longitude }
-    if state.streets.has_conflict(id, street) {
-      fail error.conflict("Another street has that name.", code: "name_taken")
-    }
-
+    check_name_is_free(state, id, street)
     state.streets.insert(id, street)
     Created(view(id, street)).respond()
   })
 }
 
-// A street can't be moved, since that could leave someone too little time to walk. To correct one,
-// the tutor removes it and adds it again.
+fn correct(tutor: Staff<Text>, request: Request, id: Str, new: NewStreet) -> Response {
+  street = new.to_street()
+  database.write(request, tutor, (state, tx) => {
+    _ = error.found(state.streets.get(id))
+    check_name_is_free(state, id, street)
+    replace_street(edit state, id, street) catch Stranded { person, clash } {
+      student = tx.members.get(person) else panic("an account is never deleted")
+      return no_time_to_walk(student.name, clash)
+    }
+
+    http.json_of(200, view(id, street))
+  })
+}
+
+// A student whom a correction would leave with no time to walk.
+data Stranded { person: Text, clash: Clash }
+
+fn replace_street(edit state: State, id: Str, street: Street) {
+  spec place = street.place()
+
+  // It's refused only for the sake of someone's walk, and then nothing changes.
+  claim succeeds == every person: Text {
+    are_walkable(slots_with_street_at((old state).diary(person).slots, id, place))
+  }
+
+  claim if fails { identical(state, old state) }
+
+  // The street's slots go with it, and nothing else changes.
+  claim if succeeds {
+    identical(state.streets.row(id), some(street)) and every person: Text {
+      state.diary(person).slots == slots_with_street_at((old state).diary(person).slots, id, place)
+    }
+  }
+
+  claim state.streets.differs_only_at(old state.streets, id)
+  claim identical(state, State { ..old state, streets: state.streets, diaries: state.diaries })
+
+  var moved = List<(Text, Diary)>()
+  for person in state.diaries.all_with_key(it => it.street, id).keys() {
+    diary = state.diary(person).with_street_at(id, street.place()) catch clash {
+      fail Stranded { person, clash }
+    }
+
+    moved.push((person, diary))
+  }
+
+  state.streets.put(id, street)
+  for (person, diary) in moved { state.diaries.put(person, diary) }
+}
+
+// An `error.Error` is logged, so its message can't have a student's name in it.
+fn no_time_to_walk(student: Str, clash: Clash) -> Response {
+  message = "That leaves {student} no time to walk between {clash.earlier} and {clash.later}."
+  http.json(409, json.object().put("error", "no_time_to_walk").put("message", message).finish())
+}
+
 fn remove(tutor: Staff<Text>, request: Request, id: Str) -> Response {
   database.write(request, tutor, (state, _) => {
     _ = error.found(state.streets.get(id))
