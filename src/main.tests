@@ -2,6 +2,7 @@
 // 2027-03-01, just after 09:00 UTC.
 import json
 import tasks
+import time
 import server/access_test { Customer }
 import server/request_search
 import server/scenarios { Reply, TestClient, anonymous, as_user, day, kill, move_clock, start }
@@ -799,5 +800,67 @@ test "walks are always measured between the streets as they now stand" (steps: S
         }
       }
     }
+  })
+}
+
+fn today_at(clock: Str) -> Moment {
+  time.parse("2027-03-01T{clock}Z") else panic("it isn't a time")
+}
+
+// Reports a count of ten minutes.
+fn report_from(
+  student: TestClient,
+  slot: Str,
+  start: Moment,
+  pedestrians: Int,
+  confirm_times: Bool? = none,
+) -> Reply {
+  var body = json.object().put("start", start).put("end", start + 10m)
+  if confirm_times is some(is_confirmed) { body = body.put("confirm_times", is_confirmed) }
+  student.put("/slots/{slot}/count", body.put("pedestrians", pedestrians).finish())
+}
+
+test "a count that starts over half an hour from its booking has to be confirmed" {
+  with_server(() => {
+    Town { tutor, ann, bo, high, mill, quay } = new_town()
+    slot = claim_at(ann, high, "12:00").text_at("id")
+    bos = [claim_at(bo, quay, "12:00").text_at("id"), claim_at(bo, mill, "14:00").text_at("id")]
+    move_clock(6h)
+    _ = report(bo, bos[0], "12:00", "12:10", 60)
+    _ = report(bo, bos[1], "14:00", "14:10", 20)
+
+    for clock in ["11:30:00", "12:30:00"] {
+      expect report_from(ann, slot, today_at(clock), 240).status() == 200
+    }
+
+    for clock in ["11:29:59", "12:30:00.001", "12:30:01", "14:00:00"] {
+      for confirm_times in [none, some(false)] {
+        refused = report_from(ann, slot, today_at(clock), 240, confirm_times)
+        expect refused.status() == 409 and refused.text_at("error") == "far_from_booking"
+        expect refused.text_at("message").contains(today("12:00"))
+        expect ann.get("/slots").text_at("slots.0.count.start") == today("12:30")
+      }
+    }
+
+    confirmed = report_from(ann, slot, today_at("14:00:00"), 240, confirm_times: true)
+    expect confirmed.status() == 200 and not confirmed.contains("confirm_times")
+    expect rounded(compare(tutor, high, mill), "ratio.value") == "11.7"
+    expect compare(tutor, high, quay).text_at("error") == "not_linked"
+  })
+}
+
+test "a report's other refusals come first, whether or not its times are confirmed" {
+  confirm_times: Bool? = each(none, some(false), some(true))
+  with_server(() => {
+    Town { ann, bo, high, .. } = new_town()
+    slots = ["12:00", "14:00"].map(clock => claim_at(ann, high, clock).text_at("id"))
+    move_clock(6h)
+    _ = report(ann, slots[1], "14:00", "14:10", 70)
+
+    two = today_at("14:00:00")
+    expect report_from(bo, slots[0], two, 70, confirm_times).status() == 404
+    expect report_from(ann, slots[0], two + day, 70, confirm_times).text_at("error")
+      == "in_the_future"
+    expect report_from(ann, slots[0], two, 70, confirm_times).text_at("error") == "counts_overlap"
   })
 }
