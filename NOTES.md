@@ -9,7 +9,6 @@ SPEC.md is a brief, so these are decisions that the owner may want to change.
 - **Is a count that disagrees left out of the estimates?** Only when the tutor sets it aside, since the data often can't say which of several counts is the wrong one.
 - **How much may the queue give away?** It has to know where and when the others counted, so rule 5 lets a student learn that. It doesn't use their numbers, so it can't tell that a link between two quiet streets is weaker than one between two busy ones.
 - **May a count be taken back?** No. One that's sent to the wrong slot stays with the wrong street. The tutor can set it aside, but the student can't send it to the right slot until they've given the wrong one other times. The alternative is to let a student withdraw a count.
-- **Should a count that can't be true be refused?** It's accepted, even for a slot that's still to come, or straight after the student's count a kilometer away. So a mistyped day or hour can link it with another round. The alternative is to refuse or flag one that's far from its booking.
 - **Should linking come before every check?** A student who can't reach a new street is sent to check a link in an open round, and not to open another. With few free hours in a wide town, some streets stay unlinked: twelve students with four hours each link fifty streets over 3 km, but not over 5 km.
 - **Do nearly empty streets matter?** The half pedestrian that's added makes a street with 1 a count look about 20% too busy, and one with 0.5 about 60%, and its interval doesn't allow for that. Longer counts there would mend it.
 - **How many studios?** One studio, with one survey, for each server.
@@ -37,7 +36,9 @@ SPEC.md is a brief, so these are decisions that the owner may want to change.
 - The queue judges a link by how many counts make it, and the minutes that they shared.
 - The queue assumes that claimed slots will be counted as booked. One with no count an hour after its end is planned again, but can still be reported or canceled.
 - A new slot has to be within walking time of the student's other slots, and of when they really counted. A late count doesn't cancel a slot that they already hold.
-- A count is accepted however early or late it was made, if it has ended (give or take a minute) and overlaps none of that student's others.
+- A count is accepted if it has ended (give or take a minute), overlaps none of that student's others, and either starts within 30 minutes of its slot's start or is confirmed. Its refusals come in that order.
+- A confirmation isn't remembered, so each correction of a count that's far from its booking needs its own, even if only the number changes.
+- A student's two counts are accepted even with no time to walk between them, since they may have cycled.
 - A student may correct a count, and it stays set aside if it was. A count can't be removed, and its slot can't be canceled.
 - Half a pedestrian is added to each count, so a count of 0 still links, with a wide interval.
 - The estimates trust a count by the number that's expected there and then, and not by the number that it saw. So a wrong 0 moves them as any other wrong count does, until it's set aside.

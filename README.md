@@ -27,9 +27,10 @@ done
 ann_slot=$(api $ann /slots --json '{}' | jq -r .id)  # opens a round in High Street
 bo_slot=$(api $bo /slots --json '{}' | jq -r .id)    # joins it on The Quay
 
-# Each reports when they really counted. That has to be in the past, so these times are made up.
-api $ann /slots/$ann_slot/count -X PUT --json '{"start": "2025-05-01T12:00:00Z", "end": "2025-05-01T12:10:00Z", "pedestrians": 240}'
-api $bo /slots/$bo_slot/count -X PUT --json '{"start": "2025-05-01T12:02:00Z", "end": "2025-05-01T12:12:00Z", "pedestrians": 60}'
+# Each reports when they really counted. That has to be in the past, so these times are made up,
+# and need confirming because they're far from the booking.
+api $ann /slots/$ann_slot/count -X PUT --json '{"start": "2025-05-01T12:00:00Z", "end": "2025-05-01T12:10:00Z", "pedestrians": 240, "confirm_times": true}'
+api $bo /slots/$bo_slot/count -X PUT --json '{"start": "2025-05-01T12:02:00Z", "end": "2025-05-01T12:12:00Z", "pedestrians": 60, "confirm_times": true}'
 api $tutor /estimates
 ```
 
@@ -45,7 +46,7 @@ Bodies are JSON, times are RFC 3339, and a street, a slot or a person is named b
 | | `GET /queue?street=&start=` | Offers up to 20 alternative slots, best first. Each has a `purpose`: `links_groups`, `checks_weak_link` or `opens_round`. Both filters are optional |
 | | `POST /slots` `{street, start}` | Claims a slot. The service chooses whichever is left out, so `{}` takes the top of the queue |
 | | `GET /slots`, `DELETE /slots/:id` | Lists their slots, or cancels one |
-| | `PUT /slots/:id/count` `{start, end, pedestrians}` | Reports or corrects a count, with the times that it really ran |
+| | `PUT /slots/:id/count` `{start, end, pedestrians, confirm_times}` | Reports or corrects a count, with the times that it really ran. `confirm_times` is optional |
 | Tutor | `POST /streets` `{name, latitude, longitude}`, `DELETE /streets/:id` | Adds or removes a street |
 | | `PUT /streets/:id` `{name, latitude, longitude}` | Corrects a street, which keeps its id, slots and counts |
 | | `POST /invitations` | Returns an `invitation` for one student |
@@ -56,6 +57,8 @@ Bodies are JSON, times are RFC 3339, and a street, a slot or a person is named b
 | | `PUT`, `DELETE /set-aside/:id` | Leaves a slot's count out of the survey, or puts it back |
 
 **A street in the wrong place.** Once it's corrected, walks are measured to the new place. If that would leave any student two slots without time to walk between them, the answer is 409 `no_time_to_walk`, which names one such student and the starts of both slots, and nothing changes. That goes by the booked times, whether the slots are counted or not, and includes students who were removed. The student can cancel a slot that has no count, but the tutor can't override the refusal, so two counted slots can keep a street from its true place.
+
+**A mistyped time.** A report or a correction that starts more than 30 minutes before or after its slot's start is refused with 409 `far_from_booking`, which gives the booked start. With `"confirm_times": true` it's accepted, however early or late. A smaller slip goes unnoticed, and can link a count with the wrong round. Counts that were stored before this check stay in use.
 
 **Estimates.** Each is a `value`, with a 95% interval from `low` to `high`. A street's `traffic` is relative to the geometric mean of its own group, so figures from different groups can't be compared. They come from a least-squares fit to the ratios of simultaneous counts, which assumes that all streets rise and fall together through the day, give or take 15%. A street with under two pedestrians a count looks busier than it is. A street with a rhythm of its own, such as one outside a school, shows up as a disagreement if it's counted often enough.
 

@@ -62,7 +62,7 @@ def do_fieldwork(number, token, streets):
         wish = {"street": streets[(number + turn) % STREETS], "start": at(2 + turn)}
         slot = call(token, "POST", "/slots", wish, 201)["id"]
         count = {"start": at(-1 - turn), "end": at(-1 - turn, 10), "pedestrians": rng.randrange(999)}
-        call(token, "PUT", f"/slots/{slot}/count", count)
+        call(token, "PUT", f"/slots/{slot}/count", dict(count, confirm_times=True))
 
 
 def fill():

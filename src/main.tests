@@ -146,6 +146,18 @@ fn report(student: TestClient, slot: Str, start: Str, end: Str, pedestrians: Int
   student.put("/slots/{slot}/count", times.put("pedestrians", pedestrians).finish())
 }
 
+// The same, for a count that's far from its booking.
+fn report_confirmed(
+  student: TestClient,
+  slot: Str,
+  start: Str,
+  end: Str,
+  pedestrians: Int,
+) -> Reply {
+  times = json.object().put("start", today(start)).put("end", today(end)).put("confirm_times", true)
+  student.put("/slots/{slot}/count", times.put("pedestrians", pedestrians).finish())
+}
+
 test "a student reports when they really counted, and only they and the tutor see it" {
   with_server(() => {
     tutor = log_in("tutor")
@@ -193,9 +205,9 @@ test "whatever fails, a correction leaves the old count or the new one, and no o
     tutor = log_in("tutor")
     (high, ann) = (add_street(tutor, "High"), enroll(tutor, "ann"))
     slots = [10, 11].map(hour => claim_at(ann, high, "{hour}:00").text_at("id"))
-    for i, slot in slots { _ = report(ann, slot, "0{i}:00", "0{i}:10", 70) }
+    for i, slot in slots { _ = report_confirmed(ann, slot, "0{i}:00", "0{i}:10", 70) }
     before = ann.get("/slots")
-    reply = simulate(() => report(ann, slots[1], "01:05", "01:15", 90))
+    reply = simulate(() => report_confirmed(ann, slots[1], "01:05", "01:15", 90))
 
     saved = ann.get("/slots")
     expect saved.json_at("slots.0") == before.json_at("slots.0")
@@ -214,7 +226,7 @@ test "a count is kept exactly if it was accepted, when it races a cancellation o
     slot = claim_at(ann, high, "10:00").text_at("id")
     person = "/people/{tutor.get("/people").text_at("people.1.id")}"
     statuses = simulate(only: [], () => tasks.map_index(2, i => match i {
-      0 => report(ann, slot, "08:00", "08:10", 70).status()
+      0 => report_confirmed(ann, slot, "08:00", "08:10", 70).status()
       else => if is_removal {
         tutor.delete(person).status()
       } else {
@@ -445,7 +457,7 @@ fn with_streets(scene: fn()) {
   })
 }
 
-// A customer here is one student, with a count that was set aside and a slot that's still open.
+// A customer here is one student, with a count in use, one set aside, and a slot that's open.
 fn set_up_student(name: Str) -> Customer {
   tutor = log_in("tutor")
   street =
@@ -453,8 +465,9 @@ fn set_up_student(name: Str) -> Customer {
   student = enroll(tutor, name)
   _ = set_free(student, "12:00", "14:00")
 
-  slots = ["12:00", "13:00"].map(time => claim_at(student, street, time).text_at("id"))
-  _ = report(student, slots[0], "08:00", "08:10", 80)
+  slots = ["12:00", "13:00", "09:15"].map(time => claim_at(student, street, time).text_at("id"))
+  expect report_from(student, slots[2], today_at("08:45:00"), 60, some(false)).status() == 200
+  _ = report_confirmed(student, slots[0], "08:00", "08:10", 80)
   _ = tutor.put("/set-aside/{slots[0]}", "")
   _ = compare(tutor, street, street)
 
@@ -515,9 +528,15 @@ fn link_high_street() -> (TestClient, TestClient, TestClient, Text) {
   (ann, bo, cy) = (enroll(tutor, "ann"), enroll(tutor, "bo"), enroll(tutor, "cy"))
   var last = ""
   for i in 1..4 {
-    _ = report(ann, claim_at(ann, streets[0], "1{i}:00").text_at("id"), "0{i}:00", "0{i}:10", 100)
+    _ = report_confirmed(
+      ann,
+      claim_at(ann, streets[0], "1{i}:00").text_at("id"),
+      "0{i}:00",
+      "0{i}:10",
+      100,
+    )
     last = claim_at(bo, streets[i], "1{i}:00").text_at("id")
-    if i < 3 { _ = report(bo, last, "0{i}:00", "0{i}:10", 100) }
+    if i < 3 { _ = report_confirmed(bo, last, "0{i}:00", "0{i}:10", 100) }
   }
 
   _ = claim_at(ann, streets[0], "15:00")
@@ -533,8 +552,8 @@ test "no student can tell how many pedestrians another counted" {
     _ = worlds.secretly_either(
       owner: bo,
       outsiders: [ann, cy, anonymous()],
-      () => report(bo, slot, "03:00", "03:10", 10),
-      () => report(bo, slot, "03:00", "03:10", 500),
+      () => report_confirmed(bo, slot, "03:00", "03:10", 10),
+      () => report_confirmed(bo, slot, "03:00", "03:10", 500),
     )
 
     expect cy.get("/queue").text_at("offers.0.purpose") == "checks_weak_link"
@@ -545,7 +564,7 @@ test "no student can tell how many pedestrians another counted" {
 // `two_worlds` compares these replies too, and can't make up these requests by itself.
 fn claim_and_pry(student: TestClient, others_slot: Str) {
   expect student.delete("/slots/{others_slot}").status() == 404
-  expect report(student, others_slot, "03:00", "03:10", 10).status() == 404
+  expect report_confirmed(student, others_slot, "03:00", "03:10", 10).status() == 404
   high = student.get("/streets").text_at("streets.0.id")
   expect claim_at(student, high, "13:00").text_at("error") == "slot_taken"
   expect student.get("/queue?start={today("13:00")}").status() == 200
@@ -556,7 +575,7 @@ fn count_and_give_hours(student: TestClient) -> Reply {
   low = student.get("/streets").text_at("streets.1.id")
   _ = set_free(student, "16:00", "17:00")
   _ = claim_at(student, low, "16:00")
-  report(student, claim_at(student, low, "17:00").text_at("id"), "04:00", "04:10", 60)
+  report_confirmed(student, claim_at(student, low, "17:00").text_at("id"), "04:00", "04:10", 60)
 }
 
 test "no student can tell whose a slot, a count or a free hour is" {
@@ -582,8 +601,8 @@ test "no student can tell anything of a count that's set aside, except that it i
     _ = worlds.secretly_either(
       owner: bo,
       outsiders: [ann, cy],
-      () => report(bo, slot, "03:00", "03:10", 10),
-      () => report(bo, slot, "05:00", "05:30", 500),
+      () => report_confirmed(bo, slot, "03:00", "03:10", 10),
+      () => report_confirmed(bo, slot, "05:00", "05:30", 500),
     )
 
     expect log_in("tutor").put("/set-aside/{slot}", "").status() == 204
@@ -770,7 +789,8 @@ test "walks are always measured between the streets as they now stand" (steps: S
         // The counts are hours apart, which mustn't excuse the slots as they were booked.
         :count_last => if held.last() is some(slot) {
           (from, to) = ("0{slot.quarter}:00", "0{slot.quarter}:10")
-          expect report(students[Int(slot.student)], slot.id, from, to, 70).status() == 200
+          expect report_confirmed(students[Int(slot.student)], slot.id, from, to, 70).status()
+            == 200
         }
         :correct(street, spot) => {
           var moved = copy spots

@@ -89,18 +89,19 @@ pub fn same_report(
   person: Str,
   id: Str,
   count: Count,
+  is_confirmed: Bool,
   now: Moment,
 ) -> ProofOnly<Bool> fails nothing {
   proved require look_alike(a, b, person)
   claim result
 
   first = outcome(() => {
-    slot = slots.save_count(edit a, person, id, count, now)
+    slot = slots.save_count(edit a, person, id, count, is_confirmed, now)
     slots.view(a, slot)
   })
 
   second = outcome(() => {
-    slot = slots.save_count(edit b, person, id, count, now)
+    slot = slots.save_count(edit b, person, id, count, is_confirmed, now)
     slots.view(b, slot)
   })
 

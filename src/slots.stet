@@ -12,6 +12,9 @@ import ./walking { Visit }
 // How far ahead of the server's clock a student's watch may be.
 const watch_error = 1m
 
+// A count that starts further than this from its booking may have a mistyped time.
+const max_drift = 30m
+
 pub fn add_routes(edit router: http.Router<Text>) {
   router.read("GET /slots", list_own)
   router.write("POST /slots", claim_slot)
@@ -20,7 +23,7 @@ pub fn add_routes(edit router: http.Router<Text>) {
   router.read("GET /people/:person/slots", list_for_tutor)
 }
 
-pub data Report is Json { start: Moment, end: Moment, pedestrians: Pedestrians }
+pub data CountView is Json { start: Moment, end: Moment, pedestrians: Pedestrians }
 
 pub data SlotView is Json {
   id: Text,
@@ -28,7 +31,7 @@ pub data SlotView is Json {
   street_name: Text,
   start: Moment,
   end: Moment,
-  count: Report?,
+  count: CountView?,
   is_set_aside: Bool,
 }
 
@@ -41,7 +44,7 @@ pub fn view(state: State, slot: Slot) -> SlotView {
     street_name: state.street_name(slot.street),
     start: slot.booked.time.start,
     end: slot.booked.time.end,
-    count: slot.count.map(count => Report {
+    count: slot.count.map(count => CountView {
       start: count.time.start,
       end: count.time.end,
       pedestrians: count.pedestrians,
@@ -176,6 +179,13 @@ pub fn give_up(edit state: State, person: Str, id: Str) {
   state.diaries.put(person, diary)
 }
 
+data Report is Json {
+  start: Moment,
+  end: Moment,
+  pedestrians: Pedestrians,
+  confirm_times: Bool = false,
+}
+
 fn Report.to_count(self) -> Count {
   claim succeeds == (1m <= @end - @start <= 1h)
   claim if succeeds {
@@ -193,12 +203,19 @@ fn Report.to_count(self) -> Count {
 fn report(caller: SignedIn<Text>, request: Request, id: Str, sent: Report) -> Response {
   count = sent.to_count()
   database.write(request, caller, (state, tx) => {
-    slot = save_count(edit state, tx.user_id, id, count, tx.now)
+    slot = save_count(edit state, tx.user_id, id, count, sent.confirm_times, tx.now)
     http.json_of(200, view(state, slot))
   })
 }
 
-pub fn save_count(edit state: State, person: Str, id: Str, count: Count, now: Moment) -> Slot {
+pub fn save_count(
+  edit state: State,
+  person: Str,
+  id: Str,
+  count: Count,
+  is_confirmed: Bool,
+  now: Moment,
+) -> Slot {
   spec earlier = (old state).diary(person).slots
 
   // The count goes in the slot that was named, and nothing else changes in anyone's diary.
@@ -211,13 +228,19 @@ pub fn save_count(edit state: State, person: Str, id: Str, count: Count, now: Mo
   claim state.diaries.differs_only_at(old state.diaries, person)
   claim identical(state, State { ..old state, diaries: state.diaries })
 
-  // It's accepted if it has ended, and overlaps none of the student's other counts.
+  claim if fails { identical(state, old state) }
+
+  // It's accepted if it has ended, overlaps none of the student's other counts, and either starts
+  // within half an hour of its booking or is confirmed.
   claim succeeds
     == (earlier.find_where(slot => slot.id == id) is some(at)
       and count.time.end <= now + 1m
       and every i, slot in earlier {
         if i != at and slot.count is some(other) { not other.time.overlaps(count.time) }
-      })
+      }
+      and (is_confirmed
+        or (count.time.start.micros() - earlier[at].booked.time.start.micros()).abs()
+          <= 1_800_000_000))
 
   var diary = state.diary(person)
   at = error.found(diary.find(id))
@@ -227,6 +250,14 @@ pub fn save_count(edit state: State, person: Str, id: Str, count: Count, now: Mo
 
   if not diary.report(at, count) {
     fail error.conflict("You made another count at that time.", code: "counts_overlap")
+  }
+
+  booked = diary.slots[at].booked.time.start
+  if not (is_confirmed or -max_drift <= count.time.start - booked <= max_drift) {
+    fail error.conflict(
+      "That slot was booked for {booked}. If your times are right, send confirm_times too.",
+      code: "far_from_booking",
+    )
   }
 
   state.diaries.put(person, diary)
