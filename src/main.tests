@@ -264,8 +264,8 @@ fn compare(tutor: TestClient, street: Str, against: Str) -> Reply {
   tutor.get("/comparison?street={street}&against={against}")
 }
 
-fn rounded(reply: Reply, path: Str) -> Text {
-  (reply.json_at(path).to_float() else panic("it isn't a number")).to_fixed(1)
+fn rounded(reply: Reply, path: Str, places: u8 = 1) -> Text {
+  (reply.json_at(path).to_float() else panic("it isn't a number")).to_fixed(places)
 }
 
 test "the tutor can compare only the streets whose counts really overlapped" {
@@ -882,6 +882,97 @@ test "a report's other refusals come first, whether or not its times are confirm
     expect report_from(ann, slots[0], two + day, 70, confirm_times).text_at("error")
       == "in_the_future"
     expect report_from(ann, slots[0], two, 70, confirm_times).text_at("error") == "counts_overlap"
+  })
+}
+
+fn move_count(student: TestClient, slot: Str, to: Str) -> Reply {
+  student.post("/slots/{slot}/move-count", json.object().put("to", to).finish())
+}
+
+// Ann holds High Street at 12:00 and Mill Lane at 12:15, and has sent her High Street count to the
+// Mill Lane slot. With `both`, she has also done the reverse. Returns those two slots.
+fn Town.mix_up_counts(self, both: Bool) -> (Text, Text) {
+  high_slot = claim_at(@ann, @high, "12:00").text_at("id")
+  mill_slot = claim_at(@ann, @mill, "12:15").text_at("id")
+  bos = ["12:00", "12:15"].map(clock => claim_at(@bo, @quay, clock).text_at("id"))
+  move_clock(4h)
+  expect report(@bo, bos[0], "12:00", "12:10", 60).status() == 200
+  expect report(@ann, mill_slot, "12:00", "12:10", 240).status() == 200
+  if both {
+    expect report(@bo, bos[1], "12:15", "12:25", 60).status() == 200
+    expect report(@ann, high_slot, "12:15", "12:25", 30).status() == 200
+  }
+
+  (high_slot, mill_slot)
+}
+
+fn Town.against_quay(self, street: Str) -> Text {
+  rounded(compare(@tutor, street, @quay), "ratio.value", places: 3)
+}
+
+test "a count that was sent to the wrong slot is moved to the right one" {
+  with_server(() => {
+    town = new_town()
+    (high_slot, mill_slot) = town.mix_up_counts(both: false)
+    moved = move_count(town.ann, mill_slot, high_slot)
+    expect moved.status() == 200 and moved.body == town.ann.get("/slots").body
+    expect town.against_quay(town.high) == "3.975"
+    expect compare(town.tutor, town.mill, town.quay).text_at("error") == "not_linked"
+    expect town.ann.delete("/slots/{mill_slot}").status() == 204
+    expect town.ann.delete("/slots/{high_slot}").text_at("error") == "already_counted"
+  })
+}
+
+test "one move swaps two counts, and that survives a crash" {
+  with_server(() => {
+    town = new_town()
+    (high_slot, mill_slot) = town.mix_up_counts(both: true)
+    expect move_count(town.ann, mill_slot, high_slot).status() == 200
+    expect town.against_quay(town.high) == "3.975" and town.against_quay(town.mill) == "0.504"
+
+    kill()
+    start([])
+    expect town.against_quay(town.high) == "3.975" and town.against_quay(town.mill) == "0.504"
+  })
+}
+
+test "no count is moved while either is set aside" {
+  which = each(0, 1)
+  with_server(() => {
+    town = new_town()
+    (high_slot, mill_slot) = town.mix_up_counts(both: true)
+    aside = [high_slot, mill_slot][which]
+    _ = town.tutor.put("/set-aside/{aside}", "")
+    before = town.ann.get("/slots").body
+
+    refused = move_count(town.ann, mill_slot, high_slot)
+    expect refused.status() == 409 and refused.text_at("error") == "is_set_aside"
+    expect move_count(town.ann, aside, aside).text_at("error") == "is_set_aside"
+    expect move_count(town.ann, aside, "unknown").status() == 404
+    expect town.ann.get("/slots").body == before
+
+    _ = town.tutor.delete("/set-aside/{aside}")
+    expect move_count(town.ann, mill_slot, high_slot).status() == 200
+    expect town.against_quay(town.high) == "3.975"
+  })
+}
+
+test "a student moves only a count of their own, and only to a slot of their own" {
+  with_server(() => {
+    town = new_town()
+    (high_slot, mill_slot) = town.mix_up_counts(both: false)
+    Town { tutor, ann, bo, .. } = town
+    before = all_slots([ann, bo])
+    bos = bo.get("/slots").text_at("slots.1.id")
+    for to in [bos, "unknown"] { expect move_count(ann, mill_slot, to).status() == 404 }
+    for to in [mill_slot, high_slot] { expect move_count(ann, high_slot, to).status() == 404 }
+    for other in [bo, tutor] {
+      expect move_count(other, mill_slot, high_slot).status() == 404
+    }
+
+    expect move_count(bo, mill_slot, bos).status() == 404
+    expect move_count(ann, mill_slot, mill_slot).status() == 200
+    expect all_slots([ann, bo]) == before
   })
 }
 
