@@ -8,7 +8,6 @@ SPEC.md is a brief, so these are decisions that the owner may want to change.
 - **How long is a walk?** The service has no map. It allows 0.9 m/s along the straight line, which is 4.5 km/h on a route 40% longer. That's too little across a river with few bridges.
 - **Is a count that disagrees left out of the estimates?** Only when the tutor sets it aside, since the data often can't say which of several counts is the wrong one.
 - **How much may the queue give away?** It has to know where and when the others counted, so rule 5 lets a student learn that. It doesn't use their numbers, so it can't tell that a link between two quiet streets is weaker than one between two busy ones.
-- **May a count be taken back?** No. One that's sent to the wrong slot stays with the wrong street. The tutor can set it aside, but the student can't send it to the right slot until they've given the wrong one other times. The alternative is to let a student withdraw a count.
 - **Should linking come before every check?** A student who can't reach a new street is sent to check a link in an open round, and not to open another. With few free hours in a wide town, some streets stay unlinked: twelve students with four hours each link fifty streets over 3 km, but not over 5 km.
 - **Do nearly empty streets matter?** The half pedestrian that's added makes a street with 1 a count look about 20% too busy, and one with 0.5 about 60%, and its interval doesn't allow for that. Longer counts there would mend it.
 - **How many studios?** One studio, with one survey, for each server.
@@ -18,13 +17,13 @@ SPEC.md is a brief, so these are decisions that the owner may want to change.
 2. A count made late links only with those it really overlapped.
 3. Nobody holds slots without enough time to walk between the streets as they now stand.
 4. Nobody is credited with two counts at the same time, and no two students are sent to the same street at the same time.
-5. Only I can report my counts, and only I and the tutor can see them. Only the tutor sees the results. From the queue, a claim or a refusal, a student may learn just this of the others:
+5. Only I can report, correct or move my counts, and only I and the tutor can see them. Only the tutor sees the results. From the queue, a claim or a refusal, a student may learn just this of the others:
    - which streets are booked at which times, and whether each of those slots has a count
    - whether that count is set aside, and if not, when it really started and ended, and so which streets are linked
    - how many others are free at each quarter hour to come.
 
    They never learn how many pedestrians another counted, or whose a slot, a count or a free hour is, though they may guess that from the times.
-6. A count that the service has accepted is never lost. It stays with its slot and street, and only a correction of that same count replaces it.
+6. A count that the service has accepted is never lost, duplicated or withdrawn. It stays in its slot unless its student moves it to another of their own, and only a correction of that same count replaces it.
 7. A refused request changes nothing.
 
 ## Other rules
@@ -39,7 +38,7 @@ SPEC.md is a brief, so these are decisions that the owner may want to change.
 - A count is accepted if it has ended (give or take a minute), overlaps none of that student's others, and either starts within 30 minutes of its slot's start or is confirmed. Its refusals come in that order.
 - A confirmation isn't remembered, so each correction of a count that's far from its booking needs its own, even if only the number changes.
 - A student's two counts are accepted even with no time to walk between them, since they may have cycled.
-- A student may correct a count, and it stays set aside if it was. A count can't be removed, and its slot can't be canceled.
+- A student may correct a count, and it stays set aside if it was. A slot can't be canceled while it has a count.
 - Half a pedestrian is added to each count, so a count of 0 still links, with a wide interval.
 - The estimates trust a count by the number that's expected there and then, and not by the number that it saw. So a wrong 0 moves them as any other wrong count does, until it's set aside.
 - Two counts of one street at one time check each other, but connect no streets.

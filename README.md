@@ -47,6 +47,7 @@ Bodies are JSON, times are RFC 3339, and a street, a slot or a person is named b
 | | `POST /slots` `{street, start}` | Claims a slot. The service chooses whichever is left out, so `{}` takes the top of the queue |
 | | `GET /slots`, `DELETE /slots/:id` | Lists their slots, or cancels one |
 | | `PUT /slots/:id/count` `{start, end, pedestrians, confirm_times}` | Reports or corrects a count, with the times that it really ran. `confirm_times` is optional |
+| | `POST /slots/:id/move-count` `{to}` | Moves a count to another of their slots, and lists their slots |
 | Tutor | `POST /streets` `{name, latitude, longitude}`, `DELETE /streets/:id` | Adds or removes a street |
 | | `PUT /streets/:id` `{name, latitude, longitude}` | Corrects a street, which keeps its id, slots and counts |
 | | `POST /invitations` | Returns an `invitation` for one student |
@@ -59,6 +60,8 @@ Bodies are JSON, times are RFC 3339, and a street, a slot or a person is named b
 **A street in the wrong place.** Once it's corrected, walks are measured to the new place. If that would leave any student two slots without time to walk between them, the answer is 409 `no_time_to_walk`, which names one such student and the starts of both slots, and nothing changes. That goes by the booked times, whether the slots are counted or not, and includes students who were removed. The student can cancel a slot that has no count, but the tutor can't override the refusal, so two counted slots can keep a street from its true place.
 
 **A mistyped time.** A report or a correction that starts more than 30 minutes before or after its slot's start is refused with 409 `far_from_booking`, which gives the booked start. With `"confirm_times": true` it's accepted, however early or late. A smaller slip goes unnoticed, and can link a count with the wrong round. Counts that were stored before this check stay in use.
+
+**A count in the wrong slot.** A move keeps the times and the number as they were reported, and doesn't check them against the bookings again. If the other slot has a count too, the two change places. Sending that twice would swap them back, so give a request that may be retried an `idempotency-key` header. A slot that's left empty can be reported or canceled. The answer is 404 if either slot isn't the student's or the first has no count, and else 409 `is_set_aside` if either count is set aside. A count can't be withdrawn.
 
 **Estimates.** Each is a `value`, with a 95% interval from `low` to `high`. A street's `traffic` is relative to the geometric mean of its own group, so figures from different groups can't be compared. They come from a least-squares fit to the ratios of simultaneous counts, which assumes that all streets rise and fall together through the day, give or take 15%. A street with under two pedestrians a count looks busier than it is. A street with a rhythm of its own, such as one outside a school, shows up as a disagreement if it's counted often enough.
 

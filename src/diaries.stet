@@ -170,3 +170,21 @@ pub fn Diary.report(edit self, at: Size, count: Count) -> Bool {
   @slots[at].count = count
   true
 }
+
+// Either slot may have no count.
+pub fn Diary.swap_counts(edit self, a: Size, b: Size) {
+  require a < @slots.size, b < @slots.size
+  claim @slots == with_counts_swapped(old @slots, a, b)
+
+  (first, second) = (@slots[a].count, @slots[b].count)
+  @slots[a].count = second
+  @slots[b].count = first
+}
+
+pub spec fn with_counts_swapped(slots: [Slot], a: Int, b: Int) -> [Slot] {
+  require 0 <= a < slots.size, 0 <= b < slots.size
+
+  slots
+    .with_item_at(a, Slot { ..slots[a], count: slots[b].count })
+    .with_item_at(b, Slot { ..slots[b], count: slots[a].count })
+}

@@ -468,6 +468,7 @@ fn set_up_student(name: Str) -> Customer {
   slots = ["12:00", "13:00", "09:15"].map(time => claim_at(student, street, time).text_at("id"))
   expect report_from(student, slots[2], today_at("08:45:00"), 60, some(false)).status() == 200
   _ = report_confirmed(student, slots[0], "08:00", "08:10", 80)
+  expect move_count(student, slots[2], slots[2]).status() == 200
   _ = tutor.put("/set-aside/{slots[0]}", "")
   _ = compare(tutor, street, street)
 
@@ -564,6 +565,7 @@ test "no student can tell how many pedestrians another counted" {
 // `two_worlds` compares these replies too, and can't make up these requests by itself.
 fn claim_and_pry(student: TestClient, others_slot: Str) {
   expect student.delete("/slots/{others_slot}").status() == 404
+  expect move_count(student, others_slot, others_slot).status() == 404
   expect report_confirmed(student, others_slot, "03:00", "03:10", 10).status() == 404
   high = student.get("/streets").text_at("streets.0.id")
   expect claim_at(student, high, "13:00").text_at("error") == "slot_taken"
@@ -973,6 +975,53 @@ test "a student moves only a count of their own, and only to a slot of their own
     expect move_count(bo, mill_slot, bos).status() == 404
     expect move_count(ann, mill_slot, mill_slot).status() == 200
     expect all_slots([ann, bo]) == before
+  })
+}
+
+test "a move that races a cancellation or a setting aside loses nothing" {
+  is_cancel = each(false, true)
+  with_server(() => {
+    town = new_town()
+    (high_slot, mill_slot) = town.mix_up_counts(both: false)
+    statuses = simulate(only: [], () => tasks.map_index(2, i => match i {
+      0 => move_count(town.ann, mill_slot, high_slot).status()
+      else => if is_cancel {
+        town.ann.delete("/slots/{high_slot}").status()
+      } else {
+        town.tutor.put("/set-aside/{mill_slot}", "").status()
+      }
+    }))
+
+    saved = town.ann.get("/slots")
+    if statuses[0] == 200 {
+      expect statuses[1] == if is_cancel { 409 } else { 404 }
+      expect saved.int_at("slots.0.count.pedestrians") == 240
+    } else {
+      expect statuses == [if is_cancel { 404 } else { 409 }, 204]
+      expect saved.int_at("slots.{if is_cancel { 0 } else { 1 }}.count.pedestrians") == 240
+    }
+  })
+}
+
+test "whatever fails, a swap is made wholly or not at all" {
+  with_server(() => {
+    town = new_town()
+    (high_slot, mill_slot) = town.mix_up_counts(both: true)
+    reply = simulate(() => move_count(town.ann, mill_slot, high_slot))
+
+    saved = town.ann.get("/slots")
+    numbers = [0, 1].map(i => saved.int_at("slots.{i}.count.pedestrians"))
+    expect numbers == [240, 30] or numbers == [30, 240] and reply.end is not :status(200)
+  })
+}
+
+test "a swap that's sent again with its idempotency key isn't undone" {
+  with_server(() => {
+    town = new_town()
+    (high_slot, mill_slot) = town.mix_up_counts(both: true)
+    ann = town.ann.with_header("idempotency-key", "one swap")
+    for _ in 0..2 { expect move_count(ann, mill_slot, high_slot).status() == 200 }
+    expect town.against_quay(town.high) == "3.975"
   })
 }
 

@@ -107,3 +107,21 @@ pub fn same_report(
 
   proof_only(identical(first, second))
 }
+
+pub fn same_move(edit a: State, edit b: State, person: Str, from: Str, to: Str) -> ProofOnly<Bool>
+    fails nothing {
+  proved require look_alike(a, b, person)
+  claim result
+
+  first = outcome(() => {
+    slots.move_count(edit a, person, from, to)
+    slots.list(a, person)
+  })
+
+  second = outcome(() => {
+    slots.move_count(edit b, person, from, to)
+    slots.list(b, person)
+  })
+
+  proof_only(identical(first, second))
+}

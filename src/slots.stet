@@ -1,9 +1,9 @@
-// The routes by which a student claims slots and reports their counts.
+// The routes by which a student claims slots, and reports and moves their counts.
 import error
 import json { Json }
 import server/http { Created, Reply, Request, Response, SignedIn, Staff }
 import server/verbs { Verbs }
-import ./diaries { Count, Pedestrians, Slot, SlotStart, is_regular, slot_at }
+import ./diaries { Count, Pedestrians, Slot, SlotStart, is_regular, slot_at, with_counts_swapped }
 import ./queue { Wish }
 import ./spans { Span }
 import ./state { database, State }
@@ -20,6 +20,7 @@ pub fn add_routes(edit router: http.Router<Text>) {
   router.write("POST /slots", claim_slot)
   router.write("DELETE /slots/:id", cancel)
   router.write("PUT /slots/:id/count", report)
+  router.write("POST /slots/:id/move-count", move)
   router.read("GET /people/:person/slots", list_for_tutor)
 }
 
@@ -262,4 +263,50 @@ pub fn save_count(
 
   state.diaries.put(person, diary)
   diary.slots[at]
+}
+
+data Move is Json { to: Text }
+
+fn move(caller: SignedIn<Text>, request: Request, id: Str, sent: Move) -> Response {
+  database.write(request, caller, (state, tx) => {
+    move_count(edit state, tx.user_id, id, sent.to)
+    http.json_of(200, list(state, tx.user_id))
+  })
+}
+
+pub fn move_count(edit state: State, person: Str, from: Str, to: Str) {
+  spec earlier = (old state).diary(person).slots
+
+  // If both slots are theirs, the first has a count and neither is set aside, the two exchange what
+  // they held. Otherwise nothing changes.
+  claim if earlier.find_where(slot => slot.id == from) is some(a)
+      and earlier.find_where(slot => slot.id == to) is some(b)
+      and earlier[a].count is not none
+      and state.set_aside.row(from) is none
+      and state.set_aside.row(to) is none {
+    succeeds and state.diary(person).slots == with_counts_swapped(earlier, a, b)
+  } else {
+    fails and identical(state, old state)
+  }
+
+  // No count is lost, copied or altered.
+  claim is_permutation(
+    state.diary(person).slots.map(slot => slot.count),
+    earlier.map(slot => slot.count),
+  )
+
+  claim state.diaries.differs_only_at(old state.diaries, person)
+  claim identical(state, State { ..old state, diaries: state.diaries })
+
+  var diary = state.diary(person)
+  (source, target) = (error.found(diary.find(from)), error.found(diary.find(to)))
+  if diary.slots[source].count is none { fail error.not_found() }
+
+  // The tutor's mark is on the slot, so a move would put the count back in use.
+  if state.set_aside.has(from) or state.set_aside.has(to) {
+    fail error.conflict("A count that's set aside can't be moved.", code: "is_set_aside")
+  }
+
+  diary.swap_counts(source, target)
+  state.diaries.put(person, diary)
 }

@@ -221,21 +221,16 @@ pub State is saved_state.Stored {
 
     counts_stay = all_diaries.all_changes(before.diaries, (person, _, _) => {
       (earlier, later) = (before.diary(person).slots, after.diary(person).slots)
-      differ_only_in_places(earlier, later) or keeps_counts(earlier, later)
+      differ_only_in_places(earlier, later)
+        or is_move(earlier, later, before.set_aside)
+        or keeps_counts(earlier, later) and reports_at_most_one(earlier, later)
     })
 
-    kept_counts_stay =
-      tx.keeps_rule("a count is never removed, or moved to another street or booking", counts_stay)
+    kept_counts_stay = tx.keeps_rule(
+      "a count is never removed, and a change makes only one of a student's reports or moves",
+      counts_stay,
+    )
     proved require kept_counts_stay
-
-    one_report = all_diaries.all_changes(before.diaries, (person, _, _) => {
-      (earlier, later) = (before.diary(person).slots, after.diary(person).slots)
-      differ_only_in_places(earlier, later) or reports_at_most_one(earlier, later)
-    })
-
-    kept_one_report =
-      tx.keeps_rule("a change reports or corrects only one of a student's counts", one_report)
-    proved require kept_one_report
 
     tx.guard_rule(
       "a student has at most 200 slots",
@@ -277,6 +272,18 @@ pub State is saved_state.Stored {
 fn differ_only_in_places(before: [Slot], after: [Slot]) -> Bool {
   before.size == after.size
     and every i in 0..after.size { after[i] == before[i].placed_at(after[i].booked.place) }
+}
+
+// Two slots that aren't set aside have exchanged what they held, and all else is as it was.
+fn is_move(before: [Slot], after: [Slot], set_aside: store.Table<Text, Moment>) -> Bool {
+  before.size == after.size and any i in 0..after.size {
+    after[i] != before[i] and any j in 0..after.size {
+      after[i] == Slot { ..before[i], count: before[j].count }
+        and after[j] == Slot { ..before[j], count: before[i].count }
+        and not (set_aside.has(before[i].id) or set_aside.has(before[j].id))
+        and every k in 0..after.size { k == i or k == j or after[k] == before[k] }
+    }
+  }
 }
 
 // Each slot that had a count still has one, and is otherwise as it was.

@@ -27,12 +27,19 @@ fn add_count(edit state: State, person: Str, pedestrians: diaries.Pedestrians, a
 // Returns whether the rules let `user_id` make this edit, in a survey where Ann has a slot in the
 // street "high", and Cy has a count.
 fn is_allowed(user_id: Str, make_edit: fn(edit State)) -> Bool {
-  var before = State {}
-  for id in ["high", "quiet"] { add_street(edit before, id) }
-  add_slot(edit before, "ann", 0)
-  add_slot(edit before, "cy", -1)
-  add_count(edit before, "cy", 40)
+  is_allowed_in(small_survey(), user_id, make_edit)
+}
 
+fn small_survey() -> State {
+  var state = State {}
+  for id in ["high", "quiet"] { add_street(edit state, id) }
+  add_slot(edit state, "ann", 0)
+  add_slot(edit state, "cy", -1)
+  add_count(edit state, "cy", 40)
+  state
+}
+
+fn is_allowed_in(before: State, user_id: Str, make_edit: fn(edit State)) -> Bool {
   role = if user_id == "tutor" { tutor_role } else { 0 }
   var after = copy before, tx = saved_state.fake_tx(user_id, Moment.epoch(), role)
   make_edit(edit after)
@@ -130,10 +137,43 @@ fn rebook_count(edit state: State, street: Str, shift: Duration) {
   state.diaries.put("cy", diary)
 }
 
-test "a count can't move to another street or booking, even if it keeps its id" {
+test "a counted slot can't change its street or booking, even if it keeps its id" {
   expect is_allowed("cy", state => rebook_count(edit state, "high", 0s))
   expect not is_allowed("cy", state => rebook_count(edit state, "quiet", 0s))
   expect not is_allowed("cy", state => rebook_count(edit state, "high", 15m))
+}
+
+// Cy has counts in the slots "-1" and "1", and none in "2".
+fn survey_with_two_counts() -> State {
+  var state = small_survey()
+  for hour in [1, 2] { add_slot(edit state, "cy", hour, street: "quiet") }
+  add_count(edit state, "cy", 50, at: 1)
+  state
+}
+
+fn swap_counts(edit state: State, a: Size, b: Size) {
+  _ = state.diaries.update("cy", diary => diary.swap_counts(a, b))
+}
+
+test "only its student moves a count, and not while it's set aside" {
+  to: Size = each(1, 2)
+  var before = survey_with_two_counts()
+  expect is_allowed_in(before, "cy", state => swap_counts(edit state, 0, to))
+  expect not is_allowed_in(before, each("ann", "tutor"), state => swap_counts(edit state, 0, to))
+
+  before.set_aside.put("-1", Moment.epoch())
+  expect not is_allowed_in(before, "cy", state => swap_counts(edit state, 0, to))
+  expect is_allowed_in(before, "cy", state => swap_counts(edit state, 1, 2))
+}
+
+test "a move can't alter a count, or leave one behind" {
+  at: Size = each(0..3)
+  expect not is_allowed_in(survey_with_two_counts(), "cy", state => {
+    swap_counts(edit state, 0, 2)
+    var diary = state.diary("cy")
+    expect diary.report(at, diaries.Count { time: diaries.slot_at(Moment.epoch()), pedestrians: 7 })
+    state.diaries.put("cy", diary)
+  })
 }
 
 test "a report can't overwrite another count" {
