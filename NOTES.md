@@ -1,16 +1,7 @@
 # Notes
 
 ## Open questions
-SPEC.md is a brief, so these are decisions that the owner may want to change.
-
-- **Who chooses a slot?** The brief has students claiming and the service choosing. A claim may name a street, a time, both or neither, and the service chooses whatever is left out.
-- **How much overlap is "simultaneous"?** At least one minute. Less than that is within the error of two students' watches.
-- **How long is a walk?** The service has no map. It allows 0.9 m/s along the straight line, which is 4.5 km/h on a route 40% longer. That's too little across a river with few bridges.
-- **Is a count that disagrees left out of the estimates?** Only when the tutor sets it aside, since the data often can't say which of several counts is the wrong one.
-- **How much may the queue give away?** It has to know where and when the others counted, so rule 5 lets a student learn that. It doesn't use their numbers, so it can't tell that a link between two quiet streets is weaker than one between two busy ones.
-- **Should linking come before every check?** A student who can't reach a new street is sent to check a link in an open round, and not to open another. With few free hours in a wide town, some streets stay unlinked: twelve students with four hours each link fifty streets over 3 km, but not over 5 km.
-- **Do nearly empty streets matter?** The half pedestrian that's added makes a street with 1 a count look about 20% too busy, and one with 0.5 about 60%, and its interval doesn't allow for that. Longer counts there would mend it.
-- **How many studios?** One studio, with one survey, for each server.
+None.
 
 ## What must always hold
 1. Two streets are compared only when a chain of simultaneous counts connects them.
@@ -32,13 +23,14 @@ SPEC.md is a brief, so these are decisions that the owner may want to change.
 - When the service chooses the time, it gives at least 15 minutes' notice.
 - The queue puts joining a round to link two groups first, then joining one to check a link, then opening a round. A round with a lone counter is joined before a fuller one.
 - While some streets are unlinked, a round opens outside the group of the count that's nearest in time, even if that means a later slot or fewer students free.
-- The queue judges a link by how many counts make it, and the minutes that they shared.
+- The queue judges a link by how many counts make it, and the minutes that they shared. It doesn't use their numbers, so it can't tell that a link between two quiet streets is weaker than one between two busy ones.
 - The queue assumes that claimed slots will be counted as booked. One with no count an hour after its end is planned again, but can still be reported or canceled.
 - A new slot has to be within walking time of the student's other slots, and of when they really counted. A late count doesn't cancel a slot that they already hold.
 - A count is accepted if it has ended (give or take a minute), overlaps none of that student's others, and either starts within 30 minutes of its slot's start or is confirmed. Its refusals come in that order.
 - A confirmation isn't remembered, so each correction of a count that's far from its booking needs its own, even if only the number changes.
 - A student's two counts are accepted even with no time to walk between them, since they may have cycled.
 - A student may correct a count, and it stays set aside if it was. A slot can't be canceled while it has a count.
+- A count that disagrees stays in the estimates until the tutor sets it aside, since the data often can't say which of several counts is wrong.
 - Half a pedestrian is added to each count, so a count of 0 still links, with a wide interval.
 - The estimates trust a count by the number that's expected there and then, and not by the number that it saw. So a wrong 0 moves them as any other wrong count does, until it's set aside.
 - Two counts of one street at one time check each other, but connect no streets.

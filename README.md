@@ -63,11 +63,16 @@ Bodies are JSON, times are RFC 3339, and a street, a slot or a person is named b
 
 **A count in the wrong slot.** A move keeps the times and the number as they were reported, and doesn't check them against the bookings again. If the other slot has a count too, the two change places. Sending that twice would swap them back, so give a request that may be retried an `idempotency-key` header. A slot that's left empty can be reported or canceled. The answer is 404 if either slot isn't the student's or the first has no count, and else 409 `is_set_aside` if either count is set aside. A count can't be withdrawn.
 
-**Estimates.** Each is a `value`, with a 95% interval from `low` to `high`. A street's `traffic` is relative to the geometric mean of its own group, so figures from different groups can't be compared. They come from a least-squares fit to the ratios of simultaneous counts, which assumes that all streets rise and fall together through the day, give or take 15%. A street with under two pedestrians a count looks busier than it is. A street with a rhythm of its own, such as one outside a school, shows up as a disagreement if it's counted often enough.
+**Estimates.** Each is a `value`, with a 95% interval from `low` to `high`. A street's `traffic` is relative to the geometric mean of its own group, so figures from different groups can't be compared. They come from a least-squares fit to the ratios of simultaneous counts, which assumes that all streets rise and fall together through the day, give or take 15%. A street with a rhythm of its own, such as one outside a school, shows up as a disagreement if it's counted often enough.
 
 **Disagreements.** A count disagrees when it's more than three standard errors from what the others imply, which about one honest count in 370 is. Its `factor` says how many times too high it looks. A disagreement has several `suspects` when the data can't say which is wrong. A count in the only link between two sets of streets can't be checked.
 
-**Limits.** 200 streets and 100 people, including any who were removed. Each person may have 200 slots, and 200 free hours at a time. A count lasts from a minute to an hour, and has at most 100,000 pedestrians. With 20,000 counts, in rounds of 100, slow/largest.py took about 1 s for the disagreements and 0.1 s for the queue, a claim or the estimates, in 115 MB.
+**Limits.** A server holds one studio's survey, of 200 streets and 100 people, including any who were removed. Each person may have 200 slots, and 200 free hours at a time. A count lasts from a minute to an hour, and has at most 100,000 pedestrians. With 20,000 counts, in rounds of 100, slow/largest.py took about 1 s for the disagreements and 0.1 s for the queue, a claim or the estimates, in 115 MB.
+
+Some places suit it less well:
+- **Rivers.** It has no map, and allows 0.9 m/s along the straight line, which is 4.5 km/h on a route 40% longer. That's too little time across a river with few bridges.
+- **Wide towns.** A student who can't reach a new street is sent to check a link in an open round, and not to open another. So with few free hours, some streets stay unlinked: twelve students with four hours each link fifty streets over 3 km, but not over 5 km.
+- **Nearly empty streets.** Half a pedestrian is added to each count, so a street with under two a count looks busier than it is: by about 20% at 1, and 60% at 0.5. Its interval doesn't allow for that. Longer counts there help.
 
 ## What's proved, and what's only tested
 
