@@ -75,6 +75,20 @@ def fill():
     return tutor, streets
 
 
+def put_right(tutor, streets):
+    # Everyone has a slot in the first street, so this rewrites every diary.
+    path = f"/streets/{streets[0]}"
+    near, far = ({"name": "first", "latitude": north, "longitude": 4} for north in (52.001, 53))
+    timed("street", lambda: call(tutor, "PUT", path, near))
+    timed("street, refused", lambda: call(tutor, "PUT", path, far, 409))
+
+    slots = call(tutor, "GET", "/slots")["slots"]
+    first, last = slots[0]["id"], slots[-1]["id"]
+    timed("move", lambda: call(tutor, "POST", f"/slots/{first}/move-count", {"to": last}))
+    count = {"start": at(-999), "end": at(-999, 10), "pedestrians": 1, "confirm_times": True}
+    timed("report", lambda: call(tutor, "PUT", f"/slots/{last}/count", count))
+
+
 server = start_server()
 try:
     tutor, streets = timed("filling", fill)
@@ -82,6 +96,7 @@ try:
     assert timed("queue", lambda: call(tutor, "GET", "/queue"))["offers"]
     timed("claim", lambda: call(tutor, "POST", "/slots", {}, 201))
     call(tutor, "POST", "/slots", {"street": streets[0], "start": at(999)}, 409)
+    put_right(tutor, streets)
 
     estimates = timed("estimates", lambda: call(tutor, "GET", "/estimates"))
     assert len(estimates["groups"][0]["streets"]) == STREETS
