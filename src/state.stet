@@ -2,7 +2,7 @@
 import unicode
 import server/saved_state { Tx }
 import server/store
-import ./diaries { Diary, Slot, is_regular, is_walkable }
+import ./diaries { Diary, Slot, is_regular, is_walkable, with_counts_swapped }
 import ./free_hours { FreeHours }
 import ./walking { Place, Visit }
 
@@ -152,10 +152,12 @@ pub proof fn walks_are_between_streets(state: State, person: Str, i: Size, j: Si
 
   claim state.streets.row(slots[i].street) is some(a)
     and state.streets.row(slots[j].street) is some(b)
-    and is_walkable(
-      Visit { place: a.place(), time: slots[i].booked.time },
-      Visit { place: b.place(), time: slots[j].booked.time },
-    )
+    and if a.place() returns here and b.place() returns there {
+      is_walkable(
+        Visit { place: here, time: slots[i].booked.time },
+        Visit { place: there, time: slots[j].booked.time },
+      )
+    }
 }
 
 // Frees a leaver's slots and hours, so that nobody is sent to partner them. Their counts stay.
@@ -276,14 +278,30 @@ fn differ_only_in_places(before: [Slot], after: [Slot]) -> Bool {
 
 // Two slots that aren't set aside have exchanged what they held, and all else is as it was.
 fn is_move(before: [Slot], after: [Slot], set_aside: store.Table<Text, Moment>) -> Bool {
-  before.size == after.size and any i in 0..after.size {
-    after[i] != before[i] and any j in 0..after.size {
-      after[i] == Slot { ..before[i], count: before[j].count }
-        and after[j] == Slot { ..before[j], count: before[i].count }
-        and not (set_aside.has(before[i].id) or set_aside.has(before[j].id))
-        and every k in 0..after.size { k == i or k == j or after[k] == before[k] }
+  claim result == any i in 0..before.size {
+    any j in 0..before.size {
+      after != before
+        and after == with_counts_swapped(before, i, j)
+        and set_aside.row(before[i].id) is none
+        and set_aside.row(before[j].id) is none
     }
   }
+
+  if before.size != after.size { return false }
+  for i in 0..after.size {
+    if after[i] == before[i] { continue }
+    for j in 0..after.size {
+      if after[i] == Slot { ..before[i], count: before[j].count }
+          and after[j] == Slot { ..before[j], count: before[i].count }
+          and not (set_aside.has(before[i].id) or set_aside.has(before[j].id))
+          and every k in 0..after.size { k == i or k == j or after[k] == before[k] } {
+        prove after == with_counts_swapped(before, i, j)
+        return true
+      }
+    }
+  }
+
+  false
 }
 
 // Each slot that had a count still has one, and is otherwise as it was.

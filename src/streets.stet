@@ -66,36 +66,51 @@ fn correct(tutor: Staff<Text>, request: Request, id: Str, new: NewStreet) -> Res
 data Stranded { person: Text, clash: Clash }
 
 fn replace_street(edit state: State, id: Str, street: Street) {
-  spec place = street.place()
-
   // It's refused only for the sake of someone's walk, and then nothing changes.
-  claim succeeds == every person: Text {
-    are_walkable(slots_with_street_at((old state).diary(person).slots, id, place))
+  claim if street.place() returns spot {
+    succeeds == every person: Text {
+      are_walkable(slots_with_street_at((old state).diary(person).slots, id, spot))
+    }
   }
 
   claim if fails { identical(state, old state) }
 
   // The street's slots go with it, and nothing else changes.
-  claim if succeeds {
+  claim if succeeds and street.place() returns spot {
     identical(state.streets.row(id), some(street)) and every person: Text {
-      state.diary(person).slots == slots_with_street_at((old state).diary(person).slots, id, place)
+      state.diary(person).slots == slots_with_street_at((old state).diary(person).slots, id, spot)
     }
   }
 
   claim state.streets.differs_only_at(old state.streets, id)
   claim identical(state, State { ..old state, streets: state.streets, diaries: state.diaries })
 
-  var moved = List<(Text, Diary)>()
-  for person in state.diaries.all_with_key(it => it.street, id).keys() {
-    diary = state.diary(person).with_street_at(id, street.place()) catch clash {
-      fail Stranded { person, clash }
+  place = street.place()
+  people = state.diaries.all_with_key(it => it.street, id).keys()
+  moved = people.map(person => {
+    state.diary(person).with_street_at(id, place) catch clash { fail Stranded { person, clash } }
+  })
+
+  prove every person: Text {
+    people.has(person)
+      or slots_with_street_at(state.diary(person).slots, id, place) == state.diary(person).slots
+  }
+
+  spec before = state
+  for done, person in people {
+    invariant every other: Text {
+      state.diary(other).slots
+        == if people[..done].has(other) {
+          slots_with_street_at(before.diary(other).slots, id, place)
+        } else {
+          before.diary(other).slots
+        }
     }
 
-    moved.push((person, diary))
+    state.diaries.put(person, moved[done])
   }
 
   state.streets.put(id, street)
-  for (person, diary) in moved { state.diaries.put(person, diary) }
 }
 
 // An `error.Error` is logged, so its message can't have a student's name in it.
