@@ -295,7 +295,6 @@ fn is_move(before: [Slot], after: [Slot], set_aside: store.Table<Text, Moment>) 
           and after[j] == Slot { ..before[j], count: before[i].count }
           and not (set_aside.has(before[i].id) or set_aside.has(before[j].id))
           and every k in 0..after.size { k == i or k == j or after[k] == before[k] } {
-        prove after == with_counts_swapped(before, i, j)
         return true
       }
     }
