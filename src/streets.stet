@@ -3,7 +3,7 @@ import error
 import json { Json }
 import server/http { Created, Reply, Request, Response, SignedIn, Staff }
 import server/verbs { Verbs }
-import ./diaries { Clash, Diary, are_walkable, slots_with_street_at }
+import ./diaries { Clash, are_walkable, slots_with_street_at }
 import ./state { database, Latitude, Longitude, State, Street, StreetName }
 
 pub fn add_routes(edit router: http.Router<Text>) {
