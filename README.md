@@ -67,7 +67,7 @@ Bodies are JSON, times are RFC 3339, and a street, a slot or a person is named b
 
 **Disagreements.** A count disagrees when it's more than three standard errors from what the others imply, which about one honest count in 370 is. Its `factor` says how many times too high it looks. A disagreement has several `suspects` when the data can't say which is wrong. A count in the only link between two sets of streets can't be checked.
 
-**Limits.** A server holds one studio's survey, of 200 streets and 100 people, including any who were removed. Each person may have 200 slots, and 200 free hours at a time. A count lasts from a minute to an hour, and has at most 100,000 pedestrians. With 20,000 counts, in rounds of 100, slow/largest.py took about 1 s for the disagreements and 0.1 s for the queue, a claim or the estimates, in 115 MB.
+**Limits.** A server holds one studio's survey, of 200 streets and 100 people, including any who were removed. Each person may have 200 slots, and 200 free hours at a time. A count lasts from a minute to an hour, and has at most 100,000 pedestrians. With 20,000 counts, in rounds of 100, slow/largest.py took about 1 s for the disagreements and 0.1 s for the queue, a claim, a street's correction or the estimates, in 115 MB.
 
 Some places suit it less well:
 - **Rivers.** It has no map, and allows 0.9 m/s along the straight line, which is 4.5 km/h on a route 40% longer. That's too little time across a river with few bridges.
@@ -86,23 +86,26 @@ The numbers are those of the rules in NOTES.md.
 The figures, their intervals, and which counts are blamed are only tested, against exact cases, a simulated town and quiet streets. So is that a count moves no ratio outside its own group.
 
 **Slots (3 and 4).** Proved:
-- Any two of a student's slots leave time to walk between their streets, at 0.9 m/s along the straight line. A new slot also leaves time to walk to and from their real counts. Finding a street's place in meters, from its latitude and longitude, is only tested.
+- Any two of a student's slots leave time to walk between their streets as they now stand, at 0.9 m/s along the straight line. A new slot also leaves time to walk to and from their real counts. Finding a street's place in meters, from its latitude and longitude, is only tested.
 - Every slot lasts ten minutes from a quarter hour, and no two students have one street at times that overlap. No two of a student's counts overlap.
 - Each offer in the queue is for a real street that nobody has then, and that the student can walk to and from. It has the street or the time that they named, and if they named no time, it's in their stored free hours, with 15 minutes' notice.
 - If they name a time that's still to come, there's an offer whenever a street that they'd take is free and in reach. Within their limit of slots, a claim gets what the queue would put first at that moment, and the slot in its reply is the one that's saved.
 - A slot with no count can always be canceled, and no other goes with it.
+- A street's correction that passes the checks on its id and name is refused exactly when it would leave someone no time to walk. Otherwise the street is saved as given, its slots go to the new place, and nothing else changes. Those checks, and which student and slots a refusal names, are only tested.
 
 Which times are offered when the student names none, and how useful the choices are, is only tested, in simulated studios of fifty streets and twelve students, up to 5 km wide, and of two students. So is joining up the free hours that a student sends.
 
-**Counts and other saved data (5 and 6).** Proved:
-- A report puts the times and the number that were sent in the slot that was named, and changes nothing else. A well-formed one is accepted exactly when the slot is the student's, and the count has ended (give or take a minute) and overlaps none of their others.
-- No route removes a count, moves it to another street or booking, or changes two of a student's counts at once.
-- Only a student changes their own slots, counts and free hours, though the tutor may release their uncounted slots and clear their hours. Only the tutor changes streets, invites or sets counts aside, and a street that has slots doesn't change.
+**Counts and other saved data (5 to 7).** Proved:
+- A report puts the times and the number that were sent in the slot that was named, and changes nothing else. A well-formed one is accepted exactly when the slot is the student's, and the count has ended (give or take a minute), overlaps none of their others, and either starts within 30 minutes of its booking or is confirmed.
+- A move is accepted exactly when both slots are the student's, the first has a count, and neither is set aside. The two then exchange what they held, and nothing else changes, so no count is lost, copied or altered.
+- A report, a move or a street's correction that's refused for one of the reasons above changes nothing.
+- No route removes a count. All that one can do to a student's counts is report or correct one, or make one move, which leaves those that are set aside where they are.
+- Only a student changes their own slots, counts and free hours, though the tutor may release their uncounted slots, clear their hours, and move a street with its slots. Only the tutor changes streets, invites or sets counts aside, and a street that has slots is never removed.
 
-The last two of those are checked on every change as well, as are a slot's place and length, and that no two slots have the same street and start. The limits of 200 streets and 200 slots are checked on every change, and not proved. That accepted counts survive crashes, disk faults and races is only tested.
+The last two of those are checked on every change as well, as are a slot's place and length, and that no two slots have the same street and start. The limits of 200 streets and 200 slots are checked on every change, and not proved. That accepted counts, moves and corrections survive crashes, disk faults and races is only tested, as is which refusal is given. That any other refusal changes nothing rests on the store, which discards its edits.
 
 **Who sees what (5).** Proved:
-- A student's queue, their list of slots, and the reply or refusal to a claim, a cancellation or a report depend on the others' slots only as rule 5 allows. Changing the others' numbers, whose each slot is, or the times of a count that's set aside makes no difference (src/privacy.stet).
+- A student's queue, their list of slots, and the reply or refusal to a claim, a cancellation, a report or a move depend on the others' slots only as rule 5 allows. Changing the others' numbers, whose each slot is, or the times of a count that's set aside makes no difference (src/privacy.stet).
 - The routes for estimates, comparisons, disagreements and setting aside need a staff caller.
 
 Only tested: that only the tutor is staff, who may call the other routes, that those give nothing away, and that the queue doesn't show whose the free hours are. Nothing checks what the time that a reply takes might show.
