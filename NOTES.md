@@ -11,20 +11,30 @@ None.
 5. Only I can report, correct or move my counts, and only I and the tutor can see them. Only the tutor sees the results. From the queue, a claim or a refusal, a student may learn just this of the others:
    - which streets are booked at which times, and whether each of those slots has a count
    - whether that count is set aside, and if not, when it really started and ended, and so which streets are linked
-   - how many others are free at each quarter hour to come.
+   - how many others are free at each quarter hour to come
+   - which pairs of streets the tutor asked to have recounted, when, and the status of each.
 
    They never learn how many pedestrians another counted, or whose a slot, a count or a free hour is, though they may guess that from the times.
 6. A count that the service has accepted is never lost, duplicated or withdrawn. It stays in its slot unless its student moves it to another of their own, and only a correction of that same count replaces it.
 7. A refused request changes nothing.
+8. A recount is done exactly while two counts in use, begun since the tutor asked, really link its two streets.
+9. A count is listed as a sole link exactly when setting it aside would part two connected streets.
+10. No recount sends anyone where they have no time to walk, or shows a student another's numbers or whose a slot is.
 
 ## Other rules
 - A slot lasts ten minutes and starts on a quarter hour. A student who names a time needn't have given it as a free hour, and needn't have a partner.
 - A student who has 200 slots still sees offers, but can't claim them.
 - When the service chooses the time, it gives at least 15 minutes' notice.
-- The queue puts joining a round to link two groups first, then joining one to check a link, then opening a round. A round with a lone counter is joined before a fuller one.
+- The queue puts completing an open recount first, then starting one, then joining a round to link two groups, then joining one to check a link, then opening a round. An offer that serves several purposes takes the best. Outside recounts, a round with a lone counter is joined before a fuller one.
+- A slot completes a recount if another student holds an uncounted slot in its other street at that time. The oldest recount comes first, then the earliest time.
+- A slot starts a recount if neither street is taken then, another student is free, and the student holds no uncounted slot still to come in either street. The recount whose streets have the fewest such slots comes first, then the oldest, then the most others free, then the earliest time, then `street` before `against`.
+- A slot is still to come up to the moment that it starts. A student is free in the hours that they gave, even if they hold a slot then.
 - While some streets are unlinked, a round opens outside the group of the count that's nearest in time, even if that means a later slot or fewer students free.
 - The queue judges a link by how many counts make it, and the minutes that they shared. It doesn't use their numbers, so it can't tell that a link between two quiet streets is weaker than one between two busy ones.
 - The queue assumes that claimed slots will be counted as booked. One with no count an hour after its end is planned again, but can still be reported or canceled.
+- A recount is booked if it isn't done, but would be if the slots that the queue still expects were counted as booked. That doesn't ask whose they are, so a student's late count can make it booked along with their own next slot.
+- Recounts that are done count toward the limit of 200, until they're withdrawn. One that was done can be open again beside a later one for the same pair, and the same two counts then settle both.
+- Sole links order streets' names without regard to case.
 - A new slot has to be within walking time of the student's other slots, and of when they really counted. A late count doesn't cancel a slot that they already hold.
 - A count is accepted if it has ended (give or take a minute), overlaps none of that student's others, and either starts within 30 minutes of its slot's start or is confirmed. Its refusals come in that order.
 - A confirmation isn't remembered, so each correction of a count that's far from its booking needs its own, even if only the number changes.
@@ -37,6 +47,6 @@ None.
 - A ratio too large for a float is sent as `"Infinity"`.
 - New free hours replace the old ones, and cancel no slots.
 - A street's correction is refused for an unknown street first, then for its name, and then for a walk.
-- A street can be removed only while it has no slots. Names that differ only in case or outer spaces are the same name.
+- A street can be removed only while it has no slots, and its recounts go with it. Names that differ only in case or outer spaces are the same name.
 - An invitation works once, for a week. Removing a student withdraws every unused invitation, and releases their uncounted slots and free hours. Their name stays taken.
 - The tutor may claim and count like a student, and can't be removed. There's no password reset: a student who forgets theirs is removed and invited again, and their new slots and counts aren't checked against the old ones.
