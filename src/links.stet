@@ -10,6 +10,8 @@ pub data Observation { street: Size, count: Count }
 // Two simultaneous observations, by their positions.
 pub data Link { a: Size, b: Size }
 
+pub fn Link.has(self, observation: Size) -> Bool { @a == observation or @b == observation }
+
 pub type Network {
   pub readonly observations: List<Observation>,
   pub readonly links: List<Link>,
@@ -34,7 +36,7 @@ pub fn Network.new(street_count: Size, take observations: List<Observation>) -> 
   claim result.observations == old observations and result.group_of.size == street_count
 
   links = find_links(observations)
-  group_of = find_groups(street_count, observations, links)
+  group_of = find_groups(street_count, observations, links).group_of
   Network { observations, links, group_of }
 }
 
@@ -189,23 +191,27 @@ fn find_links(observations: [Observation]) -> List<Link> {
   links
 }
 
-fn find_groups(street_count: Size, observations: [Observation], links: [Link]) -> List<Size> {
+// The groups that some links make, and as few of those links as would make the same groups.
+pub data Grouping { group_of: List<Size>, spanning: List<Link> }
+
+pub fn find_groups(street_count: Size, observations: [Observation], links: [Link]) -> Grouping {
   proved require are_real(links, observations)
   proved require every each in observations { each.street < street_count }
-  claim result.size == street_count
-  claim every street, group in result { is_chained(observations, street, group) }
+  claim result.group_of.size == street_count
+  claim every street, group in result.group_of { is_chained(observations, street, group) }
   claim every link in links {
-    result[observations[link.a].street] == result[observations[link.b].street]
+    result.group_of[observations[link.a].street] == result.group_of[observations[link.b].street]
   }
 
-  var group_of = List<Size>.filled_by(street_count, street => street)
+  var group_of = List<Size>.filled_by(street_count, street => street), spanning = List<Link>()
   for link in links {
     kept = group_of[observations[link.a].street]
     merged = group_of[observations[link.b].street]
     if kept != merged {
       group_of = group_of.map(group => if group == merged { kept } else { group })
+      spanning.push(link)
     }
   }
 
-  group_of
+  Grouping { group_of, spanning }
 }
