@@ -484,6 +484,7 @@ fn set_up_student(name: Str) -> Customer {
       "/estimates",
       "/comparison",
       "/disagreements",
+      "/sole-links",
       "/set-aside/*",
     ],
     leavers: [(spare, tutor.new_request("DELETE", "/people/{joined.text_at("id")}", ""))],
@@ -1183,5 +1184,113 @@ test "the counts agree with a plain model after every request" (steps: CountStep
         model.expect_listed(student, students[Int(student)].get("/slots"))
       }
     }
+  })
+}
+
+data Studio {
+  tutor: TestClient,
+  ann: TestClient,
+  bo: TestClient,
+  cy: TestClient,
+  high: Text,
+  mill: Text,
+  park: Text,
+  quay: Text,
+}
+
+// The same town at 09:15, with Park Row and a third student.
+fn new_studio() -> Studio {
+  Town { tutor, ann, bo, high, mill, quay } = new_town()
+  park = tutor.post("/streets", street_json("Park Row", 52.012, 4.360)).text_at("id")
+  cy = enroll(tutor, "cy")
+  wait_until("09:15")
+  Studio { tutor, ann, bo, cy, high, mill, park, quay }
+}
+
+fn wait_until(clock: Str) { move_clock(today_at("{clock}:00") - Clock.now()) }
+
+// Ann takes the first of the streets at that time, Bo the second and Cy the third.
+fn Studio.claim_round(self, clock: Str, streets: [Text]) -> List<Text> {
+  students = [@ann, @bo, @cy]
+  List.filled_by(streets.size, i => claim_at(students[i], streets[i], clock).text_at("id"))
+}
+
+// They count it as it was booked, and send their counts as it ends. Returns the slots.
+fn Studio.count_round(self, clock: Str, streets: [Text]) -> List<Text> {
+  slots = @claim_round(clock, streets)
+  wait_until(clock)
+  move_clock(10m)
+  for i, slot in slots {
+    expect report_from([@ann, @bo, @cy][i], slot, today_at("{clock}:00"), 100).status() == 200
+  }
+
+  slots
+}
+
+data SoleLink is json.Json {
+  slot: Text,
+  person: Text,
+  street: Text,
+  street_name: Text,
+  start: Moment,
+  pairs: Int,
+  parted_from: List<Text>,
+}
+
+fn Studio.sole_links(self) -> List<SoleLink> {
+  json.decode_strict<List<SoleLink>>(@tutor.get("/sole-links").json_at("counts"))
+}
+
+fn SoleLink.summary(self) -> Text { "{@street_name} at {"{@start}"[11..16]}, {@pairs}" }
+
+test "a count is a sole link until its streets are connected another way" {
+  with_server(() => {
+    studio = new_studio()
+    Studio { tutor, high, mill, park, quay, .. } = studio
+    expect studio.sole_links() == []
+    first = studio.count_round("12:00", [high, quay])
+    _ = studio.count_round("13:00", [quay, mill])
+    _ = studio.count_round("13:30", [park])
+
+    listed = studio.sole_links()
+    at_one: List<Text> = ["Mill Lane at 13:00, 2", "The Quay at 13:00, 2"]
+    expect listed.map(it => it.summary())
+      == ["High Street at 12:00, 2", "The Quay at 12:00, 2", at_one[0], at_one[1]]
+    expect listed.map(it => it.parted_from) == [[quay], [high], [quay], [mill]]
+    expect listed[1].slot == first[1] and listed[1].street == quay
+    expect listed[1].person == tutor.get("/people").text_at("people.2.id")
+    expect studio.ann.get("/sole-links").status() == 403
+
+    _ = studio.count_round("14:00", [high, quay])
+    expect studio.sole_links().map(it => it.summary()) == at_one
+
+    last = studio.count_round("15:00", [high, mill])
+    expect studio.sole_links() == []
+    for slot in last {
+      _ = tutor.put("/set-aside/{slot}", "")
+      expect studio.sole_links().map(it => it.summary()) == at_one
+      _ = tutor.delete("/set-aside/{slot}")
+    }
+  })
+}
+
+test "a count that overlaps two others, which miss each other, parts the most pairs" {
+  with_server(() => {
+    studio = new_studio()
+    Studio { tutor, ann, bo, cy, high, mill, park, .. } = studio
+    slots = studio.claim_round("12:00", [high, mill, park])
+    wait_until("13:00")
+    _ = report(ann, slots[0], "12:00", "12:10", 100)
+    _ = report(bo, slots[1], "12:06", "12:16", 100)
+    _ = report(cy, slots[2], "12:12", "12:22", 100)
+
+    listed = studio.sole_links()
+    expect listed.map(it => it.summary())
+      == ["Mill Lane at 12:06, 3", "High Street at 12:00, 2", "Park Row at 12:12, 2"]
+    expect listed.map(it => it.parted_from) == [[high, park], [mill], [mill]]
+
+    // The streets are in order of name, and not of when they were added or of capitals.
+    _ = tutor.put("/streets/{park}", street_json("de Markt", 52.012, 4.360))
+    expect studio.sole_links()[0].parted_from == [park, high]
   })
 }

@@ -1,11 +1,13 @@
 // The routes for what the tutor learns from the survey.
 import error
 import json { Json }
+import unicode
 import server/http { Request, Response, Staff }
 import server/verbs { Verbs }
 import ./chains { are_connected, groups_are_chains, is_linked }
 import ./disagreements
 import ./fits { Fit, Ratio }
+import ./sole_links
 import ./state { database, State }
 import ./surveys { Survey }
 
@@ -16,6 +18,7 @@ pub fn add_routes(edit router: http.Router<Text>) {
   router.read("GET /estimates", list_estimates)
   router.read("GET /comparison", compare)
   router.read("GET /disagreements", list_disagreements)
+  router.read("GET /sole-links", list_sole_links)
   router.write("PUT /set-aside/:id", set_aside)
   router.write("DELETE /set-aside/:id", restore)
 }
@@ -185,6 +188,44 @@ spec fn is_count_in_use(state: State, suspect: SuspectView) -> Bool {
       and slot.count is some(count)
       and count.time.start == suspect.start
       and count.pedestrians == suspect.pedestrians
+  }
+}
+
+data SoleLinkView is Json {
+  slot: Text,
+  person: Text,
+  street: Text,
+  street_name: Text,
+  start: Moment,
+  pairs: Int,
+  parted_from: List<Text>,
+}
+
+data SoleLinkList is Json { counts: List<SoleLinkView> }
+
+fn list_sole_links(_: Staff<Text>, request: Request) -> SoleLinkList {
+  database.read(request, state => sole_links_of(state))
+}
+
+fn sole_links_of(state: State) -> SoleLinkList {
+  survey = Survey.of(state)
+  counted = survey.counted()
+  names = survey.streets.map(street => unicode.name_key(street.name))
+  views = sole_links.find(survey.network()).map(sole => {
+    (entry, observation) = counted[sole.observation]
+    SoleLinkView {
+      slot: entry.slot.id,
+      person: entry.person,
+      street: entry.slot.street,
+      street_name: survey.streets[entry.street].name,
+      start: observation.count.time.start,
+      pairs: sole.pairs,
+      parted_from: sole.parted_from.sorted_by(at => names[at]).map(at => survey.street_ids[at]),
+    }
+  })
+
+  SoleLinkList {
+    counts: views.sorted_by(view => (-view.pairs, view.start, unicode.name_key(view.street_name))),
   }
 }
 
