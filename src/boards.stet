@@ -1,9 +1,17 @@
 // What a student may learn of everyone's fieldwork. The queue is worked out from this, so it has no
 // people, no slots' ids and no numbers of pedestrians.
-import ./diaries { Slot }
+import ./diaries { Count, Slot }
+import ./links { Observation }
 import ./spans { Span }
-import ./state { State, Street }
+import ./state { Recount, State, Street }
 import ./surveys { Entry, Survey }
+
+// A slot that has no count this long after it ended is taken to have been missed.
+const report_grace = 1h
+
+// What every count is taken to see. The real numbers would say more of how weak a link is, but a
+// student could then work them out from the queue.
+pub const typical_pedestrians = 100
 
 // How far a slot has got. A count is known only by when it really ran.
 pub type Progress = not_counted | counted(Span) | set_aside
@@ -11,7 +19,15 @@ pub type Progress = not_counted | counted(Span) | set_aside
 // A slot, with its street's position in the board's lists.
 pub data Booking { time: Span, street: Size, progress: Progress }
 
-pub data Board { street_ids: List<Text>, streets: List<Street>, bookings: List<Booking> }
+// A recount, with its streets' positions.
+pub data Pairing { street: Size, against: Size, asked: Moment }
+
+pub data Board {
+  street_ids: List<Text>,
+  streets: List<Street>,
+  bookings: List<Booking>,
+  recounts: List<Pairing>,  // The oldest comes first.
+}
 
 // Whether anyone has that street at that time.
 pub spec fn Board.is_taken(self, street: Int, start: Moment) -> Bool {
@@ -39,7 +55,16 @@ pub fn Board.of(state: State) -> Board {
 
   // The entries are in order of whose they are, which could show in how the planner breaks a tie.
   bookings = entries.map(booking_of).sorted_by(booking => (booking.time.start, booking.street))
-  Board { street_ids, streets, bookings }
+  recounts = state.recounts.all().values().map(recount => pairing_of(street_ids, recount))
+  Board { street_ids, streets, bookings, recounts }
+}
+
+fn pairing_of(street_ids: [Text], recount: Recount) -> Pairing {
+  Pairing {
+    street: street_ids.find(recount.street) else panic("a recount goes with its street"),
+    against: street_ids.find(recount.against) else panic("a recount goes with its street"),
+    asked: recount.asked,
+  }
 }
 
 fn booking_of(entry: Entry) -> Booking {
@@ -50,6 +75,38 @@ fn booking_of(entry: Entry) -> Booking {
   }
 
   Booking { time: entry.slot.booked.time, street: entry.street, progress }
+}
+
+// The counts that are in use, in the order that they started.
+pub fn Board.real_counts(self) -> List<Observation> {
+  counts = @bookings.filter_map(booking => match booking.progress {
+    :counted(really) => typical_count(booking.street, really)
+    :not_counted | :set_aside => none
+  })
+
+  counts.sorted_by(each => each.count.time.start)
+}
+
+// The same, if the slots with no count that haven't been missed were counted as booked.
+pub fn Board.expected_counts(self, now: Moment) -> List<Observation> {
+  counts = @bookings.filter_map(booking => match booking.progress {
+    :counted(really) => typical_count(booking.street, really)
+    :not_counted if now <= booking.time.end + report_grace => {
+      typical_count(booking.street, booking.time)
+    }
+    :not_counted | :set_aside => none
+  })
+
+  counts.sorted_by(each => each.count.time.start)
+}
+
+fn typical_count(street: Size, time: Span) -> Observation {
+  Observation { street, count: Count { time, pedestrians: typical_pedestrians } }
+}
+
+// Whether these counts, in the order that they started, give the tutor what was asked for.
+pub fn Pairing.is_met_by(self, counts: [Observation]) -> Bool {
+  links.are_linked_since(counts, @street, @against, @asked)
 }
 
 // All that may be learned of one slot.

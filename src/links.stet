@@ -118,6 +118,34 @@ pub fn shared_time(a: Count, b: Count) -> Duration {
   min(a.time.end, b.time.end) - max(a.time.start, b.time.start)
 }
 
+// Whether a count of one street links directly with a count of the other, both begun since then.
+pub fn are_linked_since(observations: [Observation], a: Size, b: Size, since: Moment) -> Bool {
+  require is_in_order(observations)
+
+  links_with_later(observations, a, b, since) or links_with_later(observations, b, a, since)
+}
+
+// Whether such a count of `first` links with one of `second` that's later in the list. Of the
+// counts so far, the one that ends last has the best chance, so it's the only one that's tried.
+fn links_with_later(observations: [Observation], first: Size, second: Size, since: Moment) -> Bool {
+  var last_to_end: Count? = none
+  for each in observations {
+    if each.street == second
+        and last_to_end is some(earlier)
+        and shared_time(earlier, each.count) >= min_overlap {
+      return true
+    }
+
+    if each.street == first
+        and each.count.time.start >= since
+        and (last_to_end is not some(earlier) or each.count.time.end > earlier.time.end) {
+      last_to_end = each.count
+    }
+  }
+
+  false
+}
+
 // Each of the counts lasted until at least a minute after the other began.
 pub spec fn are_simultaneous(a: Observation, b: Observation) -> Bool {
   a.count.time.end.micros() - b.count.time.start.micros() >= 60_000_000
@@ -159,7 +187,7 @@ spec fn has_links_from(a: Size, end: Int, links: [Link], observations: [Observat
   }
 }
 
-fn is_in_order(observations: [Observation]) -> Bool {
+pub fn is_in_order(observations: [Observation]) -> Bool {
   every i in 1..observations.size {
     observations[i - 1].count.time.start <= observations[i].count.time.start
   }

@@ -12,6 +12,7 @@ import server/saved_state
 import ./accounts
 import ./privacy
 import ./queue
+import ./recounts
 import ./results
 import ./slots
 import ./state { database, max_people, tutor_role }
@@ -23,6 +24,7 @@ fn add_routes(edit router: http.Router<Text>) {
   queue.add_routes(edit router)
   slots.add_routes(edit router)
   results.add_routes(edit router)
+  recounts.add_routes(edit router)
   router.health("/healthz", () => true)
 }
 

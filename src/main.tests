@@ -471,6 +471,7 @@ fn set_up_student(name: Str) -> Customer {
   expect move_count(student, slots[2], slots[2]).status() == 200
   _ = tutor.put("/set-aside/{slots[0]}", "")
   _ = compare(tutor, street, street)
+  expect ask(tutor, street, tutor.get("/streets").text_at("streets.3.id")).status() == 201
 
   joined = join("{name}-spare", invite(tutor))
   spare = as_user("{name}-spare").with_login(joined)
@@ -485,6 +486,7 @@ fn set_up_student(name: Str) -> Customer {
       "/comparison",
       "/disagreements",
       "/sole-links",
+      "/recounts/*",
       "/set-aside/*",
     ],
     leavers: [(spare, tutor.new_request("DELETE", "/people/{joined.text_at("id")}", ""))],
@@ -1207,7 +1209,10 @@ fn new_studio() -> Studio {
   Studio { tutor, ann, bo, cy, high, mill, park, quay }
 }
 
-fn wait_until(clock: Str) { move_clock(today_at("{clock}:00") - Clock.now()) }
+// The clock moves by whole milliseconds, so any fraction would leave it just short.
+fn wait_until(clock: Str) {
+  move_clock(today_at("{clock}:00") - Clock.now().round_down(1ms))
+}
 
 // Ann takes the first of the streets at that time, Bo the second and Cy the third.
 fn Studio.claim_round(self, clock: Str, streets: [Text]) -> List<Text> {
@@ -1292,5 +1297,72 @@ test "a count that overlaps two others, which miss each other, parts the most pa
     // The streets are in order of name, and not of when they were added or of capitals.
     _ = tutor.put("/streets/{park}", street_json("de Markt", 52.012, 4.360))
     expect studio.sole_links()[0].parted_from == [park, high]
+  })
+}
+
+fn ask(tutor: TestClient, street: Str, against: Str) -> Reply {
+  tutor.post("/recounts", json.object().put("street", street).put("against", against).finish())
+}
+
+fn Studio.statuses(self) -> List<Text> {
+  listed = @tutor.get("/recounts")
+  List.filled_by(listed.int_at("recounts.size"), i => listed.text_at("recounts.{i}.status"))
+}
+
+test "the tutor asks for a recount, which lasts until one of its streets is removed" {
+  with_server(() => {
+    Studio { tutor, ann, high, quay, .. } = new_studio()
+    asked = ask(tutor, high, quay)
+    expect asked.status() == 201 and asked.text_at("status") == "open"
+    expect asked.text_at("street") == high and asked.text_at("against") == quay
+    expect asked.text_at("asked").starts_with("2027-03-01T09:15:00")
+
+    kill()
+    start([])
+    expect tutor.get("/recounts").json_at("recounts") == "[{asked.body}]"
+    for again in [ask(tutor, high, quay), ask(tutor, quay, high)] {
+      expect again.status() == 409 and again.text_at("error") == "already_asked"
+    }
+
+    same = ask(tutor, high, high)
+    expect same.status() == 400 and same.text_at("error") == "same_street"
+    expect ask(tutor, high, "unknown").status() == 404
+    expect ask(tutor, "unknown", high).status() == 404
+    expect ask(tutor, "unknown", "unknown").status() == 404
+
+    refused = [
+      ask(ann, high, quay),
+      ann.get("/recounts"),
+      ann.delete("/recounts/{asked.text_at("id")}"),
+      ann.get("/sole-links"),
+    ]
+
+    expect refused.all(reply => reply.status() == 403 and reply.body == ann.get("/estimates").body)
+    expect tutor.delete("/streets/{quay}").status() == 204
+    expect tutor.get("/recounts").int_at("recounts.size") == 0
+  })
+}
+
+test "a recount is withdrawn alone or with a street, but not by a removal that's refused" {
+  with_server(() => {
+    studio = new_studio()
+    Studio { tutor, ann, high, mill, park, quay, .. } = studio
+    ids = [(high, quay), (park, mill), (mill, high)].map(
+      ((street, against)) => ask(tutor, street, against).text_at("id")
+    )
+    _ = studio.claim_round("12:00", [high, quay])
+    expect tutor.delete("/streets/{quay}").status() == 409
+    expect studio.statuses() == ["booked", "open", "open"]
+    expect ask(tutor, quay, high).text_at("error") == "already_asked"
+
+    expect tutor.delete("/streets/{park}").status() == 204
+    expect tutor.delete("/recounts/{ids[1]}").status() == 404
+    expect tutor.delete("/recounts/{ids[0]}").status() == 204
+    expect studio.statuses() == ["open"]
+    expect tutor.get("/recounts").text_at("recounts.0.id") == ids[2]
+
+    // The slots stay, so the same pair is booked as soon as it's asked for.
+    expect ann.get("/slots").int_at("slots.size") == 1
+    expect ask(tutor, quay, high).text_at("status") == "booked"
   })
 }

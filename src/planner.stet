@@ -3,18 +3,11 @@
 // The slots that start together are a *round*. The planner assumes that the slots already claimed
 // will be counted as booked, so that it doesn't send two students to close the same gap.
 import json { Json }
-import ./boards { Board, Booking }
-import ./diaries { Count, Diary, SlotStart, slot_at }
+import ./boards { Board, Booking, typical_pedestrians }
+import ./diaries { Diary, SlotStart, slot_at }
 import ./fits { Fit }
-import ./links { Network, Observation }
+import ./links { Network }
 import ./walking { Place, Visit }
-
-// A slot that has no count this long after it ended is taken to have been missed.
-const report_grace = 1h
-
-// What every count is taken to see. The real numbers would say more of how weak a link is, but a
-// student could then work them out from the queue.
-const typical_pedestrians = 100
 
 // In order, from the most useful.
 pub type Purpose =
@@ -58,9 +51,8 @@ pub fn Planner.new(board: Board, now: Moment) -> Planner {
     }
   }
 
-  observations = board.bookings.filter_map(booking => expected_from(booking, now))
-  network = Network(board.streets.size, observations.sorted_by(each => each.count.time.start))
-  numbers = List.filled(observations.size, F64(typical_pedestrians))
+  network = Network(board.streets.size, board.expected_counts(now))
+  numbers = List.filled(network.observations.size, F64(typical_pedestrians))
   Planner {
     group_sizes: network.group_sizes(),
     expected: Fit.weighed_by(network, numbers),
@@ -93,16 +85,6 @@ spec fn has_taken(rounds: Map<Moment, Round>, street: Size, start: Moment) -> Bo
 
 pub spec fn Planner.is_taken(self, street: Size, start: Moment) -> Bool {
   has_taken(@rounds, street, start)
-}
-
-fn expected_from(booking: Booking, now: Moment) -> Observation? {
-  time = match booking.progress {
-    :counted(really) => really
-    :not_counted if now <= booking.time.end + report_grace => booking.time
-    :not_counted | :set_aside => return none
-  }
-
-  Observation { street: booking.street, count: Count { time, pedestrians: typical_pedestrians } }
 }
 
 // Returns the best offer for each opening that has one, with the most useful first. They're

@@ -11,6 +11,7 @@ fn town(street_count: Size) -> Board {
       longitude: 0.0,
     }),
     bookings: [],
+    recounts: [],
   }
 }
 

@@ -10,6 +10,7 @@ pub const tutor_role = 1
 pub const max_streets = 200
 pub const max_people = 100
 pub const max_slots_each = 200
+pub const max_recounts = 200
 
 pub type StreetName = Text
   where it.char_count() <= 120 and not unicode.trim(it).is_empty(), "must have 1 to 120 characters"
@@ -58,12 +59,18 @@ pub DiaryIndexes is store.Indexes<Text, Diary> {
 
 pub data Invitation { expires: Moment }
 
+// The tutor wants two streets counted together. Its status is worked out, and never stored.
+pub data Recount { street: Text, against: Text, asked: Moment } where street != against
+
+pub fn Recount.has(self, street: Str) -> Bool { @street == street or @against == street }
+
 pub type State {
   pub streets: store.Table<Text, Street, store.InMemory, StreetIndexes> = store.Table(),
   pub diaries: store.Table<Text, Diary, store.InMemory, DiaryIndexes> = store.Table(),  // by person
   pub free_hours: store.Table<Text, FreeHours> = store.Table(),  // by person
   pub set_aside: store.Table<Text, Moment> = store.Table(),  // when, by the slot's id
   pub invitations: store.Table<[u8; 32], Invitation> = store.Table(),  // by the code's hash
+  pub recounts: store.Table<Text, Recount> = store.Table(),  // by id, so the oldest comes first
 }
 
 pub State is store.Tables
@@ -171,7 +178,15 @@ pub State is saved_state.Stored {
 
   fn rules(before: State, after: State, edit tx: Tx) {
     // A new table won't compile until it's listed here.
-    State { streets, diaries: all_diaries, free_hours: all_hours, set_aside, invitations } = after
+    State {
+      streets,
+      diaries: all_diaries,
+      free_hours: all_hours,
+      set_aside,
+      invitations,
+      recounts,
+    } = after
+
     is_tutor = tx.role >= tutor_role
 
     tutor_keeps_streets = streets.all_changes(before.streets, (_, _, _) => is_tutor)
@@ -256,6 +271,27 @@ pub State is saved_state.Stored {
       invitations.all_changes(before.invitations, (_, _, new) => new is none or is_tutor)
     kept_tutor_invites = tx.keeps_rule("only the tutor invites people", tutor_invites)
     proved require kept_tutor_invites
+
+    tutor_asks = recounts.all_changes(before.recounts, (_, _, _) => is_tutor)
+    kept_tutor_asks =
+      tx.keeps_rule("only the tutor asks for recounts or withdraws them", tutor_asks)
+    proved require kept_tutor_asks
+
+    tx.guard_rule(
+      "there are at most 200 recounts",
+      recounts.size() <= max_recounts,
+      message: "The survey has too many recounts.",
+    )
+
+    asks_for_streets = recounts.all_changes(before.recounts, (_, _, new) => {
+      new is not some(recount) or streets.has(recount.street) and streets.has(recount.against)
+    })
+
+    recounts_go_with_streets = streets.all_changes(before.streets, (id, _, new) => {
+      new is not none or not recounts.all().values().any(recount => recount.has(id))
+    })
+
+    tx.guard_rule("a recount's streets exist", asks_for_streets and recounts_go_with_streets)
 
     // These rest on rows that the change doesn't touch.
     if not tx.skips_proof {

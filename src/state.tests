@@ -64,6 +64,38 @@ test "only the tutor invites people" {
   expect not is_allowed("ann", state => state.invitations.put([0; 32], invitation))
 }
 
+fn add_recount(edit state: State, id: Str, street: Str = "high", against: Str = "quiet") {
+  state.recounts.put(id, Recount { street, against, asked: Moment.epoch() })
+}
+
+test "only the tutor asks for recounts or withdraws them" {
+  user = each("tutor", "ann")
+  expect is_allowed(user, state => add_recount(edit state, "a")) == (user == "tutor")
+
+  var before = small_survey()
+  add_recount(edit before, "a")
+  expect is_allowed_in(before, user, state => state.recounts.remove("a")) == (user == "tutor")
+}
+
+test "there are at most 200 recounts" {
+  expect is_allowed("tutor", state => for i in 0..200 { add_recount(edit state, "{i}") })
+  expect not is_allowed("tutor", state => for i in 0..201 { add_recount(edit state, "{i}") })
+}
+
+test "a recount's streets exist" {
+  expect not is_allowed("tutor", state => add_recount(edit state, "a", street: "unknown"))
+  expect not is_allowed("tutor", state => add_recount(edit state, "a", against: "unknown"))
+
+  var before = small_survey()
+  (street, against) = each(("high", "quiet"), ("quiet", "high"))
+  add_recount(edit before, "a", street, against)
+  expect not is_allowed_in(before, "tutor", state => state.streets.remove("quiet"))
+  expect is_allowed_in(before, "tutor", state => {
+    state.streets.remove("quiet")
+    state.recounts.remove("a")
+  })
+}
+
 test "a slot is where its street is" {
   expect is_allowed("bo", state => add_slot(edit state, "bo", 1))
   expect not is_allowed("bo", state => add_slot(edit state, "bo", 1, street: "unknown"))

@@ -126,6 +126,10 @@ fn remove(tutor: Staff<Text>, request: Request, id: Str) -> Response {
       fail error.conflict("That street has slots.", code: "street_in_use")
     }
 
+    for (key, recount) in state.recounts.all().to_list() {
+      if recount.has(id) { state.recounts.remove(key) }
+    }
+
     state.streets.remove(id)
     http.empty(204)
   })
