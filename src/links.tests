@@ -49,3 +49,27 @@ test "groups agree with a search, minute by minute" (counts: List<(StreetNumber,
   network = network_of(6, observations)
   for street in 0..6 { expect network.connects(0, street) == reached.has(street) }
 }
+
+test "a direct link since a time agrees with a search, minute by minute" (
+  counts: List<(StreetNumber, u8, Minutes)>,
+  since: u8,
+) {
+  // Three streets, in a quarter of the time, make more overlaps.
+  spans = counts.map(((street, start, length)) => (street % 3, Int(start) / 4, length))
+  recent = spans.filter(((_, start, _)) => start >= since / 8)
+  is_linked = any now in 0..80 {
+    running = recent.filter(((_, start, length)) => start <= now < start + length)
+    running.any(count => count.0 == 0) and running.any(count => count.0 == 1)
+  }
+
+  network =
+    network_of(3, spans.map(((street, start, length)) => seen(street, start, length: length * 1m)))
+  expect are_linked_since(network.observations, 0, 1, minute(since / 8)) == is_linked
+}
+
+test "both counts of a link have to begin at or after the time" {
+  counts = [seen(0, 0, length: 1h), seen(0, 5, length: 1m), seen(1, 30)]
+  (a, b) = each((0, 1), (1, 0))
+  expect are_linked_since(counts, a, b, minute(0))
+  expect not are_linked_since(counts, a, b, minute(0) + 1us)
+}

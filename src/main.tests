@@ -1366,3 +1366,118 @@ test "a recount is withdrawn alone or with a street, but not by a removal that's
     expect ask(tutor, quay, high).text_at("status") == "booked"
   })
 }
+
+test "a recount's status follows the slots and counts, forward and back" {
+  with_server(() => {
+    studio = new_studio()
+    Studio { tutor, ann, bo, high, mill, quay, .. } = studio
+    _ = ask(tutor, high, quay)
+    slots = studio.claim_round("12:30", [high, quay])
+    spare = claim_at(bo, mill, "15:00").text_at("id")
+    wait_until("12:40")
+    expect report_from(ann, slots[0], today_at("12:30:00"), 100).status() == 200
+    expect studio.statuses() == ["booked"]
+    wait_until("13:39")
+    expect studio.statuses() == ["booked"]
+    wait_until("13:41")
+    expect studio.statuses() == ["open"]
+
+    expect report_from(bo, slots[1], today_at("12:39:01"), 100).status() == 200
+    expect studio.statuses() == ["open"]
+    expect report_from(bo, slots[1], today_at("12:39:00"), 100).status() == 200
+    expect studio.statuses() == ["done"]
+    for slot in slots {
+      _ = tutor.put("/set-aside/{slot}", "")
+      expect studio.statuses() == ["open"]
+      _ = tutor.delete("/set-aside/{slot}")
+      expect studio.statuses() == ["done"]
+    }
+
+    expect move_count(bo, slots[1], spare).status() == 200
+    expect bo.delete("/slots/{slots[1]}").status() == 204
+    expect studio.statuses() == ["open"]
+  })
+}
+
+test "a recount takes a direct link between counts that began after it was asked for" {
+  with_server(() => {
+    studio = new_studio()
+    Studio { tutor, ann, bo, high, mill, quay, .. } = studio
+    early = studio.claim_round("12:00", [high, quay])
+    wait_until("12:05")
+    expect ask(tutor, high, quay).text_at("status") == "open"
+    wait_until("12:10")
+    expect report(ann, early[0], "12:00", "12:10", 100).status() == 200
+    expect report(bo, early[1], "12:00", "12:10", 100).status() == 200
+    expect studio.statuses() == ["open"]
+
+    _ = studio.count_round("14:00", [high, mill])
+    _ = studio.count_round("15:00", [mill, quay])
+    expect studio.statuses() == ["open"]
+    last = studio.count_round("16:00", [high, quay])
+    expect studio.statuses() == ["done"]
+
+    wait_until("17:00")
+    expect ask(tutor, high, quay).status() == 201
+    expect studio.statuses() == ["done", "open"]
+
+    // The first can be open again beside the second, and one round then settles both.
+    _ = tutor.put("/set-aside/{last[0]}", "")
+    expect studio.statuses() == ["open", "open"]
+    _ = studio.count_round("18:00", [quay, high])
+    expect studio.statuses() == ["done", "done"]
+  })
+}
+
+test "a 201st recount is refused as a 201st street is, after its other refusals" {
+  set_time_limit(120s)
+  with_server(() => {
+    tutor = log_in("tutor")
+    streets = List.filled_by(200, i => add_street(tutor, "Street {i}"))
+    for street in streets[1..] { expect ask(tutor, streets[0], street).status() == 201 }
+    last = ask(tutor, streets[1], streets[2]).text_at("id")
+
+    refused = ask(tutor, streets[1], streets[3])
+    no_street = tutor.post("/streets", street_json("One more", 52.0, 4.0))
+    expect refused.status() == 409 and no_street.status() == 409
+    expect refused.text_at("error") == no_street.text_at("error")
+    expect ask(tutor, streets[2], streets[1]).text_at("error") == "already_asked"
+    expect tutor.get("/recounts").int_at("recounts.size") == 200
+
+    _ = tutor.delete("/recounts/{last}")
+    expect ask(tutor, streets[1], streets[3]).status() == 201
+  })
+}
+
+test "a recount that races another of its pair, or its street's removal, isn't left over" {
+  is_removal = each(false, true)
+  with_server(() => {
+    Town { tutor, high, quay, .. } = new_town()
+    statuses = simulate(only: [], () => tasks.map_index(2, i => match i {
+      0 => ask(tutor, high, quay).status()
+      else => if is_removal {
+        tutor.delete("/streets/{quay}").status()
+      } else {
+        ask(tutor, quay, high).status()
+      }
+    }))
+
+    left = tutor.get("/recounts").int_at("recounts.size")
+    if is_removal {
+      expect (statuses == [201, 204] or statuses == [404, 204]) and left == 0
+    } else {
+      expect statuses.sorted() == [201, 409] and left == 1
+    }
+  })
+}
+
+test "whatever fails, a street and its recounts go together or not at all" {
+  with_server(() => {
+    Town { tutor, high, mill, quay, .. } = new_town()
+    for street in [high, mill] { _ = ask(tutor, street, quay) }
+    reply = simulate(() => tutor.delete("/streets/{quay}"))
+
+    left = ["streets", "recounts"].map(rows => tutor.get("/{rows}").int_at("{rows}.size"))
+    expect left == [2, 0] or left == [3, 2] and reply.end is not :status(204)
+  })
+}
