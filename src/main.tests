@@ -1481,3 +1481,102 @@ test "whatever fails, a street and its recounts go together or not at all" {
     expect left == [2, 0] or left == [3, 2] and reply.end is not :status(204)
   })
 }
+
+// The street, time and purpose of each offer in a student's queue.
+fn offers_for(student: TestClient, filter: Str = "") -> List<Text> {
+  listed = student.get("/queue?{filter}")
+  List.filled_by(listed.int_at("offers.size"), i => {
+    [street, start, purpose] = ["street_name", "start", "purpose"].map(
+      field => listed.text_at("offers.{i}.{field}")
+    ) else panic("there are three")
+    "{street} at {start[11..16]}, {purpose}"
+  })
+}
+
+fn is_offered_no_recount(student: TestClient) -> Bool {
+  offers = offers_for(student)
+  not offers.is_empty() and not offers.any(offer => offer.ends_with("_recount"))
+}
+
+// The tutor asks for High Street against The Quay, and Ann takes the top of her queue.
+fn Studio.start_recount(self) {
+  _ = ask(@tutor, @high, @quay)
+  for student in [@ann, @bo] { _ = set_free(student, "12:00", "13:00") }
+  _ = set_free(@cy, "12:30", "13:00")
+  expect offers_for(@ann)[0] == "High Street at 12:30, starts_recount"
+
+  slot = @ann.post("/slots", `{}`)
+  expect slot.text_at("street") == @high and slot.text_at("start") == today("12:30")
+}
+
+test "one student starts a recount and another completes it, or a third if they drop out" {
+  is_removal = each(false, true)
+  with_server(() => {
+    studio = new_studio()
+    Studio { tutor, ann, bo, cy, quay, .. } = studio
+    studio.start_recount()
+    expect studio.statuses() == ["open"] and is_offered_no_recount(ann)
+    expect offers_for(bo)[0] == "The Quay at 12:30, completes_recount"
+
+    slot = bo.post("/slots", `{}`)
+    expect slot.text_at("street") == quay and slot.text_at("start") == today("12:30")
+    expect studio.statuses() == ["booked"] and is_offered_no_recount(cy)
+
+    dropped = if is_removal {
+      tutor.delete("/people/{tutor.get("/people").text_at("people.2.id")}")
+    } else {
+      bo.delete("/slots/{slot.text_at("id")}")
+    }
+
+    expect dropped.status() == 204 and studio.statuses() == ["open"]
+    expect offers_for(cy)[0] == "The Quay at 12:30, completes_recount"
+  })
+}
+
+test "nobody is sent to complete a recount with no time to walk there" {
+  with_server(() => {
+    studio = new_studio()
+    Studio { bo, cy, high, quay, .. } = studio
+    studio.start_recount()
+    expect claim_at(bo, high, "12:15").status() == 201
+    expect not offers_for(bo).any(offer => offer.starts_with("The Quay at 12:30"))
+    expect offers_for(bo, "street={quay}&start={today("12:30")}") == []
+    expect is_offered_no_recount(bo)
+    expect offers_for(cy)[0] == "The Quay at 12:30, completes_recount"
+  })
+}
+
+test "the recount that the fewest are waiting in is started first, and filters still apply" {
+  with_server(() => {
+    Studio { tutor, ann, bo, cy, high, mill, park, quay } = new_studio()
+    for student in [ann, bo] { _ = set_free(student, "12:00", "13:00") }
+    held = claim_at(cy, high, "15:00").text_at("id")
+    before = ann.get("/queue").body
+
+    ids = [ask(tutor, high, quay).text_at("id"), ask(tutor, mill, park).text_at("id")]
+    expect offers_for(ann)[0] == "Mill Lane at 12:00, starts_recount"
+    expect offers_for(ann, "street={quay}")[0] == "The Quay at 12:00, starts_recount"
+    expect offers_for(ann, "start={today("15:00")}") == ["The Quay at 15:00, completes_recount"]
+
+    _ = tutor.delete("/recounts/{ids[1]}")
+    expect offers_for(ann)[0] == "High Street at 12:00, starts_recount"
+    _ = tutor.delete("/recounts/{ids[0]}")
+    expect ann.get("/queue").body == before
+    expect cy.get("/slots").text_at("slots.0.id") == held
+  })
+}
+
+test "of students who ask at once, one starts a recount and just one completes it" {
+  with_server(() => {
+    studio = new_studio()
+    students = [studio.ann, studio.bo, studio.cy]
+    _ = ask(studio.tutor, studio.quay, studio.park)
+    for student in students { _ = set_free(student, "12:00", "13:00") }
+
+    slots = simulate(only: [], () => tasks.map_index(3, i => students[i].post("/slots", `{}`)))
+    expect slots.all(slot => slot.text_at("start") == today("12:00"))
+    expect slots.map(slot => slot.text_at("street_name")).sorted()
+      == ["High Street", "Park Row", "The Quay"]
+    expect studio.statuses() == ["booked"]
+  })
+}

@@ -3,7 +3,7 @@
 // The slots that start together are a *round*. The planner assumes that the slots already claimed
 // will be counted as booked, so that it doesn't send two students to close the same gap.
 import json { Json }
-import ./boards { Board, Booking, typical_pedestrians }
+import ./boards { Board, Booking, Pairing, typical_pedestrians }
 import ./diaries { Diary, SlotStart, slot_at }
 import ./fits { Fit }
 import ./links { Network }
@@ -11,9 +11,11 @@ import ./walking { Place, Visit }
 
 // In order, from the most useful.
 pub type Purpose =
-  | links_groups      // It joins a round whose streets this one isn't connected with.
-  | checks_weak_link  // It joins a round whose streets this one is the least sure against.
-  | opens_round       // It's the first slot at its time, for others to join.
+  | completes_recount  // It joins a student who is in the other street of an open recount.
+  | starts_recount     // It's the first slot of an open recount, for another student to join.
+  | links_groups       // It joins a round whose streets this one isn't connected with.
+  | checks_weak_link   // It joins a round whose streets this one is the least sure against.
+  | opens_round        // It's the first slot at its time, for others to join.
 
 pub Purpose is Json
 
@@ -28,7 +30,12 @@ pub data Offer {
   others_free: Size,
   stays_in_group: Bool,  // Its street is already connected with the count that's nearest in time.
   need: F64,             // The higher, the more use it is, among offers with the same purpose.
+  turn: Turn,
 }
+
+// Where an offer's recount comes among those with the same purpose, and which of its streets the
+// offer is for. It's the same for all offers that serve no recount.
+pub data Turn { position: Size = 0, is_against: Bool = false }
 
 data Round {
   taken: Set<Size> = Set(),
@@ -40,6 +47,10 @@ pub type Planner {
   group_sizes: List<Size>,
   pub readonly places: List<Place>,
   rounds: Map<Moment, Round>,
+  street_ids: List<Text>,
+  now: Moment,
+  open_recounts: List<Pairing>,  // The oldest comes first.
+  slots_to_come: List<Size>,     // For each street, anyone's that have no count.
 }
 
 pub fn Planner.new(board: Board, now: Moment) -> Planner {
@@ -53,12 +64,28 @@ pub fn Planner.new(board: Board, now: Moment) -> Planner {
 
   network = Network(board.streets.size, board.expected_counts(now))
   numbers = List.filled(network.observations.size, F64(typical_pedestrians))
+  open_recounts = board.recounts.filter(recount => not recount.is_met_by(network.observations))
   Planner {
     group_sizes: network.group_sizes(),
     expected: Fit.weighed_by(network, numbers),
     places: board.streets.map(street => street.place()),
     rounds: rounds_of(board.bookings),
+    street_ids: board.street_ids,
+    now,
+    open_recounts,
+    slots_to_come: count_slots_to_come(board, now),
   }
+}
+
+fn count_slots_to_come(board: Board, now: Moment) -> List<Size> {
+  var counts = List<Size>.filled(board.streets.size, 0)
+  for booking in board.bookings {
+    if booking.progress is :not_counted and booking.time.start >= now {
+      counts[booking.street] += 1
+    }
+  }
+
+  counts
 }
 
 fn rounds_of(bookings: [Booking]) -> Map<Moment, Round> {
@@ -104,8 +131,19 @@ pub fn Planner.offers(self, diary: Diary, openings: [Opening], streets: [Size]) 
       or every street in streets { not @is_open(diary, street, opening.start) }
   }
 
-  offers = openings.filter_map(opening => @best_offer(diary, opening, streets))
+  startable = @recounts_to_start(diary)
+  offers = openings.filter_map(opening => @best_offer(diary, opening, streets, startable))
   offers.sorted_by(offer => (offer.rank(), offer.visit.time.start))
+}
+
+// A student who's already waiting for a partner in one of a recount's streets doesn't start it
+// again. Those that the fewest are waiting in come first, and then the oldest.
+fn Planner.recounts_to_start(self, diary: Diary) -> List<Pairing> {
+  to_come = diary.slots.filter(slot => slot.count is none and slot.booked.time.start >= @now)
+  held = Set.of(to_come.map(slot => slot.street))
+  @open_recounts
+    .filter(it => not (held.has(@street_ids[it.street]) or held.has(@street_ids[it.against])))
+    .sorted_by(it => @slots_to_come[it.street] + @slots_to_come[it.against])
 }
 
 pub spec fn Planner.is_open(self, diary: Diary, street: Size, start: Moment) -> Bool {
@@ -120,16 +158,24 @@ pub spec fn Planner.is_open(self, diary: Diary, street: Size, start: Moment) -> 
 // Whoever joins a new round may come from the nearest one, with no time to walk anywhere else. So
 // it opens in another group if it can, which they link even by staying where they are. Then it goes
 // where the most students could join it.
-fn Offer.rank(self) -> (Int, Bool, Int, F64) {
+fn Offer.rank(self) -> (Int, Size, Bool, Int, F64) {
   (is_set_back, company) = match @purpose {
+    :completes_recount => (false, 0)
+    :starts_recount => (false, -@others_free)
     :links_groups | :checks_weak_link => (@partners > 1, 0)
     :opens_round => (@stays_in_group, -@others_free)
   }
 
-  (Int(@purpose), is_set_back, company, -@need)
+  (Int(@purpose), @turn.position, is_set_back, company, -@need)
 }
 
-fn Planner.best_offer(self, diary: Diary, opening: Opening, streets: [Size]) -> Offer? {
+fn Planner.best_offer(
+  self,
+  diary: Diary,
+  opening: Opening,
+  streets: [Size],
+  startable: [Pairing],
+) -> Offer? {
   claim if result is some(offer) {
     streets.has(offer.street)
       and @places.get(offer.street) == offer.visit.place
@@ -143,8 +189,15 @@ fn Planner.best_offer(self, diary: Diary, opening: Opening, streets: [Size]) -> 
   round = @rounds.get(opening.start) else Round {}
   network = @expected.network
   nearest = network.nearest_to(opening.start)
+  wanted = @wanted_for_recounts(round, opening, startable)
   offers = streets.filter(street => not round.taken.has(street)).map(street => {
-    (purpose, need) = @use_of(street, round.partners)
+    (purpose, need, turn) = if wanted.get(street) is some((reason, its_turn)) {
+      (reason, 0.0, its_turn)
+    } else {
+      (use, how_much) = @use_of(street, round.partners)
+      (use, how_much, Turn {})
+    }
+
     Offer {
       street,
       visit: Visit { place: @places[street], time: slot_at(opening.start) },
@@ -153,11 +206,42 @@ fn Planner.best_offer(self, diary: Diary, opening: Opening, streets: [Size]) -> 
       others_free: opening.others_free,
       stays_in_group: nearest is some(count) and network.connects(street, count.street),
       need,
+      turn,
     }
   })
 
   // Testing the walks costs the most, so it's done from the best down, until one passes.
-  offers.sorted_by(offer => offer.rank()).first_where(offer => diary.has_room_for(offer.visit))
+  offers
+    .sorted_by(offer => (offer.rank(), offer.turn.is_against))
+    .first_where(offer => diary.has_room_for(offer.visit))
+}
+
+// The best that each street could do for a recount at that time. They're tried from the best down,
+// so a street keeps the first that it's given.
+fn Planner.wanted_for_recounts(
+  self,
+  round: Round,
+  opening: Opening,
+  startable: [Pairing],
+) -> Map<Size, (Purpose, Turn)> {
+  var wanted = Map<Size, (Purpose, Turn)>()
+  for position, recount in @open_recounts {
+    for (own, other) in [(recount.street, recount.against), (recount.against, recount.street)] {
+      if round.partners.has(other) {
+        _ = wanted.get_or_insert(own, (:completes_recount, Turn { position }))
+      }
+    }
+  }
+
+  if opening.others_free == 0 { return wanted }
+  for position, recount in startable {
+    if round.taken.has(recount.street) or round.taken.has(recount.against) { continue }
+    for (own, is_against) in [(recount.street, false), (recount.against, true)] {
+      _ = wanted.get_or_insert(own, (:starts_recount, Turn { position, is_against }))
+    }
+  }
+
+  wanted
 }
 
 // Whether anyone else is already booked to count at that time.
