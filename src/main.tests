@@ -1580,3 +1580,35 @@ test "of students who ask at once, one starts a recount and just one completes i
     expect studio.statuses() == ["booked"]
   })
 }
+
+// The student counts High Street at 10:00, and holds it at 15:00.
+fn count_and_wait_in(high: Str, student: TestClient, pedestrians: Int) -> Reply {
+  _ = claim_at(student, high, "15:00")
+  slot = claim_at(student, high, "10:00").text_at("id")
+  wait_until("10:10")
+  report(student, slot, "10:00", "10:10", pedestrians)
+}
+
+test "no recount shows a student another's numbers, or whose a slot is" {
+  set_time_limit(5m)
+  two_worlds.run(with_server, worlds => {
+    studio = new_studio()
+    Studio { tutor, ann, bo, cy, high, mill, park, quay } = studio
+    for street in [quay, mill] { _ = ask(tutor, high, street) }
+    _ = ask(tutor, park, mill)
+    own = claim_at(cy, quay, "10:00").text_at("id")
+    for student in [bo, cy] { _ = set_free(student, "15:00", "16:00") }
+    _ = worlds.secretly_either(
+      owner: bo,
+      outsiders: [cy, anonymous()],
+      () => count_and_wait_in(high, bo, 10),
+      () => count_and_wait_in(high, ann, 500),
+    )
+
+    expect report(cy, own, "10:00", "10:10", 60).status() == 200
+    expect studio.statuses() == ["done", "open", "open"]
+    expect offers_for(cy)[..2]
+      == ["Mill Lane at 15:00, completes_recount", "Park Row at 15:15, starts_recount"]
+    expect cy.post("/slots", `{}`).status() == 201
+  })
+}
