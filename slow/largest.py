@@ -9,7 +9,7 @@ import http.client, json, os, random, subprocess, time
 from concurrent.futures import ThreadPoolExecutor
 from datetime import datetime, timedelta, timezone
 
-STREETS, PEOPLE, SLOTS_EACH, FREE_HOURS = 200, 100, 200, 200
+STREETS, PEOPLE, SLOTS_EACH, FREE_HOURS, RECOUNTS = 200, 100, 200, 200, 200
 PASSWORD = "a long password"
 THIS_HOUR = datetime.now(timezone.utc).replace(minute=0, second=0, microsecond=0)
 
@@ -89,11 +89,26 @@ def put_right(tutor, streets):
     timed("report", lambda: call(tutor, "PUT", f"/slots/{last}/count", count))
 
 
+def ask_for_recounts(tutor, streets):
+    # Every count began before these are asked for, so they all stay open.
+    pairs = [{"street": streets[i], "against": streets[i - 1]} for i in range(RECOUNTS)]
+    for pair in pairs[:-1]:
+        call(tutor, "POST", "/recounts", pair, 201)
+    timed("recount", lambda: call(tutor, "POST", "/recounts", pairs[-1], 201))
+    call(tutor, "POST", "/recounts", {"street": streets[0], "against": streets[2]}, 409)
+
+    listed = timed("recounts", lambda: call(tutor, "GET", "/recounts"))["recounts"]
+    assert [recount["status"] for recount in listed] == ["open"] * RECOUNTS
+    offers = timed("queue, with recounts", lambda: call(tutor, "GET", "/queue"))["offers"]
+    assert offers[0]["purpose"] == "starts_recount"
+
+
 server = start_server()
 try:
     tutor, streets = timed("filling", fill)
     enroll(tutor, "toomany", 507)
     assert timed("queue", lambda: call(tutor, "GET", "/queue"))["offers"]
+    ask_for_recounts(tutor, streets)
     timed("claim", lambda: call(tutor, "POST", "/slots", {}, 201))
     call(tutor, "POST", "/slots", {"street": streets[0], "start": at(999)}, 409)
     put_right(tutor, streets)
@@ -103,6 +118,7 @@ try:
     pair = f"street={streets[0]}&against={streets[-1]}"
     timed("comparison", lambda: call(tutor, "GET", f"/comparison?{pair}"))
     assert timed("disagreements", lambda: call(tutor, "GET", "/disagreements"))["has_more"]
+    assert timed("sole links", lambda: call(tutor, "GET", "/sole-links"))["counts"] == []
 
     with open(f"/proc/{server.pid}/status") as status:
         print(*(line for line in status if line.startswith("VmHWM")), end="")
@@ -111,6 +127,9 @@ try:
     server.wait()
     server = timed("restart", start_server)
     assert call(tutor, "GET", "/estimates") == estimates
+    recounts = call(tutor, "GET", "/recounts")["recounts"]
+    assert len(recounts) == RECOUNTS
+    timed("withdrawal", lambda: call(tutor, "DELETE", f"/recounts/{recounts[0]['id']}", status=204))
 finally:
     server.kill()
     server.wait()
