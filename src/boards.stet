@@ -43,6 +43,11 @@ pub fn Board.of(state: State) -> Board {
     }
   }
 
+  claim result.recounts == asked_for(state).map(recount => paired(result.street_ids, recount))
+  claim every recount in asked_for(state) {
+    result.street_ids.has(recount.street) and result.street_ids.has(recount.against)
+  }
+
   // These are what `same_boards` needs.
   claim is_permutation(result.bookings, placed_all(result.street_ids, sightings(state)))
   claim is_in_order(result.bookings)
@@ -126,8 +131,23 @@ spec fn sighting_of(state: State, slot: Slot) -> Sighting {
   Sighting { street: slot.street, booked: slot.booked.time, progress }
 }
 
+// All that may be learned of the recounts.
+pub spec fn asked_for(state: State) -> [Recount] {
+  state.recounts.entries().map(((_, recount)) => recount)
+}
+
+spec fn position_of(ids: [Text], id: Str) -> Size { Size.of(ids.find(id) else 0) else 0 }
+
+spec fn paired(ids: [Text], recount: Recount) -> Pairing {
+  Pairing {
+    street: position_of(ids, recount.street),
+    against: position_of(ids, recount.against),
+    asked: recount.asked,
+  }
+}
+
 spec fn placed(ids: [Text], sighting: Sighting) -> Booking {
-  street = Size.of(ids.find(sighting.street) else 0) else 0
+  street = position_of(ids, sighting.street)
   Booking { time: sighting.booked, street, progress: sighting.progress }
 }
 
@@ -143,10 +163,12 @@ spec fn is_in_order(bookings: [Booking]) -> Bool {
   every i in 1..bookings.size { not is_before(bookings[i], bookings[i - 1]) }
 }
 
-// The board shows nothing but the streets and the sightings, not even the order that those are in.
+// The board shows nothing but the streets, the recounts and the sightings, and not even the
+// order that the sightings are in.
 pub proof fn same_boards(a: State, b: State) {
   require a.keeps_students_apart()
   require identical(a.streets, b.streets), is_permutation(sightings(a), sightings(b))
+  require asked_for(a) == asked_for(b)
   claim if Board.of(a) returns first and Board.of(b) returns second { identical(first, second) }
 
   if Board.of(a) returns first and Board.of(b) returns second {

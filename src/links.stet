@@ -121,6 +121,12 @@ pub fn shared_time(a: Count, b: Count) -> Duration {
 // Whether a count of one street links directly with a count of the other, both begun since then.
 pub fn are_linked_since(observations: [Observation], a: Size, b: Size, since: Moment) -> Bool {
   require is_in_order(observations)
+  claim a == b
+    or result == any x in observations {
+      any y in observations {
+        x.is_of(a, since) and y.is_of(b, since) and are_simultaneous(x, y)
+      }
+    }
 
   links_with_later(observations, a, b, since) or links_with_later(observations, b, a, since)
 }
@@ -128,8 +134,25 @@ pub fn are_linked_since(observations: [Observation], a: Size, b: Size, since: Mo
 // Whether such a count of `first` links with one of `second` that's later in the list. Of the
 // counts so far, the one that ends last has the best chance, so it's the only one that's tried.
 fn links_with_later(observations: [Observation], first: Size, second: Size, since: Moment) -> Bool {
+  proved require is_in_order(observations)
+  claim result
+    == any j in 0..observations.size { follows_link(observations, first, second, since, j) }
+
   var last_to_end: Count? = none
-  for each in observations {
+  for at, each in observations {
+    invariant every j in 0..at { not follows_link(observations, first, second, since, j) }
+    invariant if last_to_end is some(count) {
+      any i in 0..at {
+        observations[i].is_of(first, since) and observations[i].count == count
+      }
+    }
+
+    invariant every i in 0..at {
+      if observations[i].is_of(first, since) {
+        last_to_end is some(count) and observations[i].count.time.end <= count.time.end
+      }
+    }
+
     if each.street == second
         and last_to_end is some(earlier)
         and shared_time(earlier, each.count) >= min_overlap {
@@ -144,6 +167,22 @@ fn links_with_later(observations: [Observation], first: Size, second: Size, sinc
   }
 
   false
+}
+
+pub spec fn Observation.is_of(self, street: Size, since: Moment) -> Bool {
+  @street == street and @count.time.start >= since
+}
+
+spec fn follows_link(
+  observations: [Observation],
+  first: Size,
+  second: Size,
+  since: Moment,
+  j: Int,
+) -> Bool {
+  0 <= j < observations.size and observations[j].is_of(second, since) and any i in 0..j {
+    observations[i].is_of(first, since) and are_simultaneous(observations[i], observations[j])
+  }
 }
 
 // Each of the counts lasted until at least a minute after the other began.

@@ -37,6 +37,9 @@ pub data Offer {
 // offer is for. It's the same for all offers that serve no recount.
 pub data Turn { position: Size = 0, is_against: Bool = false }
 
+// For each street that could serve a recount at some time, the best way that it could.
+type Wanted = Map<Size, (Purpose, Turn)>
+
 data Round {
   taken: Set<Size> = Set(),
   partners: List<Size> = [],  // The streets that are still to be counted.
@@ -191,13 +194,7 @@ fn Planner.best_offer(
   nearest = network.nearest_to(opening.start)
   wanted = @wanted_for_recounts(round, opening, startable)
   offers = streets.filter(street => not round.taken.has(street)).map(street => {
-    (purpose, need, turn) = if wanted.get(street) is some((reason, its_turn)) {
-      (reason, 0.0, its_turn)
-    } else {
-      (use, how_much) = @use_of(street, round.partners)
-      (use, how_much, Turn {})
-    }
-
+    (purpose, need, turn) = @best_use_of(street, round.partners, wanted)
     Offer {
       street,
       visit: Visit { place: @places[street], time: slot_at(opening.start) },
@@ -216,14 +213,13 @@ fn Planner.best_offer(
     .first_where(offer => diary.has_room_for(offer.visit))
 }
 
-// The best that each street could do for a recount at that time. They're tried from the best down,
-// so a street keeps the first that it's given.
+// The ways are tried from the best down, so a street keeps the first that it's given.
 fn Planner.wanted_for_recounts(
   self,
   round: Round,
   opening: Opening,
   startable: [Pairing],
-) -> Map<Size, (Purpose, Turn)> {
+) -> Wanted {
   var wanted = Map<Size, (Purpose, Turn)>()
   for position, recount in @open_recounts {
     for (own, other) in [(recount.street, recount.against), (recount.against, recount.street)] {
@@ -247,6 +243,17 @@ fn Planner.wanted_for_recounts(
 // Whether anyone else is already booked to count at that time.
 pub fn Planner.has_partners(self, start: Moment) -> Bool {
   @rounds.get(start) is some(round) and not round.partners.is_empty()
+}
+
+fn Planner.best_use_of(
+  self,
+  street: Size,
+  partners: [Size],
+  wanted: Wanted,
+) -> (Purpose, F64, Turn) {
+  if wanted.get(street) is some((purpose, turn)) { return (purpose, 0.0, turn) }
+  (purpose, need) = @use_of(street, partners)
+  (purpose, need, Turn {})
 }
 
 fn Planner.use_of(self, street: Size, partners: [Size]) -> (Purpose, F64) {

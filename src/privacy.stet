@@ -2,7 +2,7 @@
 // this code. Each student's route that reads the diaries has a function here, which shows that two
 // states that look alike give the same reply or the same refusal. Add one for each new route.
 import error
-import ./boards { Board, same_boards, sightings }
+import ./boards { Board, asked_for, same_boards, sightings }
 import ./diaries { Count }
 import ./queue { OfferView, Wish }
 import ./slots { SlotList, SlotView }
@@ -23,6 +23,7 @@ spec fn look_alike(a: State, b: State, person: Str) -> Bool {
     and identical(a.set_aside, b.set_aside)
     and identical(a.diary(person), b.diary(person))
     and is_permutation(sightings(a), sightings(b))
+    and asked_for(a) == asked_for(b)
 }
 
 pub fn same_queue(a: State, b: State, person: Str, wish: Wish, now: Moment) -> ProofOnly<Bool>
