@@ -1,5 +1,6 @@
 // What a student may learn of everyone's fieldwork. The queue is worked out from this, so it has no
 // people, no slots' ids and no numbers of pedestrians.
+import ./chains { is_recounted }
 import ./diaries { Count, Slot }
 import ./links { Observation }
 import ./spans { Span }
@@ -84,12 +85,24 @@ fn booking_of(entry: Entry) -> Booking {
 
 // The counts that are in use, in the order that they started.
 pub fn Board.real_counts(self) -> List<Observation> {
+  claim every seen in result {
+    any booking in @bookings { booking.really_gives(seen) }
+  }
+
+  claim every booking in @bookings {
+    booking.progress is not :counted(_) or any seen in result { booking.really_gives(seen) }
+  }
+
   counts = @bookings.filter_map(booking => match booking.progress {
     :counted(really) => typical_count(booking.street, really)
     :not_counted | :set_aside => none
   })
 
   counts.sorted_by(each => each.count.time.start)
+}
+
+spec fn Booking.really_gives(self, seen: Observation) -> Bool {
+  @street == seen.street and @progress is :counted(really) and really == seen.count.time
 }
 
 // The same, if the slots with no count that haven't been missed were counted as booked.
@@ -194,5 +207,36 @@ proof fn has_no_ties(state: State, ids: [Text]) {
 
   prove every x in state.slots() {
     any person: Text { state.diary(person).slots.has(x) }
+  }
+}
+
+// A recount is met by the board's counts exactly when the stored counts meet it.
+pub proof fn is_met_as_stored(state: State, board: Board, counts: [Observation], recount: Recount) {
+  spec ids = board.street_ids
+
+  require is_permutation(board.bookings, placed_all(ids, sightings(state)))
+  require every slot in state.slots() { ids.has(slot.street) }
+  require ids.has(recount.street), ids.has(recount.against), ids.size <= 1 << 48
+  require every seen in counts {
+    any booking in board.bookings { booking.really_gives(seen) }
+  }
+
+  require every booking in board.bookings {
+    booking.progress is not :counted(_) or any seen in counts { booking.really_gives(seen) }
+  }
+
+  spec pairing = paired(ids, recount)
+  claim pairing.street != pairing.against
+  claim is_recounted(state, recount) == any x in counts {
+    any y in counts {
+      x.is_of(pairing.street, pairing.asked)
+        and y.is_of(pairing.against, pairing.asked)
+        and links.are_simultaneous(x, y)
+    }
+  }
+
+  prove every slot in state.slots() { board.bookings.has(placed(ids, sighting_of(state, slot))) }
+  prove every booking in board.bookings {
+    any slot in state.slots() { booking == placed(ids, sighting_of(state, slot)) }
   }
 }

@@ -1,7 +1,7 @@
 // SPEC.md's rules about chains, in terms of the stored counts. Nothing here runs.
 import ./diaries { Slot }
 import ./links { Network, are_simultaneous, is_chained, parts_no_counts }
-import ./state { State }
+import ./state { Recount, State }
 import ./surveys { Survey }
 
 // Both slots have a count that the tutor hasn't set aside, and by the times that were reported,
@@ -14,6 +14,21 @@ spec fn were_counted_together(state: State, a: Slot, b: Slot) -> Bool {
     and state.set_aside.row(b.id) is none
     and first.time.end.micros() - second.time.start.micros() >= 60_000_000
     and second.time.end.micros() - first.time.start.micros() >= 60_000_000
+}
+
+// A count of each of its streets really started since it was asked for, and those two link.
+pub spec fn is_recounted(state: State, recount: Recount) -> Bool {
+  any a in state.slots() {
+    any b in state.slots() {
+      was_begun_in(a, recount.street, recount.asked)
+        and was_begun_in(b, recount.against, recount.asked)
+        and were_counted_together(state, a, b)
+    }
+  }
+}
+
+spec fn was_begun_in(slot: Slot, street: Str, since: Moment) -> Bool {
+  slot.street == street and slot.count is some(count) and count.time.start >= since
 }
 
 // A chain connects two streets when there's no way to part them without also parting two streets

@@ -4,7 +4,8 @@ import error
 import json { Json }
 import server/http { Created, Reply, Request, Response, Staff }
 import server/verbs { Verbs }
-import ./boards { Board }
+import ./boards { Board, is_met_as_stored }
+import ./chains { is_recounted }
 import ./state { database, Recount, State }
 
 pub fn add_routes(edit router: http.Router<Text>) {
@@ -28,11 +29,22 @@ fn list(_: Staff<Text>, request: Request) -> RecountList {
 
 // The oldest comes first.
 fn views(state: State, now: Moment) -> List<RecountView> {
+  spec stored = state.recounts.entries()
+  claim result.size == stored.size
+  claim every at, (id, recount) in stored {
+    result[at].id == id
+      and result[at].street == recount.street
+      and result[at].against == recount.against
+      and result[at].asked == recount.asked
+      and (result[at].status is :done) == is_recounted(state, recount)
+  }
+
   board = Board.of(state)
   (real, expected) = (board.real_counts(), board.expected_counts(now))
   rows = state.recounts.all().to_list()
   List.filled_by(rows.size, at => {
-    (id, Recount { street, against, asked }) = rows[at]
+    (id, recount) = rows[at]
+    proof is_met_as_stored(state, board, real, recount)
     status: Status = if board.recounts[at].is_met_by(real) {
       :done
     } else if board.recounts[at].is_met_by(expected) {
@@ -41,6 +53,7 @@ fn views(state: State, now: Moment) -> List<RecountView> {
       :open
     }
 
+    Recount { street, against, asked } = recount
     RecountView { id, street, against, asked, status }
   })
 }
