@@ -10,7 +10,7 @@ pub data Observation { street: Size, count: Count }
 // Two simultaneous observations, by their positions.
 pub data Link { a: Size, b: Size }
 
-pub fn Link.has(self, observation: Size) -> Bool { @a == observation or @b == observation }
+pub fn Link.has(self, observation: Int) -> Bool { @a == observation or @b == observation }
 
 pub type Network {
   pub readonly observations: List<Observation>,
@@ -207,7 +207,22 @@ pub spec fn parts_no_counts(side: [Int], observations: [Observation]) -> Bool {
   }
 }
 
-spec fn are_real(links: [Link], observations: [Observation]) -> Bool {
+// The same as `is_chained`, for a chain that may use only these links.
+pub spec fn is_joined(links: [Link], observations: [Observation], a: Int, b: Int) -> Bool {
+  every side: List<Int> {
+    if parts_no_links(side, links, observations) { side.has(a) == side.has(b) }
+  }
+}
+
+pub spec fn parts_no_links(side: [Int], links: [Link], observations: [Observation]) -> Bool {
+  every link in links {
+    if observations.get(link.a) is some(a) and observations.get(link.b) is some(b) {
+      side.has(a.street) == side.has(b.street)
+    }
+  }
+}
+
+pub spec fn are_real(links: [Link], observations: [Observation]) -> Bool {
   every link in links {
     link.a < link.b < observations.size
       and are_simultaneous(observations[link.a], observations[link.b])
@@ -270,8 +285,16 @@ pub fn find_groups(street_count: Size, observations: [Observation], links: [Link
     result.group_of[observations[link.a].street] == result.group_of[observations[link.b].street]
   }
 
+  claim every link in result.spanning { links.has(link) }
+  claim every street, group in result.group_of {
+    is_joined(result.spanning, observations, street, group)
+  }
+
   var group_of = List<Size>.filled_by(street_count, street => street), spanning = List<Link>()
   for link in links {
+    invariant every each in spanning { links.has(each) }
+    invariant every street, group in group_of { is_joined(spanning, observations, street, group) }
+
     kept = group_of[observations[link.a].street]
     merged = group_of[observations[link.b].street]
     if kept != merged {

@@ -3,7 +3,7 @@ import ./helpers { network_of, seen }
 
 // The street, `pairs` and `parted_from` of each sole link.
 fn found(network: Network) -> List<(Size, Size, List<Size>)> {
-  find(network).map(sole => {
+  find(network).sorted_by(sole => sole.observation).map(sole => {
     (network.observations[sole.observation].street, sole.pairs, sole.parted_from.sorted())
   })
 }
