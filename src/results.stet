@@ -4,7 +4,9 @@ import json { Json }
 import unicode
 import server/http { Request, Response, Staff }
 import server/verbs { Verbs }
-import ./chains { are_connected, groups_are_chains, is_linked }
+import ./chains {
+  are_connected, are_the_counts, groups_are_chains, is_linked, sole_links_part, would_part,
+}
 import ./disagreements
 import ./fits { Fit, Ratio }
 import ./sole_links
@@ -208,10 +210,27 @@ fn list_sole_links(_: Staff<Text>, request: Request) -> SoleLinkList {
 }
 
 fn sole_links_of(state: State) -> SoleLinkList {
+  // The store gives each slot an id of its own.
+  claim if state.slots().all_distinct(slot => slot.id) {
+    every id: Text {
+      result.counts.any(view => view.slot == id) == would_part(state, id)
+    }
+  }
+
+  claim every view in result.counts {
+    any slot in state.diary(view.person).slots {
+      slot.id == view.slot
+        and slot.street == view.street
+        and slot.count is some(count)
+        and count.time.start == view.start
+    }
+  }
+
   survey = Survey.of(state)
-  counted = survey.counted()
+  (counted, network) = (survey.counted(), survey.network())
   names = survey.streets.map(street => unicode.name_key(street.name))
-  views = sole_links.find(survey.network()).map(sole => {
+  found = sole_links.find(network)
+  views = found.map(sole => {
     (entry, observation) = counted[sole.observation]
     SoleLinkView {
       slot: entry.slot.id,
@@ -223,6 +242,16 @@ fn sole_links_of(state: State) -> SoleLinkList {
       parted_from: sole.parted_from.sorted_by(at => names[at]).map(at => survey.street_ids[at]),
     }
   })
+
+  spec has_own_ids = state.slots().all_distinct(slot => slot.id)
+  prove if has_own_ids { survey.entries.all_distinct(entry => entry.slot.id) }
+  prove if has_own_ids { are_the_counts(state, survey.street_ids, counted, network) }
+  prove every i in 0..found.size { views[i].slot == counted[found[i].observation].0.slot.id }
+  prove every id: Text {
+    if has_own_ids { views.any(view => view.slot == id) == would_part(state, id) }
+  } by {
+    sole_links_part(state, survey, counted, network, id)
+  }
 
   SoleLinkList {
     counts: views.sorted_by(view => (-view.pairs, view.start, unicode.name_key(view.street_name))),

@@ -68,6 +68,14 @@ pub fn Survey.counted(self) -> List<(Entry, Observation)> {
     @entries.filter_map(entry => entry.observation()),
   )
 
+  claim every entry in @entries {
+    entry.slot.count is none or entry.is_set_aside or result.any(((each, _)) => each == entry)
+  }
+
+  claim if @entries.all_distinct(entry => entry.slot.id) {
+    result.all_distinct(((entry, _)) => entry.slot.id)
+  }
+
   counted =
     @entries.filter_map(entry => entry.observation().map(observation => (entry, observation)))
   counted.sorted_by(((_, observation)) => observation.count.time.start)
