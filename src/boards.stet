@@ -190,6 +190,8 @@ pub proof fn same_boards(a: State, b: State) {
 
     // The bookings are the same, and with no ties they have only one sorted order.
     has_no_ties(a, ids)
+
+    // So any two bookings have an order.
     prove every x in first.bookings {
       every y in first.bookings { is_before(x, y) or is_before(y, x) or x == y }
     }

@@ -216,8 +216,6 @@ pub proof fn sole_links_part(
     prove every side: List<Text> {
       parts_no_slots(side, state) == parts_no_other_slots(side, state, id)
     }
-
-    prove not would_part(state, id)
   }
 }
 
@@ -258,7 +256,6 @@ proof fn chains_without(
         every j in 0..ids.size { i == j or ids[i] != ids[j] }
       }
 
-      prove every street in 0..ids.size { positions.has(street) == side.has(ids[street]) }
       same_side(state, ids, counted, network, at, side, positions)
     }
   }
@@ -284,10 +281,5 @@ proof fn same_side(
       are_simultaneous(network.observations[i], network.observations[j])
         == were_counted_together(state, counted[i].0.slot, counted[j].0.slot)
     }
-  }
-
-  prove every i in 0..counted.size {
-    positions.has(network.observations[i].street) == side.has(counted[i].0.slot.street)
-      and (i == at) == (counted[i].0.slot.id == counted[at].0.slot.id)
   }
 }

@@ -140,7 +140,6 @@ fn links_with_later(observations: [Observation], first: Size, second: Size, sinc
 
   var last_to_end: Count? = none
   for at, each in observations {
-    invariant every j in 0..at { not follows_link(observations, first, second, since, j) }
     invariant if last_to_end is some(count) {
       any i in 0..at {
         observations[i].is_of(first, since) and observations[i].count == count
@@ -292,9 +291,6 @@ pub fn find_groups(street_count: Size, observations: [Observation], links: [Link
 
   var group_of = List<Size>.filled_by(street_count, street => street), spanning = List<Link>()
   for link in links {
-    invariant every each in spanning { links.has(each) }
-    invariant every street, group in group_of { is_joined(spanning, observations, street, group) }
-
     kept = group_of[observations[link.a].street]
     merged = group_of[observations[link.b].street]
     if kept != merged {

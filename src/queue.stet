@@ -116,6 +116,13 @@ pub fn best_offers(state: State, person: Str, wish: Wish, now: Moment) -> List<O
       and (not offers.is_empty() or every at in streets { not plan.is_open(diary, at, start) })
   }
 
+  // Without this, the first claim needs the longer search.
+  prove every offer in offers {
+    state.streets.row(board.street_ids[offer.street]) is some(street)
+      and identical(street, board.streets[offer.street])
+      and is_open(state, person, board.street_ids[offer.street], street, offer.visit.time.start)
+  }
+
   offers.first_items(queue_length).map(offer => view(board, offer))
 }
 

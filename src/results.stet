@@ -77,13 +77,21 @@ fn estimates_of(state: State) -> Estimates {
   }
 
   prove every at in 0..ids.size { is_linked(state, ids[at]) == fit.network.is_linked(at) }
-  prove every i in 0..groups.size { groups[i].lists(linked[i], ids) }
   prove every at in 0..ids.size {
     groups.any(group => group.has(ids[at])) == linked.any(group => group.has(at))
   }
 
   prove every at in 0..ids.size {
     unlinked.any(each => each.street == ids[at]) == alone.has(at)
+  }
+
+  // Without this, the search for the first claim's proof often gives up.
+  prove every i, group in linked {
+    every j, other in linked {
+      every a in group {
+        every b in other { (i == j) == are_connected(state, ids[a], ids[b]) }
+      }
+    }
   }
 
   Estimates { groups, unlinked }
@@ -244,7 +252,6 @@ fn sole_links_of(state: State) -> SoleLinkList {
   })
 
   spec has_own_ids = state.slots().all_distinct(slot => slot.id)
-  prove if has_own_ids { survey.entries.all_distinct(entry => entry.slot.id) }
   prove if has_own_ids { are_the_counts(state, survey.street_ids, counted, network) }
   prove every i in 0..found.size { views[i].slot == counted[found[i].observation].0.slot.id }
   prove every id: Text {

@@ -26,10 +26,6 @@ pub fn find(network: Network) -> List<SoleLink> {
       tried[..done].has(sole.observation) and is_sole(network, sole.observation)
     }
 
-    invariant every each in tried[..done] {
-      not is_sole(network, each) or found.any(sole => sole.observation == each)
-    }
-
     if try_without(network, links, at) is some(sole) { found.push(sole) }
   }
 
@@ -52,13 +48,10 @@ fn in_spanning_links(network: Network, links: [Link]) -> List<Size> {
     _ = ends.add(link.b)
   }
 
+  // No observation is at `observations.size`, so leaving that out gives the network's own groups.
   spec group_of = grouping.group_of
   prove every link in network.links {
     has_other(links, observations, streets_of(link, observations), observations.size)
-  }
-
-  prove every link in network.links {
-    group_of[observations[link.a].street] == group_of[observations[link.b].street]
   }
 
   prove every a in 0..group_of.size {
@@ -67,57 +60,13 @@ fn in_spanning_links(network: Network, links: [Link]) -> List<Size> {
     }
   } by {
     are_parted(network, group_of, observations.size, a, b)
-    prove is_chained_without(observations, observations.size, a, b)
   }
 
   prove every at: Size {
     if not ends.has(at) { not is_sole(network, at) }
-  } by {
-    is_spared(network, grouping.spanning, at)
   }
 
   ends.keys()
-}
-
-// Two streets are in one group, and no chain connects them without that observation.
-pub spec fn is_sole(network: Network, at: Int) -> Bool {
-  opaque
-  any a, group in network.group_of {
-    any b, other in network.group_of {
-      group == other and not is_chained_without(network.observations, at, a, b)
-    }
-  }
-}
-
-pub spec fn is_chained_without(observations: [Observation], at: Int, a: Int, b: Int) -> Bool {
-  every side: List<Int> {
-    if parts_no_others(side, observations, at) { side.has(a) == side.has(b) }
-  }
-}
-
-pub spec fn parts_no_others(side: [Int], observations: [Observation], at: Int) -> Bool {
-  every i, a in observations {
-    every j, b in observations {
-      if i != at and j != at and are_simultaneous(a, b) { side.has(a.street) == side.has(b.street) }
-    }
-  }
-}
-
-proof fn is_spared(network: Network, spanning: [Link], at: Size) {
-  require are_real(spanning, network.observations), every link in spanning { not link.has(at) }
-  require every a, group in network.group_of {
-    every b, other in network.group_of {
-      if group == other { is_joined(spanning, network.observations, a, b) }
-    }
-  }
-
-  claim not is_sole(network, at)
-
-  prove every side: List<Int> {
-    if parts_no_others(side, network.observations, at) {
-      parts_no_links(side, spanning, network.observations)
-    }
-  }
 }
 
 fn try_without(network: Network, links: [Link], at: Size) -> SoleLink? {
@@ -159,10 +108,6 @@ fn groups_without(network: Network, links: [Link], at: Size) -> List<Size> {
     }
   }
 
-  prove every link in network.links {
-    link.has(at) or group_of[observations[link.a].street] == group_of[observations[link.b].street]
-  }
-
   prove every a in 0..group_of.size {
     every b in 0..group_of.size {
       if group_of[a] != group_of[b] { not is_chained_without(observations, at, a, b) }
@@ -174,22 +119,6 @@ fn groups_without(network: Network, links: [Link], at: Size) -> List<Size> {
   grouping.group_of
 }
 
-// The streets of a's group are a side that parts no other counts, and b isn't on it.
-proof fn are_parted(network: Network, group_of: [Size], at: Size, a: Size, b: Size) {
-  spec observations = network.observations
-
-  require group_of.size == network.group_of.size, a < group_of.size, b < group_of.size
-  require every link in network.links {
-    link.has(at) or group_of[observations[link.a].street] == group_of[observations[link.b].street]
-  }
-
-  claim group_of[a] == group_of[b] or not is_chained_without(observations, at, a, b)
-
-  side = range_list(0, group_of.size).filter(street => group_of[street] == group_of[a])
-  prove every street in 0..group_of.size { side.has(street) == (group_of[street] == group_of[a]) }
-  prove parts_no_others(side, observations, at)
-}
-
 // Keeps at most three links for each pair of streets. Whichever count is left out, the pair still
 // has one of those if it still has any.
 fn thin_out(observations: [Observation], links: [Link]) -> List<Link> {
@@ -199,9 +128,7 @@ fn thin_out(observations: [Observation], links: [Link]) -> List<Link> {
 
   // For each pair of streets, the observations that all of its links so far depend on.
   var needed = Map<(Size, Size), List<Size>>(), kept = List<Link>()
-  for done, link in links {
-    invariant every each in kept { links.has(each) }
-    invariant stand_in_for(kept, links[..done], observations)
+  for link in links {
     invariant every streets: (Size, Size) {
       every at: Size {
         if needed.get(streets) is some(counts) and not counts.has(at) {
@@ -227,30 +154,6 @@ fn thin_out(observations: [Observation], links: [Link]) -> List<Link> {
 fn streets_of(link: Link, observations: [Observation]) -> (Size, Size) {
   (a, b) = (observations[link.a].street, observations[link.b].street)
   (min(a, b), max(a, b))
-}
-
-spec fn stand_in_for(kept: [Link], links: [Link], observations: [Observation]) -> Bool {
-  every link in links {
-    every at: Size {
-      link.has(at)
-        or link.a < link.b < observations.size
-          and has_other(kept, observations, streets_of(link, observations), at)
-    }
-  }
-}
-
-// One of the links is between those streets, and doesn't depend on that observation.
-spec fn has_other(
-  links: [Link],
-  observations: [Observation],
-  streets: (Size, Size),
-  at: Size,
-) -> Bool {
-  any link in links {
-    link.a < link.b < observations.size
-      and not link.has(at)
-      and streets_of(link, observations) == streets
-  }
 }
 
 // How many pairs of streets share a group before, but not after.
@@ -280,4 +183,69 @@ fn streets_linked_by(at: Size, observations: [Observation], links: [Link]) -> Li
   }
 
   streets.keys()
+}
+
+// Two streets are in one group, and no chain connects them without that observation.
+pub spec fn is_sole(network: Network, at: Int) -> Bool {
+  opaque
+  any a, group in network.group_of {
+    any b, other in network.group_of {
+      group == other and not is_chained_without(network.observations, at, a, b)
+    }
+  }
+}
+
+pub spec fn is_chained_without(observations: [Observation], at: Int, a: Int, b: Int) -> Bool {
+  every side: List<Int> {
+    if parts_no_others(side, observations, at) { side.has(a) == side.has(b) }
+  }
+}
+
+pub spec fn parts_no_others(side: [Int], observations: [Observation], at: Int) -> Bool {
+  every i, a in observations {
+    every j, b in observations {
+      if i != at and j != at and are_simultaneous(a, b) { side.has(a.street) == side.has(b.street) }
+    }
+  }
+}
+
+// Whichever observation is left out, `kept` links the same pairs of streets as `links` does.
+spec fn stand_in_for(kept: [Link], links: [Link], observations: [Observation]) -> Bool {
+  every link in links {
+    every at: Size {
+      link.has(at)
+        or link.a < link.b < observations.size
+          and has_other(kept, observations, streets_of(link, observations), at)
+    }
+  }
+}
+
+// One of the links is between those streets, and doesn't depend on that observation.
+spec fn has_other(
+  links: [Link],
+  observations: [Observation],
+  streets: (Size, Size),
+  at: Size,
+) -> Bool {
+  any link in links {
+    link.a < link.b < observations.size
+      and not link.has(at)
+      and streets_of(link, observations) == streets
+  }
+}
+
+// The streets of a's group are a side that parts no other counts, and b isn't on it.
+proof fn are_parted(network: Network, group_of: [Size], at: Size, a: Size, b: Size) {
+  spec observations = network.observations
+
+  require group_of.size == network.group_of.size, a < group_of.size, b < group_of.size
+  require every link in network.links {
+    link.has(at) or group_of[observations[link.a].street] == group_of[observations[link.b].street]
+  }
+
+  claim group_of[a] == group_of[b] or not is_chained_without(observations, at, a, b)
+
+  side = range_list(0, group_of.size).filter(street => group_of[street] == group_of[a])
+  prove every street in 0..group_of.size { side.has(street) == (group_of[street] == group_of[a]) }
+  prove parts_no_others(side, observations, at)
 }
