@@ -1,6 +1,6 @@
 # Counting the Passersby
 
-An HTTP service that arranges students' short pedestrian counts to overlap, so that streets counted at different hours can still be compared. Students give their free hours and claim slots, and the service chooses the ones that link unconnected groups of streets or check weak links. The tutor gets relative traffic estimates, and the counts that disagree with the rest.
+An HTTP service that arranges students' short pedestrian counts to overlap, so that streets counted at different hours can still be compared. Students give their free hours and claim slots, and the service chooses the ones that link unconnected groups of streets or check weak links. The tutor gets relative traffic estimates, the counts that disagree with the rest and those that nothing checks, and can have two streets counted again.
 
 ## Running it
 
@@ -34,6 +34,27 @@ api $bo /slots/$bo_slot/count -X PUT --json '{"start": "2025-05-01T12:02:00Z", "
 api $tutor /estimates
 ```
 
+That comparison rests on one pair of counts, so the tutor has it counted again:
+
+```sh
+api $tutor /sole-links  # lists both counts
+pair=$(api $tutor /sole-links | jq '.counts[0] | {street, against: .parted_from[0]}')
+recount=$(api $tutor /recounts --json "$pair" | jq -r .id)  # open
+
+ann_slot=$(api $ann /slots --json '{}' | jq -r .id)  # starts the recount, which is still open
+bo_slot=$(api $bo /slots --json '{}' | jq -r .id)    # completes it
+api $tutor /recounts  # booked
+
+# The counts have to begin after the tutor asked, so these made-up ones are for the next minute.
+sleep 1
+minute=$(jq -n 'now | {start: todate, end: (. + 60 | todate), confirm_times: true}')
+api $ann /slots/$ann_slot/count -X PUT --json "$(echo "$minute" | jq '.pedestrians = 25')"
+api $bo /slots/$bo_slot/count -X PUT --json "$(echo "$minute" | jq '.pedestrians = 6')"
+api $tutor /recounts    # done
+api $tutor /sole-links  # none
+api $tutor /recounts/$recount -X DELETE  # makes room for another, and the counts stay
+```
+
 ## The API
 
 Bodies are JSON, times are RFC 3339, and a street, a slot or a person is named by its id. A refusal is `{"error": code, "message": text}`.
@@ -43,18 +64,21 @@ Bodies are JSON, times are RFC 3339, and a street, a slot or a person is named b
 | Anyone | `POST /join` `{name, password, invitation}`, `POST /login` `{name, password}` | Returns a bearer `token`, which `POST /logout` ends |
 | Student | `GET /streets` | Lists the streets |
 | | `GET`, `PUT /free-hours` `{spans: [{start, end}]}` | Shows or replaces their free hours |
-| | `GET /queue?street=&start=` | Offers up to 20 alternative slots, best first. Each has a `purpose`: `links_groups`, `checks_weak_link` or `opens_round`. Both filters are optional |
+| | `GET /queue?street=&start=` | Offers up to 20 alternative slots, best first. Each has a `purpose`: `completes_recount`, `starts_recount`, `links_groups`, `checks_weak_link` or `opens_round`. Both filters are optional |
 | | `POST /slots` `{street, start}` | Claims a slot. The service chooses whichever is left out, so `{}` takes the top of the queue |
 | | `GET /slots`, `DELETE /slots/:id` | Lists their slots, or cancels one |
 | | `PUT /slots/:id/count` `{start, end, pedestrians, confirm_times}` | Reports or corrects a count, with the times that it really ran. `confirm_times` is optional |
 | | `POST /slots/:id/move-count` `{to}` | Moves a count to another of their slots, and lists their slots |
-| Tutor | `POST /streets` `{name, latitude, longitude}`, `DELETE /streets/:id` | Adds or removes a street |
+| Tutor | `POST /streets` `{name, latitude, longitude}`, `DELETE /streets/:id` | Adds a street, or removes one and withdraws its recounts |
 | | `PUT /streets/:id` `{name, latitude, longitude}` | Corrects a street, which keeps its id, slots and counts |
 | | `POST /invitations` | Returns an `invitation` for one student |
 | | `GET /people`, `GET /people/:person/slots`, `DELETE /people/:id` | Lists people or one's slots and counts, or removes a student |
 | | `GET /estimates` | Lists the connected `groups`, and the `unlinked` streets, which get no figure |
 | | `GET /comparison?street=&against=` | Gives the ratio of two streets' traffic, or 409 `not_linked` |
 | | `GET /disagreements` | Lists up to 100 disagreements, worst first |
+| | `GET /sole-links` | Lists the `counts` whose setting aside would part two connected streets |
+| | `POST /recounts` `{street, against}` | Asks for two streets to be counted together, and returns `{id, street, against, asked, status}` |
+| | `GET /recounts`, `DELETE /recounts/:id` | Lists the `recounts`, oldest first, or withdraws one, which cancels no slot |
 | | `PUT`, `DELETE /set-aside/:id` | Leaves a slot's count out of the survey, or puts it back |
 
 **A street in the wrong place.** Once it's corrected, walks are measured to the new place. If that would leave any student two slots without time to walk between them, the answer is 409 `no_time_to_walk`, which names one such student and the starts of both slots, and nothing changes. That goes by the booked times, whether the slots are counted or not, and includes students who were removed. The student can cancel a slot that has no count, but the tutor can't override the refusal, so two counted slots can keep a street from its true place.
@@ -67,7 +91,16 @@ Bodies are JSON, times are RFC 3339, and a street, a slot or a person is named b
 
 **Disagreements.** A count disagrees when it's more than three standard errors from what the others imply, which about one honest count in 370 is. Its `factor` says how many times too high it looks. A disagreement has several `suspects` when the data can't say which is wrong. A count in the only link between two sets of streets can't be checked.
 
-**Limits.** A server holds one studio's survey, of 200 streets and 100 people, including any who were removed. Each person may have 200 slots, and 200 free hours at a time. A count lasts from a minute to an hour, and has at most 100,000 pedestrians. With 20,000 counts, in rounds of 100, slow/largest.py took about 1 s for the disagreements and 0.1 s for the queue, a claim, a street's correction or the estimates, in 115 MB.
+**Sole links.** A count that two streets depend on for their connection is never checked by another chain, so it may be wrong without disagreeing. Each has its `slot`, `person`, `street`, `street_name` and real `start`. `pairs` is how many pairs of streets couldn't be compared without it, and `parted_from` has the streets that it links with directly and that its own would be parted from, in order of name. Most pairs come first, then the earliest start, then the street's name.
+
+**Recounts.** Any two streets can be asked for, linked yet or not. The refusals, in order, are 404 for an unknown street, 400 `same_street`, 409 `already_asked` if that pair, either way round, has a recount that isn't done, and 409 if there are 200 already. The `status` follows the present slots and counts, so it can go back:
+- `done`: a count of each street really started at or after `asked`, neither is set aside, and those two link directly.
+- `booked`: it would be done if the slots with no count were counted as booked. One with no count an hour after its end no longer helps.
+- `open`: otherwise.
+
+For an open recount, the queue first offers to complete it, at a time when another student holds one of its streets, and then to start it, at a time when another student is free. NOTES.md has the exact order. **A start may find no partner:** the student who's free may never claim it, may hold another slot then, or may have no time to walk there. The recount then stays open, others may start it at other times, and the lone slot stays until its student counts or cancels it. A recount's counts are ordinary ones and set nothing aside, so read the disagreements again once it's done.
+
+**Limits.** A server holds one studio's survey, of 200 streets, 200 recounts, done or not, and 100 people, including any who were removed. Each person may have 200 slots, and 200 free hours at a time. A count lasts from a minute to an hour, and has at most 100,000 pedestrians. With 20,000 counts, in rounds of 100, and 200 open recounts, slow/largest.py took about 1 s for the disagreements and 0.1 s for the queue, a claim, a street's correction, the estimates, the sole links or the recounts, in 115 MB.
 
 Some places suit it less well:
 - **Rivers.** It has no map, and allows 0.9 m/s along the straight line, which is 4.5 km/h on a route 40% longer. That's too little time across a river with few bridges.
@@ -85,28 +118,34 @@ The numbers are those of the rules in NOTES.md.
 
 The figures, their intervals, and which counts are blamed are only tested, against exact cases, a simulated town and quiet streets. So is that a count moves no ratio outside its own group.
 
-**Slots (3 and 4).** Proved:
+**Recounts and sole links (8 and 9).** Proved, from the stored rows to the reply:
+- Every stored recount is listed, and it's `done` exactly when a count of each of its streets, begun at or after `asked` and not set aside, shares a minute with the other.
+- A count is listed as a sole link exactly when setting it aside would part two connected streets, given that the store never gives two slots one id. It has its real student, street and start.
+
+Only tested: whether a recount that isn't done is `booked` or `open`, and a sole link's `pairs` and `parted_from`, all against plain models. So are the order of the sole links, what asking for a recount saves, and its refusals. That there are at most 200 recounts, and that their streets exist, is checked on every change.
+
+**Slots (3, 4 and 10).** Proved:
 - Any two of a student's slots leave time to walk between their streets as they now stand, at 0.9 m/s along the straight line. A new slot also leaves time to walk to and from their real counts. Finding a street's place in meters, from its latitude and longitude, is only tested.
 - Every slot lasts ten minutes from a quarter hour, and no two students have one street at times that overlap. No two of a student's counts overlap.
-- Each offer in the queue is for a real street that nobody has then, and that the student can walk to and from. It has the street or the time that they named, and if they named no time, it's in their stored free hours, with 15 minutes' notice.
+- Each offer in the queue, for a recount or not, is for a real street that nobody has then, and that the student can walk to and from. It has the street or the time that they named, and if they named no time, it's in their stored free hours, with 15 minutes' notice.
 - If they name a time that's still to come, there's an offer whenever a street that they'd take is free and in reach. Within their limit of slots, a claim gets what the queue would put first at that moment, and the slot in its reply is the one that's saved.
 - A slot with no count can always be canceled, and no other goes with it.
 - A street's correction that passes the checks on its id and name is refused exactly when it would leave someone no time to walk. Otherwise the street is saved as given, its slots go to the new place, and nothing else changes. Those checks, and which student and slots a refusal names, are only tested.
 
-Which times are offered when the student names none, and how useful the choices are, is only tested, in simulated studios of fifty streets and twelve students, up to 5 km wide, and of two students. So is joining up the free hours that a student sends.
+Which times are offered when the student names none, and how useful the choices are, is only tested, in simulated studios of fifty streets and twelve students, up to 5 km wide, and of two students. So is joining up the free hours that a student sends. Which offers serve a recount, their order, and that recounts leave the queue's other times as they were, are tested against a plain model.
 
 **Counts and other saved data (5 to 7).** Proved:
 - A report puts the times and the number that were sent in the slot that was named, and changes nothing else. A well-formed one is accepted exactly when the slot is the student's, and the count has ended (give or take a minute), overlaps none of their others, and either starts within 30 minutes of its booking or is confirmed.
 - A move is accepted exactly when both slots are the student's, the first has a count, and neither is set aside. The two then exchange what they held, and nothing else changes, so no count is lost, copied or altered.
 - A report, a move or a street's correction that's refused for one of the reasons above changes nothing.
 - No route removes a count. All that one can do to a student's counts is report or correct one, or make one move, which leaves those that are set aside where they are.
-- Only a student changes their own slots, counts and free hours, though the tutor may release their uncounted slots, clear their hours, and move a street with its slots. Only the tutor changes streets, invites or sets counts aside, and a street that has slots is never removed.
+- Only a student changes their own slots, counts and free hours, though the tutor may release their uncounted slots, clear their hours, and move a street with its slots. Only the tutor changes streets, invites, sets counts aside, or asks for or withdraws recounts, and a street that has slots is never removed.
 
 The last two of those are checked on every change as well, as are a slot's place and length, and that no two slots have the same street and start. The limits of 200 streets and 200 slots are checked on every change, and not proved. That accepted counts, moves and corrections survive crashes, disk faults and races is only tested, as is which refusal is given. That any other refusal changes nothing rests on the store, which discards its edits.
 
-**Who sees what (5).** Proved:
-- A student's queue, their list of slots, and the reply or refusal to a claim, a cancellation, a report or a move depend on the others' slots only as rule 5 allows. Changing the others' numbers, whose each slot is, or the times of a count that's set aside makes no difference (src/privacy.stet).
-- The routes for estimates, comparisons, disagreements and setting aside need a staff caller.
+**Who sees what (5 and 10).** Proved:
+- A student's queue, their list of slots, and the reply or refusal to a claim, a cancellation, a report or a move depend on the others' slots and on the recounts only as rule 5 allows. Changing the others' numbers, whose each slot is, or the times of a count that's set aside makes no difference (src/privacy.stet).
+- The routes for estimates, comparisons, disagreements, sole links, recounts and setting aside need a staff caller.
 
 Only tested: that only the tutor is staff, who may call the other routes, that those give nothing away, and that the queue doesn't show whose the free hours are. Nothing checks what the time that a reply takes might show.
 
