@@ -1,7 +1,7 @@
 # Notes
 
 ## Open questions
-None.
+- **What should the ranking show while the streets are in several groups?** The ticket asks for one ranking, against the busiest street, but rule 1 forbids comparing streets that no chain connects. So for now only the largest group is ranked, against its own busiest street, and the others have `rank` and `percent` empty, though one of them may be busier. Ranking them too would take a column that says which group each is in.
 
 ## What must always hold
 1. Two streets are compared only when a chain of simultaneous counts connects them.
@@ -20,6 +20,8 @@ None.
 8. A recount is done exactly while two counts in use, begun since the tutor asked, really link its two streets.
 9. A count is listed as a sole link exactly when setting it aside would part two connected streets.
 10. No recount sends anyone where they have no time to walk, or shows a student another's numbers or whose a slot is.
+11. Every street has exactly one row in the ranking, and no name can spill into another cell or row.
+12. Only the tutor gets the ranking, and asking for it changes nothing.
 
 ## Other rules
 - A slot lasts ten minutes and starts on a quarter hour. A student who names a time needn't have given it as a free hour, and needn't have a partner.
@@ -44,6 +46,9 @@ None.
 - Half a pedestrian is added to each count, so a count of 0 still links, with a wide interval.
 - The estimates trust a count by the number that's expected there and then, and not by the number that it saw. So a wrong 0 moves them as any other wrong count does, until it's set aside.
 - Two counts of one street at one time check each other, but connect no streets.
+- The ranking is of the group that the estimates list first: the one with the most streets, or of two such, the one with the street that was added first. A street that's connected with no other is never ranked, even if it's the only one counted.
+- The ranking orders names as they're compared, so without their outer spaces, and then by code point. A line break in a name is a carriage return or a line feed.
+- A coordinate that rounds to zero has no minus sign in the ranking.
 - A ratio too large for a float is sent as `"Infinity"`.
 - New free hours replace the old ones, and cancel no slots.
 - A street's correction is refused for an unknown street first, then for its name, and then for a walk.
