@@ -81,6 +81,10 @@ pub fn Fit.relative_traffic(self, street: Size) -> Ratio {
   ratio_of(@levels[street], @covariance.rows[street][street])
 }
 
+// The streets have to be of one group. This goes by levels, since several may have a relative
+// traffic that's too large for a float.
+pub fn Fit.busiest_of(self, group: [Size]) -> Size? { group.max_by(street => @levels[street]) }
+
 // How uncertain the difference between two levels is. It means something only within a group.
 pub fn Fit.variance_between(self, a: Size, b: Size) -> F64 {
   @covariance.rows[a][a] + @covariance.rows[b][b] - 2.0 * @covariance.rows[a][b]
