@@ -1,5 +1,7 @@
 // The ranked table that the studio draws its map from.
+import unicode
 import ./fits { Fit }
+import ./state { Street }
 
 // It's rounded as the table writes it, so streets that look tied are tied.
 pub type Percent = Decimal(1)
@@ -19,4 +21,46 @@ pub fn percents(fit: Fit) -> List<Percent?> {
 fn percent_of(share: F64) -> Percent {
   tenths = (1000.0 * share).round().to_int(0, 1000) else panic("no street is above the busiest")
   Percent.units(tenths)
+}
+
+// A street that can't be ranked has no `percent`.
+pub data Row { street: Street, percent: Percent?, counts: Int }
+
+// Writes the table, with the busiest street first and the unranked ones last.
+pub fn to_csv(rows: [Row]) -> Text {
+  var text = "rank,street,latitude,longitude,percent,counts\r\n"
+  ranks = rows.map(row => (row.rank_in(rows), row))
+  for (rank, row) in ranks.sorted_by(((rank, row)) => (rank else rows.size + 1, row.name_key())) {
+    cells = [
+      rank.map(number => "{number}") else "",
+      name_cell(row.street.name),
+      degrees_cell(row.street.latitude),
+      degrees_cell(row.street.longitude),
+      row.percent?.text() else "",
+      "{row.counts}",
+    ]
+
+    text.add("{cells.join(",")}\r\n")
+  }
+
+  text
+}
+
+fn Row.rank_in(self, rows: [Row]) -> Int? {
+  own = try @percent
+  1 + rows.count(other => other.percent is some(percent) and percent > own)
+}
+
+fn Row.name_key(self) -> Text { unicode.name_key(@street.name) }
+
+// The csv package would also quote a name that starts with a byte-order mark, and this table
+// mustn't.
+fn name_cell(name: Str) -> Text {
+  needs_quotes = name.bytes.any(byte => byte is ',' | '"' | '\r' | '\n')
+  if needs_quotes { `"` + name.replace(`"`, `""`) + `"` } else { name }
+}
+
+fn degrees_cell(degrees: F64) -> Text {
+  text = degrees.to_fixed(6)
+  if text == "-0.000000" { "0.000000" } else { text }
 }

@@ -1,5 +1,7 @@
+import csv
 import ./helpers { network_of, seen }
 import ./links { Observation }
+import ./state { StreetName }
 
 fn percents_from(street_count: Size, observations: [Observation]) -> List<Text> {
   percents(Fit(network_of(street_count, observations))).map(it => it?.text() else "")
@@ -37,4 +39,70 @@ test "the busiest is found even among streets whose traffic is too large for a f
   expect not Fit(network_of(200, observations)).relative_traffic(197).value.is_finite()
   found = percents_from(200, observations)
   expect found[..198].all(percent => percent == "0.0") and found[198..] == ["100.0", "50.1"]
+}
+
+fn row(name: StreetName, percent: Percent? = none) -> Row {
+  Row { street: Street { name, latitude: 1.0, longitude: 2.0 }, percent, counts: 3 }
+}
+
+const header = "rank,street,latitude,longitude,percent,counts\r\n"
+
+test "tied streets share a rank and come in order of name, and unranked ones come last" {
+  rows = [
+    row("Zoo"),
+    row("Quay", 9.5),
+    row("Émile", 50.1),
+    row("arch"),
+    row("Mill", 50.1),
+    row("Yard", 0.0),
+    row("ébène", 50.1),
+    row("de Markt", 50.1),
+    row("Tower", 100.0),
+  ]
+
+  expect csv.rows(to_csv(rows), ',')[1..].map(cells => "{cells[0]} {cells[1]} {cells[4]}") == [
+    "1 Tower 100.0",
+    "2 de Markt 50.1",
+    "2 Mill 50.1",
+    "2 ébène 50.1",
+    "2 Émile 50.1",
+    "6 Quay 9.5",
+    "7 Yard 0.0",
+    " arch ",
+    " Zoo ",
+  ]
+}
+
+test "a name is quoted only if it has a comma, a double quote or a line break" {
+  for name in ["a,b", "a\rb", "a\nb", "a\r\n"] { expect name_cell(name) == `"` + name + `"` }
+
+  expect name_cell(`"a" b`) == `"""a"" b"`
+  for name in [" a ", "a;b", "a\tb", "'s-Gravenweg", "=1+1", "\u{feff}a", "Brücke", `a\`] {
+    expect to_csv([row(name)]) == "{header},{name},1.000000,2.000000,,3\r\n"
+  }
+}
+
+test "a coordinate has six places, and no sign if they're all zero" {
+  degrees = [-180.0, -12.3456789, -0.0000006, -0.0000004, -0.0, 1e-300, 4.36, 89.9999996]
+  expect degrees.map(each => degrees_cell(each)).join(" ")
+    == "-180.000000 -12.345679 -0.000001 0.000000 0.000000 0.000000 4.360000 90.000000"
+}
+
+// The csv package's reader is strict, and shares no code with the table's writer.
+fn expect_to_read_back(names: [StreetName]) {
+  read = csv.rows(to_csv(names.map(name => row(name))), ',')[1..]
+  expect read.all(cells => cells.size == 6 and cells[2..].join(" ") == "1.000000 2.000000  3")
+  expect read.map(cells => cells[1]).sorted() == names.map(name => "{name}").sorted()
+}
+
+test "no name spills into another cell or row" (names: List<StreetName>) {
+  expect_to_read_back(names)
+}
+
+test "nor does any name of up to five awkward characters" {
+  var names: List<Text> = [""]
+  for _ in 0..5 {
+    names = names.flat_map(name => [",", `"`, "\r", "\n", " ", "é"].map(last => name + last))
+    expect_to_read_back(names.filter_map(name => StreetName.of(name)))
+  }
 }
