@@ -483,6 +483,7 @@ fn set_up_student(name: Str) -> Customer {
       "/invitations",
       "/people/*",
       "/estimates",
+      "/ranking",
       "/comparison",
       "/disagreements",
       "/sole-links",
@@ -1610,5 +1611,147 @@ test "no recount shows a student another's numbers, or whose a slot is" {
     expect offers_for(cy)[..2]
       == ["Mill Lane at 15:00, completes_recount", "Park Row at 15:15, starts_recount"]
     expect cy.post("/slots", `{}`).status() == 201
+  })
+}
+
+// Each street is counted for ten minutes from that time, by a new student.
+fn Studio.count_at(self, clock: Str, numbers: [(Text, Int)]) -> List<(TestClient, Text)> {
+  sent = numbers.map(((street, _)) => {
+    student = enroll(@tutor, "student{@tutor.get("/people").int_at("people.size")}")
+    (student, claim_at(student, street, clock).text_at("id"))
+  })
+
+  wait_until(clock)
+  move_clock(10m)
+  for i, (student, slot) in sent {
+    expect report_from(student, slot, today_at("{clock}:00"), numbers[i].1).status() == 200
+  }
+
+  sent
+}
+
+fn Studio.expect_ranking(self, rows: [Str]) {
+  reply = @tutor.get("/ranking")
+  expect reply.status() == 200 and reply.header("content-type") == "text/csv; charset=utf-8"
+  lines = rows.map(row => "{row}\r\n")
+  expect reply.body == "rank,street,latitude,longitude,percent,counts\r\n" + lines.join("")
+}
+
+test "the ranking is the tutor's alone, and lists streets that nobody has counted" {
+  with_server(() => {
+    studio = new_studio()
+    for caller in [studio.ann, anonymous()] {
+      (refusal, usual) = (caller.get("/ranking"), caller.get("/estimates"))
+      expect refusal.status() == usual.status() and refusal.body == usual.body
+    }
+
+    expect studio.ann.get("/ranking").status() == 403
+    expect anonymous().get("/ranking").status() == 401
+    studio.expect_ranking([
+      ",High Street,52.011000,4.358000,,0",
+      ",Mill Lane,52.012000,4.359000,,0",
+      ",Park Row,52.012000,4.360000,,0",
+      ",The Quay,52.013000,4.361000,,0",
+    ])
+
+    for street in [studio.high, studio.mill, studio.park, studio.quay] {
+      _ = studio.tutor.delete("/streets/{street}")
+    }
+
+    studio.expect_ranking([])
+  })
+}
+
+test "the ranking survives a restart, and follows a correction and a setting aside" {
+  with_server(() => {
+    studio = new_studio()
+    Studio { tutor, high, mill, quay, .. } = studio
+    sent = studio.count_at("12:00", [(high, 240), (mill, 120), (quay, 60)])
+    for _ in 0..2 {
+      studio.expect_ranking([
+        "1,High Street,52.011000,4.358000,100.0,1",
+        "2,Mill Lane,52.012000,4.359000,50.1,1",
+        "3,The Quay,52.013000,4.361000,25.2,1",
+        ",Park Row,52.012000,4.360000,,0",
+      ])
+
+      kill()
+      start([])
+    }
+
+    _ = report(sent[2].0, sent[2].1, "12:00", "12:10", 480)
+    _ = tutor.put("/set-aside/{sent[0].1}", "")
+    studio.expect_ranking([
+      "1,The Quay,52.013000,4.361000,100.0,1",
+      "2,Mill Lane,52.012000,4.359000,25.1,1",
+      ",High Street,52.011000,4.358000,,0",
+      ",Park Row,52.012000,4.360000,,0",
+    ])
+  })
+}
+
+test "streets that were counted at different hours are ranked through the one that links them" {
+  with_server(() => {
+    studio = new_studio()
+    _ = studio.count_at("12:00", [(studio.high, 240), (studio.quay, 60)])
+    _ = studio.count_at("18:00", [(studio.quay, 20), (studio.park, 163)])
+    studio.expect_ranking([
+      "1,Park Row,52.012000,4.360000,100.0,1",
+      "2,High Street,52.011000,4.358000,49.8,1",
+      "3,The Quay,52.013000,4.361000,12.5,2",
+      ",Mill Lane,52.012000,4.359000,,0",
+    ])
+  })
+}
+
+test "the ranking has a street's name and place as they now stand" {
+  with_server(() => {
+    studio = new_studio()
+    Studio { tutor, high, mill, park, quay, .. } = studio
+    _ = studio.count_at("12:00", [(high, 240), (mill, 120), (park, 120), (quay, 60)])
+    _ = tutor.put("/streets/{park}", street_json(`de "Brücke", east`, -0.5, -12.3456789))
+    studio.expect_ranking([
+      "1,High Street,52.011000,4.358000,100.0,1",
+      `2,"de ""Brücke"", east",-0.500000,-12.345679,50.1,1`,
+      "2,Mill Lane,52.012000,4.359000,50.1,1",
+      "4,The Quay,52.013000,4.361000,25.2,1",
+    ])
+  })
+}
+
+test "streets whose percentages are written the same share a rank" {
+  with_server(() => {
+    studio = new_studio()
+    Studio { high, mill, park, quay, .. } = studio
+    _ = studio.count_at("12:00", [(high, 9_998), (mill, 10_000), (park, 0), (quay, 5_000)])
+    studio.expect_ranking([
+      "1,High Street,52.011000,4.358000,100.0,1",
+      "1,Mill Lane,52.012000,4.359000,100.0,1",
+      "3,The Quay,52.013000,4.361000,50.0,1",
+      "4,Park Row,52.012000,4.360000,0.0,1",
+    ])
+  })
+}
+
+test "a second group is ranked only once a chain connects it with the first" {
+  with_server(() => {
+    studio = new_studio()
+    Studio { high, mill, park, quay, .. } = studio
+    _ = studio.count_at("12:00", [(park, 900), (quay, 60)])
+    _ = studio.count_at("13:00", [(high, 240), (mill, 120)])
+    studio.expect_ranking([
+      "1,High Street,52.011000,4.358000,100.0,1",
+      "2,Mill Lane,52.012000,4.359000,50.1,1",
+      ",Park Row,52.012000,4.360000,,1",
+      ",The Quay,52.013000,4.361000,,1",
+    ])
+
+    _ = studio.count_at("14:00", [(mill, 100), (quay, 100)])
+    studio.expect_ranking([
+      "1,Park Row,52.012000,4.360000,100.0,1",
+      "2,High Street,52.011000,4.358000,13.4,1",
+      "3,Mill Lane,52.012000,4.359000,6.7,2",
+      "3,The Quay,52.013000,4.361000,6.7,2",
+    ])
   })
 }

@@ -9,6 +9,7 @@ import ./chains {
 }
 import ./disagreements
 import ./fits { Fit, Ratio }
+import ./rankings { Row }
 import ./sole_links
 import ./state { database, State }
 import ./surveys { Survey }
@@ -18,6 +19,7 @@ pub fn add_routes(edit router: http.Router<Text>) {
   claim before http.Router.adds(_, route, _) { route.entry is :staff }
 
   router.read("GET /estimates", list_estimates)
+  router.read("GET /ranking", show_ranking)
   router.read("GET /comparison", compare)
   router.read("GET /disagreements", list_disagreements)
   router.read("GET /sole-links", list_sole_links)
@@ -117,6 +119,23 @@ fn group_view(survey: Survey, fit: Fit, group: [Size]) -> Group {
   })
 
   Group { streets: streets.sorted_by(it => -it.traffic.value) }
+}
+
+fn show_ranking(_: Staff<Text>, request: Request) -> Response {
+  text = database.read(request, state => rankings.to_csv(ranking_of(state)))
+  http.bytes(200, "text/csv; charset=utf-8", text.into_bytes())
+}
+
+// The table's rows, in the order that the streets are stored.
+fn ranking_of(state: State) -> List<Row> {
+  survey = Survey.of(state)
+  fit = Fit(survey.network())
+  percents = rankings.percents(fit)
+  List.filled_by(survey.streets.size, at => Row {
+    street: survey.streets[at],
+    percent: percents[at],
+    counts: fit.network.counts_of(at),
+  })
 }
 
 data Pair is http.Query { street: Text, against: Text }

@@ -91,3 +91,20 @@ test "groups are listed apart, largest first, and a count that's set aside doesn
   listed = estimates_of(state).groups.map(group => group.streets.map(each => each.street).join(""))
   expect listed == ["ceb", "da"]
 }
+
+test "the ranking has the estimates' first group, and every street's counts" (counts: List<Made>) {
+  state = state_with(counts)
+  ranked = estimates_of(state).groups.first()?.streets else []
+  rows = ranking_of(state)
+  expect rows.map(row => "{row.street.name}") == street_ids.map(id => "Street {id}")
+  for at, row in rows {
+    expect row.counts == counts.count(made => made.street == at and not made.is_set_aside)
+    if ranked.first_where(each => each.street == street_ids[at]) is some(estimate) {
+      percent = row.percent else panic("it isn't ranked")
+      tenths = 1000.0 * estimate.traffic.value / ranked[0].traffic.value
+      expect (F64(percent.units) - tenths).abs() <= 0.5 + 1e-9
+    } else {
+      expect row.percent is none
+    }
+  }
+}
