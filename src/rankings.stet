@@ -9,6 +9,19 @@ pub type Percent = Decimal(1)
 // For each street, its traffic as a percentage of the busiest one's. Streets in different groups
 // can't be compared, so only those of the largest group get one.
 pub fn percents(fit: Fit) -> List<Percent?> {
+  spec group_of = fit.network.group_of
+
+  claim result.size == group_of.size
+  claim every a, percent in result {
+    percent is none
+      or fit.network.is_linked(a)
+        and every b in 0..group_of.size { (result[b] is not none) == (group_of[a] == group_of[b]) }
+  }
+
+  claim every street in 0..group_of.size {
+    if fit.network.is_linked(street) { result.any(percent => percent is not none) }
+  }
+
   street_count = fit.network.group_of.size
   (groups, _) = fit.network.partition()
   largest = groups.first() else return List<Percent?>.filled(street_count, none)

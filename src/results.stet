@@ -128,8 +128,44 @@ fn show_ranking(_: Staff<Text>, request: Request) -> Response {
 
 // The table's rows, in the order that the streets are stored.
 fn ranking_of(state: State) -> List<Row> {
+  spec stored = state.streets.entries()
+
+  claim result.size == stored.size
+  claim every at, (_, street) in stored { identical(result[at].street, street) }
+
+  // The streets that are ranked are those that a chain connects with any one of them.
+  claim every a, (one, _) in stored {
+    every b, (other, _) in stored {
+      if result[a].percent is not none {
+        (result[b].percent is not none) == are_connected(state, one, other)
+      }
+    }
+  }
+
+  // No street is ranked alone, and some are ranked as soon as any two are connected.
+  claim every at, (id, _) in stored { result[at].percent is none or is_linked(state, id) }
+  claim if stored.any(((id, _)) => is_linked(state, id)) {
+    result.any(row => row.percent is not none)
+  }
+
   survey = Survey.of(state)
   fit = Fit(survey.network())
+  spec ids = survey.street_ids
+  spec group_of = fit.network.group_of
+  prove every a in 0..ids.size {
+    every b in 0..ids.size {
+      (group_of[a] == group_of[b]) == are_connected(state, ids[a], ids[b])
+    }
+  } by {
+    groups_are_chains(state, survey, fit.network, a, b)
+  }
+
+  prove every i in 0..ids.size {
+    every j in 0..ids.size { i == j or ids[i] != ids[j] }
+  }
+
+  prove every at in 0..ids.size { is_linked(state, ids[at]) == fit.network.is_linked(at) }
+
   percents = rankings.percents(fit)
   List.filled_by(survey.streets.size, at => Row {
     street: survey.streets[at],
