@@ -5,7 +5,7 @@ Everyone counts at the same times, which makes the most links, and the counts ar
 makes the most disagreements. It takes over a minute. Run it in an empty folder, with the built
 program's path in PROGRAM and a free port in PORT.
 """
-import http.client, json, os, random, subprocess, time
+import csv, http.client, json, os, random, subprocess, time
 from concurrent.futures import ThreadPoolExecutor
 from datetime import datetime, timedelta, timezone
 
@@ -36,6 +36,8 @@ def call(token, method, path, body=None, status=200):
     text = reply.read()
     connection.close()
     assert reply.status == status, (method, path, reply.status, text)
+    if reply.getheader("content-type", "").startswith("text/csv"):
+        return list(csv.DictReader(text.decode().splitlines(keepends=True)))
     return json.loads(text) if text else None
 
 
@@ -115,6 +117,9 @@ try:
 
     estimates = timed("estimates", lambda: call(tutor, "GET", "/estimates"))
     assert len(estimates["groups"][0]["streets"]) == STREETS
+    ranking = timed("ranking", lambda: call(tutor, "GET", "/ranking"))
+    assert len(ranking) == STREETS and all(row["rank"] for row in ranking)
+    assert sum(int(row["counts"]) for row in ranking) == PEOPLE * SLOTS_EACH - 1
     pair = f"street={streets[0]}&against={streets[-1]}"
     timed("comparison", lambda: call(tutor, "GET", f"/comparison?{pair}"))
     assert timed("disagreements", lambda: call(tutor, "GET", "/disagreements"))["has_more"]
@@ -127,6 +132,7 @@ try:
     server.wait()
     server = timed("restart", start_server)
     assert call(tutor, "GET", "/estimates") == estimates
+    assert call(tutor, "GET", "/ranking") == ranking
     recounts = call(tutor, "GET", "/recounts")["recounts"]
     assert len(recounts) == RECOUNTS
     timed("withdrawal", lambda: call(tutor, "DELETE", f"/recounts/{recounts[0]['id']}", status=204))
