@@ -1,6 +1,6 @@
 # Counting the Passersby
 
-An HTTP service that arranges students' short pedestrian counts to overlap, so that streets counted at different hours can still be compared. Students give their free hours and claim slots, and the service chooses the ones that link unconnected groups of streets or check weak links. The tutor gets relative traffic estimates, the counts that disagree with the rest and those that nothing checks, and can have two streets counted again.
+An HTTP service that arranges students' short pedestrian counts to overlap, so that streets counted at different hours can still be compared. Students give their free hours and claim slots, and the service chooses the ones that link unconnected groups of streets or check weak links. The tutor gets relative traffic estimates, a ranked table for the map, the counts that disagree with the rest and those that nothing checks, and can have two streets counted again.
 
 ## Running it
 
@@ -32,6 +32,7 @@ bo_slot=$(api $bo /slots --json '{}' | jq -r .id)    # joins it on The Quay
 api $ann /slots/$ann_slot/count -X PUT --json '{"start": "2025-05-01T12:00:00Z", "end": "2025-05-01T12:10:00Z", "pedestrians": 240, "confirm_times": true}'
 api $bo /slots/$bo_slot/count -X PUT --json '{"start": "2025-05-01T12:02:00Z", "end": "2025-05-01T12:12:00Z", "pedestrians": 60, "confirm_times": true}'
 api $tutor /estimates
+api $tutor /ranking --fail -o ranking.csv  # saves the table for the map
 ```
 
 That comparison rests on one pair of counts, so the tutor has it counted again:
@@ -74,6 +75,7 @@ Bodies are JSON, times are RFC 3339, and a street, a slot or a person is named b
 | | `POST /invitations` | Returns an `invitation` for one student |
 | | `GET /people`, `GET /people/:person/slots`, `DELETE /people/:id` | Lists people or one's slots and counts, or removes a student |
 | | `GET /estimates` | Lists the connected `groups`, and the `unlinked` streets, which get no figure |
+| | `GET /ranking` | Gives a CSV table of `rank,street,latitude,longitude,percent,counts`, busiest first |
 | | `GET /comparison?street=&against=` | Gives the ratio of two streets' traffic, or 409 `not_linked` |
 | | `GET /disagreements` | Lists up to 100 disagreements, worst first |
 | | `GET /sole-links` | Lists the `counts` whose setting aside would part two connected streets |
@@ -89,6 +91,10 @@ Bodies are JSON, times are RFC 3339, and a street, a slot or a person is named b
 
 **Estimates.** Each is a `value`, with a 95% interval from `low` to `high`. A street's `traffic` is relative to the geometric mean of its own group, so figures from different groups can't be compared. They come from a least-squares fit to the ratios of simultaneous counts, which assumes that all streets rise and fall together through the day, give or take 15%. A street with a rhythm of its own, such as one outside a school, shows up as a disagreement if it's counted often enough.
 
+**The ranking.** It has a row for each street. `percent` is its estimated traffic as a percentage of the busiest ranked street's, to one decimal place, and `counts` is how many of its counts are in use. Streets whose `percent` is written the same share a `rank`, as in 1, 2, 2, 4, and come in order of name, without regard to case. **Only the largest group is ranked,** which is the first in the estimates, since no chain connects the others with it. Every other street comes last, in order of name, with `rank` and `percent` empty. So an empty `percent` doesn't mean a quiet street: one that has counts may be the busiest of all, and counting it together with any ranked street, as a recount does, brings its whole group in.
+
+The file is UTF-8 with no byte-order mark, so tell Excel that when you import it. Its lines end in CR LF, and its coordinates have six decimal places. A name is quoted if it has a comma, a double quote or a line break, and is otherwise as the tutor typed it, so a spreadsheet may take one that starts with `=` for a formula.
+
 **Disagreements.** A count disagrees when it's more than three standard errors from what the others imply, which about one honest count in 370 is. Its `factor` says how many times too high it looks. A disagreement has several `suspects` when the data can't say which is wrong. A count in the only link between two sets of streets can't be checked.
 
 **Sole links.** A count that two streets depend on for their connection is never checked by another chain, so it may be wrong without disagreeing. Each has its `slot`, `person`, `street`, `street_name` and real `start`. `pairs` is how many pairs of streets couldn't be compared without it, and `parted_from` has the streets that it links with directly and that its own would be parted from, in order of name. Most pairs come first, then the earliest start, then the street's name.
@@ -100,7 +106,7 @@ Bodies are JSON, times are RFC 3339, and a street, a slot or a person is named b
 
 For an open recount, the queue first offers to complete it, at a time when another student holds one of its streets, and then to start it, at a time when another student is free. NOTES.md has the exact order. **A start may find no partner:** the student who's free may never claim it, may hold another slot then, or may have no time to walk there. The recount then stays open, others may start it at other times, and the lone slot stays until its student counts or cancels it. A recount's counts are ordinary ones and set nothing aside, so read the disagreements again once it's done.
 
-**Limits.** A server holds one studio's survey, of 200 streets, 200 recounts, done or not, and 100 people, including any who were removed. Each person may have 200 slots, and 200 free hours at a time. A count lasts from a minute to an hour, and has at most 100,000 pedestrians. With 20,000 counts, in rounds of 100, and 200 open recounts, slow/largest.py took about 1 s for the disagreements and 0.1 s for the queue, a claim, a street's correction, the estimates, the sole links or the recounts, in 115 MB.
+**Limits.** A server holds one studio's survey, of 200 streets, 200 recounts, done or not, and 100 people, including any who were removed. Each person may have 200 slots, and 200 free hours at a time. A count lasts from a minute to an hour, and has at most 100,000 pedestrians. With 20,000 counts, in rounds of 100, and 200 open recounts, slow/largest.py took about 1 s for the disagreements and 0.1 s for the queue, a claim, a street's correction, the estimates, the ranking, the sole links or the recounts, in 115 MB.
 
 Some places suit it less well:
 - **Rivers.** It has no map, and allows 0.9 m/s along the straight line, which is 4.5 km/h on a route 40% longer. That's too little time across a river with few bridges.
@@ -117,6 +123,12 @@ The numbers are those of the rules in NOTES.md.
 - Each suspect in a disagreement is a stored count that isn't set aside, with its real student, street, start and number.
 
 The figures, their intervals, and which counts are blamed are only tested, against exact cases, a simulated town and quiet streets. So is that a count moves no ratio outside its own group.
+
+**The ranking (1, 11 and 12).** Proved, from the stored rows to the rows that the table is written from:
+- Each stored street has exactly one row, with its present name and coordinates.
+- The streets with a `percent` are one whole group: a chain connects any two of them, and none of them with any other street. No street has one alone, and some have one as soon as any two streets are connected.
+
+Only tested: that this group is the largest, the percentages and the numbers of counts, all against the estimates. So is writing the rows as text, with their ranks, order and rounding. That each is written once, and no name spills into another cell or row, is tested by reading the table back with a separate CSV reader. The compiler checks that the route saves nothing.
 
 **Recounts and sole links (8 and 9).** Proved, from the stored rows to the reply:
 - Every stored recount is listed, and it's `done` exactly when a count of each of its streets, begun at or after `asked` and not set aside, shares a minute with the other.
@@ -143,9 +155,9 @@ Which times are offered when the student names none, and how useful the choices 
 
 The last two of those are checked on every change as well, as are a slot's place and length, and that no two slots have the same street and start. The limits of 200 streets and 200 slots are checked on every change, and not proved. That accepted counts, moves and corrections survive crashes, disk faults and races is only tested, as is which refusal is given. That any other refusal changes nothing rests on the store, which discards its edits.
 
-**Who sees what (5 and 10).** Proved:
+**Who sees what (5, 10 and 12).** Proved:
 - A student's queue, their list of slots, and the reply or refusal to a claim, a cancellation, a report or a move depend on the others' slots and on the recounts only as rule 5 allows. Changing the others' numbers, whose each slot is, or the times of a count that's set aside makes no difference (src/privacy.stet).
-- The routes for estimates, comparisons, disagreements, sole links, recounts and setting aside need a staff caller.
+- The routes for estimates, the ranking, comparisons, disagreements, sole links, recounts and setting aside need a staff caller.
 
 Only tested: that only the tutor is staff, who may call the other routes, that those give nothing away, and that the queue doesn't show whose the free hours are. Nothing checks what the time that a reply takes might show.
 
