@@ -115,50 +115,58 @@ Some places suit it less well:
 
 ## What's proved, and what's only tested
 
-The numbers are those of the rules in NOTES.md.
+The numbers are those of the rules in NOTES.md. A count is *in use* unless it's set aside.
 
-**Comparing streets (1 and 2).** Proved, from the stored rows to the reply:
-- Two counts are linked exactly when their reported times share at least a minute, and neither is set aside.
-- A comparison is given exactly when a chain of such counts connects the two streets. The estimates put two streets in one group exactly then too, and a street that's connected with no other is listed as unlinked, with no figure.
-- Each suspect in a disagreement is a stored count that isn't set aside, with its real student, street, start and number.
+**Comparing streets (1 and 2).** Proved:
+- Two counts are linked exactly when both are in use and their reported times share at least a minute.
+- Two streets can be compared, and share a group in the estimates, exactly when a chain of links connects them. A street that's connected with no other is listed as unlinked, with no figure.
+- Each suspect in a disagreement is a count in use, with its real student, street, start and number.
 
-The figures, their intervals, and which counts are blamed are only tested, against exact cases, a simulated town and quiet streets. So is that a count moves no ratio outside its own group.
+No figure is proved. The estimates, their intervals, and which counts are blamed are only tested, against exact cases, a simulated town and quiet streets. So is that a count moves no ratio outside its own group.
 
-**The ranking (1, 11 and 12).** Proved, from the stored rows to the rows that the table is written from:
-- Each stored street has exactly one row, with its present name and coordinates.
-- The streets with a `percent` are one whole group: a chain connects any two of them, and none of them with any other street. No street has one alone, and some have one as soon as any two streets are connected.
+**The ranking (1, 11 and 12).** Proved of the rows, before they're written as text:
+- Each street has exactly one row, with its present name and coordinates.
+- Once any two streets are connected, exactly one whole group is ranked. A street that's connected with no other is never ranked.
 
-Only tested: that this group is the largest, the percentages and the numbers of counts, all against the estimates. So is writing the rows as text, with their ranks, order and rounding. That each is written once, and no name spills into another cell or row, is tested by reading the table back with a separate CSV reader. The compiler checks that the route saves nothing.
+Only tested: that the ranked group is the largest, the percentages, and the numbers of counts, all against the estimates. The CSV text is only tested too: its ranks, order and rounding, that each row is written once, and that no name spills into another cell or row. A separate CSV reader reads it back for that. The compiler checks that asking for the table saves nothing.
 
-**Recounts and sole links (8 and 9).** Proved, from the stored rows to the reply:
-- Every stored recount is listed, and it's `done` exactly when a count of each of its streets, begun at or after `asked` and not set aside, shares a minute with the other.
-- A count is listed as a sole link exactly when setting it aside would part two connected streets, given that the store never gives two slots one id. It has its real student, street and start.
+**Recounts and sole links (8 and 9).** Proved:
+- Every recount is listed. It's `done` exactly when a count of one of its streets is linked with a count of the other, and both began at or after `asked`.
+- A count is listed as a sole link exactly when setting it aside would part two connected streets. It has its real student, street and start.
 
-Only tested: whether a recount that isn't done is `booked` or `open`, and a sole link's `pairs` and `parted_from`, all against plain models. So are the order of the sole links, what asking for a recount saves, and its refusals. That there are at most 200 recounts, and that their streets exist, is checked on every change.
+Only tested: whether a recount that isn't done is `booked` or `open`, and a sole link's `pairs` and `parted_from`, all against plain models. So are the order of the sole links, what asking for a recount saves, and its refusals.
 
 **Slots (3, 4 and 10).** Proved:
-- Any two of a student's slots leave time to walk between their streets as they now stand, at 0.9 m/s along the straight line. A new slot also leaves time to walk to and from their real counts. Finding a street's place in meters, from its latitude and longitude, is only tested.
+- Any two of a student's slots leave time to walk between their streets as they now stand, at 0.9 m/s along the straight line. A new slot also leaves time to walk to and from their real counts. Turning a latitude and longitude into a place in meters is only tested.
 - Every slot lasts ten minutes from a quarter hour, and no two students have one street at times that overlap. No two of a student's counts overlap.
-- Each offer in the queue, for a recount or not, is for a real street that nobody has then, and that the student can walk to and from. It has the street or the time that they named, and if they named no time, it's in their stored free hours, with 15 minutes' notice.
-- If they name a time that's still to come, there's an offer whenever a street that they'd take is free and in reach. Within their limit of slots, a claim gets what the queue would put first at that moment, and the slot in its reply is the one that's saved.
+- Each offer in the queue, for a recount or not, is for a real street that nobody has then, and that the student can walk to and from. It has any street or time that they named. If they named no time, it's in their free hours, with 15 minutes' notice.
+- A student who names a time that's still to come gets an offer if any street is free and in reach then. If they name a street too, it has to be that one.
+- A student with fewer than 200 slots who claims one gets what the queue would put first at that moment, and that's the slot that's saved.
 - A slot with no count can always be canceled, and no other goes with it.
-- A street's correction that passes the checks on its id and name is refused exactly when it would leave someone no time to walk. Otherwise the street is saved as given, its slots go to the new place, and nothing else changes. Those checks, and which student and slots a refusal names, are only tested.
+- A street's correction with a known id and a free name is refused exactly when it would leave someone no time to walk between their booked slots. Otherwise the street is saved, its slots go to the new place, and nothing else changes. The checks on the id and name, and which student and slots a refusal names, are only tested.
 
-Which times are offered when the student names none, and how useful the choices are, is only tested, in simulated studios of fifty streets and twelve students, up to 5 km wide, and of two students. So is joining up the free hours that a student sends. Which offers serve a recount, their order, and that recounts leave the queue's other times as they were, are tested against a plain model.
+Which times are offered to a student who names none, and that any are, is only tested. So is how useful the choices are, in simulated studios of two students, and of twelve students and fifty streets up to 5 km apart. So is merging the free hours that a student sends. Which offers serve a recount, their order, and that recounts leave the queue's other times as they were, are tested against a plain model.
 
 **Counts and other saved data (5 to 7).** Proved:
-- A report puts the times and the number that were sent in the slot that was named, and changes nothing else. A well-formed one is accepted exactly when the slot is the student's, and the count has ended (give or take a minute), overlaps none of their others, and either starts within 30 minutes of its booking or is confirmed.
+- A well-formed report is accepted exactly when the slot is the student's, and the count has ended (give or take a minute), overlaps none of their others, and either starts within 30 minutes of its booking or is confirmed. It puts the times and the number that were sent in that slot, and changes nothing else.
 - A move is accepted exactly when both slots are the student's, the first has a count, and neither is set aside. The two then exchange what they held, and nothing else changes, so no count is lost, copied or altered.
 - A report, a move or a street's correction that's refused for one of the reasons above changes nothing.
-- No route removes a count. All that one can do to a student's counts is report or correct one, or make one move, which leaves those that are set aside where they are.
-- Only a student changes their own slots, counts and free hours, though the tutor may release their uncounted slots, clear their hours, and move a street with its slots. Only the tutor changes streets, invites, sets counts aside, or asks for or withdraws recounts, and a street that has slots is never removed.
+- No request removes a count, or moves one that's set aside. A request makes at most one report, correction or move of a student's counts.
+- Nobody changes another person's slots, counts or free hours, except that the tutor may release uncounted slots, clear hours, and move a street with its slots.
+- Only the tutor changes streets, makes invitations, sets counts aside, and asks for or withdraws recounts.
+- A street that has slots is never removed.
 
-The last two of those are checked on every change as well, as are a slot's place and length, and that no two slots have the same street and start. The limits of 200 streets and 200 slots are checked on every change, and not proved. That accepted counts, moves and corrections survive crashes, disk faults and races is only tested, as is which refusal is given. That any other refusal changes nothing rests on the store, which discards its edits.
+The last four are also checked on every change. These are checked on every change, and not proved: the limits of 200 streets, 200 slots each and 200 recounts, and that a recount's streets exist. It's only tested that accepted counts, moves and corrections survive crashes, disk faults and races, and which refusal is given. Any other refusal changes nothing because the store discards its edits.
 
 **Who sees what (5, 10 and 12).** Proved:
-- A student's queue, their list of slots, and the reply or refusal to a claim, a cancellation, a report or a move depend on the others' slots and on the recounts only as rule 5 allows. Changing the others' numbers, whose each slot is, or the times of a count that's set aside makes no difference (src/privacy.stet).
-- The routes for estimates, the ranking, comparisons, disagreements, sole links, recounts and setting aside need a staff caller.
+- What a student is told about slots doesn't depend on the others' numbers, on which of them has each slot, or on the real times of their counts that are set aside. That covers the queue, the list of slots, and the reply or refusal to a claim, a cancellation, a report or a move (src/privacy.stet).
+- The routes for estimates, the ranking, comparisons, disagreements, sole links, recounts and setting aside are the tutor's alone.
 
-Only tested: that only the tutor is staff, who may call the other routes, that those give nothing away, and that the queue doesn't show whose the free hours are. Nothing checks what the time that a reply takes might show.
+The first of those is only part of rule 5, since it would still hold if a reply showed the others' free hours, or when a count was set aside. Only tested: that the queue doesn't show whose the free hours are, who may call the other routes, that those give nothing away, and that nobody joins without an invitation. Nothing checks what the time that a reply takes might show.
 
-**Where the proofs stop.** They cover the calls that return, and take the store and the sign-in on trust. What they say of replies is about the function that each handler calls. That the handler passes it the real caller and request, and sends its answer as JSON, is only tested. That slots are where their streets are, are regular and keep students apart is proved of a new server and of every change, and isn't checked for rows that an older version saved.
+**Where the proofs stop.** These gaps apply to all of the above:
+- **Requests and replies.** The proofs are about the function that each route calls. It's only tested that the route hands it the real caller and request, and sends back its answer faithfully. That includes the street, times and count that a reply shows for a slot.
+- **The tutor.** To the proofs, that's anyone with the staff role. That no student has it is only tested.
+- **The store and the sign-in** are taken on trust, as is that the store never gives two slots one id.
+- **Failures.** Nothing proves that a request finishes, and doesn't panic or run out of time.
+- **Older data.** The rules on slots are proved to hold on a new server, and to be kept by every change. Slots that an older version saved aren't checked against their streets or other students' slots.
