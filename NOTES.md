@@ -1,7 +1,7 @@
 # Notes
 
 ## Open questions
-- **What should the ranking show while the streets are in several groups?** The ticket asks for one ranking, against the busiest street, but rule 1 forbids comparing streets that no chain connects. So for now only the largest group is ranked, against its own busiest street, and the others have `rank` and `percent` empty, though one of them may be busier. Ranking them too would take a column that says which group each is in.
+None.
 
 ## What must always hold
 1. Two streets are compared only when a chain of simultaneous counts connects them.
