@@ -121,3 +121,23 @@ test "allowing for a fault is the same as fitting again without that count" {
   expect is_near(both[1].suspects[0].factor, refitted.factor)
   expect is_near(both[1].suspects[0].standard_errors, refitted.standard_errors)
 }
+
+// In how many of sixty surveys one slip is listed.
+fn slips_found(slip: fn(Int) -> Int) -> Size {
+  var found = 0
+  for turn in 0..60 {
+    var observations = fieldwork(u64(turn))
+    at = turn * 5 + turn % 5
+    observations[at].count.pedestrians = slip(observations[at].count.pedestrians)
+    if suspects_in(observations).any(suspects => suspects.has(at)) { found += 1 }
+  }
+
+  found
+}
+
+test "a single slip is nearly always found, whether it's too high, too low or 0" {
+  expect slips_found(number => number * 10) == 60
+  expect slips_found(number => number * 3) >= 58
+  expect slips_found(number => number / 10) == 60
+  expect slips_found(_ => 0) == 60
+}
