@@ -7,6 +7,7 @@ import server/access_test { Customer }
 import server/request_search
 import server/scenarios { Reply, TestClient, anonymous, as_user, day, kill, move_clock, start }
 import server/two_worlds
+import ./helpers { is_near }
 
 with scenarios
 
@@ -1753,5 +1754,78 @@ test "a second group is ranked only once a chain connects it with the first" {
       "3,Mill Lane,52.012000,4.359000,6.7,2",
       "3,The Quay,52.013000,4.361000,6.7,2",
     ])
+  })
+}
+
+// Each round has the numbers of the first few of five streets, which as many students count
+// together. The rounds are an hour apart. Returns the tutor.
+fn count_rounds(rounds: [List<Int>]) -> TestClient {
+  tutor = log_in("tutor")
+  places = [
+    street_json("High Street", 52.011, 4.358),
+    street_json("Mill Lane", 52.012, 4.359),
+    street_json("Park Row", 52.012, 4.360),
+    street_json("The Quay", 52.013, 4.361),
+    street_json("Fish Alley", 52.013, 4.362),
+  ]
+
+  streets = places[..rounds[0].size].map(place => tutor.post("/streets", place).text_at("id"))
+  students = List.filled_by(streets.size, i => enroll(tutor, "student{i}"))
+  for round, numbers in rounds {
+    clock = "{10 + round}:00"
+    slots =
+      List.filled_by(streets.size, i => claim_at(students[i], streets[i], clock).text_at("id"))
+    wait_until("{10 + round}:10")
+    for i, slot in slots {
+      expect report_from(students[i], slot, today_at("{clock}:00"), numbers[i]).status() == 200
+    }
+  }
+
+  tutor
+}
+
+fn times(count: Size, round: List<Int>) -> List<List<Int>> { List.filled(count, round) }
+
+data Suspect is json.Json {
+  slot: Text,
+  street_name: Text,
+  pedestrians: Int,
+  factor: F64,
+  standard_errors: F64,
+}
+
+data Disagreement is json.Json { suspects: List<Suspect> }
+
+fn disagreements_for(tutor: TestClient) -> List<Disagreement> {
+  json.decode<List<Disagreement>>(tutor.get("/disagreements").json_at("disagreements"))
+}
+
+// The suspect of each disagreement, which has to have just one.
+fn only_suspects(tutor: TestClient) -> List<Suspect> {
+  listed = disagreements_for(tutor)
+  expect listed.all(each => each.suspects.size == 1)
+  suspects = listed.map(each => each.suspects[0])
+  expect Set.of(suspects.map(suspect => suspect.slot)).size == suspects.size
+  suspects
+}
+
+test "two slips that are alike have the same figures" {
+  with_server(() => {
+    suspects = only_suspects(count_rounds(times(5, [600, 300, 5]) + times(2, [600, 300, 500])))
+    expect suspects.map(suspect => suspect.pedestrians) == [500, 500]
+    expect suspects.all(suspect => 85.0 < suspect.factor < 105.0)
+    expect is_near(suspects[0].factor, suspects[1].factor, share: 0.01)
+    expect is_near(suspects[0].standard_errors, suspects[1].standard_errors, share: 0.01)
+  })
+}
+
+test "two unlike slips each have their own factor, and the worse comes first" {
+  with_server(() => {
+    tutor = count_rounds([[400, 200, 100, 300], [400, 200, 10, 300], [400, 800, 100, 300]])
+    suspects = only_suspects(tutor)
+    expect suspects.map(suspect => suspect.pedestrians).sorted() == [10, 800]
+    expect suspects[0].standard_errors >= suspects[1].standard_errors
+    expect suspects.any(suspect => suspect.pedestrians == 800 and 3.7 < suspect.factor < 4.3)
+    expect suspects.any(suspect => suspect.pedestrians == 10 and 0.09 < suspect.factor < 0.12)
   })
 }
