@@ -141,3 +141,40 @@ test "a single slip is nearly always found, whether it's too high, too low or 0"
   expect slips_found(number => number / 10) == 60
   expect slips_found(_ => 0) == 60
 }
+
+type Busy = Int where 300 <= it <= 1_000
+type Cell = Size where it < 49
+
+table Mistake | tenths: Int {
+  digit_lost  | 1
+  tripled     | 30
+  one_more_0  | 100
+  two_more_0s | 1_000
+}
+
+// Seven rounds of seven streets, so the three slips are never most of a street or of a round.
+test "each slip has the figures that it would have if the others were set aside" (
+  usual: [Busy; 7],
+  slips: [(Cell, Mistake); 3],
+) {
+  mistakes = Map.of_pairs(slips)
+  var observations = rounds(7, 7)
+  for at, edit each in observations {
+    each.count.pedestrians = usual[each.street] * (mistakes.get(at)?.tenths else 10) / 10
+  }
+
+  listed = find(network_of(7, observations)).disagreements.flat_map(each => each.suspects)
+  expect listed.map(suspect => suspect.observation).sorted() == mistakes.keys().sorted()
+  for suspect in listed {
+    slip = observations[suspect.observation]
+    expect is_near(suspect.factor, padded(slip.count) / (F64(usual[slip.street]) + 0.5))
+
+    var rest = List<Observation>()
+    for at, each in observations {
+      if at == suspect.observation or not mistakes.has(at) { rest.push(each) }
+    }
+
+    alone = find(network_of(7, rest)).disagreements[0].suspects[0]
+    expect is_near(suspect.standard_errors, alone.standard_errors)
+  }
+}

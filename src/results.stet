@@ -221,6 +221,13 @@ fn disagreements_of(state: State) -> DisagreementList {
     every suspect in disagreement.suspects { is_count_in_use(state, suspect) }
   }
 
+  // The worst comes first.
+  claim every i in 1..result.disagreements.size {
+    result.disagreements[i - 1].suspects.first() is some(earlier)
+      and result.disagreements[i].suspects.first() is some(later)
+      and not (earlier.standard_errors < later.standard_errors)
+  }
+
   survey = Survey.of(state)
   counted = survey.counted()
   findings = disagreements.find(survey.network())
