@@ -22,6 +22,7 @@ None.
 10. No recount sends anyone where they have no time to walk, or shows a student another's numbers or whose a slot is.
 11. Every street has exactly one row in the ranking, and no name can spill into another cell or row.
 12. Only the tutor gets the ranking, and asking for it changes nothing.
+13. The disagreements come worst first, by their first suspect's `standard_errors`.
 
 ## Other rules
 - A slot lasts ten minutes and starts on a quarter hour. A student who names a time needn't have given it as a free hour, and needn't have a partner.

@@ -95,7 +95,7 @@ Bodies are JSON, times are RFC 3339, and a street, a slot or a person is named b
 
 The file is UTF-8 with no byte-order mark, so tell Excel that when you import it. Its lines end in CR LF, and its coordinates have six decimal places. A name is quoted if it has a comma, a double quote or a line break, and is otherwise as the tutor typed it, so a spreadsheet may take one that starts with `=` for a formula.
 
-**Disagreements.** A count disagrees when it's more than three standard errors from what the others imply, which about one honest count in 370 is. Its `factor` says how many times too high it looks. A disagreement has several `suspects` when the data can't say which is wrong. A count in the only link between two sets of streets can't be checked.
+**Disagreements.** A count disagrees when it's more than three standard errors from what the others imply, which about one honest count in 370 is. Its `factor` says how many times too high it looks. That and its `standard_errors` are worked out with one suspect of each other disagreement left out, so one slip doesn't distort another's figures. A disagreement has several `suspects` when the data can't say which is wrong, and the list is in order of the first suspect's `standard_errors`, largest first. A count in the only link between two sets of streets can't be checked.
 
 **Sole links.** A count that two streets depend on for their connection is never checked by another chain, so it may be wrong without disagreeing. Each has its `slot`, `person`, `street`, `street_name` and real `start`. `pairs` is how many pairs of streets couldn't be compared without it, and `parted_from` has the streets that it links with directly and that its own would be parted from, in order of name. Most pairs come first, then the earliest start, then the street's name.
 
@@ -120,9 +120,14 @@ The numbers are those of the rules in NOTES.md. A count is *in use* unless it's 
 **Comparing streets (1 and 2).** Proved:
 - Two counts are linked exactly when both are in use and their reported times share at least a minute.
 - Two streets can be compared, and share a group in the estimates, exactly when a chain of links connects them. A street that's connected with no other is listed as unlinked, with no figure.
-- Each suspect in a disagreement is a count in use, with its real student, street, start and number.
 
-No figure is proved. The estimates, their intervals, and which counts are blamed are only tested, against exact cases, a simulated town and quiet streets. So is that a count moves no ratio outside its own group.
+No figure is proved. The estimates and their intervals are only tested, against exact cases, a simulated town and quiet streets. So is that a count moves no ratio outside its own group.
+
+**Disagreements (13).** Proved:
+- Each suspect is a count in use, with its real student, street, start and number.
+- Each disagreement's first suspect has no more `standard_errors` than that of the one before it.
+
+Which counts are blamed, and their figures, are only tested, against exact cases, drawn slips, a simulated town and quiet streets.
 
 **The ranking (1, 11 and 12).** Proved of the rows, before they're written as text:
 - Each street has exactly one row, with its present name and coordinates.

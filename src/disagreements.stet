@@ -1,9 +1,10 @@
 // Finds the counts that disagree with the rest.
 //
 // Each count is given the chance to be wrong by a factor of its own. If that improves the fit by
-// more than chance would, the count disagrees. One bad count also makes its honest partners look
-// wrong, so the worst is allowed for first, and the others are then judged again.
+// more than chance would, the count is blamed. One bad count also makes honest ones look wrong, and
+// distorts how wrong another looks, so each is judged with all of the other blamed ones left out.
 import ./fits { Fit, padded }
+import ./inquiries { Check, Inquiry }
 import ./links { Network }
 
 const max_disagreements = 100
@@ -14,9 +15,11 @@ const surprise_limit = 9.0
 // A count whose surprise is within this of the worst explains the data about as well.
 const surprise_tie = 4.0
 
-// A count with less support than this can't be checked, as when it's in the only link between two
-// sets of streets. Its true support is then 0, and the rest is rounding.
-const min_support = 0.01
+// Surprises that are this near differ only by rounding, which mustn't pass the blame to and fro.
+const surprise_rounding = 0.001
+
+// The blame nearly always settles in one or two.
+const max_reviews = 4
 
 // A count is trusted as if it had seen this many more, or a 0 would be too vague to disagree with
 // much. It's then listed where about seven usually pass, which is as rare as three standard errors.
@@ -26,86 +29,74 @@ const extra_weight = 1.0
 // An observation that saw `factor` times as many pedestrians as the others imply.
 pub data Suspect { observation: Size, factor: F64, standard_errors: F64 }
 
-// A fault in any one of these counts would explain it, and the data can't say which.
-pub data Disagreement { suspects: List<Suspect> }
+// A fault in any one of these counts would explain it, and the data can't say which. The one with
+// the most standard errors comes first.
+pub data Disagreement { suspects: List<Suspect> } where not suspects.is_empty()
 
-// The worst comes first.
+fn Disagreement.standard_errors(self) -> F64 { @suspects[0].standard_errors }
+
 pub data Findings { disagreements: List<Disagreement>, has_more: Bool }
 
-// What the other counts say about one. They put its log rate `misfit / support` too high, with a
-// variance of `1 / support`.
-data Check { misfit: F64, support: F64 }
-
-fn Check.surprise(self) -> F64 {
-  if @support < min_support { 0.0 } else { @misfit * @misfit / @support }
-}
-
 pub fn find(take network: Network, limit: Size = max_disagreements) -> Findings {
+  // The worst comes first.
+  claim every i in 1..result.disagreements.size {
+    not (result.disagreements[i - 1].standard_errors() < result.disagreements[i].standard_errors())
+  }
+
   numbers = network.observations.map(each => padded(each.count) + extra_weight)
-  fit = Fit.weighed_by(network, numbers)
-  var checks = first_checks(fit), effects = List<List<F64>>(), disagreements = List<Disagreement>()
-  loop {
-    worst = checks.find_max_by(check => check.surprise()) else break
-    if checks[worst].surprise() <= surprise_limit { break }
-    if disagreements.size == limit { return Findings { disagreements, has_more: true } }
-
-    effect = effect_of(fit, worst, checks[worst], effects)
-    later = allowing_for(checks, checks[worst], effect)
-    disagreements.push(Disagreement { suspects: suspects_among(checks, later, checks[worst]) })
-    checks = later
-    effects.push(effect)
-  }
-
-  Findings { disagreements, has_more: false }
-}
-
-// A count's support is the weight of its links, less the part that goes into setting the levels.
-fn first_checks(fit: Fit) -> List<Check> {
-  observations = fit.network.observations
-  var totals = List.filled(observations.size, 0.0)
-  var pulls = List.filled(observations.size, List.filled(fit.network.group_of.size, 0.0))
-  for at, link in fit.network.links {
-    for (own, other) in [(link.a, link.b), (link.b, link.a)] {
-      totals[own] += fit.weights[at]
-      pulls[own][observations[own].street] += fit.weights[at]
-      pulls[own][observations[other].street] -= fit.weights[at]
+  var inquiry = Inquiry(Fit.weighed_by(network, numbers))
+  for _ in 0..max_reviews {
+    // Blaming one more than the limit shows whether there are more.
+    while inquiry.blamed.size <= limit and worst_of(inquiry.checks) is some(worst) {
+      inquiry.blame(worst)
     }
+
+    if not review(edit inquiry) { break }
   }
 
-  misfits = fit.misfits(fit.log_rates())
-  List.filled_by(observations.size, at => {
-    Check { misfit: misfits[at], support: totals[at] - fit.covariance.quadratic_form(pulls[at]) }
-  })
+  found = inquiry.blamed.filter_map(observation => disagreement_over(inquiry, observation))
+  var disagreements = found.sorted_by(each => -each.standard_errors())
+  disagreements.truncate(limit)
+  Findings { disagreements, has_more: inquiry.blamed.size > limit }
 }
 
-// How a fault in one count shows in every count's misfit, for each standard error of its size, once
-// the earlier faults are allowed for. This is a step of Gram-Schmidt, which saves fitting again.
-fn effect_of(fit: Fit, faulty: Size, check: Check, earlier_effects: [List<F64>]) -> List<F64> {
-  var fault = List.filled(fit.network.observations.size, 0.0)
-  fault[faulty] = 1.0
+// The most surprising count, if it's more so than chance allows.
+fn worst_of(checks: [Check]) -> Size? {
+  worst = try checks.find_max_by(check => check.surprise())
+  if checks[worst].surprise() > surprise_limit { worst } else { none }
+}
 
-  var effect = fit.misfits(fault)
-  for earlier in earlier_effects {
-    for at, share in earlier { effect[at] -= share * earlier[faulty] }
+// Clears each count that the other blamed ones explain, or passes its blame to a worse count.
+// Returns whether that changed anything.
+fn review(edit inquiry: Inquiry) -> Bool {
+  var has_changed = false
+  for observation in copy inquiry.blamed {
+    checks = inquiry.checks_with(observation)
+    worst = worst_of(checks)
+    own = checks[observation].surprise()
+    if worst is some(at) and checks[at].surprise() < own + surprise_rounding { continue }
+
+    inquiry.clear(observation)
+    if worst is some(at) { inquiry.blame(at) }
+    has_changed = true
   }
 
-  effect.map(share => share / check.support.sqrt())
+  has_changed
 }
 
-fn allowing_for(checks: [Check], faulty: Check, effect: [F64]) -> List<Check> {
-  standard_errors = faulty.misfit / faulty.support.sqrt()
-  List.filled_by(checks.size, at => Check {
-    misfit: checks[at].misfit - effect[at] * standard_errors,
-    support: checks[at].support - effect[at] * effect[at],
-  })
+// If the last review changed something, a count that's blamed may no longer disagree.
+fn disagreement_over(inquiry: Inquiry, blamed: Size) -> Disagreement? {
+  checks = inquiry.checks_with(blamed)
+  if checks[blamed].surprise() <= surprise_limit { return none }
+  Disagreement { suspects: suspects_among(checks, inquiry.checks, checks[blamed]) }
 }
 
-// The counts that looked about as bad as the worst, and are cleared by allowing for it.
-fn suspects_among(checks: [Check], later: [Check], worst: Check) -> List<Suspect> {
+// The counts that look about as bad as the blamed one, and are cleared by blaming it.
+fn suspects_among(checks: [Check], later: [Check], blamed: Check) -> List<Suspect> {
   var suspects = List<Suspect>()
   for observation, check in checks {
     surprise = check.surprise()
-    if surprise >= worst.surprise() - surprise_tie
+    if surprise >= blamed.surprise() - surprise_tie
         and later[observation].surprise() < surprise / 2.0 {
       factor = (check.misfit / check.support).exp()
       suspects.push(Suspect { observation, factor, standard_errors: surprise.sqrt() })
