@@ -1829,3 +1829,36 @@ test "two unlike slips each have their own factor, and the worse comes first" {
     expect suspects.any(suspect => suspect.pedestrians == 10 and 0.09 < suspect.factor < 0.12)
   })
 }
+
+test "two slips are blamed, and not the three honest counts of their street" {
+  with_server(() => {
+    tutor = count_rounds(times(3, [600, 300, 5]) + times(2, [600, 300, 50]))
+    suspects = only_suspects(tutor)
+    expect suspects.map(suspect => suspect.pedestrians) == [50, 50]
+    for suspect in suspects {
+      expect 8.0 < suspect.factor < 11.0
+      expect tutor.put("/set-aside/{suspect.slot}", "").status() == 204
+    }
+
+    expect disagreements_for(tutor).is_empty()
+    expect tutor.get("/ranking").body.contains("3,Park Row,52.012000,4.360000,0.9,3")
+  })
+}
+
+test "two slips are blamed, and not the four or five honest counts of a very quiet street" {
+  (honest, usual) = each((4, 3), (5, 1))
+  with_server(() => {
+    tutor = count_rounds(times(honest, [600, 300, usual]) + times(2, [600, 300, 300]))
+    expect only_suspects(tutor).map(suspect => "{suspect.street_name} {suspect.pedestrians}")
+      == ["Park Row 300", "Park Row 300"]
+  })
+}
+
+test "two slips are blamed, and not the three honest counts of their round" {
+  with_server(() => {
+    tutor = count_rounds(times(4, [600, 400, 30, 20, 20]) + [[6_000, 4_000, 30, 20, 20]])
+    suspects = only_suspects(tutor)
+    expect suspects.map(suspect => suspect.pedestrians).sorted() == [4_000, 6_000]
+    expect suspects.all(suspect => 8.0 < suspect.factor < 12.0)
+  })
+}
