@@ -178,3 +178,65 @@ test "each slip has the figures that it would have if the others were set aside"
     expect is_near(suspect.standard_errors, alone.standard_errors)
   }
 }
+
+// Each round has a count of each of the first few streets.
+fn rounds_of(numbers: [List<Int>]) -> List<Observation> {
+  width = numbers[0].size
+  List.filled_by(numbers.size * width, at => {
+    seen(at % width, at / width * 15, numbers[at / width][at % width])
+  })
+}
+
+// Each of these counts is the only suspect of a disagreement, and there's no other.
+fn expect_only_suspects(numbers: [List<Int>], wrong: [Size]) {
+  listed = suspects_in(rounds_of(numbers))
+  expect listed.flat_map(suspects => suspects).sorted() == wrong
+  expect listed.size == wrong.size
+}
+
+type Usual = Int where 2 <= it <= 1_000
+type ExtraZeros = Int where 1 <= it <= 2
+type Slips = List<ExtraZeros> where 1 <= it.size <= 4
+type Majority = Size where 1 <= it <= 3
+
+test "fewer slips are blamed, and not more honest counts, however quiet those are" (
+  usual: [Usual; 11],
+  slips: Slips,
+  majority: Majority,
+  share_a_street: Bool,
+) {
+  length = 2 * slips.size + majority
+  (count, width) = if share_a_street { (length, 3) } else { (3, length) }
+  var numbers = List.filled(count, usual[..width].map(number => Int(number))), wrong = List<Size>()
+  for i, zeros in slips {
+    (round, street) = if share_a_street { (i, 0) } else { (0, i) }
+    numbers[round][street] *= 10.pow(zeros)
+    wrong.push(round * width + street)
+  }
+
+  expect_only_suspects(numbers, wrong)
+}
+
+test "fewer slips are blamed when they're too low, too" {
+  (slips, (usual, slip)) = (Size(each(2..=4)), each((30, 0), (50, 5), (500, 5), (100_000, 0)))
+  numbers = List<List<Int>>.filled_by(2 * slips + 1, round => {
+    [600, 300, if round < slips { slip } else { usual }]
+  })
+
+  expect_only_suspects(numbers, List<Size>.filled_by(slips, round => 3 * round + 2))
+}
+
+test "in noisy counts of a quiet street, three honest ones are rarely blamed for two slips" {
+  mean = each(5.0, 10.0, 30.0)
+  var found = 0, misled = 0
+  for seed in 0..200 {
+    var observations = copy quiet_and_busy(u64(seed), mean)[..15]
+    for at in [0, 3] { observations[at].count.pedestrians *= 10 }
+    suspects = suspects_in(observations).flat_map(each => each)
+    if suspects.has(0) and suspects.has(3) { found += 1 }
+    if suspects.any(at => at is 6 | 9 | 12) and not suspects.any(at => at is 0 | 3) { misled += 1 }
+  }
+
+  // Ten times a count of 0 or 1 is no slip that could be seen.
+  expect found >= 170 and misled <= 2
+}
