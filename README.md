@@ -97,6 +97,12 @@ The file is UTF-8 with no byte-order mark, so tell Excel that when you import it
 
 **Disagreements.** A count disagrees when it's more than three standard errors from what the others imply, which about one honest count in 370 is. Its `factor` says how many times too high it looks. That and its `standard_errors` are worked out with one suspect of each other disagreement left out, so one slip doesn't distort another's figures. A disagreement has several `suspects` when the data can't say which is wrong, and the list is in order of the first suspect's `standard_errors`, largest first. A count in the only link between two sets of streets can't be checked.
 
+Where a few wrong counts or a larger number would explain the same rounds, the few are blamed. That goes by a vote, which has its limits:
+- **An honest count can be blamed** where most of its street's counts are wrong, or most of its round's. If two of three students report 0, the third is listed. Where just half are wrong, either half may be listed alone.
+- It can be wrong in other tangles, such as slips that share both streets and rounds, a close vote among many counts, or a quiet street whose honest counts are far apart.
+
+So if several counts of one street or round are listed, look at its others too before you set any aside.
+
 **Sole links.** A count that two streets depend on for their connection is never checked by another chain, so it may be wrong without disagreeing. Each has its `slot`, `person`, `street`, `street_name` and real `start`. `pairs` is how many pairs of streets couldn't be compared without it, and `parted_from` has the streets that it links with directly and that its own would be parted from, in order of name. Most pairs come first, then the earliest start, then the street's name.
 
 **Recounts.** Any two streets can be asked for, linked yet or not. The refusals, in order, are 404 for an unknown street, 400 `same_street`, 409 `already_asked` if that pair, either way round, has a recount that isn't done, and 409 if there are 200 already. The `status` follows the present slots and counts, so it can go back:

@@ -3,9 +3,11 @@
 // Each count is given the chance to be wrong by a factor of its own. If that improves the fit by
 // more than chance would, the count is blamed. One bad count also makes honest ones look wrong, and
 // distorts how wrong another looks, so each is judged with all of the other blamed ones left out.
-import ./fits { Fit, padded }
+// A few bad counts can even look better than more honest ones, so the blame starts with a vote.
+import ./fits { Fit, padded, precision_of }
 import ./inquiries { Check, Inquiry }
 import ./links { Network }
+import ./votes
 
 const max_disagreements = 100
 
@@ -43,10 +45,16 @@ pub fn find(take network: Network, limit: Size = max_disagreements) -> Findings 
     not (result.disagreements[i - 1].standard_errors() < result.disagreements[i].standard_errors())
   }
 
+  log_factors = votes.log_factors(network)
   numbers = network.observations.map(each => padded(each.count) + extra_weight)
   var inquiry = Inquiry(Fit.weighed_by(network, numbers))
+
+  // Blaming one more than the limit shows whether there are more.
+  for at in outvoted(log_factors, numbers) {
+    if inquiry.blamed.size <= limit and inquiry.checks[at].is_possible() { inquiry.blame(at) }
+  }
+
   for _ in 0..max_reviews {
-    // Blaming one more than the limit shows whether there are more.
     while inquiry.blamed.size <= limit and worst_of(inquiry.checks) is some(worst) {
       inquiry.blame(worst)
     }
@@ -58,6 +66,15 @@ pub fn find(take network: Network, limit: Size = max_disagreements) -> Findings 
   var disagreements = found.sorted_by(each => -each.standard_errors())
   disagreements.truncate(limit)
   Findings { disagreements, has_more: inquiry.blamed.size > limit }
+}
+
+// The counts that are surprisingly far from what most imply, with the worst first. That takes the
+// vote as exact, so a review may clear some.
+fn outvoted(log_factors: [F64], numbers: [F64]) -> List<Size> {
+  surprises =
+    List.filled_by(numbers.size, at => log_factors[at].powi(2) * precision_of(numbers[at]))
+  observations = List<Size>.filled_by(numbers.size, at => at)
+  observations.filter(at => surprises[at] > surprise_limit).sorted_by(at => -surprises[at])
 }
 
 // The most surprising count, if it's more so than chance allows.

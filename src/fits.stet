@@ -54,9 +54,16 @@ pub fn Fit.new(take network: Network) -> Fit {
 pub fn Fit.weighed_by(take network: Network, numbers: [F64]) -> Fit {
   claim identical(result.network, old network)
 
+  Fit.trusting(network, numbers.map(number => precision_of(number)))
+}
+
+// Trusts each observation by that much, spread evenly over its minutes.
+pub fn Fit.trusting(take network: Network, trusts: [F64]) -> Fit {
+  claim identical(result.network, old network)
+
   precisions = List.filled_by(
-    numbers.size,
-    at => precision_per_minute(numbers[at], network.observations[at].count.time.length()),
+    trusts.size,
+    at => trusts[at] / minutes(network.observations[at].count.time.length()),
   )
 
   weights = link_weights(network, precisions)
@@ -64,6 +71,12 @@ pub fn Fit.weighed_by(take network: Network, numbers: [F64]) -> Fit {
   var fit = Fit { network, weights, covariance, levels: [], precisions }
   fit.levels = fit.levels_for(fit.log_rates())
   fit
+}
+
+// For each observation, how busy it found the hour: its log rate, less its street's level.
+pub fn Fit.hours(self) -> List<F64> {
+  log_rates = @log_rates()
+  List.filled_by(log_rates.size, at => log_rates[at] - @levels[@network.observations[at].street])
 }
 
 // How many times as busy street `a` is as street `b`.
@@ -99,12 +112,9 @@ pub fn Fit.log_rates(self) -> List<F64> {
 // busy it and those that it's linked with found the hour.
 fn Fit.expected_numbers(self) -> List<F64> {
   observations = @network.observations
-  log_rates = @log_rates()
-  hours = List.filled_by(observations.size, at => {
-    @precisions[at] * (log_rates[at] - @levels[observations[at].street])
-  })
-
-  (totals, crowds) = (crowd_sums(@network, hours), crowd_sums(@network, @precisions))
+  hours = @hours()
+  weighted = List.filled_by(observations.size, at => @precisions[at] * hours[at])
+  (totals, crowds) = (crowd_sums(@network, weighted), crowd_sums(@network, @precisions))
   List.filled_by(observations.size, at => {
     rate = (@levels[observations[at].street] + totals[at] / crowds[at]).exp()
 
@@ -150,14 +160,13 @@ pub fn padded(count: Count) -> F64 { F64(count.pedestrians) + padding }
 
 fn minutes(length: Duration) -> F64 { length.float_seconds() / 60.0 }
 
-// The reciprocal of the variance of a count's log rate, spread evenly over its minutes.
-fn precision_per_minute(pedestrians: F64, length: Duration) -> F64 {
-  variance = 1.0 / pedestrians + local_variation * local_variation
-  1.0 / variance / minutes(length)
+// The reciprocal of the variance of the log rate of a count of that many.
+pub fn precision_of(pedestrians: F64) -> F64 {
+  1.0 / (1.0 / pedestrians + local_variation * local_variation)
 }
 
 // For each observation, its own value plus those of the observations that it's linked with.
-fn crowd_sums(network: Network, values: [F64]) -> List<F64> {
+pub fn crowd_sums(network: Network, values: [F64]) -> List<F64> {
   var sums = copy values
   for link in network.links {
     sums[link.a] += values[link.b]
