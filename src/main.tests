@@ -1862,3 +1862,20 @@ test "two slips are blamed, and not the three honest counts of their round" {
     expect suspects.all(suspect => 8.0 < suspect.factor < 12.0)
   })
 }
+
+test "a 0 isn't listed where hardly anyone should have passed" {
+  rounds = each(
+    times(3, [600, 300, 0]) + [[20, 10, 0]],
+    times(3, [1_000, 500, 2]) + [[10, 5, 0]],
+    times(1, [600, 6]) + [[0, 0]],
+  )
+
+  with_server(() => { expect disagreements_for(count_rounds(rounds)).is_empty() })
+}
+
+test "a 0 is listed where many should have passed" {
+  with_server(() => {
+    suspects = only_suspects(count_rounds(times(3, [600, 300, 100]) + [[600, 300, 0]]))
+    expect suspects.size == 1 and suspects[0].pedestrians == 0 and suspects[0].factor < 0.05
+  })
+}
