@@ -1,4 +1,5 @@
-import ./helpers { fieldwork, is_near, network_of, quiet_and_busy, seen }
+import random
+import ./helpers { fieldwork, is_near, network_of, quiet_and_busy, sample, seen, true_traffic }
 import ./links { Observation }
 
 // The suspects of each disagreement, by their positions among observations that are in order.
@@ -239,4 +240,54 @@ test "in noisy counts of a quiet street, three honest ones are rarely blamed for
 
   // Ten times a count of 0 or 1 is no slip that could be seen.
   expect found >= 170 and misled <= 2
+}
+
+// A number is drawn by how many times 1,000 is halved, so that small ones are common.
+type Halvings = Int where 0 <= it <= 11
+type Width = Size where 2 <= it <= 4
+type Hours = List<Halvings> where it.size <= 12
+type Rounds = List<[Halvings; 3]> where it.size <= 6
+
+test "counts that are as near to their streets' ratios as whole numbers can be are never listed" (
+  streets: [Halvings; 4],
+  hours: Hours,
+  width: Width,
+) {
+  numbers = ([0] + hours).map(hour => {
+    streets[..width].map(street => ((2_000 >> (street + hour)) + 1) / 2)
+  })
+
+  expect suspects_in(rounds_of(numbers)) == []
+}
+
+test "no count of a round in which nobody passed is a suspect" (others: Rounds) {
+  numbers = others.map(round => round[..].map(halvings => 1_000 >> halvings))
+  expect suspects_in(rounds_of([[0, 0, 0]] + numbers)).all(suspects => suspects.all(at => at >= 3))
+}
+
+test "an empty street's 0s aren't listed beside a slip, however busy their rounds are" {
+  (busy, late) = (Size(each(1..=3)), Size(each(1..=3)))
+  numbers = List<List<Int>>.filled(busy + 1, [600, 300, 0]) + List.filled(late, [20, 10, 0])
+  expect_only_suspects([[600, 300, each(50, 500)]] + numbers, [2])
+}
+
+test "nor is its one busy round's 0, as if its late 0s showed that some pedestrians pass" {
+  numbers = List<List<Int>>.filled(3, [20, 10, 0]) + [[600, 300, 0], [600, 300, 500]]
+  expect_only_suspects(numbers, [14])
+}
+
+test "honest counts are rarely listed, even if every fourth round is nearly empty" {
+  (mean, night) = (each(0.2, 2.0, 10.0), each(0.1, 0.03, 0.01))
+  var rng = random.new(1), false_alarms = 0
+  for _ in 0..100 {
+    numbers = List.filled_by(12, round => {
+      bustle = if round % 4 == 3 { night } else { 1.0 }
+      [600.0, 300.0, mean].map(usual => sample(edit rng, 0, bustle * usual / true_traffic(0)))
+    })
+
+    false_alarms += suspects_in(rounds_of(numbers)).size
+  }
+
+  // Three standard errors are passed by chance in 10 of 3,600 counts.
+  expect false_alarms <= 15
 }

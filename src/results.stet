@@ -221,6 +221,13 @@ fn disagreements_of(state: State) -> DisagreementList {
     every suspect in disagreement.suspects { is_count_in_use(state, suspect) }
   }
 
+  // A count of 0 is never said to be too high.
+  claim every disagreement in result.disagreements {
+    every suspect in disagreement.suspects {
+      not (suspect.pedestrians == 0 and suspect.factor > 1.0)
+    }
+  }
+
   // The worst comes first.
   claim every i in 1..result.disagreements.size {
     result.disagreements[i - 1].suspects.first() is some(earlier)
