@@ -23,6 +23,7 @@ None.
 11. Every street has exactly one row in the ranking, and no name can spill into another cell or row.
 12. Only the tutor gets the ranking, and asking for it changes nothing.
 13. The disagreements come worst first, by their first suspect's `standard_errors`.
+14. A count of 0 is never said to be too high.
 
 ## Other rules
 - A slot lasts ten minutes and starts on a quarter hour. A student who names a time needn't have given it as a free hour, and needn't have a partner.
@@ -46,6 +47,7 @@ None.
 - A count that disagrees stays in the estimates until the tutor sets it aside, since the data often can't say which of several counts is wrong.
 - Half a pedestrian is added to each count, so a count of 0 still links, with a wide interval.
 - The estimates trust a count by the number that's expected there and then, and not by the number that it saw. So a wrong 0 moves them as any other wrong count does, until it's set aside.
+- A `factor` compares a count with the others after half a pedestrian is added to each, so a 0 has one above 0, and a slip on a nearly empty street has one that's too small.
 - Two counts of one street at one time check each other, but connect no streets.
 - The ranking is of the group that the estimates list first: the one with the most streets, or of two such, the one with the street that was added first. A street that's connected with no other is never ranked, even if it's the only one counted.
 - The ranking orders names as they're compared, so without their outer spaces, and then by code point. A line break in a name is a carriage return or a line feed.

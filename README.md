@@ -97,6 +97,8 @@ The file is UTF-8 with no byte-order mark, so tell Excel that when you import it
 
 **Disagreements.** A count disagrees when it's more than three standard errors from what the others imply, which about one honest count in 370 is. Its `factor` says how many times too high it looks. That and its `standard_errors` are worked out with one suspect of each other disagreement left out, so one slip doesn't distort another's figures. A disagreement has several `suspects` when the data can't say which is wrong, and the list is in order of the first suspect's `standard_errors`, largest first. A count in the only link between two sets of streets can't be checked.
 
+A 0 is listed where about seven or more should have passed, and never as too high. A round in which nobody passed contradicts nothing. So a count that's far too low can pass for a quiet hour, if its only partners saw just a pedestrian or two. On a street that usually sees none or one, a slip's figures are rough, and can shift when another slip is set aside.
+
 Where a few wrong counts or a larger number would explain the same rounds, the few are blamed. That goes by a vote, which has its limits:
 - **An honest count can be blamed** where most of its street's counts are wrong, or most of its round's. If two of three students report 0, the third is listed. Where just half are wrong, either half may be listed alone.
 - It can be wrong in other tangles, such as slips that share both streets and rounds, a close vote among many counts, or a quiet street whose honest counts are far apart.
@@ -129,11 +131,12 @@ The numbers are those of the rules in NOTES.md. A count is *in use* unless it's 
 
 No figure is proved. The estimates and their intervals are only tested, against exact cases, a simulated town and quiet streets. So is that a count moves no ratio outside its own group.
 
-**Disagreements (13).** Proved:
+**Disagreements (13 and 14).** Proved:
 - Each suspect is a count in use, with its real student, street, start and number.
 - Each disagreement's first suspect has no more `standard_errors` than that of the one before it.
+- No suspect with 0 pedestrians has a `factor` above 1. That's checked on every call, and a disagreement that would have one is left out.
 
-Which counts are blamed, and their figures, are only tested, against exact cases, drawn slips, a simulated town and quiet streets.
+Which counts are blamed, and their figures, are only tested, against exact cases, drawn slips, a simulated town, quiet streets and nearly empty rounds.
 
 **The ranking (1, 11 and 12).** Proved of the rows, before they're written as text:
 - Each street has exactly one row, with its present name and coordinates.

@@ -4,9 +4,10 @@
 // more than chance would, the count is blamed. One bad count also makes honest ones look wrong, and
 // distorts how wrong another looks, so each is judged with all of the other blamed ones left out.
 // A few bad counts can even look better than more honest ones, so the blame starts with a vote.
-import ./fits { Fit, padded, precision_of }
+import ./evidence
+import ./fits { Fit, precision_of }
 import ./inquiries { Check, Inquiry }
-import ./links { Network }
+import ./links { Network, Observation }
 import ./votes
 
 const max_disagreements = 100
@@ -23,11 +24,6 @@ const surprise_rounding = 0.001
 // The blame nearly always settles in one or two.
 const max_reviews = 4
 
-// A count is trusted as if it had seen this many more, or a 0 would be too vague to disagree with
-// much. It's then listed where about seven usually pass, which is as rare as three standard errors.
-// The numbers that the estimates expect won't do here, since a wild count distorts them.
-const extra_weight = 1.0
-
 // An observation that saw `factor` times as many pedestrians as the others imply.
 pub data Suspect { observation: Size, factor: F64, standard_errors: F64 }
 
@@ -37,35 +33,59 @@ pub data Disagreement { suspects: List<Suspect> } where not suspects.is_empty()
 
 fn Disagreement.standard_errors(self) -> F64 { @suspects[0].standard_errors }
 
+// Whether it would say that a count of 0 is too high.
+fn Disagreement.blames_padding(self, observations: [Observation]) -> Bool {
+  @suspects.any(each => observations[each.observation].count.pedestrians == 0 and each.factor > 1.0)
+}
+
 pub data Findings { disagreements: List<Disagreement>, has_more: Bool }
 
-pub fn find(take network: Network, limit: Size = max_disagreements) -> Findings {
+pub fn find(network: Network, limit: Size = max_disagreements) -> Findings {
+  // A count of 0 is never said to be too high.
+  claim every each in result.disagreements {
+    every suspect in each.suspects {
+      network.observations.get(suspect.observation) is some(seen)
+        and not (seen.count.pedestrians == 0 and suspect.factor > 1.0)
+    }
+  }
+
   // The worst comes first.
   claim every i in 1..result.disagreements.size {
     not (result.disagreements[i - 1].standard_errors() < result.disagreements[i].standard_errors())
   }
 
-  log_factors = votes.log_factors(network)
-  numbers = network.observations.map(each => padded(each.count) + extra_weight)
-  var inquiry = Inquiry(Fit.weighed_by(network, numbers))
-
   // Blaming one more than the limit shows whether there are more.
+  inquiry = inquire(network, limit + 1)
+  found = inquiry.blamed.filter_map(observation => disagreement_over(inquiry, observation))
+
+  // A 0 can still look too high if the blame ends up far from the vote. Only its padding is at
+  // fault then, so its partners aren't listed either.
+  real = found.filter(each => not each.blames_padding(network.observations))
+  var disagreements = real.sorted_by(each => -each.standard_errors())
+  disagreements.truncate(limit)
+  Findings { disagreements, has_more: inquiry.blamed.size > limit }
+}
+
+// Blames the counts that disagree, or the worst `most` of them.
+fn inquire(network: Network, most: Int) -> Inquiry {
+  log_factors = votes.log_factors(network)
+  numbers = evidence.trusted_numbers(network, log_factors)
+  fit = Fit.weighed_by(network, numbers)
+  log_rates = evidence.log_rates(fit, log_factors)
+  var inquiry = Inquiry(fit, log_rates)
   for at in outvoted(log_factors, numbers) {
-    if inquiry.blamed.size <= limit and inquiry.checks[at].is_possible() { inquiry.blame(at) }
+    if inquiry.blamed.size < most and inquiry.checks[at].is_possible() { inquiry.blame(at) }
   }
 
   for _ in 0..max_reviews {
-    while inquiry.blamed.size <= limit and worst_of(inquiry.checks) is some(worst) {
+    while inquiry.blamed.size < most and worst_of(inquiry.checks) is some(worst) {
       inquiry.blame(worst)
     }
 
     if not review(edit inquiry) { break }
   }
 
-  found = inquiry.blamed.filter_map(observation => disagreement_over(inquiry, observation))
-  var disagreements = found.sorted_by(each => -each.standard_errors())
-  disagreements.truncate(limit)
-  Findings { disagreements, has_more: inquiry.blamed.size > limit }
+  inquiry
 }
 
 // The counts that are surprisingly far from what most imply, with the worst first. That takes the

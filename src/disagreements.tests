@@ -1,4 +1,5 @@
 import random
+import ./fits { padded }
 import ./helpers { fieldwork, is_near, network_of, quiet_and_busy, sample, seen, true_traffic }
 import ./links { Observation }
 
@@ -290,4 +291,25 @@ test "honest counts are rarely listed, even if every fourth round is nearly empt
 
   // Three standard errors are passed by chance in 10 of 3,600 counts.
   expect false_alarms <= 15
+}
+
+// Street 0 hangs on one minute between two 0s. The second is in a huge crowd, and its street's
+// level is set by an hour that's busier still.
+test "a street whose only link is between two 0s that say nothing doesn't upset the fit" {
+  var observations: List<Observation> = [
+    seen(0, 0, 0, length: 1h),
+    seen(1, 59, 0, length: 1h),
+    seen(1, 200, 0, length: 1h),
+    seen(2, 200, 100_000, length: 1m),
+  ]
+
+  for street in 2..12 {
+    for start in 60..119 { observations.push(seen(street, start, 100, length: 1m)) }
+  }
+
+  expect suspects_in(observations) == []
+
+  // It's the first of the crowd, which starts after the two 0s.
+  observations[4].count.pedestrians = 1_000
+  expect suspects_in(observations) == [[2]]
 }

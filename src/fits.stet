@@ -19,6 +19,10 @@ const padding = 0.5
 // After one, a quiet street's interval is still too narrow. A third changes little.
 const refits = 2
 
+// A lighter link would be lost in rounding, and could leave a street with no level. Only the search
+// for disagreements trusts counts little enough to reach this.
+const min_weight = 1e-10
+
 // A 95% interval reaches this many standard errors each way.
 const interval_width = 1.96
 
@@ -183,7 +187,8 @@ fn link_weights(network: Network, precisions: [F64]) -> List<F64> {
   crowds = crowd_sums(network, precisions)
   network.links.map(link => {
     shared = shared_time(network.observations[link.a].count, network.observations[link.b].count)
-    minutes(shared) * precisions[link.a] * precisions[link.b] / max(crowds[link.a], crowds[link.b])
+    crowd = max(crowds[link.a], crowds[link.b])
+    max(minutes(shared) * precisions[link.a] * precisions[link.b] / crowd, min_weight)
   })
 }
 

@@ -32,7 +32,7 @@ pub type Inquiry {
 }
 
 // A count's support is the weight of its links, less the part that goes into setting the levels.
-pub fn Inquiry.new(take fit: Fit) -> Inquiry {
+pub fn Inquiry.new(take fit: Fit, log_rates: [F64]) -> Inquiry {
   observations = fit.network.observations
   var totals = List.filled(observations.size, 0.0)
   var pulls = List.filled(observations.size, List.filled(fit.network.group_of.size, 0.0))
@@ -44,7 +44,7 @@ pub fn Inquiry.new(take fit: Fit) -> Inquiry {
     }
   }
 
-  misfits = fit.misfits(fit.log_rates())
+  misfits = fit.misfits(log_rates)
   checks = List.filled_by(observations.size, at => {
     Check { misfit: misfits[at], support: totals[at] - fit.covariance.quadratic_form(pulls[at]) }
   })

@@ -3,7 +3,8 @@ import ./links { Observation }
 
 fn inquiry_into(observations: [Observation]) -> Inquiry {
   numbers = observations.map(each => fits.padded(each.count))
-  Inquiry(Fit.weighed_by(network_of(50, observations), numbers))
+  fit = Fit.weighed_by(network_of(50, observations), numbers)
+  Inquiry(fit, fit.log_rates())
 }
 
 // Counts 0 to 9 are the first two rounds. At most three steps can't leave either with a lone count.
