@@ -1,5 +1,6 @@
 // These tests run the real server on a simulated network, disk and clock. Each begins on
 // 2027-03-01, just after 09:00 UTC.
+import csv
 import json
 import tasks
 import time
@@ -1877,5 +1878,47 @@ test "a 0 is listed where many should have passed" {
   with_server(() => {
     suspects = only_suspects(count_rounds(times(3, [600, 300, 100]) + [[600, 300, 0]]))
     expect suspects.size == 1 and suspects[0].pedestrians == 0 and suspects[0].factor < 0.05
+  })
+}
+
+// Each street's count starts at noon, and has that many pedestrians and minutes.
+data Tally { name: Text, latitude: F64, longitude: F64, pedestrians: Int, minutes: Int }
+
+test "streets with identical counts share a rank, even at an exact half" {
+  var tallies: List<Tally> = [
+    Tally { name: "Mill Lane", latitude: 52.012, longitude: 4.359, pedestrians: 7, minutes: 16 },
+    Tally { name: "Park Row", latitude: 52.012, longitude: 4.360, pedestrians: 7, minutes: 16 },
+    Tally { name: "The Quay", latitude: 52.013, longitude: 4.361, pedestrians: 7, minutes: 16 },
+  ]
+
+  if each(false, true) { tallies.reverse() }
+  high = Tally {
+    name: "High Street",
+    latitude: 52.011,
+    longitude: 4.358,
+    pedestrians: 112,
+    minutes: 15,
+  }
+
+  tallies.insert(each(0..4), high)
+  with_server(() => {
+    tutor = log_in("tutor")
+    sent = tallies.map(tally => {
+      street = tutor.post("/streets", street_json(tally.name, tally.latitude, tally.longitude))
+      student = enroll(tutor, tally.name.lower_ascii().replace(" ", ""))
+      (student, claim_at(student, street.text_at("id"), "12:00").text_at("id"))
+    })
+
+    move_clock(4h)
+    for i, (student, slot) in sent {
+      end = "12:{tallies[i].minutes}"
+      expect report(student, slot, "12:00", end, tallies[i].pedestrians).status() == 200
+    }
+
+    rows = csv.rows(tutor.get("/ranking").body, ',')[1..]
+    tied = rows[1][4]
+    expect tied == "6.2" or tied == "6.3"
+    expect rows.map(cells => "{cells[0]} {cells[1]} {cells[4]}")
+      == ["1 High Street 100.0", "2 Mill Lane {tied}", "2 Park Row {tied}", "2 The Quay {tied}"]
   })
 }
