@@ -41,6 +41,46 @@ test "the busiest is found even among streets whose traffic is too large for a f
   expect found[..198].all(percent => percent == "0.0") and found[198..] == ["100.0", "50.1"]
 }
 
+type Quiet = Int where 0 <= it <= 200
+type OddMinutes = Int where 1 <= it <= 15 and it % 2 == 1
+type PowerOfFive = Int where 1 <= it <= 3
+type StreetCount = Size where 3 <= it <= 7
+
+// Every street but one has the same counts. Rounding error shows only where a percentage is halfway
+// between two tenths, so the busy street's count is chosen to put theirs exactly there.
+test "streets with the same counts at the same times have the same percentage" (
+  quiet: Quiet,
+  minutes: OddMinutes,
+  power: PowerOfFive,
+  street_count: StreetCount,
+  busy_street: u8,
+  is_counted_twice: Bool,
+) {
+  busy = Int(busy_street) % street_count
+  pedestrians = (2 * quiet + 1) * 5.pow(power) / 2
+  var observations: List<Observation> = [seen(busy, 0, pedestrians, length: minutes * 1m)]
+  for street in 0..street_count {
+    if street == busy { continue }
+    observations.push(seen(street, 0, quiet, length: 16m))
+
+    // This has the same rate, and comes before the other count in only some of the streets.
+    if is_counted_twice {
+      at = observations.size - street % 2
+      observations.insert(at, seen(street, 0, 3 * quiet + 1, length: 48m))
+    }
+  }
+
+  var found = percents_from(street_count, observations)
+  _ = found.remove(busy)
+  expect found.all(percent => percent == found[0] and not percent.is_empty())
+}
+
+test "a street that has only some of another's counts keeps its own percentage" {
+  first = [seen(0, 0, 400), seen(1, 0, 100), seen(2, 0, 100), seen(3, 0, 100, length: 5m)]
+  found = percents_from(4, first[..] + [seen(0, 60, 400), seen(2, 60, 150)])
+  expect Set.of(found).size == 4
+}
+
 fn row(name: StreetName, percent: Percent? = none) -> Row {
   Row { street: Street { name, latitude: 1.0, longitude: 2.0 }, percent, counts: 3 }
 }
