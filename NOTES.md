@@ -24,6 +24,7 @@ None.
 12. Only the tutor gets the ranking, and asking for it changes nothing.
 13. The disagreements come worst first, by their first suspect's `standard_errors`.
 14. A count of 0 is never said to be too high.
+15. Streets with the same counts at the same times have the same `percent` and rank.
 
 ## Other rules
 - A slot lasts ten minutes and starts on a quarter hour. A student who names a time needn't have given it as a free hour, and needn't have a partner.
@@ -51,6 +52,7 @@ None.
 - Two counts of one street at one time check each other, but connect no streets.
 - The ranking is of the group that the estimates list first: the one with the most streets, or of two such, the one with the street that was added first. A street that's connected with no other is never ranked, even if it's the only one counted.
 - The ranking orders names as they're compared, so without their outer spaces, and then by code point. A line break in a name is a carriage return or a line feed.
+- A percentage that's exactly halfway between two tenths may be rounded either way.
 - A coordinate that rounds to zero has no minus sign in the ranking.
 - A ratio too large for a float is sent as `"Infinity"`.
 - New free hours replace the old ones, and cancel no slots.

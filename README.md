@@ -138,11 +138,11 @@ No figure is proved. The estimates and their intervals are only tested, against 
 
 Which counts are blamed, and their figures, are only tested, against exact cases, drawn slips, a simulated town, quiet streets and nearly empty rounds.
 
-**The ranking (1, 11 and 12).** Proved of the rows, before they're written as text:
+**The ranking (1, 11, 12 and 15).** Proved of the rows, before they're written as text:
 - Each street has exactly one row, with its present name and coordinates.
 - Once any two streets are connected, exactly one whole group is ranked. A street that's connected with no other is never ranked.
 
-Only tested: that the ranked group is the largest, the percentages, and the numbers of counts, all against the estimates. The CSV text is only tested too: its ranks, order and rounding, that each row is written once, and that no name spills into another cell or row. A separate CSV reader reads it back for that. The compiler checks that asking for the table saves nothing.
+Only tested: that the ranked group is the largest, the percentages, and the numbers of counts, all against the estimates. So is that streets with the same counts are tied. The CSV text is only tested too: its ranks, order and rounding, that each row is written once, and that no name spills into another cell or row. A separate CSV reader reads it back for that. The compiler checks that asking for the table saves nothing.
 
 **Recounts and sole links (8 and 9).** Proved:
 - Every recount is listed. It's `done` exactly when a count of one of its streets is linked with a count of the other, and both began at or after `asked`.

@@ -1,6 +1,7 @@
 // The ranked table that the studio draws its map from.
 import unicode
 import ./fits { Fit }
+import ./links { Network }
 import ./state { Street }
 
 // It's rounded as the table writes it, so streets that look tied are tied.
@@ -26,9 +27,24 @@ pub fn percents(fit: Fit) -> List<Percent?> {
   (groups, _) = fit.network.partition()
   largest = groups.first() else return List<Percent?>.filled(street_count, none)
   busiest = fit.busiest_of(largest) else panic("a group is never empty")
+  twins = first_twins(fit.network)
   List<Percent?>.filled_by(street_count, street => {
-    fit.compare(street, busiest).map(ratio => percent_of(ratio.value))
+    if not fit.network.connects(street, busiest) { return none }
+    ratio = fit.compare(twins[street], busiest) else panic("twins were counted together")
+    percent_of(ratio.value)
   })
+}
+
+// For each street, the first that has the same counts at the same times, which may be itself. Their
+// levels differ only by rounding error, but at an exact half that would part their percentages.
+fn first_twins(network: Network) -> List<Size> {
+  var counts = List.filled(network.group_of.size, List<(Moment, Moment, Int)>())
+  for each in network.observations {
+    counts[each.street].push((each.count.time.start, each.count.time.end, each.count.pedestrians))
+  }
+
+  for edit own in counts { own.sort() }
+  counts.map(own => counts.find(own) else panic("it's in the list"))
 }
 
 fn percent_of(share: F64) -> Percent {
