@@ -1922,3 +1922,38 @@ test "streets with identical counts share a rank, even at an exact half" {
       == ["1 High Street 100.0", "2 Mill Lane {tied}", "2 Park Row {tied}", "2 The Quay {tied}"]
   })
 }
+
+// The name is written as JSON.
+fn street_named(name: Str) -> Text {
+  `{"name": "` + name + `", "latitude": 52.012, "longitude": 4.359}`
+}
+
+test "a name that looks like another street's, or can't be seen, is refused" {
+  with_server(() => {
+    tutor = count_rounds([[600, 300]])
+    before = tutor.get("/streets")
+    (high, mill) = (before.text_at("streets.0.id"), before.text_at("streets.1.id"))
+    for name in [`High  Street`, `high\u00a0street`, `High Street\u200b`, `\ufeffHigh Street`] {
+      body = street_named(name)
+      for reply in [tutor.post("/streets", body), tutor.put("/streets/{mill}", body)] {
+        expect reply.status() == 409 and reply.text_at("error") == "name_taken"
+      }
+    }
+
+    as_empty = tutor.post("/streets", street_named("")).text_at("error")
+    for name in [`\u200b`, `\u200b \ufeff`, `Park\u0000Row`, `Park\u001bRow`] {
+      body = street_named(name)
+      for reply in [tutor.post("/streets", body), tutor.put("/streets/{mill}", body)] {
+        expect reply.status() == 400 and reply.text_at("error") == as_empty
+      }
+    }
+
+    expect tutor.get("/streets").body == before.body
+    for name in [`HighStreet`, `Park\nRow`] {
+      expect tutor.post("/streets", street_named(name)).status() == 201
+    }
+
+    expect tutor.put("/streets/{high}", street_json("High  Street", 52.011, 4.358)).status() == 200
+    expect tutor.get("/streets").text_at("streets.0.name") == "High  Street"
+  })
+}
