@@ -4,6 +4,7 @@ import server/saved_state { Tx }
 import server/store
 import ./diaries { Diary, Slot, is_regular, is_walkable, with_counts_swapped }
 import ./free_hours { FreeHours }
+import ./names
 import ./walking { Place, Visit }
 
 pub const tutor_role = 1
@@ -94,6 +95,12 @@ pub spec fn State.slots(self) -> [Slot] { @diaries.entries().flat_map(((_, diary
 
 pub fn State.street_name(self, id: Str) -> Text {
   (@streets.get(id) else panic("a slot's street is never removed")).name
+}
+
+// Whether any street but this one has a name that looks like that.
+pub fn State.is_name_taken(self, id: Str, name: Str) -> Bool {
+  key = names.key(name)
+  @streets.all().to_list().any(((other, street)) => other != id and names.key(street.name) == key)
 }
 
 pub fn State.is_booked(self, street: Str) -> Bool {
@@ -199,6 +206,14 @@ pub State is saved_state.Stored {
       streets.size() <= max_streets,
       message: "The survey has too many streets.",
     )
+
+    // Older versions stored names that break this, and those stay until their street is corrected.
+    names_are_clear = streets.all_changes(before.streets, (id, _, new) => {
+      new is not some(street)
+        or names.is_legible(street.name) and not after.is_name_taken(id, street.name)
+    })
+
+    tx.guard_rule("a street is given a name that can be seen, and told apart", names_are_clear)
 
     // A diary works out its walks from the places in its slots, so those have to stay true.
     slots_match_streets = all_diaries.all_changes(before.diaries, (_, _, new) => {

@@ -58,6 +58,29 @@ test "there are at most 200 streets" {
   expect not is_allowed("tutor", state => for i in 2..201 { add_street(edit state, "{i}") })
 }
 
+fn name_street(edit state: State, id: Str, name: StreetName) {
+  state.streets.put(id, Street { name, latitude: 0.0, longitude: 0.0 })
+}
+
+test "a street is given a name that can be seen, and told apart" {
+  id = each("quiet", "new")
+  expect is_allowed("tutor", state => name_street(edit state, id, "Street  low"))
+  for name in ["Street  high", "\u{200b}", "a\u{0}b"] {
+    expect not is_allowed("tutor", state => name_street(edit state, id, name))
+  }
+}
+
+test "streets that were stored with other names stay, and can be renamed" {
+  var before = small_survey()
+  name_street(edit before, "twin", "Street  high")
+  name_street(edit before, "blank", "\u{200b}")
+  expect is_allowed_in(before, "ann", state => add_slot(edit state, "ann", 5, street: "twin"))
+  expect is_allowed_in(before, "tutor", state => add_street(edit state, "low"))
+  for id in ["high", "twin", "blank"] {
+    expect is_allowed_in(before, "tutor", state => name_street(edit state, id, "Mews"))
+  }
+}
+
 test "only the tutor invites people" {
   invitation = Invitation { expires: Moment.epoch() }
   expect is_allowed("tutor", state => state.invitations.put([0; 32], invitation))
