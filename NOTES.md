@@ -1,7 +1,7 @@
 # Notes
 
 ## Open questions
-None.
+- **May a street that was stored with a look-alike or invisible name be moved without being renamed?** The rules on names go for every correction, so for now it's refused until the name is mended, or its look-alike's is.
 
 ## What must always hold
 1. Two streets are compared only when a chain of simultaneous counts connects them.
@@ -25,6 +25,7 @@ None.
 13. The disagreements come worst first, by their first suspect's `standard_errors`.
 14. A count of 0 is never said to be too high.
 15. Streets with the same counts at the same times have the same `percent` and rank.
+16. No street is given a name that's the same as another's, that can't be seen, or that has a control character other than a tab or a line break.
 
 ## Other rules
 - A slot lasts ten minutes and starts on a quarter hour. A student who names a time needn't have given it as a free hour, and needn't have a partner.
@@ -39,7 +40,6 @@ None.
 - The queue assumes that claimed slots will be counted as booked. One with no count an hour after its end is planned again, but can still be reported or canceled.
 - A recount is booked if it isn't done, but would be if the slots that the queue still expects were counted as booked. That doesn't ask whose they are, so a student's late count can make it booked along with their own next slot.
 - Recounts that are done count toward the limit of 200, until they're withdrawn. One that was done can be open again beside a later one for the same pair, and the same two counts then settle both.
-- Sole links order streets' names without regard to case.
 - A new slot has to be within walking time of the student's other slots, and of when they really counted. A late count doesn't cancel a slot that they already hold.
 - A count is accepted if it has ended (give or take a minute), overlaps none of that student's others, and either starts within 30 minutes of its slot's start or is confirmed. Its refusals come in that order.
 - A confirmation isn't remembered, so each correction of a count that's far from its booking needs its own, even if only the number changes.
@@ -51,12 +51,12 @@ None.
 - A `factor` compares a count with the others after half a pedestrian is added to each, so a 0 has one above 0, and a slip on a nearly empty street has one that's too small.
 - Two counts of one street at one time check each other, but connect no streets.
 - The ranking is of the group that the estimates list first: the one with the most streets, or of two such, the one with the street that was added first. A street that's connected with no other is never ranked, even if it's the only one counted.
-- The ranking orders names as they're compared, so without their outer spaces, and then by code point. A line break in a name is a carriage return or a line feed.
+- The ranking and the sole links order names as they're compared, so without regard to case or spacing, and then by code point. A line break in a name is a carriage return or a line feed.
 - A percentage that's exactly halfway between two tenths may be rounded either way.
 - A coordinate that rounds to zero has no minus sign in the ranking.
 - A ratio too large for a float is sent as `"Infinity"`.
 - New free hours replace the old ones, and cancel no slots.
 - A street's correction is refused for an unknown street first, then for its name, and then for a walk.
-- A street can be removed only while it has no slots, and its recounts go with it. Names that differ only in case or outer spaces are the same name.
+- A street can be removed only while it has no slots, and its recounts go with it.
 - An invitation works once, for a week. Removing a student withdraws every unused invitation, and releases their uncounted slots and free hours. Their name stays taken.
 - The tutor may claim and count like a student, and can't be removed. There's no password reset: a student who forgets theirs is removed and invited again, and their new slots and counts aren't checked against the old ones.

@@ -83,6 +83,8 @@ Bodies are JSON, times are RFC 3339, and a street, a slot or a person is named b
 | | `GET /recounts`, `DELETE /recounts/:id` | Lists the `recounts`, oldest first, or withdraws one, which cancels no slot |
 | | `PUT`, `DELETE /set-aside/:id` | Leaves a slot's count out of the survey, or puts it back |
 
+**Streets' names.** A name has up to 120 characters, and is kept as typed. Names are compared without regard to case, outer spaces, U+200B or U+FEFF, and with any run of white space as one space. One that's then the same as another street's is refused with 409 `name_taken`. One that leaves nothing, or has a control character other than a tab, a carriage return or a line feed, is refused with 400. Streets that were stored before these checks stay as they are, but a correction is checked even if it keeps the name, so rename such a street to move it.
+
 **A street in the wrong place.** Once it's corrected, walks are measured to the new place. If that would leave any student two slots without time to walk between them, the answer is 409 `no_time_to_walk`, which names one such student and the starts of both slots, and nothing changes. That goes by the booked times, whether the slots are counted or not, and includes students who were removed. The student can cancel a slot that has no count, but the tutor can't override the refusal, so two counted slots can keep a street from its true place.
 
 **A mistyped time.** A report or a correction that starts more than 30 minutes before or after its slot's start is refused with 409 `far_from_booking`, which gives the booked start. With `"confirm_times": true` it's accepted, however early or late. A smaller slip goes unnoticed, and can link a count with the wrong round. Counts that were stored before this check stay in use.
@@ -170,7 +172,7 @@ Which times are offered to a student who names none, and that any are, is only t
 - Only the tutor changes streets, makes invitations, sets counts aside, and asks for or withdraws recounts.
 - A street that has slots is never removed.
 
-The last four are also checked on every change. These are checked on every change, and not proved: the limits of 200 streets, 200 slots each and 200 recounts, and that a recount's streets exist. It's only tested that accepted counts, moves and corrections survive crashes, disk faults and races, and which refusal is given. Any other refusal changes nothing because the store discards its edits.
+The last four are also checked on every change. These are checked on every change, and not proved: the limits of 200 streets, 200 slots each and 200 recounts, that a recount's streets exist, and that a street is given a name that can be seen and told apart (16). It's only tested that accepted counts, moves and corrections survive crashes, disk faults and races, and which refusal is given. Any other refusal changes nothing because the store discards its edits.
 
 **Who sees what (5, 10 and 12).** Proved:
 - What a student is told about slots doesn't depend on the others' numbers, on which of them has each slot, or on the real times of their counts that are set aside. That covers the queue, the list of slots, and the reply or refusal to a claim, a cancellation, a report or a move (src/privacy.stet).

@@ -1,7 +1,7 @@
 // The ranked table that the studio draws its map from.
-import unicode
 import ./fits { Fit }
 import ./links { Network }
+import ./names
 import ./state { Street }
 
 // It's rounded as the table writes it, so streets that look tied are tied.
@@ -80,7 +80,7 @@ fn Row.rank_in(self, rows: [Row]) -> Int? {
   1 + rows.count(other => other.percent is some(percent) and percent > own)
 }
 
-fn Row.name_key(self) -> Text { unicode.name_key(@street.name) }
+fn Row.name_key(self) -> Text { names.key(@street.name) }
 
 // The csv package would also quote a name that starts with a byte-order mark, and this table
 // mustn't.

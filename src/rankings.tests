@@ -113,6 +113,12 @@ test "tied streets share a rank and come in order of name, and unranked ones com
   ]
 }
 
+test "names are put in order as they're compared, without what can't be seen" {
+  rows = [row("Old  Yard"), row("Old\u{a0}Mews"), row("\u{200b}Arch"), row("Old Quay")]
+  expect csv.rows(to_csv(rows), ',')[1..].map(cells => cells[1])
+    == ["\u{200b}Arch", "Old\u{a0}Mews", "Old Quay", "Old  Yard"]
+}
+
 test "a name is quoted only if it has a comma, a double quote or a line break" {
   for name in ["a,b", "a\rb", "a\nb", "a\r\n"] { expect name_cell(name) == `"` + name + `"` }
 

@@ -1,7 +1,6 @@
 // The routes for what the tutor learns from the survey.
 import error
 import json { Json }
-import unicode
 import server/http { Request, Response, Staff }
 import server/verbs { Verbs }
 import ./chains {
@@ -9,6 +8,7 @@ import ./chains {
 }
 import ./disagreements
 import ./fits { Fit, Ratio }
+import ./names
 import ./rankings { Row }
 import ./sole_links
 import ./state { database, State }
@@ -305,7 +305,7 @@ fn sole_links_of(state: State) -> SoleLinkList {
 
   survey = Survey.of(state)
   (counted, network) = (survey.counted(), survey.network())
-  names = survey.streets.map(street => unicode.name_key(street.name))
+  keys = survey.streets.map(street => names.key(street.name))
   found = sole_links.find(network)
   views = found.map(sole => {
     (entry, observation) = counted[sole.observation]
@@ -316,7 +316,7 @@ fn sole_links_of(state: State) -> SoleLinkList {
       street_name: survey.streets[entry.street].name,
       start: observation.count.time.start,
       pairs: sole.pairs,
-      parted_from: sole.parted_from.sorted_by(at => names[at]).map(at => survey.street_ids[at]),
+      parted_from: sole.parted_from.sorted_by(at => keys[at]).map(at => survey.street_ids[at]),
     }
   })
 
@@ -330,7 +330,7 @@ fn sole_links_of(state: State) -> SoleLinkList {
   }
 
   SoleLinkList {
-    counts: views.sorted_by(view => (-view.pairs, view.start, unicode.name_key(view.street_name))),
+    counts: views.sorted_by(view => (-view.pairs, view.start, names.key(view.street_name))),
   }
 }
 

@@ -24,6 +24,7 @@ pub data Street { name: StreetName, latitude: Latitude, longitude: Longitude }
 
 pub fn Street.place(self) -> Place { walking.place_at(@latitude, @longitude) }
 
+// This can't go by `names.key`, or data that has two streets with one such key wouldn't open.
 pub data StreetIndexes { name: store.Index<Text> }
 
 pub StreetIndexes is store.Indexes<Text, Street> {

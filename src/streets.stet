@@ -4,6 +4,7 @@ import json { Json }
 import server/http { Created, Reply, Request, Response, SignedIn, Staff }
 import server/verbs { Verbs }
 import ./diaries { Clash, are_walkable, slots_with_street_at }
+import ./names
 import ./state { database, Latitude, Longitude, State, Street, StreetName }
 
 pub fn add_routes(edit router: http.Router<Text>) {
@@ -26,14 +27,17 @@ fn list(_: SignedIn<Text>, request: Request) -> StreetList {
   })
 }
 
-data NewStreet is Json { name: StreetName, latitude: Latitude, longitude: Longitude }
+// A stored name may not be legible, so StreetName can't ask for that.
+type NewName = StreetName where names.is_legible(it), "must be visible, with no control characters"
+
+data NewStreet is Json { name: NewName, latitude: Latitude, longitude: Longitude }
 
 fn NewStreet.to_street(self) -> Street {
   Street { name: @name, latitude: @latitude, longitude: @longitude }
 }
 
 fn check_name_is_free(state: State, id: Str, street: Street) {
-  if state.streets.has_conflict(id, street) {
+  if state.is_name_taken(id, street.name) {
     fail error.conflict("Another street has that name.", code: "name_taken")
   }
 }
