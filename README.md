@@ -116,7 +116,7 @@ So if several counts of one street or round are listed, look at its others too b
 
 For an open recount, the queue first offers to complete it, at a time when another student holds one of its streets, and then to start it, at a time when another student is free. NOTES.md has the exact order. **A start may find no partner:** the student who's free may never claim it, may hold another slot then, or may have no time to walk there. The recount then stays open, others may start it at other times, and the lone slot stays until its student counts or cancels it. A recount's counts are ordinary ones and set nothing aside, so read the disagreements again once it's done.
 
-**Limits.** A server holds one studio's survey, of 200 streets, 200 recounts, done or not, and 100 people, including any who were removed. Each person may have 200 slots, and 200 free hours at a time. A count lasts from a minute to an hour, and has at most 100,000 pedestrians. With 20,000 counts, in rounds of 100, and 200 open recounts, slow/largest.py took about 1 s for the disagreements and 0.1 s for the queue, a claim, a street's correction, the estimates, the ranking, the sole links or the recounts, in 115 MB.
+**Limits.** A server holds one studio's survey, of 200 streets, 200 recounts, done or not, and 100 people, including any who were removed. Each person may have 200 slots, and 200 free hours at a time. A count lasts from a minute to an hour, and has at most 100,000 pedestrians. With 20,000 counts, in rounds of 100, and 200 open recounts, slow/largest.py took about 2 s for the disagreements and 0.1 s for the queue, a claim, a street's correction, the estimates, the ranking, the sole links or the recounts, in 150 MB.
 
 Some places suit it less well:
 - **Rivers.** It has no map, and allows 0.9 m/s along the straight line, which is 4.5 km/h on a route 40% longer. That's too little time across a river with few bridges.
