@@ -133,14 +133,14 @@ The numbers are those of the rules in NOTES.md. A count is *in use* unless it's 
 
 No figure is proved. The estimates and their intervals are only tested, against exact cases, a simulated town and quiet streets. So is that a count moves no ratio outside its own group.
 
-**Disagreements (13 and 14).** Proved:
+**Disagreements (12 and 13).** Proved:
 - Each suspect is a count in use, with its real student, street, start and number.
 - Each disagreement's first suspect has no more `standard_errors` than that of the one before it.
 - No suspect with 0 pedestrians has a `factor` above 1. That's checked on every call, and a disagreement that would have one is left out.
 
 Which counts are blamed, and their figures, are only tested, against exact cases, drawn slips, a simulated town, quiet streets and nearly empty rounds.
 
-**The ranking (1, 11, 12 and 15).** Proved of the rows, before they're written as text:
+**The ranking (1, 7, 10 and 11).** Proved of the rows, before they're written as text:
 - Each street has exactly one row, with its present name and coordinates.
 - Once any two streets are connected, exactly one whole group is ranked. A street that's connected with no other is never ranked.
 
@@ -152,7 +152,7 @@ Only tested: that the ranked group is the largest, the percentages, and the numb
 
 Only tested: whether a recount that isn't done is `booked` or `open`, and a sole link's `pairs` and `parted_from`, all against plain models. So are the order of the sole links, what asking for a recount saves, and its refusals.
 
-**Slots (3, 4 and 10).** Proved:
+**Slots (3 and 4).** Proved:
 - Any two of a student's slots leave time to walk between their streets as they now stand, at 0.9 m/s along the straight line. A new slot also leaves time to walk to and from their real counts. Turning a latitude and longitude into a place in meters is only tested.
 - Every slot lasts ten minutes from a quarter hour, and no two students have one street at times that overlap. No two of a student's counts overlap.
 - Each offer in the queue, for a recount or not, is for a real street that nobody has then, and that the student can walk to and from. It has any street or time that they named. If they named no time, it's in their free hours, with 15 minutes' notice.
@@ -172,9 +172,9 @@ Which times are offered to a student who names none, and that any are, is only t
 - Only the tutor changes streets, makes invitations, sets counts aside, and asks for or withdraws recounts.
 - A street that has slots is never removed.
 
-The last four are also checked on every change. These are checked on every change, and not proved: the limits of 200 streets, 200 slots each and 200 recounts, that a recount's streets exist, and that a street is given a name that can be seen and told apart (16). It's only tested that accepted counts, moves and corrections survive crashes, disk faults and races, and which refusal is given. Any other refusal changes nothing because the store discards its edits.
+The last four are also checked on every change. These are checked on every change, and not proved: the limits of 200 streets, 200 slots each and 200 recounts, that a recount's streets exist, and that a street is given a name that can be seen and told apart (14). It's only tested that accepted counts, moves and corrections survive crashes, disk faults and races, and which refusal is given. Any other refusal changes nothing because the store discards its edits.
 
-**Who sees what (5, 10 and 12).** Proved:
+**Who sees what (5).** Proved:
 - What a student is told about slots doesn't depend on the others' numbers, on which of them has each slot, or on the real times of their counts that are set aside. That covers the queue, the list of slots, and the reply or refusal to a claim, a cancellation, a report or a move (src/privacy.stet).
 - The routes for estimates, the ranking, comparisons, disagreements, sole links, recounts and setting aside are the tutor's alone.
 
