@@ -83,10 +83,16 @@ test "when two people use one invitation at once, only one joins" {
   })
 }
 
-fn today(time: Str) -> Text { "2027-03-01T{time}:00.000Z" }
+// A time of day such as "12:00" or "12:30:01" is on the tests' first day, and any other is written
+// in full. The helpers all take their times this way.
+fn moment(text: Str) -> Moment {
+  seconds = if text.count(":") == 1 { ":00" } else { "" }
+  full = if text.ends_with("Z") { "{text}" } else { "2027-03-01T{text}{seconds}Z" }
+  time.parse(full) else panic("it isn't a time")
+}
 
-fn claim_at(student: TestClient, street: Str, time: Str) -> Reply {
-  student.post("/slots", json.object().put("street", street).put("start", today(time)).finish())
+fn claim_at(student: TestClient, street: Str, start: Str) -> Reply {
+  student.post("/slots", json.object().put("street", street).put("start", moment(start)).finish())
 }
 
 test "a student can't claim slots without time to walk between them" {
@@ -97,11 +103,11 @@ test "a student can't claim slots without time to walk between them" {
     first = claim_at(ann, high, "12:00").text_at("id")
     expect claim_at(ann, far, "12:15").text_at("error") == "no_time_to_walk"
     expect claim_at(ann, far, "11:45").text_at("error") == "no_time_to_walk"
-    expect claim_at(ann, far, "12:30").text_at("end") == today("12:40")
+    expect claim_at(ann, far, "12:30").text_at("end") == "{moment("12:40")}"
 
     expect ann.delete("/slots/{first}").status() == 204
     expect claim_at(ann, far, "12:15").status() == 201
-    expect ann.get("/slots").text_at("slots.0.start") == today("12:15")
+    expect ann.get("/slots").text_at("slots.0.start") == "{moment("12:15")}"
   })
 }
 
@@ -143,21 +149,17 @@ test "claims that race can't share a slot or put one student in two places" {
   })
 }
 
-fn report(student: TestClient, slot: Str, start: Str, end: Str, pedestrians: Int) -> Reply {
-  times = json.object().put("start", today(start)).put("end", today(end))
-  student.put("/slots/{slot}/count", times.put("pedestrians", pedestrians).finish())
-}
-
-// The same, for a count that's far from its booking.
-fn report_confirmed(
+fn report(
   student: TestClient,
   slot: Str,
   start: Str,
-  end: Str,
   pedestrians: Int,
+  length: Duration = 10m,
+  confirm_times: Bool? = none,
 ) -> Reply {
-  times = json.object().put("start", today(start)).put("end", today(end)).put("confirm_times", true)
-  student.put("/slots/{slot}/count", times.put("pedestrians", pedestrians).finish())
+  var body = json.object().put("start", moment(start)).put("end", moment(start) + length)
+  if confirm_times is some(is_confirmed) { body = body.put("confirm_times", is_confirmed) }
+  student.put("/slots/{slot}/count", body.put("pedestrians", pedestrians).finish())
 }
 
 test "a student reports when they really counted, and only they and the tutor see it" {
@@ -166,15 +168,15 @@ test "a student reports when they really counted, and only they and the tutor se
     (high, ann, bo) = (add_street(tutor, "High"), enroll(tutor, "ann"), enroll(tutor, "bo"))
     slot = claim_at(ann, high, "10:00").text_at("id")
     next = claim_at(ann, high, "10:15").text_at("id")
-    expect report(ann, slot, "10:07", "10:17", 80).text_at("error") == "in_the_future"
+    expect report(ann, slot, "10:07", 80).text_at("error") == "in_the_future"
 
     move_clock(2h)
-    expect report(bo, slot, "10:07", "10:17", 80).status() == 404
-    expect report(ann, slot, "10:17", "10:07", 80).text_at("error") == "bad_length"
-    expect report(ann, slot, "09:06", "10:07", 80).text_at("error") == "bad_length"
-    expect report(ann, slot, "10:07", "10:17", -1).status() == 400
-    expect report(ann, slot, "10:07", "10:17", 80).text_at("count.start") == today("10:07")
-    expect report(ann, next, "10:15", "10:25", 60).text_at("error") == "counts_overlap"
+    expect report(bo, slot, "10:07", 80).status() == 404
+    expect report(ann, slot, "10:17", 80, length: -10m).text_at("error") == "bad_length"
+    expect report(ann, slot, "09:06", 80, length: 61m).text_at("error") == "bad_length"
+    expect report(ann, slot, "10:07", -1).status() == 400
+    expect report(ann, slot, "10:07", 80).text_at("count.start") == "{moment("10:07")}"
+    expect report(ann, next, "10:15", 60).text_at("error") == "counts_overlap"
     expect ann.delete("/slots/{slot}").text_at("error") == "already_counted"
 
     path = "/people/{tutor.get("/people").text_at("people.1.id")}/slots"
@@ -191,9 +193,8 @@ test "whatever fails, a count that was accepted is kept" {
     (high, ann) = (add_street(tutor, "High"), enroll(tutor, "ann"))
     slots = [10, 11].map(hour => claim_at(ann, high, "{hour}:00").text_at("id"))
     move_clock(3h)
-    replies = simulate(() => tasks.map_index(2, i => {
-      report(ann, slots[i], "{10 + i}:00", "{10 + i}:10", 70 + i)
-    }))
+    replies =
+      simulate(() => tasks.map_index(2, i => { report(ann, slots[i], "{10 + i}:00", 70 + i) }))
 
     saved = ann.get("/slots")
     for i, reply in replies {
@@ -207,14 +208,14 @@ test "whatever fails, a correction leaves the old count or the new one, and no o
     tutor = log_in("tutor")
     (high, ann) = (add_street(tutor, "High"), enroll(tutor, "ann"))
     slots = [10, 11].map(hour => claim_at(ann, high, "{hour}:00").text_at("id"))
-    for i, slot in slots { _ = report_confirmed(ann, slot, "0{i}:00", "0{i}:10", 70) }
+    for i, slot in slots { _ = report(ann, slot, "0{i}:00", 70, confirm_times: true) }
     before = ann.get("/slots")
-    reply = simulate(() => report_confirmed(ann, slots[1], "01:05", "01:15", 90))
+    reply = simulate(() => report(ann, slots[1], "01:05", 90, confirm_times: true))
 
     saved = ann.get("/slots")
     expect saved.json_at("slots.0") == before.json_at("slots.0")
     if reply.end is :status(200) or saved.json_at("slots.1") != before.json_at("slots.1") {
-      expect saved.text_at("slots.1.count.start") == today("01:05")
+      expect saved.text_at("slots.1.count.start") == "{moment("01:05")}"
       expect saved.int_at("slots.1.count.pedestrians") == 90
     }
   })
@@ -228,7 +229,7 @@ test "a count is kept exactly if it was accepted, when it races a cancellation o
     slot = claim_at(ann, high, "10:00").text_at("id")
     person = "/people/{tutor.get("/people").text_at("people.1.id")}"
     statuses = simulate(only: [], () => tasks.map_index(2, i => match i {
-      0 => report_confirmed(ann, slot, "08:00", "08:10", 70).status()
+      0 => report(ann, slot, "08:00", 70, confirm_times: true).status()
       else => if is_removal {
         tutor.delete(person).status()
       } else {
@@ -283,9 +284,9 @@ test "the tutor can compare only the streets whose counts really overlapped" {
 
     // Bo was booked with Ann, but came late and counted with Cy.
     move_clock(4h)
-    _ = report(students[0], slots[0], "12:00", "12:10", 100)
-    _ = report(students[1], slots[1], "12:12", "12:22", 100)
-    _ = report(students[2], slots[2], "12:15", "12:25", 400)
+    _ = report(students[0], slots[0], "12:00", 100)
+    _ = report(students[1], slots[1], "12:12", 100)
+    _ = report(students[2], slots[2], "12:15", 400)
     expect compare(tutor, streets[0], streets[1]).text_at("error") == "not_linked"
     expect rounded(compare(tutor, streets[2], streets[1]), "ratio.value") == "4.0"
     expect compare(tutor, streets[0], "unknown").status() == 404
@@ -313,7 +314,7 @@ test "the tutor is shown a count that disagrees, and can set it aside" {
     move_clock(4h)
     for i, slot in slots {
       pedestrians = if i == 4 { 1_000 } else { 100 }
-      _ = report(students[i % 3], slot, "{10 + i / 3}:00", "{10 + i / 3}:10", pedestrians)
+      _ = report(students[i % 3], slot, "{10 + i / 3}:00", pedestrians)
     }
 
     found = tutor.get("/disagreements")
@@ -334,10 +335,8 @@ test "the tutor is shown a count that disagrees, and can set it aside" {
 }
 
 fn set_free(student: TestClient, start: Str, end: Str) -> Reply {
-  student.put(
-    "/free-hours",
-    `{"spans":[{"start":"` + today(start) + `","end":"` + today(end) + `"}]}`,
-  )
+  span = json.object().put("start", moment(start)).put("end", moment(end)).finish()
+  student.put("/free-hours", `{"spans":[` + span + "]}")
 }
 
 test "new free hours replace the old ones" {
@@ -352,7 +351,7 @@ test "new free hours replace the old ones" {
     expect ann.put("/free-hours", year).text_at("error") == "too_many_hours"
 
     saved = ann.get("/free-hours")
-    expect saved.int_at("spans.size") == 1 and saved.text_at("spans.0.start") == today("14:00")
+    expect saved.int_at("spans.size") == 1 and saved.text_at("spans.0.start") == "{moment("14:00")}"
   })
 }
 
@@ -368,11 +367,11 @@ test "the service brings two students together in the hours that they share" {
     offered = ann.get("/queue")
     expect offered.int_at("offers.size") == 2
       and offered.text_at("offers.0.purpose") == "opens_round"
-    expect ann.post("/slots", `{}`).text_at("start") == today("12:30")
+    expect ann.post("/slots", `{}`).text_at("start") == "{moment("12:30")}"
     expect bo.get("/queue").text_at("offers.0.purpose") == "links_groups"
 
     joined = bo.post("/slots", `{}`)
-    expect joined.text_at("start") == today("12:30") and joined.text_at("street") == streets[1]
+    expect joined.text_at("start") == "{moment("12:30")}" and joined.text_at("street") == streets[1]
   })
 }
 
@@ -386,12 +385,12 @@ test "the service chooses whichever of the street and the time is left out" {
 
     // 09:15 would be too short a notice.
     by_street = bo.post("/slots", json.object().put("street", streets[1]).finish())
-    expect by_street.text_at("start") == today("15:00")
-    by_time = cy.post("/slots", json.object().put("start", today("15:00")).finish())
+    expect by_street.text_at("start") == "{moment("15:00")}"
+    by_time = cy.post("/slots", json.object().put("start", moment("15:00")).finish())
     expect by_time.text_at("street") == streets[2]
 
-    expect cy.get("/queue?start={today("09:15")}").int_at("offers.0.partners") == 1
-    expect cy.get("/queue?start={today("08:00")}").text_at("error") == "in_the_past"
+    expect cy.get("/queue?start={moment("09:15")}").int_at("offers.0.partners") == 1
+    expect cy.get("/queue?start={moment("08:00")}").text_at("error") == "in_the_past"
     expect cy.get("/queue?street=unknown").status() == 404
   })
 }
@@ -406,9 +405,7 @@ test "two students who take turns link three streets that are 400 meters apart" 
     slots = List.filled_by(4, i => students[i % 2].post("/slots", `{}`))
     move_clock(5h)
     for i, slot in slots {
-      times = json.object().put("start", slot.text_at("start")).put("end", slot.text_at("end"))
-      count = times.put("pedestrians", 100).finish()
-      expect students[i % 2].put("/slots/{slot.text_at("id")}/count", count).status() == 200
+      expect report(students[i % 2], slot.text_at("id"), slot.text_at("start"), 100).status() == 200
     }
 
     expect tutor.get("/estimates").int_at("groups.0.streets.size") == 3
@@ -423,7 +420,7 @@ test "students who ask at once are given different streets in one round" {
     for student in students { _ = set_free(student, "12:00", "14:00") }
 
     slots = simulate(only: [], () => tasks.map_index(3, i => students[i].post("/slots", `{}`)))
-    expect slots.all(slot => slot.text_at("start") == today("12:00"))
+    expect slots.all(slot => slot.text_at("start") == "{moment("12:00")}")
     expect slots.map(slot => slot.text_at("street_name")).sorted() == ["High", "Low", "Quay"]
   })
 }
@@ -436,7 +433,7 @@ test "a student who is removed leaves their counts, and nobody is sent to partne
     slots = ["10:00", "15:00"].map(time => claim_at(ann, streets[0], time).text_at("id"))
     for student in [ann, bo] { _ = set_free(student, "15:00", "16:00") }
     move_clock(2h)
-    _ = report(ann, slots[0], "10:00", "10:10", 80)
+    _ = report(ann, slots[0], "10:00", 80)
 
     (people, unused) = (tutor.get("/people"), invite(tutor))
     expect tutor.delete("/people/{people.text_at("people.0.id")}").text_at("error") == "is_tutor"
@@ -468,8 +465,8 @@ fn set_up_student(name: Str) -> Customer {
   _ = set_free(student, "12:00", "14:00")
 
   slots = ["12:00", "13:00", "09:15"].map(time => claim_at(student, street, time).text_at("id"))
-  expect report_from(student, slots[2], today_at("08:45:00"), 60, some(false)).status() == 200
-  _ = report_confirmed(student, slots[0], "08:00", "08:10", 80)
+  expect report(student, slots[2], "08:45", 60, confirm_times: false).status() == 200
+  _ = report(student, slots[0], "08:00", 80, confirm_times: true)
   expect move_count(student, slots[2], slots[2]).status() == 200
   _ = tutor.put("/set-aside/{slots[0]}", "")
   _ = compare(tutor, street, street)
@@ -518,6 +515,8 @@ test "a slot can't run past the end of the calendar" {
     tutor = log_in("tutor")
     (high, ann) = (add_street(tutor, "High"), enroll(tutor, "ann"))
     last_start = Moment.from_seconds(576_460_752_300)
+
+    // `claim_at` can't read a year that has five digits.
     replies = [last_start, last_start - 15m].map(start => {
       ann.post("/slots", json.object().put("street", high).put("start", start).finish())
     })
@@ -535,15 +534,10 @@ fn link_high_street() -> (TestClient, TestClient, TestClient, Text) {
   (ann, bo, cy) = (enroll(tutor, "ann"), enroll(tutor, "bo"), enroll(tutor, "cy"))
   var last = ""
   for i in 1..4 {
-    _ = report_confirmed(
-      ann,
-      claim_at(ann, streets[0], "1{i}:00").text_at("id"),
-      "0{i}:00",
-      "0{i}:10",
-      100,
-    )
+    slot = claim_at(ann, streets[0], "1{i}:00").text_at("id")
+    _ = report(ann, slot, "0{i}:00", 100, confirm_times: true)
     last = claim_at(bo, streets[i], "1{i}:00").text_at("id")
-    if i < 3 { _ = report_confirmed(bo, last, "0{i}:00", "0{i}:10", 100) }
+    if i < 3 { _ = report(bo, last, "0{i}:00", 100, confirm_times: true) }
   }
 
   _ = claim_at(ann, streets[0], "15:00")
@@ -559,8 +553,8 @@ test "no student can tell how many pedestrians another counted" {
     _ = worlds.secretly_either(
       owner: bo,
       outsiders: [ann, cy, anonymous()],
-      () => report_confirmed(bo, slot, "03:00", "03:10", 10),
-      () => report_confirmed(bo, slot, "03:00", "03:10", 500),
+      () => report(bo, slot, "03:00", 10, confirm_times: true),
+      () => report(bo, slot, "03:00", 500, confirm_times: true),
     )
 
     expect cy.get("/queue").text_at("offers.0.purpose") == "checks_weak_link"
@@ -572,10 +566,10 @@ test "no student can tell how many pedestrians another counted" {
 fn claim_and_pry(student: TestClient, others_slot: Str) {
   expect student.delete("/slots/{others_slot}").status() == 404
   expect move_count(student, others_slot, others_slot).status() == 404
-  expect report_confirmed(student, others_slot, "03:00", "03:10", 10).status() == 404
+  expect report(student, others_slot, "03:00", 10, confirm_times: true).status() == 404
   high = student.get("/streets").text_at("streets.0.id")
   expect claim_at(student, high, "13:00").text_at("error") == "slot_taken"
-  expect student.get("/queue?start={today("13:00")}").status() == 200
+  expect student.get("/queue?start={moment("13:00")}").status() == 200
   expect student.delete("/slots/{student.post("/slots", `{}`).text_at("id")}").status() == 204
 }
 
@@ -583,7 +577,8 @@ fn count_and_give_hours(student: TestClient) -> Reply {
   low = student.get("/streets").text_at("streets.1.id")
   _ = set_free(student, "16:00", "17:00")
   _ = claim_at(student, low, "16:00")
-  report_confirmed(student, claim_at(student, low, "17:00").text_at("id"), "04:00", "04:10", 60)
+  slot = claim_at(student, low, "17:00").text_at("id")
+  report(student, slot, "04:00", 60, confirm_times: true)
 }
 
 test "no student can tell whose a slot, a count or a free hour is" {
@@ -597,7 +592,7 @@ test "no student can tell whose a slot, a count or a free hour is" {
       () => count_and_give_hours(ann),
     )
 
-    expect cy.get("/queue?start={today("16:00")}").int_at("offers.0.others_free") == 1
+    expect cy.get("/queue?start={moment("16:00")}").int_at("offers.0.others_free") == 1
     claim_and_pry(cy, slot)
   })
 }
@@ -609,8 +604,8 @@ test "no student can tell anything of a count that's set aside, except that it i
     _ = worlds.secretly_either(
       owner: bo,
       outsiders: [ann, cy],
-      () => report_confirmed(bo, slot, "03:00", "03:10", 10),
-      () => report_confirmed(bo, slot, "05:00", "05:30", 500),
+      () => report(bo, slot, "03:00", 10, confirm_times: true),
+      () => report(bo, slot, "05:00", 500, length: 30m, confirm_times: true),
     )
 
     expect log_in("tutor").put("/set-aside/{slot}", "").status() == 204
@@ -647,7 +642,7 @@ test "a street in the wrong place is corrected, and walks are then measured to t
     expect corrected.status() == 200 and corrected.text_at("id") == quay
     expect bo.get("/slots").text_at("slots.0.id") == slot
     expect claim_at(bo, high, "12:15").text_at("error") == "no_time_to_walk"
-    expect bo.get("/queue?street={high}&start={today("12:30")}").int_at("offers.size") == 1
+    expect bo.get("/queue?street={high}&start={moment("12:30")}").int_at("offers.size") == 1
     expect claim_at(bo, high, "12:30").status() == 201
 
     kill()
@@ -668,7 +663,7 @@ test "a street can't be corrected to a place that leaves a student no time to wa
 
     refused = tutor.put("/streets/{mill}", street_json("Mill Road", 52.016, 4.359))
     expect refused.status() == 409 and refused.text_at("error") == "no_time_to_walk"
-    for part in ["ann", today("12:00"), today("12:15")] {
+    for part in ["ann", "{moment("12:00")}", "{moment("12:15")}"] {
       expect refused.text_at("message").contains(part)
     }
 
@@ -697,8 +692,8 @@ test "a student who was removed still keeps a street from moving away from their
     Town { tutor, ann, high, mill, .. } = new_town()
     slots = [claim_at(ann, high, "12:00"), claim_at(ann, mill, "12:15")]
     move_clock(4h)
-    _ = report(ann, slots[0].text_at("id"), "12:00", "12:10", 70)
-    _ = report(ann, slots[1].text_at("id"), "12:15", "12:25", 70)
+    _ = report(ann, slots[0].text_at("id"), "12:00", 70)
+    _ = report(ann, slots[1].text_at("id"), "12:15", 70)
     expect tutor.delete("/people/{tutor.get("/people").text_at("people.1.id")}").status() == 204
 
     refused = tutor.put("/streets/{mill}", street_json("Mill Lane", 52.016, 4.359))
@@ -796,9 +791,9 @@ test "walks are always measured between the streets as they now stand" (steps: S
         }
         // The counts are hours apart, which mustn't excuse the slots as they were booked.
         :count_last => if held.last() is some(slot) {
-          (from, to) = ("0{slot.quarter}:00", "0{slot.quarter}:10")
-          expect report_confirmed(students[Int(slot.student)], slot.id, from, to, 70).status()
-            == 200
+          student = students[Int(slot.student)]
+          reply = report(student, slot.id, "0{slot.quarter}:00", 70, confirm_times: true)
+          expect reply.status() == 200
         }
         :correct(street, spot) => {
           var moved = copy spots
@@ -831,46 +826,27 @@ test "walks are always measured between the streets as they now stand" (steps: S
   })
 }
 
-fn today_at(clock: Str) -> Moment {
-  time.parse("2027-03-01T{clock}Z") else panic("it isn't a time")
-}
-
-// Reports a count of ten minutes.
-fn report_from(
-  student: TestClient,
-  slot: Str,
-  start: Moment,
-  pedestrians: Int,
-  confirm_times: Bool? = none,
-) -> Reply {
-  var body = json.object().put("start", start).put("end", start + 10m)
-  if confirm_times is some(is_confirmed) { body = body.put("confirm_times", is_confirmed) }
-  student.put("/slots/{slot}/count", body.put("pedestrians", pedestrians).finish())
-}
-
 test "a count that starts over half an hour from its booking has to be confirmed" {
   with_server(() => {
     Town { tutor, ann, bo, high, mill, quay } = new_town()
     slot = claim_at(ann, high, "12:00").text_at("id")
     bos = [claim_at(bo, quay, "12:00").text_at("id"), claim_at(bo, mill, "14:00").text_at("id")]
     move_clock(6h)
-    _ = report(bo, bos[0], "12:00", "12:10", 60)
-    _ = report(bo, bos[1], "14:00", "14:10", 20)
+    _ = report(bo, bos[0], "12:00", 60)
+    _ = report(bo, bos[1], "14:00", 20)
 
-    for clock in ["11:30:00", "12:30:00"] {
-      expect report_from(ann, slot, today_at(clock), 240).status() == 200
-    }
+    for clock in ["11:30:00", "12:30:00"] { expect report(ann, slot, clock, 240).status() == 200 }
 
     for clock in ["11:29:59", "12:30:00.001", "12:30:01", "14:00:00"] {
       for confirm_times in [none, some(false)] {
-        refused = report_from(ann, slot, today_at(clock), 240, confirm_times)
+        refused = report(ann, slot, clock, 240, confirm_times: confirm_times)
         expect refused.status() == 409 and refused.text_at("error") == "far_from_booking"
-        expect refused.text_at("message").contains(today("12:00"))
-        expect ann.get("/slots").text_at("slots.0.count.start") == today("12:30")
+        expect refused.text_at("message").contains("{moment("12:00")}")
+        expect ann.get("/slots").text_at("slots.0.count.start") == "{moment("12:30")}"
       }
     }
 
-    confirmed = report_from(ann, slot, today_at("14:00:00"), 240, confirm_times: true)
+    confirmed = report(ann, slot, "14:00", 240, confirm_times: true)
     expect confirmed.status() == 200 and not confirmed.contains("confirm_times")
     expect rounded(compare(tutor, high, mill), "ratio.value") == "11.7"
     expect compare(tutor, high, quay).text_at("error") == "not_linked"
@@ -883,13 +859,14 @@ test "a report's other refusals come first, whether or not its times are confirm
     Town { ann, bo, high, .. } = new_town()
     slots = ["12:00", "14:00"].map(clock => claim_at(ann, high, clock).text_at("id"))
     move_clock(6h)
-    _ = report(ann, slots[1], "14:00", "14:10", 70)
+    _ = report(ann, slots[1], "14:00", 70)
 
-    two = today_at("14:00:00")
-    expect report_from(bo, slots[0], two, 70, confirm_times).status() == 404
-    expect report_from(ann, slots[0], two + day, 70, confirm_times).text_at("error")
+    tomorrow = "2027-03-02T14:00:00Z"
+    expect report(bo, slots[0], "14:00", 70, confirm_times: confirm_times).status() == 404
+    expect report(ann, slots[0], tomorrow, 70, confirm_times: confirm_times).text_at("error")
       == "in_the_future"
-    expect report_from(ann, slots[0], two, 70, confirm_times).text_at("error") == "counts_overlap"
+    expect report(ann, slots[0], "14:00", 70, confirm_times: confirm_times).text_at("error")
+      == "counts_overlap"
   })
 }
 
@@ -904,11 +881,11 @@ fn Town.mix_up_counts(self, both: Bool) -> (Text, Text) {
   mill_slot = claim_at(@ann, @mill, "12:15").text_at("id")
   bos = ["12:00", "12:15"].map(clock => claim_at(@bo, @quay, clock).text_at("id"))
   move_clock(4h)
-  expect report(@bo, bos[0], "12:00", "12:10", 60).status() == 200
-  expect report(@ann, mill_slot, "12:00", "12:10", 240).status() == 200
+  expect report(@bo, bos[0], "12:00", 60).status() == 200
+  expect report(@ann, mill_slot, "12:00", 240).status() == 200
   if both {
-    expect report(@bo, bos[1], "12:15", "12:25", 60).status() == 200
-    expect report(@ann, high_slot, "12:15", "12:25", 30).status() == 200
+    expect report(@bo, bos[1], "12:15", 60).status() == 200
+    expect report(@ann, high_slot, "12:15", 30).status() == 200
   }
 
   (high_slot, mill_slot)
@@ -1065,7 +1042,7 @@ data Model { slots: List<ModelSlot> }
 
 fn Model.send(edit self, at: SlotNumber, count: ModelCount, is_confirmed: Bool) -> Text {
   if @slots[at].is_canceled { return "not_found" }
-  if count.start + 10m > today_at("14:01:00") { return "in_the_future" }
+  if count.start + 10m > moment("14:01") { return "in_the_future" }
   for i, slot in @slots {
     if i != at and slot.student == @slots[at].student and slot.count is some(other) {
       if -10m < other.start - count.start < 10m { return "counts_overlap" }
@@ -1127,13 +1104,9 @@ fn outcome_of(reply: Reply) -> Text {
 fn send_to_both(edit model: Model, students: [TestClient], sent: Sent, pedestrians: Int) {
   ModelSlot { id, student, start: booked, .. } = model.slots[sent.slot]
   count = ModelCount { start: booked + sent.quarters * 15m + sent.seconds * 1s, pedestrians }
-  reply = report_from(
-    students[Int(student)],
-    id,
-    count.start,
-    pedestrians,
-    if sent.is_confirmed { some(true) } else { none },
-  )
+  confirm_times = if sent.is_confirmed { some(true) } else { none }
+  reply =
+    report(students[Int(student)], id, "{count.start}", pedestrians, confirm_times: confirm_times)
   expect outcome_of(reply) == model.send(sent.slot, count, sent.is_confirmed)
 }
 
@@ -1152,7 +1125,7 @@ test "the counts agree with a plain model after every request" (steps: CountStep
     var model = Model { slots: [] }
     for (student, street, clock) in bookings {
       id = claim_at(students[Int(student)], street, clock).text_at("id")
-      model.slots.push(ModelSlot { id, student, start: today_at("{clock}:00") })
+      model.slots.push(ModelSlot { id, student, start: moment(clock) })
     }
 
     move_clock(5h)
@@ -1213,9 +1186,7 @@ fn new_studio() -> Studio {
 }
 
 // The clock moves by whole milliseconds, so any fraction would leave it just short.
-fn wait_until(clock: Str) {
-  move_clock(today_at("{clock}:00") - Clock.now().round_down(1ms))
-}
+fn wait_until(clock: Str) { move_clock(moment(clock) - Clock.now().round_down(1ms)) }
 
 // Ann takes the first of the streets at that time, Bo the second and Cy the third.
 fn Studio.claim_round(self, clock: Str, streets: [Text]) -> List<Text> {
@@ -1229,7 +1200,7 @@ fn Studio.count_round(self, clock: Str, streets: [Text]) -> List<Text> {
   wait_until(clock)
   move_clock(10m)
   for i, slot in slots {
-    expect report_from([@ann, @bo, @cy][i], slot, today_at("{clock}:00"), 100).status() == 200
+    expect report([@ann, @bo, @cy][i], slot, clock, 100).status() == 200
   }
 
   slots
@@ -1288,9 +1259,9 @@ test "a count that overlaps two others, which miss each other, parts the most pa
     Studio { tutor, ann, bo, cy, high, mill, park, .. } = studio
     slots = studio.claim_round("12:00", [high, mill, park])
     wait_until("13:00")
-    _ = report(ann, slots[0], "12:00", "12:10", 100)
-    _ = report(bo, slots[1], "12:06", "12:16", 100)
-    _ = report(cy, slots[2], "12:12", "12:22", 100)
+    _ = report(ann, slots[0], "12:00", 100)
+    _ = report(bo, slots[1], "12:06", 100)
+    _ = report(cy, slots[2], "12:12", 100)
 
     listed = studio.sole_links()
     expect listed.map(it => it.summary())
@@ -1378,16 +1349,16 @@ test "a recount's status follows the slots and counts, forward and back" {
     slots = studio.claim_round("12:30", [high, quay])
     spare = claim_at(bo, mill, "15:00").text_at("id")
     wait_until("12:40")
-    expect report_from(ann, slots[0], today_at("12:30:00"), 100).status() == 200
+    expect report(ann, slots[0], "12:30", 100).status() == 200
     expect studio.statuses() == ["booked"]
     wait_until("13:39")
     expect studio.statuses() == ["booked"]
     wait_until("13:41")
     expect studio.statuses() == ["open"]
 
-    expect report_from(bo, slots[1], today_at("12:39:01"), 100).status() == 200
+    expect report(bo, slots[1], "12:39:01", 100).status() == 200
     expect studio.statuses() == ["open"]
-    expect report_from(bo, slots[1], today_at("12:39:00"), 100).status() == 200
+    expect report(bo, slots[1], "12:39", 100).status() == 200
     expect studio.statuses() == ["done"]
     for slot in slots {
       _ = tutor.put("/set-aside/{slot}", "")
@@ -1410,8 +1381,8 @@ test "a recount takes a direct link between counts that began after it was asked
     wait_until("12:05")
     expect ask(tutor, high, quay).text_at("status") == "open"
     wait_until("12:10")
-    expect report(ann, early[0], "12:00", "12:10", 100).status() == 200
-    expect report(bo, early[1], "12:00", "12:10", 100).status() == 200
+    expect report(ann, early[0], "12:00", 100).status() == 200
+    expect report(bo, early[1], "12:00", 100).status() == 200
     expect studio.statuses() == ["open"]
 
     _ = studio.count_round("14:00", [high, mill])
@@ -1509,7 +1480,7 @@ fn Studio.start_recount(self) {
   expect offers_for(@ann)[0] == "High Street at 12:30, starts_recount"
 
   slot = @ann.post("/slots", `{}`)
-  expect slot.text_at("street") == @high and slot.text_at("start") == today("12:30")
+  expect slot.text_at("street") == @high and slot.text_at("start") == "{moment("12:30")}"
 }
 
 test "one student starts a recount and another completes it, or a third if they drop out" {
@@ -1522,7 +1493,7 @@ test "one student starts a recount and another completes it, or a third if they 
     expect offers_for(bo)[0] == "The Quay at 12:30, completes_recount"
 
     slot = bo.post("/slots", `{}`)
-    expect slot.text_at("street") == quay and slot.text_at("start") == today("12:30")
+    expect slot.text_at("street") == quay and slot.text_at("start") == "{moment("12:30")}"
     expect studio.statuses() == ["booked"] and is_offered_no_recount(cy)
 
     dropped = if is_removal {
@@ -1543,7 +1514,7 @@ test "nobody is sent to complete a recount with no time to walk there" {
     studio.start_recount()
     expect claim_at(bo, high, "12:15").status() == 201
     expect not offers_for(bo).any(offer => offer.starts_with("The Quay at 12:30"))
-    expect offers_for(bo, "street={quay}&start={today("12:30")}") == []
+    expect offers_for(bo, "street={quay}&start={moment("12:30")}") == []
     expect is_offered_no_recount(bo)
     expect offers_for(cy)[0] == "The Quay at 12:30, completes_recount"
   })
@@ -1559,7 +1530,7 @@ test "the recount that the fewest are waiting in is started first, and filters s
     ids = [ask(tutor, high, quay).text_at("id"), ask(tutor, mill, park).text_at("id")]
     expect offers_for(ann)[0] == "Mill Lane at 12:00, starts_recount"
     expect offers_for(ann, "street={quay}")[0] == "The Quay at 12:00, starts_recount"
-    expect offers_for(ann, "start={today("15:00")}") == ["The Quay at 15:00, completes_recount"]
+    expect offers_for(ann, "start={moment("15:00")}") == ["The Quay at 15:00, completes_recount"]
 
     _ = tutor.delete("/recounts/{ids[1]}")
     expect offers_for(ann)[0] == "High Street at 12:00, starts_recount"
@@ -1577,7 +1548,7 @@ test "of students who ask at once, one starts a recount and just one completes i
     for student in students { _ = set_free(student, "12:00", "13:00") }
 
     slots = simulate(only: [], () => tasks.map_index(3, i => students[i].post("/slots", `{}`)))
-    expect slots.all(slot => slot.text_at("start") == today("12:00"))
+    expect slots.all(slot => slot.text_at("start") == "{moment("12:00")}")
     expect slots.map(slot => slot.text_at("street_name")).sorted()
       == ["High Street", "Park Row", "The Quay"]
     expect studio.statuses() == ["booked"]
@@ -1589,7 +1560,7 @@ fn count_and_wait_in(high: Str, student: TestClient, pedestrians: Int) -> Reply 
   _ = claim_at(student, high, "15:00")
   slot = claim_at(student, high, "10:00").text_at("id")
   wait_until("10:10")
-  report(student, slot, "10:00", "10:10", pedestrians)
+  report(student, slot, "10:00", pedestrians)
 }
 
 test "no recount shows a student another's numbers, or whose a slot is" {
@@ -1608,7 +1579,7 @@ test "no recount shows a student another's numbers, or whose a slot is" {
       () => count_and_wait_in(high, ann, 500),
     )
 
-    expect report(cy, own, "10:00", "10:10", 60).status() == 200
+    expect report(cy, own, "10:00", 60).status() == 200
     expect studio.statuses() == ["done", "open", "open"]
     expect offers_for(cy)[..2]
       == ["Mill Lane at 15:00, completes_recount", "Park Row at 15:15, starts_recount"]
@@ -1626,7 +1597,7 @@ fn Studio.count_at(self, clock: Str, numbers: [(Text, Int)]) -> List<(TestClient
   wait_until(clock)
   move_clock(10m)
   for i, (student, slot) in sent {
-    expect report_from(student, slot, today_at("{clock}:00"), numbers[i].1).status() == 200
+    expect report(student, slot, clock, numbers[i].1).status() == 200
   }
 
   sent
@@ -1681,7 +1652,7 @@ test "the ranking survives a restart, and follows a correction and a setting asi
       start([])
     }
 
-    _ = report(sent[2].0, sent[2].1, "12:00", "12:10", 480)
+    _ = report(sent[2].0, sent[2].1, "12:00", 480)
     _ = tutor.put("/set-aside/{sent[0].1}", "")
     studio.expect_ranking([
       "1,The Quay,52.013000,4.361000,100.0,1",
@@ -1778,7 +1749,7 @@ fn count_rounds(rounds: [List<Int>]) -> TestClient {
       List.filled_by(streets.size, i => claim_at(students[i], streets[i], clock).text_at("id"))
     wait_until("{10 + round}:10")
     for i, slot in slots {
-      expect report_from(students[i], slot, today_at("{clock}:00"), numbers[i]).status() == 200
+      expect report(students[i], slot, clock, numbers[i]).status() == 200
     }
   }
 
@@ -1911,8 +1882,8 @@ test "streets with identical counts share a rank, even at an exact half" {
 
     move_clock(4h)
     for i, (student, slot) in sent {
-      end = "12:{tallies[i].minutes}"
-      expect report(student, slot, "12:00", end, tallies[i].pedestrians).status() == 200
+      length = tallies[i].minutes * 1m
+      expect report(student, slot, "12:00", tallies[i].pedestrians, length).status() == 200
     }
 
     rows = csv.rows(tutor.get("/ranking").body, ',')[1..]
