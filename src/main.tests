@@ -21,17 +21,33 @@ fn log_in(name: Str) -> TestClient {
     .with_login(anonymous().post("/login", "name={name}&password={name}+password", :form))
 }
 
-// Adds a street about that many meters north of the town's center, and returns its id.
-fn add_street(tutor: TestClient, name: Str, meters: Int = 0) -> Text {
-  latitude = 52.0 + F64(meters) / 111_195.0
-  body = json.object().put("name", name).put("latitude", latitude).put("longitude", 4.0).finish()
-  tutor.post("/streets", body).text_at("id")
+// A street as it's sent, which may be one that the server refuses.
+data Street is json.Json { name: Text, latitude: F64, longitude: F64 }
+
+// Mill Lane is 130 meters from High Street, and The Quay is 303.
+const high_street = Street { name: "High Street", latitude: 52.011, longitude: 4.358 }
+const mill_lane = Street { name: "Mill Lane", latitude: 52.012, longitude: 4.359 }
+const park_row = Street { name: "Park Row", latitude: 52.012, longitude: 4.360 }
+const the_quay = Street { name: "The Quay", latitude: 52.013, longitude: 4.361 }
+const fish_alley = Street { name: "Fish Alley", latitude: 52.013, longitude: 4.362 }
+
+// A street about that many meters up a straight road, for a test that chooses its own walks.
+fn up_the_road(name: Str, meters: Int = 0) -> Street {
+  Street { name, latitude: 52.0 + F64(meters) / 111_195.0, longitude: 4.0 }
+}
+
+fn add_street(tutor: TestClient, street: Street) -> Reply {
+  tutor.post("/streets", json.encode(street))
+}
+
+fn correct_street(tutor: TestClient, id: Str, street: Street) -> Reply {
+  tutor.put("/streets/{id}", json.encode(street))
 }
 
 test "the tutor's streets survive a crash" {
   with_server(() => {
     tutor = log_in("tutor")
-    id = add_street(tutor, "High Street")
+    id = add_street(tutor, up_the_road("High Street")).text_at("id")
     kill()
     start([])
     expect tutor.get("/streets").text_at("streets.0.id") == id
@@ -42,10 +58,12 @@ test "the tutor's streets survive a crash" {
 test "a street needs a name of its own and a place on Earth" {
   with_server(() => {
     tutor = log_in("tutor")
-    _ = add_street(tutor, "Quay")
-    expect tutor.post("/streets", `{"name":"quay ","latitude":1,"longitude":1}`).status() == 409
-    expect tutor.post("/streets", `{"name":" ","latitude":1,"longitude":1}`).status() == 400
-    expect tutor.post("/streets", `{"name":"Mews","latitude":91,"longitude":1}`).status() == 400
+    _ = add_street(tutor, up_the_road("Quay"))
+    expect add_street(tutor, Street { name: "quay ", latitude: 1.0, longitude: 1.0 }).status()
+      == 409
+    expect add_street(tutor, Street { name: " ", latitude: 1.0, longitude: 1.0 }).status() == 400
+    expect add_street(tutor, Street { name: "Mews", latitude: 91.0, longitude: 1.0 }).status()
+      == 400
   })
 }
 
@@ -98,7 +116,10 @@ fn claim_at(student: TestClient, street: Str, start: Str) -> Reply {
 test "a student can't claim slots without time to walk between them" {
   with_server(() => {
     tutor = log_in("tutor")
-    (high, far) = (add_street(tutor, "High"), add_street(tutor, "Far", meters: 1_000))
+    (high, far) = (
+      add_street(tutor, up_the_road("High")).text_at("id"),
+      add_street(tutor, up_the_road("Far", meters: 1_000)).text_at("id"),
+    )
     ann = enroll(tutor, "ann")
     first = claim_at(ann, high, "12:00").text_at("id")
     expect claim_at(ann, far, "12:15").text_at("error") == "no_time_to_walk"
@@ -114,7 +135,7 @@ test "a student can't claim slots without time to walk between them" {
 test "a claim needs a real street and a quarter hour that's still to come" {
   with_server(() => {
     tutor = log_in("tutor")
-    (high, ann) = (add_street(tutor, "High"), enroll(tutor, "ann"))
+    (high, ann) = (add_street(tutor, up_the_road("High")).text_at("id"), enroll(tutor, "ann"))
     expect claim_at(ann, "unknown", "12:00").status() == 404
     expect claim_at(ann, high, "12:05").status() == 400
     expect claim_at(ann, high, "09:00").text_at("error") == "in_the_past"
@@ -124,7 +145,7 @@ test "a claim needs a real street and a quarter hour that's still to come" {
 test "a street can be removed only while it has no slots" {
   with_server(() => {
     tutor = log_in("tutor")
-    (high, ann) = (add_street(tutor, "High"), enroll(tutor, "ann"))
+    (high, ann) = (add_street(tutor, up_the_road("High")).text_at("id"), enroll(tutor, "ann"))
     slot = claim_at(ann, high, "12:00").text_at("id")
     expect tutor.delete("/streets/{high}").text_at("error") == "street_in_use"
     _ = ann.delete("/slots/{slot}")
@@ -135,7 +156,10 @@ test "a street can be removed only while it has no slots" {
 test "claims that race can't share a slot or put one student in two places" {
   with_server(() => {
     tutor = log_in("tutor")
-    streets = [add_street(tutor, "High"), add_street(tutor, "Far", meters: 1_000)]
+    streets = [
+      add_street(tutor, up_the_road("High")).text_at("id"),
+      add_street(tutor, up_the_road("Far", meters: 1_000)).text_at("id"),
+    ]
     students = [enroll(tutor, "ann"), enroll(tutor, "bo")]
     (shared, apart) = simulate(
       only: [],
@@ -165,7 +189,11 @@ fn report(
 test "a student reports when they really counted, and only they and the tutor see it" {
   with_server(() => {
     tutor = log_in("tutor")
-    (high, ann, bo) = (add_street(tutor, "High"), enroll(tutor, "ann"), enroll(tutor, "bo"))
+    (high, ann, bo) = (
+      add_street(tutor, up_the_road("High")).text_at("id"),
+      enroll(tutor, "ann"),
+      enroll(tutor, "bo"),
+    )
     slot = claim_at(ann, high, "10:00").text_at("id")
     next = claim_at(ann, high, "10:15").text_at("id")
     expect report(ann, slot, "10:07", 80).text_at("error") == "in_the_future"
@@ -190,7 +218,7 @@ test "a student reports when they really counted, and only they and the tutor se
 test "whatever fails, a count that was accepted is kept" {
   with_server(() => {
     tutor = log_in("tutor")
-    (high, ann) = (add_street(tutor, "High"), enroll(tutor, "ann"))
+    (high, ann) = (add_street(tutor, up_the_road("High")).text_at("id"), enroll(tutor, "ann"))
     slots = [10, 11].map(hour => claim_at(ann, high, "{hour}:00").text_at("id"))
     move_clock(3h)
     replies =
@@ -206,7 +234,7 @@ test "whatever fails, a count that was accepted is kept" {
 test "whatever fails, a correction leaves the old count or the new one, and no other changes" {
   with_server(() => {
     tutor = log_in("tutor")
-    (high, ann) = (add_street(tutor, "High"), enroll(tutor, "ann"))
+    (high, ann) = (add_street(tutor, up_the_road("High")).text_at("id"), enroll(tutor, "ann"))
     slots = [10, 11].map(hour => claim_at(ann, high, "{hour}:00").text_at("id"))
     for i, slot in slots { _ = report(ann, slot, "0{i}:00", 70, confirm_times: true) }
     before = ann.get("/slots")
@@ -225,7 +253,7 @@ test "a count is kept exactly if it was accepted, when it races a cancellation o
   is_removal = each(false, true)
   with_server(() => {
     tutor = log_in("tutor")
-    (high, ann) = (add_street(tutor, "High"), enroll(tutor, "ann"))
+    (high, ann) = (add_street(tutor, up_the_road("High")).text_at("id"), enroll(tutor, "ann"))
     slot = claim_at(ann, high, "10:00").text_at("id")
     person = "/people/{tutor.get("/people").text_at("people.1.id")}"
     statuses = simulate(only: [], () => tasks.map_index(2, i => match i {
@@ -251,7 +279,7 @@ test "a count is kept exactly if it was accepted, when it races a cancellation o
 test "a student who is removed as they claim is left with no slot" {
   with_server(() => {
     tutor = log_in("tutor")
-    (high, ann) = (add_street(tutor, "High"), enroll(tutor, "ann"))
+    (high, ann) = (add_street(tutor, up_the_road("High")).text_at("id"), enroll(tutor, "ann"))
     person = "/people/{tutor.get("/people").text_at("people.1.id")}"
     statuses = simulate(only: [], () => tasks.map_index(2, i => match i {
       0 => tutor.delete(person).status()
@@ -274,7 +302,8 @@ fn rounded(reply: Reply, path: Str, places: u8 = 1) -> Text {
 test "the tutor can compare only the streets whose counts really overlapped" {
   with_server(() => {
     tutor = log_in("tutor")
-    streets = ["High", "Low", "Quay"].map(name => add_street(tutor, name))
+    streets =
+      ["High", "Low", "Quay"].map(name => add_street(tutor, up_the_road(name)).text_at("id"))
     students = ["ann", "bo", "cy"].map(name => enroll(tutor, name))
     slots = List.filled_by(
       3,
@@ -303,7 +332,8 @@ test "the tutor can compare only the streets whose counts really overlapped" {
 test "the tutor is shown a count that disagrees, and can set it aside" {
   with_server(() => {
     tutor = log_in("tutor")
-    streets = ["High", "Low", "Quay"].map(name => add_street(tutor, name))
+    streets =
+      ["High", "Low", "Quay"].map(name => add_street(tutor, up_the_road(name)).text_at("id"))
     students = ["ann", "bo", "cy"].map(name => enroll(tutor, name))
     slots = List.filled_by(9, i => {
       claim_at(students[i % 3], streets[i % 3], "{10 + i / 3}:00").text_at("id")
@@ -358,7 +388,7 @@ test "new free hours replace the old ones" {
 test "the service brings two students together in the hours that they share" {
   with_server(() => {
     tutor = log_in("tutor")
-    streets = ["High", "Low"].map(name => add_street(tutor, name))
+    streets = ["High", "Low"].map(name => add_street(tutor, up_the_road(name)).text_at("id"))
     (ann, bo) = (enroll(tutor, "ann"), enroll(tutor, "bo"))
     _ = set_free(ann, "09:00", "13:00")
     expect ann.post("/slots", `{}`).text_at("error") == "no_useful_slot"
@@ -378,7 +408,8 @@ test "the service brings two students together in the hours that they share" {
 test "the service chooses whichever of the street and the time is left out" {
   with_server(() => {
     tutor = log_in("tutor")
-    streets = ["High", "Low", "Quay"].map(name => add_street(tutor, name))
+    streets =
+      ["High", "Low", "Quay"].map(name => add_street(tutor, up_the_road(name)).text_at("id"))
     (ann, bo, cy) = (enroll(tutor, "ann"), enroll(tutor, "bo"), enroll(tutor, "cy"))
     for time in ["09:15", "15:00"] { _ = claim_at(ann, streets[0], time) }
     _ = set_free(bo, "09:00", "18:00")
@@ -398,7 +429,10 @@ test "the service chooses whichever of the street and the time is left out" {
 test "two students who take turns link three streets that are 400 meters apart" {
   with_server(() => {
     tutor = log_in("tutor")
-    for i in 0..3 { _ = add_street(tutor, "Street {i}", meters: 400 * i) }
+    for i in 0..3 {
+      _ = add_street(tutor, up_the_road("Street {i}", meters: 400 * i))
+    }
+
     students = ["ann", "bo"].map(name => enroll(tutor, name))
     for student in students { _ = set_free(student, "12:00", "14:00") }
 
@@ -415,7 +449,7 @@ test "two students who take turns link three streets that are 400 meters apart" 
 test "students who ask at once are given different streets in one round" {
   with_server(() => {
     tutor = log_in("tutor")
-    for name in ["High", "Low", "Quay"] { _ = add_street(tutor, name) }
+    for name in ["High", "Low", "Quay"] { _ = add_street(tutor, up_the_road(name)) }
     students = ["ann", "bo", "cy"].map(name => enroll(tutor, name))
     for student in students { _ = set_free(student, "12:00", "14:00") }
 
@@ -428,7 +462,7 @@ test "students who ask at once are given different streets in one round" {
 test "a student who is removed leaves their counts, and nobody is sent to partner them" {
   with_server(() => {
     tutor = log_in("tutor")
-    streets = ["High", "Low"].map(name => add_street(tutor, name))
+    streets = ["High", "Low"].map(name => add_street(tutor, up_the_road(name)).text_at("id"))
     (ann, bo) = (enroll(tutor, "ann"), enroll(tutor, "bo"))
     slots = ["10:00", "15:00"].map(time => claim_at(ann, streets[0], time).text_at("id"))
     for student in [ann, bo] { _ = set_free(student, "15:00", "16:00") }
@@ -451,7 +485,10 @@ test "a student who is removed leaves their counts, and nobody is sent to partne
 fn with_streets(scene: fn()) {
   with_server(() => {
     tutor = log_in("tutor")
-    for i in 0..4 { _ = add_street(tutor, "Street {i}", meters: 300 * i) }
+    for i in 0..4 {
+      _ = add_street(tutor, up_the_road("Street {i}", meters: 300 * i))
+    }
+
     scene()
   })
 }
@@ -513,7 +550,7 @@ test "no sequence of requests breaks a rule or causes a panic" (seed: request_se
 test "a slot can't run past the end of the calendar" {
   with_server(() => {
     tutor = log_in("tutor")
-    (high, ann) = (add_street(tutor, "High"), enroll(tutor, "ann"))
+    (high, ann) = (add_street(tutor, up_the_road("High")).text_at("id"), enroll(tutor, "ann"))
     last_start = Moment.from_seconds(576_460_752_300)
 
     // `claim_at` can't read a year that has five digits.
@@ -530,7 +567,8 @@ test "a slot can't run past the end of the calendar" {
 // Returns Ann, Bo, Cy, and Bo's slot in the last of those streets, which isn't reported.
 fn link_high_street() -> (TestClient, TestClient, TestClient, Text) {
   tutor = log_in("tutor")
-  streets = ["High", "Low", "Mews", "Quay"].map(name => add_street(tutor, name))
+  streets =
+    ["High", "Low", "Mews", "Quay"].map(name => add_street(tutor, up_the_road(name)).text_at("id"))
   (ann, bo, cy) = (enroll(tutor, "ann"), enroll(tutor, "bo"), enroll(tutor, "cy"))
   var last = ""
   for i in 1..4 {
@@ -613,32 +651,30 @@ test "no student can tell anything of a count that's set aside, except that it i
   })
 }
 
-fn street_json(name: Str, latitude: F64, longitude: F64) -> Text {
-  json.object().put("name", name).put("latitude", latitude).put("longitude", longitude).finish()
-}
-
 data Town { tutor: TestClient, ann: TestClient, bo: TestClient, high: Text, mill: Text, quay: Text }
 
-// Mill Lane is 130 meters from High Street, and The Quay is 303.
-fn new_town(quay_at: (F64, F64) = (52.013, 4.361)) -> Town {
+fn new_town(quay: Street = the_quay) -> Town {
   tutor = log_in("tutor")
   Town {
-    high: tutor.post("/streets", street_json("High Street", 52.011, 4.358)).text_at("id"),
-    mill: tutor.post("/streets", street_json("Mill Lane", 52.012, 4.359)).text_at("id"),
-    quay: tutor.post("/streets", street_json("The Quay", quay_at.0, quay_at.1)).text_at("id"),
+    high: add_street(tutor, high_street).text_at("id"),
+    mill: add_street(tutor, mill_lane).text_at("id"),
+    quay: add_street(tutor, quay).text_at("id"),
     ann: enroll(tutor, "ann"),
     bo: enroll(tutor, "bo"),
     tutor,
   }
 }
 
+// Its latitude and longitude are the wrong way round.
+const misplaced_quay = Street { ..the_quay, latitude: 4.361, longitude: 52.013 }
+
 test "a street in the wrong place is corrected, and walks are then measured to the new one" {
   with_server(() => {
-    Town { tutor, bo, high, quay, .. } = new_town(quay_at: (4.361, 52.013))
+    Town { tutor, bo, high, quay, .. } = new_town(quay: misplaced_quay)
     slot = claim_at(bo, quay, "12:00").text_at("id")
     expect claim_at(bo, high, "12:30").text_at("error") == "no_time_to_walk"
 
-    corrected = tutor.put("/streets/{quay}", street_json("The Quay", 52.013, 4.361))
+    corrected = correct_street(tutor, quay, the_quay)
     expect corrected.status() == 200 and corrected.text_at("id") == quay
     expect bo.get("/slots").text_at("slots.0.id") == slot
     expect claim_at(bo, high, "12:15").text_at("error") == "no_time_to_walk"
@@ -661,14 +697,20 @@ test "a street can't be corrected to a place that leaves a student no time to wa
     _ = claim_at(ann, mill, "12:15")
     before = tutor.get("/streets").body
 
-    refused = tutor.put("/streets/{mill}", street_json("Mill Road", 52.016, 4.359))
+    refused =
+      correct_street(tutor, mill, Street { name: "Mill Road", latitude: 52.016, longitude: 4.359 })
     expect refused.status() == 409 and refused.text_at("error") == "no_time_to_walk"
     for part in ["ann", "{moment("12:00")}", "{moment("12:15")}"] {
       expect refused.text_at("message").contains(part)
     }
 
     expect tutor.get("/streets").body == before
-    expect tutor.put("/streets/{mill}", street_json("Mill Road", 52.013, 4.358)).status() == 200
+    expect correct_street(tutor, mill, Street {
+      name: "Mill Road",
+      latitude: 52.013,
+      longitude: 4.358,
+    }).status() == 200
+
     expect ann.get("/slots").text_at("slots.1.street_name") == "Mill Road"
   })
 }
@@ -676,14 +718,15 @@ test "a street can't be corrected to a place that leaves a student no time to wa
 test "a street's correction is checked as a new street is, but may keep its name" {
   with_server(() => {
     Town { tutor, ann, mill, .. } = new_town()
-    path = "/streets/{mill}"
-    taken = tutor.put(path, street_json("the quay", 52.012, 4.359))
+    taken = correct_street(tutor, mill, Street { ..mill_lane, name: "the quay" })
     expect taken.status() == 409 and taken.text_at("error") == "name_taken"
-    expect tutor.put(path, street_json("MILL LANE", 52.012, 4.359)).text_at("name") == "MILL LANE"
-    expect tutor.put(path, street_json("Mill Lane", 91.0, 4.359)).status() == 400
-    expect tutor.put(path, street_json(" ", 52.012, 4.359)).status() == 400
-    expect tutor.put("/streets/unknown", street_json("The Quay", 52.012, 4.359)).status() == 404
-    expect ann.put(path, street_json("Mill Lane", 52.012, 4.359)).status() == 403
+    expect correct_street(tutor, mill, Street { ..mill_lane, name: "MILL LANE" }).text_at("name")
+      == "MILL LANE"
+    expect correct_street(tutor, mill, Street { ..mill_lane, latitude: 91.0 }).status() == 400
+    expect correct_street(tutor, mill, Street { ..mill_lane, name: " " }).status() == 400
+    expect correct_street(tutor, "unknown", Street { ..mill_lane, name: "The Quay" }).status()
+      == 404
+    expect correct_street(ann, mill, mill_lane).status() == 403
   })
 }
 
@@ -696,9 +739,13 @@ test "a student who was removed still keeps a street from moving away from their
     _ = report(ann, slots[1].text_at("id"), "12:15", 70)
     expect tutor.delete("/people/{tutor.get("/people").text_at("people.1.id")}").status() == 204
 
-    refused = tutor.put("/streets/{mill}", street_json("Mill Lane", 52.016, 4.359))
+    refused = correct_street(tutor, mill, Street { ..mill_lane, latitude: 52.016 })
     expect refused.text_at("message").contains("ann")
-    expect tutor.put("/streets/{mill}", street_json("Mill Lane", 52.013, 4.358)).status() == 200
+    expect correct_street(tutor, mill, Street {
+      name: "Mill Lane",
+      latitude: 52.013,
+      longitude: 4.358,
+    }).status() == 200
   })
 }
 
@@ -707,7 +754,7 @@ test "when a correction races a claim that it would put out of reach, only one i
     Town { tutor, ann, high, mill, .. } = new_town()
     _ = claim_at(ann, high, "12:00")
     statuses = simulate(only: [], () => tasks.map_index(2, i => match i {
-      0 => tutor.put("/streets/{mill}", street_json("Mill Lane", 52.016, 4.359)).status()
+      0 => correct_street(tutor, mill, Street { ..mill_lane, latitude: 52.016 }).status()
       else => claim_at(ann, mill, "12:15").status()
     }))
 
@@ -717,10 +764,10 @@ test "when a correction races a claim that it would put out of reach, only one i
 
 test "whatever fails, a street and its slots move together or not at all" {
   with_server(() => {
-    Town { tutor, ann, bo, high, quay, .. } = new_town(quay_at: (4.361, 52.013))
+    Town { tutor, ann, bo, high, quay, .. } = new_town(quay: misplaced_quay)
     _ = claim_at(ann, quay, "12:00")
     _ = claim_at(bo, quay, "13:00")
-    reply = simulate(() => tutor.put("/streets/{quay}", street_json("The Quay", 52.013, 4.361)))
+    reply = simulate(() => correct_street(tutor, quay, the_quay))
 
     has_moved = tutor.get("/streets").json_at("streets.2.latitude") == "52.013"
     if reply.end is :status(200) { expect has_moved }
@@ -775,7 +822,7 @@ test "walks are always measured between the streets as they now stand" (steps: S
   set_time_limit(120s)
   with_server(() => {
     tutor = log_in("tutor")
-    streets = List.filled_by(3, i => add_street(tutor, "Street {i}"))
+    streets = List.filled_by(3, i => add_street(tutor, up_the_road("Street {i}")).text_at("id"))
     students = Student.all.map(student => enroll(tutor, student.name))
     var spots = List.filled(3, Spot.center), held = List<Held>()
     for step in steps {
@@ -799,8 +846,8 @@ test "walks are always measured between the streets as they now stand" (steps: S
           var moved = copy spots
           moved[street] = spot
           (slots_before, streets_before) = (all_slots(students), tutor.get("/streets").body)
-          body = street_json("Street {street}", 52.0 + F64(spot.meters) / 111_195.0, 4.0)
-          reply = tutor.put("/streets/{streets[street]}", body)
+          reply =
+            correct_street(tutor, streets[street], up_the_road("Street {street}", spot.meters))
           expect all_slots(students) == slots_before
 
           clashes = too_far_apart(held, moved)
@@ -1179,7 +1226,7 @@ data Studio {
 // The same town at 09:15, with Park Row and a third student.
 fn new_studio() -> Studio {
   Town { tutor, ann, bo, high, mill, quay } = new_town()
-  park = tutor.post("/streets", street_json("Park Row", 52.012, 4.360)).text_at("id")
+  park = add_street(tutor, park_row).text_at("id")
   cy = enroll(tutor, "cy")
   wait_until("09:15")
   Studio { tutor, ann, bo, cy, high, mill, park, quay }
@@ -1269,7 +1316,7 @@ test "a count that overlaps two others, which miss each other, parts the most pa
     expect listed.map(it => it.parted_from) == [[high, park], [mill], [mill]]
 
     // The streets are in order of name, and not of when they were added or of capitals.
-    _ = tutor.put("/streets/{park}", street_json("de Markt", 52.012, 4.360))
+    _ = correct_street(tutor, park, Street { ..park_row, name: "de Markt" })
     expect studio.sole_links()[0].parted_from == [park, high]
   })
 }
@@ -1407,12 +1454,12 @@ test "a 201st recount is refused as a 201st street is, after its other refusals"
   set_time_limit(120s)
   with_server(() => {
     tutor = log_in("tutor")
-    streets = List.filled_by(200, i => add_street(tutor, "Street {i}"))
+    streets = List.filled_by(200, i => add_street(tutor, up_the_road("Street {i}")).text_at("id"))
     for street in streets[1..] { expect ask(tutor, streets[0], street).status() == 201 }
     last = ask(tutor, streets[1], streets[2]).text_at("id")
 
     refused = ask(tutor, streets[1], streets[3])
-    no_street = tutor.post("/streets", street_json("One more", 52.0, 4.0))
+    no_street = add_street(tutor, up_the_road("One more"))
     expect refused.status() == 409 and no_street.status() == 409
     expect refused.text_at("error") == no_street.text_at("error")
     expect ask(tutor, streets[2], streets[1]).text_at("error") == "already_asked"
@@ -1682,7 +1729,12 @@ test "the ranking has a street's name and place as they now stand" {
     studio = new_studio()
     Studio { tutor, high, mill, park, quay, .. } = studio
     _ = studio.count_at("12:00", [(high, 240), (mill, 120), (park, 120), (quay, 60)])
-    _ = tutor.put("/streets/{park}", street_json(`de "Brücke", east`, -0.5, -12.3456789))
+    _ = correct_street(tutor, park, Street {
+      name: `de "Brücke", east`,
+      latitude: -0.5,
+      longitude: -12.3456789,
+    })
+
     studio.expect_ranking([
       "1,High Street,52.011000,4.358000,100.0,1",
       `2,"de ""Brücke"", east",-0.500000,-12.345679,50.1,1`,
@@ -1733,15 +1785,9 @@ test "a second group is ranked only once a chain connects it with the first" {
 // together. The rounds are an hour apart. Returns the tutor.
 fn count_rounds(rounds: [List<Int>]) -> TestClient {
   tutor = log_in("tutor")
-  places = [
-    street_json("High Street", 52.011, 4.358),
-    street_json("Mill Lane", 52.012, 4.359),
-    street_json("Park Row", 52.012, 4.360),
-    street_json("The Quay", 52.013, 4.361),
-    street_json("Fish Alley", 52.013, 4.362),
-  ]
+  places = [high_street, mill_lane, park_row, the_quay, fish_alley]
 
-  streets = places[..rounds[0].size].map(place => tutor.post("/streets", place).text_at("id"))
+  streets = places[..rounds[0].size].map(place => add_street(tutor, place).text_at("id"))
   students = List.filled_by(streets.size, i => enroll(tutor, "student{i}"))
   for round, numbers in rounds {
     clock = "{10 + round}:00"
@@ -1852,38 +1898,21 @@ test "a 0 is listed where many should have passed" {
   })
 }
 
-// Each street's count starts at noon, and has that many pedestrians and minutes.
-data Tally { name: Text, latitude: F64, longitude: F64, pedestrians: Int, minutes: Int }
-
 test "streets with identical counts share a rank, even at an exact half" {
-  var tallies: List<Tally> = [
-    Tally { name: "Mill Lane", latitude: 52.012, longitude: 4.359, pedestrians: 7, minutes: 16 },
-    Tally { name: "Park Row", latitude: 52.012, longitude: 4.360, pedestrians: 7, minutes: 16 },
-    Tally { name: "The Quay", latitude: 52.013, longitude: 4.361, pedestrians: 7, minutes: 16 },
-  ]
-
-  if each(false, true) { tallies.reverse() }
-  high = Tally {
-    name: "High Street",
-    latitude: 52.011,
-    longitude: 4.358,
-    pedestrians: 112,
-    minutes: 15,
-  }
-
-  tallies.insert(each(0..4), high)
+  // Each street is counted from noon, with that many pedestrians and for that long.
+  var counts = [mill_lane, park_row, the_quay].map(street => (street, 7, 16m))
+  if each(false, true) { counts.reverse() }
+  counts.insert(each(0..4), (high_street, 112, 15m))
   with_server(() => {
     tutor = log_in("tutor")
-    sent = tallies.map(tally => {
-      street = tutor.post("/streets", street_json(tally.name, tally.latitude, tally.longitude))
-      student = enroll(tutor, tally.name.lower_ascii().replace(" ", ""))
-      (student, claim_at(student, street.text_at("id"), "12:00").text_at("id"))
+    students = List.filled_by(counts.size, i => enroll(tutor, "student{i}"))
+    slots = List.filled_by(counts.size, i => {
+      claim_at(students[i], add_street(tutor, counts[i].0).text_at("id"), "12:00").text_at("id")
     })
 
     move_clock(4h)
-    for i, (student, slot) in sent {
-      length = tallies[i].minutes * 1m
-      expect report(student, slot, "12:00", tallies[i].pedestrians, length).status() == 200
+    for i, (_, pedestrians, length) in counts {
+      expect report(students[i], slots[i], "12:00", pedestrians, length).status() == 200
     }
 
     rows = csv.rows(tutor.get("/ranking").body, ',')[1..]
@@ -1894,37 +1923,33 @@ test "streets with identical counts share a rank, even at an exact half" {
   })
 }
 
-// The name is written as JSON.
-fn street_named(name: Str) -> Text {
-  `{"name": "` + name + `", "latitude": 52.012, "longitude": 4.359}`
-}
-
 test "a name that looks like another street's, or can't be seen, is refused" {
   with_server(() => {
     tutor = count_rounds([[600, 300]])
     before = tutor.get("/streets")
     (high, mill) = (before.text_at("streets.0.id"), before.text_at("streets.1.id"))
-    for name in [`High  Street`, `high\u00a0street`, `High Street\u200b`, `\ufeffHigh Street`] {
-      body = street_named(name)
-      for reply in [tutor.post("/streets", body), tutor.put("/streets/{mill}", body)] {
+    for name in ["High  Street", "high\u{a0}street", "High Street\u{200b}", "\u{feff}High Street"] {
+      street = Street { ..mill_lane, name }
+      for reply in [add_street(tutor, street), correct_street(tutor, mill, street)] {
         expect reply.status() == 409 and reply.text_at("error") == "name_taken"
       }
     }
 
-    as_empty = tutor.post("/streets", street_named("")).text_at("error")
-    for name in [`\u200b`, `\u200b \ufeff`, `Park\u0000Row`, `Park\u001bRow`] {
-      body = street_named(name)
-      for reply in [tutor.post("/streets", body), tutor.put("/streets/{mill}", body)] {
+    as_empty = add_street(tutor, Street { ..mill_lane, name: "" }).text_at("error")
+    for name in ["\u{200b}", "\u{200b} \u{feff}", "Park\u{0}Row", "Park\u{1b}Row"] {
+      street = Street { ..mill_lane, name }
+      for reply in [add_street(tutor, street), correct_street(tutor, mill, street)] {
         expect reply.status() == 400 and reply.text_at("error") == as_empty
       }
     }
 
     expect tutor.get("/streets").body == before.body
-    for name in [`HighStreet`, `Park\nRow`] {
-      expect tutor.post("/streets", street_named(name)).status() == 201
+    for name in ["HighStreet", "Park\nRow"] {
+      expect add_street(tutor, Street { ..mill_lane, name }).status() == 201
     }
 
-    expect tutor.put("/streets/{high}", street_json("High  Street", 52.011, 4.358)).status() == 200
+    respaced = Street { ..high_street, name: "High  Street" }
+    expect correct_street(tutor, high, respaced).status() == 200
     expect tutor.get("/streets").text_at("streets.0.name") == "High  Street"
   })
 }
