@@ -134,8 +134,7 @@ test "a student can't claim slots without time to walk between them" {
 
 test "a claim needs a real street and a quarter hour that's still to come" {
   with_server(() => {
-    tutor = log_in("tutor")
-    (high, ann) = (add_street(tutor, up_the_road("High")).text_at("id"), enroll(tutor, "ann"))
+    Studio { ann, high, .. } = new_studio()
     expect claim_at(ann, "unknown", "12:00").status() == 404
     expect claim_at(ann, high, "12:05").status() == 400
     expect claim_at(ann, high, "09:00").text_at("error") == "in_the_past"
@@ -144,8 +143,7 @@ test "a claim needs a real street and a quarter hour that's still to come" {
 
 test "a street can be removed only while it has no slots" {
   with_server(() => {
-    tutor = log_in("tutor")
-    (high, ann) = (add_street(tutor, up_the_road("High")).text_at("id"), enroll(tutor, "ann"))
+    Studio { tutor, ann, high, .. } = new_studio()
     slot = claim_at(ann, high, "12:00").text_at("id")
     expect tutor.delete("/streets/{high}").text_at("error") == "street_in_use"
     _ = ann.delete("/slots/{slot}")
@@ -188,12 +186,7 @@ fn report(
 
 test "a student reports when they really counted, and only they and the tutor see it" {
   with_server(() => {
-    tutor = log_in("tutor")
-    (high, ann, bo) = (
-      add_street(tutor, up_the_road("High")).text_at("id"),
-      enroll(tutor, "ann"),
-      enroll(tutor, "bo"),
-    )
+    Studio { tutor, ann, bo, high, .. } = new_studio()
     slot = claim_at(ann, high, "10:00").text_at("id")
     next = claim_at(ann, high, "10:15").text_at("id")
     expect report(ann, slot, "10:07", 80).text_at("error") == "in_the_future"
@@ -217,8 +210,7 @@ test "a student reports when they really counted, and only they and the tutor se
 // This runs many times, with a crash, a power loss or a disk fault at each write and sync in turn.
 test "whatever fails, a count that was accepted is kept" {
   with_server(() => {
-    tutor = log_in("tutor")
-    (high, ann) = (add_street(tutor, up_the_road("High")).text_at("id"), enroll(tutor, "ann"))
+    Studio { ann, high, .. } = new_studio()
     slots = [10, 11].map(hour => claim_at(ann, high, "{hour}:00").text_at("id"))
     move_clock(3h)
     replies =
@@ -233,8 +225,7 @@ test "whatever fails, a count that was accepted is kept" {
 
 test "whatever fails, a correction leaves the old count or the new one, and no other changes" {
   with_server(() => {
-    tutor = log_in("tutor")
-    (high, ann) = (add_street(tutor, up_the_road("High")).text_at("id"), enroll(tutor, "ann"))
+    Studio { ann, high, .. } = new_studio()
     slots = [10, 11].map(hour => claim_at(ann, high, "{hour}:00").text_at("id"))
     for i, slot in slots { _ = report(ann, slot, "0{i}:00", 70, confirm_times: true) }
     before = ann.get("/slots")
@@ -252,8 +243,7 @@ test "whatever fails, a correction leaves the old count or the new one, and no o
 test "a count is kept exactly if it was accepted, when it races a cancellation or a removal" {
   is_removal = each(false, true)
   with_server(() => {
-    tutor = log_in("tutor")
-    (high, ann) = (add_street(tutor, up_the_road("High")).text_at("id"), enroll(tutor, "ann"))
+    Studio { tutor, ann, high, .. } = new_studio()
     slot = claim_at(ann, high, "10:00").text_at("id")
     person = "/people/{tutor.get("/people").text_at("people.1.id")}"
     statuses = simulate(only: [], () => tasks.map_index(2, i => match i {
@@ -278,8 +268,7 @@ test "a count is kept exactly if it was accepted, when it races a cancellation o
 
 test "a student who is removed as they claim is left with no slot" {
   with_server(() => {
-    tutor = log_in("tutor")
-    (high, ann) = (add_street(tutor, up_the_road("High")).text_at("id"), enroll(tutor, "ann"))
+    Studio { tutor, ann, high, .. } = new_studio()
     person = "/people/{tutor.get("/people").text_at("people.1.id")}"
     statuses = simulate(only: [], () => tasks.map_index(2, i => match i {
       0 => tutor.delete(person).status()
@@ -549,8 +538,7 @@ test "no sequence of requests breaks a rule or causes a panic" (seed: request_se
 // Time arithmetic is clamped there, which once stored a slot of three seconds that broke the queue.
 test "a slot can't run past the end of the calendar" {
   with_server(() => {
-    tutor = log_in("tutor")
-    (high, ann) = (add_street(tutor, up_the_road("High")).text_at("id"), enroll(tutor, "ann"))
+    Studio { tutor, ann, high, .. } = new_studio()
     last_start = Moment.from_seconds(576_460_752_300)
 
     // `claim_at` can't read a year that has five digits.
@@ -651,26 +639,12 @@ test "no student can tell anything of a count that's set aside, except that it i
   })
 }
 
-data Town { tutor: TestClient, ann: TestClient, bo: TestClient, high: Text, mill: Text, quay: Text }
-
-fn new_town(quay: Street = the_quay) -> Town {
-  tutor = log_in("tutor")
-  Town {
-    high: add_street(tutor, high_street).text_at("id"),
-    mill: add_street(tutor, mill_lane).text_at("id"),
-    quay: add_street(tutor, quay).text_at("id"),
-    ann: enroll(tutor, "ann"),
-    bo: enroll(tutor, "bo"),
-    tutor,
-  }
-}
-
 // Its latitude and longitude are the wrong way round.
 const misplaced_quay = Street { ..the_quay, latitude: 4.361, longitude: 52.013 }
 
 test "a street in the wrong place is corrected, and walks are then measured to the new one" {
   with_server(() => {
-    Town { tutor, bo, high, quay, .. } = new_town(quay: misplaced_quay)
+    Studio { tutor, bo, high, quay, .. } = new_studio(quay: misplaced_quay)
     slot = claim_at(bo, quay, "12:00").text_at("id")
     expect claim_at(bo, high, "12:30").text_at("error") == "no_time_to_walk"
 
@@ -692,7 +666,7 @@ test "a street in the wrong place is corrected, and walks are then measured to t
 
 test "a street can't be corrected to a place that leaves a student no time to walk" {
   with_server(() => {
-    Town { tutor, ann, high, mill, .. } = new_town()
+    Studio { tutor, ann, high, mill, .. } = new_studio()
     _ = claim_at(ann, high, "12:00")
     _ = claim_at(ann, mill, "12:15")
     before = tutor.get("/streets").body
@@ -717,7 +691,7 @@ test "a street can't be corrected to a place that leaves a student no time to wa
 
 test "a street's correction is checked as a new street is, but may keep its name" {
   with_server(() => {
-    Town { tutor, ann, mill, .. } = new_town()
+    Studio { tutor, ann, mill, .. } = new_studio()
     taken = correct_street(tutor, mill, Street { ..mill_lane, name: "the quay" })
     expect taken.status() == 409 and taken.text_at("error") == "name_taken"
     expect correct_street(tutor, mill, Street { ..mill_lane, name: "MILL LANE" }).text_at("name")
@@ -732,7 +706,7 @@ test "a street's correction is checked as a new street is, but may keep its name
 
 test "a student who was removed still keeps a street from moving away from their counts" {
   with_server(() => {
-    Town { tutor, ann, high, mill, .. } = new_town()
+    Studio { tutor, ann, high, mill, .. } = new_studio()
     slots = [claim_at(ann, high, "12:00"), claim_at(ann, mill, "12:15")]
     move_clock(4h)
     _ = report(ann, slots[0].text_at("id"), "12:00", 70)
@@ -751,7 +725,7 @@ test "a student who was removed still keeps a street from moving away from their
 
 test "when a correction races a claim that it would put out of reach, only one is accepted" {
   with_server(() => {
-    Town { tutor, ann, high, mill, .. } = new_town()
+    Studio { tutor, ann, high, mill, .. } = new_studio()
     _ = claim_at(ann, high, "12:00")
     statuses = simulate(only: [], () => tasks.map_index(2, i => match i {
       0 => correct_street(tutor, mill, Street { ..mill_lane, latitude: 52.016 }).status()
@@ -764,7 +738,7 @@ test "when a correction races a claim that it would put out of reach, only one i
 
 test "whatever fails, a street and its slots move together or not at all" {
   with_server(() => {
-    Town { tutor, ann, bo, high, quay, .. } = new_town(quay: misplaced_quay)
+    Studio { tutor, ann, bo, high, quay, .. } = new_studio(quay: misplaced_quay)
     _ = claim_at(ann, quay, "12:00")
     _ = claim_at(bo, quay, "13:00")
     reply = simulate(() => correct_street(tutor, quay, the_quay))
@@ -875,7 +849,7 @@ test "walks are always measured between the streets as they now stand" (steps: S
 
 test "a count that starts over half an hour from its booking has to be confirmed" {
   with_server(() => {
-    Town { tutor, ann, bo, high, mill, quay } = new_town()
+    Studio { tutor, ann, bo, high, mill, quay, .. } = new_studio()
     slot = claim_at(ann, high, "12:00").text_at("id")
     bos = [claim_at(bo, quay, "12:00").text_at("id"), claim_at(bo, mill, "14:00").text_at("id")]
     move_clock(6h)
@@ -903,7 +877,7 @@ test "a count that starts over half an hour from its booking has to be confirmed
 test "a report's other refusals come first, whether or not its times are confirmed" {
   confirm_times: Bool? = each(none, some(false), some(true))
   with_server(() => {
-    Town { ann, bo, high, .. } = new_town()
+    Studio { ann, bo, high, .. } = new_studio()
     slots = ["12:00", "14:00"].map(clock => claim_at(ann, high, clock).text_at("id"))
     move_clock(6h)
     _ = report(ann, slots[1], "14:00", 70)
@@ -923,7 +897,7 @@ fn move_count(student: TestClient, slot: Str, to: Str) -> Reply {
 
 // Ann holds High Street at 12:00 and Mill Lane at 12:15, and has sent her High Street count to the
 // Mill Lane slot. With `both`, she has also done the reverse. Returns those two slots.
-fn Town.mix_up_counts(self, both: Bool) -> (Text, Text) {
+fn Studio.mix_up_counts(self, both: Bool) -> (Text, Text) {
   high_slot = claim_at(@ann, @high, "12:00").text_at("id")
   mill_slot = claim_at(@ann, @mill, "12:15").text_at("id")
   bos = ["12:00", "12:15"].map(clock => claim_at(@bo, @quay, clock).text_at("id"))
@@ -938,62 +912,64 @@ fn Town.mix_up_counts(self, both: Bool) -> (Text, Text) {
   (high_slot, mill_slot)
 }
 
-fn Town.against_quay(self, street: Str) -> Text {
+fn Studio.against_quay(self, street: Str) -> Text {
   rounded(compare(@tutor, street, @quay), "ratio.value", places: 3)
 }
 
 test "a count that was sent to the wrong slot is moved to the right one" {
   with_server(() => {
-    town = new_town()
-    (high_slot, mill_slot) = town.mix_up_counts(both: false)
-    moved = move_count(town.ann, mill_slot, high_slot)
-    expect moved.status() == 200 and moved.body == town.ann.get("/slots").body
-    expect town.against_quay(town.high) == "3.975"
-    expect compare(town.tutor, town.mill, town.quay).text_at("error") == "not_linked"
-    expect town.ann.delete("/slots/{mill_slot}").status() == 204
-    expect town.ann.delete("/slots/{high_slot}").text_at("error") == "already_counted"
+    studio = new_studio()
+    (high_slot, mill_slot) = studio.mix_up_counts(both: false)
+    moved = move_count(studio.ann, mill_slot, high_slot)
+    expect moved.status() == 200 and moved.body == studio.ann.get("/slots").body
+    expect studio.against_quay(studio.high) == "3.975"
+    expect compare(studio.tutor, studio.mill, studio.quay).text_at("error") == "not_linked"
+    expect studio.ann.delete("/slots/{mill_slot}").status() == 204
+    expect studio.ann.delete("/slots/{high_slot}").text_at("error") == "already_counted"
   })
 }
 
 test "one move swaps two counts, and that survives a crash" {
   with_server(() => {
-    town = new_town()
-    (high_slot, mill_slot) = town.mix_up_counts(both: true)
-    expect move_count(town.ann, mill_slot, high_slot).status() == 200
-    expect town.against_quay(town.high) == "3.975" and town.against_quay(town.mill) == "0.504"
+    studio = new_studio()
+    (high_slot, mill_slot) = studio.mix_up_counts(both: true)
+    expect move_count(studio.ann, mill_slot, high_slot).status() == 200
+    expect studio.against_quay(studio.high) == "3.975"
+      and studio.against_quay(studio.mill) == "0.504"
 
     kill()
     start([])
-    expect town.against_quay(town.high) == "3.975" and town.against_quay(town.mill) == "0.504"
+    expect studio.against_quay(studio.high) == "3.975"
+      and studio.against_quay(studio.mill) == "0.504"
   })
 }
 
 test "no count is moved while either is set aside" {
   which = each(0, 1)
   with_server(() => {
-    town = new_town()
-    (high_slot, mill_slot) = town.mix_up_counts(both: true)
+    studio = new_studio()
+    (high_slot, mill_slot) = studio.mix_up_counts(both: true)
     aside = [high_slot, mill_slot][which]
-    _ = town.tutor.put("/set-aside/{aside}", "")
-    before = town.ann.get("/slots").body
+    _ = studio.tutor.put("/set-aside/{aside}", "")
+    before = studio.ann.get("/slots").body
 
-    refused = move_count(town.ann, mill_slot, high_slot)
+    refused = move_count(studio.ann, mill_slot, high_slot)
     expect refused.status() == 409 and refused.text_at("error") == "is_set_aside"
-    expect move_count(town.ann, aside, aside).text_at("error") == "is_set_aside"
-    expect move_count(town.ann, aside, "unknown").status() == 404
-    expect town.ann.get("/slots").body == before
+    expect move_count(studio.ann, aside, aside).text_at("error") == "is_set_aside"
+    expect move_count(studio.ann, aside, "unknown").status() == 404
+    expect studio.ann.get("/slots").body == before
 
-    _ = town.tutor.delete("/set-aside/{aside}")
-    expect move_count(town.ann, mill_slot, high_slot).status() == 200
-    expect town.against_quay(town.high) == "3.975"
+    _ = studio.tutor.delete("/set-aside/{aside}")
+    expect move_count(studio.ann, mill_slot, high_slot).status() == 200
+    expect studio.against_quay(studio.high) == "3.975"
   })
 }
 
 test "a student moves only a count of their own, and only to a slot of their own" {
   with_server(() => {
-    town = new_town()
-    (high_slot, mill_slot) = town.mix_up_counts(both: false)
-    Town { tutor, ann, bo, .. } = town
+    studio = new_studio()
+    (high_slot, mill_slot) = studio.mix_up_counts(both: false)
+    Studio { tutor, ann, bo, .. } = studio
     before = all_slots([ann, bo])
     bos = bo.get("/slots").text_at("slots.1.id")
     for to in [bos, "unknown"] { expect move_count(ann, mill_slot, to).status() == 404 }
@@ -1011,18 +987,18 @@ test "a student moves only a count of their own, and only to a slot of their own
 test "a move that races a cancellation or a setting aside loses nothing" {
   is_cancel = each(false, true)
   with_server(() => {
-    town = new_town()
-    (high_slot, mill_slot) = town.mix_up_counts(both: false)
+    studio = new_studio()
+    (high_slot, mill_slot) = studio.mix_up_counts(both: false)
     statuses = simulate(only: [], () => tasks.map_index(2, i => match i {
-      0 => move_count(town.ann, mill_slot, high_slot).status()
+      0 => move_count(studio.ann, mill_slot, high_slot).status()
       else => if is_cancel {
-        town.ann.delete("/slots/{high_slot}").status()
+        studio.ann.delete("/slots/{high_slot}").status()
       } else {
-        town.tutor.put("/set-aside/{mill_slot}", "").status()
+        studio.tutor.put("/set-aside/{mill_slot}", "").status()
       }
     }))
 
-    saved = town.ann.get("/slots")
+    saved = studio.ann.get("/slots")
     if statuses[0] == 200 {
       expect statuses[1] == if is_cancel { 409 } else { 404 }
       expect saved.int_at("slots.0.count.pedestrians") == 240
@@ -1035,11 +1011,11 @@ test "a move that races a cancellation or a setting aside loses nothing" {
 
 test "whatever fails, a swap is made wholly or not at all" {
   with_server(() => {
-    town = new_town()
-    (high_slot, mill_slot) = town.mix_up_counts(both: true)
-    reply = simulate(() => move_count(town.ann, mill_slot, high_slot))
+    studio = new_studio()
+    (high_slot, mill_slot) = studio.mix_up_counts(both: true)
+    reply = simulate(() => move_count(studio.ann, mill_slot, high_slot))
 
-    saved = town.ann.get("/slots")
+    saved = studio.ann.get("/slots")
     numbers = [0, 1].map(i => saved.int_at("slots.{i}.count.pedestrians"))
     expect numbers == [240, 30] or numbers == [30, 240] and reply.end is not :status(200)
   })
@@ -1047,11 +1023,11 @@ test "whatever fails, a swap is made wholly or not at all" {
 
 test "a swap that's sent again with its idempotency key isn't undone" {
   with_server(() => {
-    town = new_town()
-    (high_slot, mill_slot) = town.mix_up_counts(both: true)
-    ann = town.ann.with_header("idempotency-key", "one swap")
+    studio = new_studio()
+    (high_slot, mill_slot) = studio.mix_up_counts(both: true)
+    ann = studio.ann.with_header("idempotency-key", "one swap")
     for _ in 0..2 { expect move_count(ann, mill_slot, high_slot).status() == 200 }
-    expect town.against_quay(town.high) == "3.975"
+    expect studio.against_quay(studio.high) == "3.975"
   })
 }
 
@@ -1160,7 +1136,7 @@ fn send_to_both(edit model: Model, students: [TestClient], sent: Sent, pedestria
 test "the counts agree with a plain model after every request" (steps: CountSteps) {
   set_time_limit(120s)
   with_server(() => {
-    Town { tutor, ann, bo, high, mill, quay } = new_town()
+    Studio { tutor, ann, bo, high, mill, quay, .. } = new_studio()
     students = [ann, bo]
     bookings = [
       (Student.ann, high, "12:00"),
@@ -1223,31 +1199,32 @@ data Studio {
   quay: Text,
 }
 
-// The same town at 09:15, with Park Row and a third student.
-fn new_studio() -> Studio {
-  Town { tutor, ann, bo, high, mill, quay } = new_town()
-  park = add_street(tutor, park_row).text_at("id")
-  cy = enroll(tutor, "cy")
-  wait_until("09:15")
-  Studio { tutor, ann, bo, cy, high, mill, park, quay }
+// Park Row is added last, so that a test can tell the order of names from that of the ids.
+fn new_studio(quay: Street = the_quay) -> Studio {
+  tutor = log_in("tutor")
+  Studio {
+    high: add_street(tutor, high_street).text_at("id"),
+    mill: add_street(tutor, mill_lane).text_at("id"),
+    quay: add_street(tutor, quay).text_at("id"),
+    park: add_street(tutor, park_row).text_at("id"),
+    ann: enroll(tutor, "ann"),
+    bo: enroll(tutor, "bo"),
+    cy: enroll(tutor, "cy"),
+    tutor,
+  }
 }
 
 // The clock moves by whole milliseconds, so any fraction would leave it just short.
 fn wait_until(clock: Str) { move_clock(moment(clock) - Clock.now().round_down(1ms)) }
 
-// Ann takes the first of the streets at that time, Bo the second and Cy the third.
-fn Studio.claim_round(self, clock: Str, streets: [Text]) -> List<Text> {
-  students = [@ann, @bo, @cy]
-  List.filled_by(streets.size, i => claim_at(students[i], streets[i], clock).text_at("id"))
-}
-
-// They count it as it was booked, and send their counts as it ends. Returns the slots.
-fn Studio.count_round(self, clock: Str, streets: [Text]) -> List<Text> {
-  slots = @claim_round(clock, streets)
-  wait_until(clock)
+// Each student claims their street for that time, and reports that many pedestrians as the slot
+// ends. Returns the slots.
+fn count_round(start: Str, counts: [(TestClient, Text, Int)]) -> List<Text> {
+  slots = counts.map(((student, street, _)) => claim_at(student, street, start).text_at("id"))
+  wait_until(start)
   move_clock(10m)
-  for i, slot in slots {
-    expect report([@ann, @bo, @cy][i], slot, clock, 100).status() == 200
+  for i, (student, _, pedestrians) in counts {
+    expect report(student, slots[i], start, pedestrians).status() == 200
   }
 
   slots
@@ -1263,38 +1240,37 @@ data SoleLink is json.Json {
   parted_from: List<Text>,
 }
 
-fn Studio.sole_links(self) -> List<SoleLink> {
-  json.decode_strict<List<SoleLink>>(@tutor.get("/sole-links").json_at("counts"))
+fn sole_links_for(tutor: TestClient) -> List<SoleLink> {
+  json.decode_strict<List<SoleLink>>(tutor.get("/sole-links").json_at("counts"))
 }
 
 fn SoleLink.summary(self) -> Text { "{@street_name} at {"{@start}"[11..16]}, {@pairs}" }
 
 test "a count is a sole link until its streets are connected another way" {
   with_server(() => {
-    studio = new_studio()
-    Studio { tutor, high, mill, park, quay, .. } = studio
-    expect studio.sole_links() == []
-    first = studio.count_round("12:00", [high, quay])
-    _ = studio.count_round("13:00", [quay, mill])
-    _ = studio.count_round("13:30", [park])
+    Studio { tutor, ann, bo, high, mill, park, quay, .. } = new_studio()
+    expect sole_links_for(tutor) == []
+    first = count_round("12:00", [(ann, high, 100), (bo, quay, 100)])
+    _ = count_round("13:00", [(ann, quay, 100), (bo, mill, 100)])
+    _ = count_round("13:30", [(ann, park, 100)])
 
-    listed = studio.sole_links()
+    listed = sole_links_for(tutor)
     at_one: List<Text> = ["Mill Lane at 13:00, 2", "The Quay at 13:00, 2"]
     expect listed.map(it => it.summary())
       == ["High Street at 12:00, 2", "The Quay at 12:00, 2", at_one[0], at_one[1]]
     expect listed.map(it => it.parted_from) == [[quay], [high], [quay], [mill]]
     expect listed[1].slot == first[1] and listed[1].street == quay
     expect listed[1].person == tutor.get("/people").text_at("people.2.id")
-    expect studio.ann.get("/sole-links").status() == 403
+    expect ann.get("/sole-links").status() == 403
 
-    _ = studio.count_round("14:00", [high, quay])
-    expect studio.sole_links().map(it => it.summary()) == at_one
+    _ = count_round("14:00", [(ann, high, 100), (bo, quay, 100)])
+    expect sole_links_for(tutor).map(it => it.summary()) == at_one
 
-    last = studio.count_round("15:00", [high, mill])
-    expect studio.sole_links() == []
+    last = count_round("15:00", [(ann, high, 100), (bo, mill, 100)])
+    expect sole_links_for(tutor) == []
     for slot in last {
       _ = tutor.put("/set-aside/{slot}", "")
-      expect studio.sole_links().map(it => it.summary()) == at_one
+      expect sole_links_for(tutor).map(it => it.summary()) == at_one
       _ = tutor.delete("/set-aside/{slot}")
     }
   })
@@ -1302,22 +1278,25 @@ test "a count is a sole link until its streets are connected another way" {
 
 test "a count that overlaps two others, which miss each other, parts the most pairs" {
   with_server(() => {
-    studio = new_studio()
-    Studio { tutor, ann, bo, cy, high, mill, park, .. } = studio
-    slots = studio.claim_round("12:00", [high, mill, park])
+    Studio { tutor, ann, bo, cy, high, mill, park, .. } = new_studio()
+    slots = [
+      claim_at(ann, high, "12:00"),
+      claim_at(bo, mill, "12:00"),
+      claim_at(cy, park, "12:00"),
+    ].map(reply => reply.text_at("id"))
     wait_until("13:00")
     _ = report(ann, slots[0], "12:00", 100)
     _ = report(bo, slots[1], "12:06", 100)
     _ = report(cy, slots[2], "12:12", 100)
 
-    listed = studio.sole_links()
+    listed = sole_links_for(tutor)
     expect listed.map(it => it.summary())
       == ["Mill Lane at 12:06, 3", "High Street at 12:00, 2", "Park Row at 12:12, 2"]
     expect listed.map(it => it.parted_from) == [[high, park], [mill], [mill]]
 
     // The streets are in order of name, and not of when they were added or of capitals.
     _ = correct_street(tutor, park, Street { ..park_row, name: "de Markt" })
-    expect studio.sole_links()[0].parted_from == [park, high]
+    expect sole_links_for(tutor)[0].parted_from == [park, high]
   })
 }
 
@@ -1325,14 +1304,15 @@ fn ask(tutor: TestClient, street: Str, against: Str) -> Reply {
   tutor.post("/recounts", json.object().put("street", street).put("against", against).finish())
 }
 
-fn Studio.statuses(self) -> List<Text> {
-  listed = @tutor.get("/recounts")
+fn statuses_for(tutor: TestClient) -> List<Text> {
+  listed = tutor.get("/recounts")
   List.filled_by(listed.int_at("recounts.size"), i => listed.text_at("recounts.{i}.status"))
 }
 
 test "the tutor asks for a recount, which lasts until one of its streets is removed" {
   with_server(() => {
     Studio { tutor, ann, high, quay, .. } = new_studio()
+    wait_until("09:15")
     asked = ask(tutor, high, quay)
     expect asked.status() == 201 and asked.text_at("status") == "open"
     expect asked.text_at("street") == high and asked.text_at("against") == quay
@@ -1366,20 +1346,20 @@ test "the tutor asks for a recount, which lasts until one of its streets is remo
 
 test "a recount is withdrawn alone or with a street, but not by a removal that's refused" {
   with_server(() => {
-    studio = new_studio()
-    Studio { tutor, ann, high, mill, park, quay, .. } = studio
+    Studio { tutor, ann, bo, high, mill, park, quay, .. } = new_studio()
     ids = [(high, quay), (park, mill), (mill, high)].map(
       ((street, against)) => ask(tutor, street, against).text_at("id")
     )
-    _ = studio.claim_round("12:00", [high, quay])
+    _ = claim_at(ann, high, "12:00")
+    _ = claim_at(bo, quay, "12:00")
     expect tutor.delete("/streets/{quay}").status() == 409
-    expect studio.statuses() == ["booked", "open", "open"]
+    expect statuses_for(tutor) == ["booked", "open", "open"]
     expect ask(tutor, quay, high).text_at("error") == "already_asked"
 
     expect tutor.delete("/streets/{park}").status() == 204
     expect tutor.delete("/recounts/{ids[1]}").status() == 404
     expect tutor.delete("/recounts/{ids[0]}").status() == 204
-    expect studio.statuses() == ["open"]
+    expect statuses_for(tutor) == ["open"]
     expect tutor.get("/recounts").text_at("recounts.0.id") == ids[2]
 
     // The slots stay, so the same pair is booked as soon as it's asked for.
@@ -1390,63 +1370,63 @@ test "a recount is withdrawn alone or with a street, but not by a removal that's
 
 test "a recount's status follows the slots and counts, forward and back" {
   with_server(() => {
-    studio = new_studio()
-    Studio { tutor, ann, bo, high, mill, quay, .. } = studio
+    Studio { tutor, ann, bo, high, mill, quay, .. } = new_studio()
     _ = ask(tutor, high, quay)
-    slots = studio.claim_round("12:30", [high, quay])
+    slots =
+      [claim_at(ann, high, "12:30"), claim_at(bo, quay, "12:30")].map(reply => reply.text_at("id"))
     spare = claim_at(bo, mill, "15:00").text_at("id")
     wait_until("12:40")
     expect report(ann, slots[0], "12:30", 100).status() == 200
-    expect studio.statuses() == ["booked"]
+    expect statuses_for(tutor) == ["booked"]
     wait_until("13:39")
-    expect studio.statuses() == ["booked"]
+    expect statuses_for(tutor) == ["booked"]
     wait_until("13:41")
-    expect studio.statuses() == ["open"]
+    expect statuses_for(tutor) == ["open"]
 
     expect report(bo, slots[1], "12:39:01", 100).status() == 200
-    expect studio.statuses() == ["open"]
+    expect statuses_for(tutor) == ["open"]
     expect report(bo, slots[1], "12:39", 100).status() == 200
-    expect studio.statuses() == ["done"]
+    expect statuses_for(tutor) == ["done"]
     for slot in slots {
       _ = tutor.put("/set-aside/{slot}", "")
-      expect studio.statuses() == ["open"]
+      expect statuses_for(tutor) == ["open"]
       _ = tutor.delete("/set-aside/{slot}")
-      expect studio.statuses() == ["done"]
+      expect statuses_for(tutor) == ["done"]
     }
 
     expect move_count(bo, slots[1], spare).status() == 200
     expect bo.delete("/slots/{slots[1]}").status() == 204
-    expect studio.statuses() == ["open"]
+    expect statuses_for(tutor) == ["open"]
   })
 }
 
 test "a recount takes a direct link between counts that began after it was asked for" {
   with_server(() => {
-    studio = new_studio()
-    Studio { tutor, ann, bo, high, mill, quay, .. } = studio
-    early = studio.claim_round("12:00", [high, quay])
+    Studio { tutor, ann, bo, high, mill, quay, .. } = new_studio()
+    early =
+      [claim_at(ann, high, "12:00"), claim_at(bo, quay, "12:00")].map(reply => reply.text_at("id"))
     wait_until("12:05")
     expect ask(tutor, high, quay).text_at("status") == "open"
     wait_until("12:10")
     expect report(ann, early[0], "12:00", 100).status() == 200
     expect report(bo, early[1], "12:00", 100).status() == 200
-    expect studio.statuses() == ["open"]
+    expect statuses_for(tutor) == ["open"]
 
-    _ = studio.count_round("14:00", [high, mill])
-    _ = studio.count_round("15:00", [mill, quay])
-    expect studio.statuses() == ["open"]
-    last = studio.count_round("16:00", [high, quay])
-    expect studio.statuses() == ["done"]
+    _ = count_round("14:00", [(ann, high, 100), (bo, mill, 100)])
+    _ = count_round("15:00", [(ann, mill, 100), (bo, quay, 100)])
+    expect statuses_for(tutor) == ["open"]
+    last = count_round("16:00", [(ann, high, 100), (bo, quay, 100)])
+    expect statuses_for(tutor) == ["done"]
 
     wait_until("17:00")
     expect ask(tutor, high, quay).status() == 201
-    expect studio.statuses() == ["done", "open"]
+    expect statuses_for(tutor) == ["done", "open"]
 
     // The first can be open again beside the second, and one round then settles both.
     _ = tutor.put("/set-aside/{last[0]}", "")
-    expect studio.statuses() == ["open", "open"]
-    _ = studio.count_round("18:00", [quay, high])
-    expect studio.statuses() == ["done", "done"]
+    expect statuses_for(tutor) == ["open", "open"]
+    _ = count_round("18:00", [(ann, quay, 100), (bo, high, 100)])
+    expect statuses_for(tutor) == ["done", "done"]
   })
 }
 
@@ -1473,7 +1453,7 @@ test "a 201st recount is refused as a 201st street is, after its other refusals"
 test "a recount that races another of its pair, or its street's removal, isn't left over" {
   is_removal = each(false, true)
   with_server(() => {
-    Town { tutor, high, quay, .. } = new_town()
+    Studio { tutor, high, quay, .. } = new_studio()
     statuses = simulate(only: [], () => tasks.map_index(2, i => match i {
       0 => ask(tutor, high, quay).status()
       else => if is_removal {
@@ -1494,12 +1474,12 @@ test "a recount that races another of its pair, or its street's removal, isn't l
 
 test "whatever fails, a street and its recounts go together or not at all" {
   with_server(() => {
-    Town { tutor, high, mill, quay, .. } = new_town()
+    Studio { tutor, high, mill, quay, .. } = new_studio()
     for street in [high, mill] { _ = ask(tutor, street, quay) }
     reply = simulate(() => tutor.delete("/streets/{quay}"))
 
     left = ["streets", "recounts"].map(rows => tutor.get("/{rows}").int_at("{rows}.size"))
-    expect left == [2, 0] or left == [3, 2] and reply.end is not :status(204)
+    expect left == [3, 0] or left == [4, 2] and reply.end is not :status(204)
   })
 }
 
@@ -1536,12 +1516,12 @@ test "one student starts a recount and another completes it, or a third if they 
     studio = new_studio()
     Studio { tutor, ann, bo, cy, quay, .. } = studio
     studio.start_recount()
-    expect studio.statuses() == ["open"] and is_offered_no_recount(ann)
+    expect statuses_for(tutor) == ["open"] and is_offered_no_recount(ann)
     expect offers_for(bo)[0] == "The Quay at 12:30, completes_recount"
 
     slot = bo.post("/slots", `{}`)
     expect slot.text_at("street") == quay and slot.text_at("start") == "{moment("12:30")}"
-    expect studio.statuses() == ["booked"] and is_offered_no_recount(cy)
+    expect statuses_for(tutor) == ["booked"] and is_offered_no_recount(cy)
 
     dropped = if is_removal {
       tutor.delete("/people/{tutor.get("/people").text_at("people.2.id")}")
@@ -1549,7 +1529,7 @@ test "one student starts a recount and another completes it, or a third if they 
       bo.delete("/slots/{slot.text_at("id")}")
     }
 
-    expect dropped.status() == 204 and studio.statuses() == ["open"]
+    expect dropped.status() == 204 and statuses_for(tutor) == ["open"]
     expect offers_for(cy)[0] == "The Quay at 12:30, completes_recount"
   })
 }
@@ -1589,16 +1569,16 @@ test "the recount that the fewest are waiting in is started first, and filters s
 
 test "of students who ask at once, one starts a recount and just one completes it" {
   with_server(() => {
-    studio = new_studio()
-    students = [studio.ann, studio.bo, studio.cy]
-    _ = ask(studio.tutor, studio.quay, studio.park)
+    Studio { tutor, ann, bo, cy, park, quay, .. } = new_studio()
+    students = [ann, bo, cy]
+    _ = ask(tutor, quay, park)
     for student in students { _ = set_free(student, "12:00", "13:00") }
 
     slots = simulate(only: [], () => tasks.map_index(3, i => students[i].post("/slots", `{}`)))
     expect slots.all(slot => slot.text_at("start") == "{moment("12:00")}")
     expect slots.map(slot => slot.text_at("street_name")).sorted()
       == ["High Street", "Park Row", "The Quay"]
-    expect studio.statuses() == ["booked"]
+    expect statuses_for(tutor) == ["booked"]
   })
 }
 
@@ -1613,8 +1593,7 @@ fn count_and_wait_in(high: Str, student: TestClient, pedestrians: Int) -> Reply 
 test "no recount shows a student another's numbers, or whose a slot is" {
   set_time_limit(5m)
   two_worlds.run(with_server, worlds => {
-    studio = new_studio()
-    Studio { tutor, ann, bo, cy, high, mill, park, quay } = studio
+    Studio { tutor, ann, bo, cy, high, mill, park, quay } = new_studio()
     for street in [quay, mill] { _ = ask(tutor, high, street) }
     _ = ask(tutor, park, mill)
     own = claim_at(cy, quay, "10:00").text_at("id")
@@ -1627,31 +1606,15 @@ test "no recount shows a student another's numbers, or whose a slot is" {
     )
 
     expect report(cy, own, "10:00", 60).status() == 200
-    expect studio.statuses() == ["done", "open", "open"]
+    expect statuses_for(tutor) == ["done", "open", "open"]
     expect offers_for(cy)[..2]
       == ["Mill Lane at 15:00, completes_recount", "Park Row at 15:15, starts_recount"]
     expect cy.post("/slots", `{}`).status() == 201
   })
 }
 
-// Each street is counted for ten minutes from that time, by a new student.
-fn Studio.count_at(self, clock: Str, numbers: [(Text, Int)]) -> List<(TestClient, Text)> {
-  sent = numbers.map(((street, _)) => {
-    student = enroll(@tutor, "student{@tutor.get("/people").int_at("people.size")}")
-    (student, claim_at(student, street, clock).text_at("id"))
-  })
-
-  wait_until(clock)
-  move_clock(10m)
-  for i, (student, slot) in sent {
-    expect report(student, slot, clock, numbers[i].1).status() == 200
-  }
-
-  sent
-}
-
-fn Studio.expect_ranking(self, rows: [Str]) {
-  reply = @tutor.get("/ranking")
+fn expect_ranking(tutor: TestClient, rows: [Str]) {
+  reply = tutor.get("/ranking")
   expect reply.status() == 200 and reply.header("content-type") == "text/csv; charset=utf-8"
   lines = rows.map(row => "{row}\r\n")
   expect reply.body == "rank,street,latitude,longitude,percent,counts\r\n" + lines.join("")
@@ -1659,36 +1622,33 @@ fn Studio.expect_ranking(self, rows: [Str]) {
 
 test "the ranking is the tutor's alone, and lists streets that nobody has counted" {
   with_server(() => {
-    studio = new_studio()
-    for caller in [studio.ann, anonymous()] {
+    Studio { tutor, ann, high, mill, park, quay, .. } = new_studio()
+    for caller in [ann, anonymous()] {
       (refusal, usual) = (caller.get("/ranking"), caller.get("/estimates"))
       expect refusal.status() == usual.status() and refusal.body == usual.body
     }
 
-    expect studio.ann.get("/ranking").status() == 403
+    expect ann.get("/ranking").status() == 403
     expect anonymous().get("/ranking").status() == 401
-    studio.expect_ranking([
+    expect_ranking(tutor, [
       ",High Street,52.011000,4.358000,,0",
       ",Mill Lane,52.012000,4.359000,,0",
       ",Park Row,52.012000,4.360000,,0",
       ",The Quay,52.013000,4.361000,,0",
     ])
 
-    for street in [studio.high, studio.mill, studio.park, studio.quay] {
-      _ = studio.tutor.delete("/streets/{street}")
-    }
+    for street in [high, mill, park, quay] { _ = tutor.delete("/streets/{street}") }
 
-    studio.expect_ranking([])
+    expect_ranking(tutor, [])
   })
 }
 
 test "the ranking survives a restart, and follows a correction and a setting aside" {
   with_server(() => {
-    studio = new_studio()
-    Studio { tutor, high, mill, quay, .. } = studio
-    sent = studio.count_at("12:00", [(high, 240), (mill, 120), (quay, 60)])
+    Studio { tutor, ann, bo, cy, high, mill, quay, .. } = new_studio()
+    slots = count_round("12:00", [(ann, high, 240), (bo, mill, 120), (cy, quay, 60)])
     for _ in 0..2 {
-      studio.expect_ranking([
+      expect_ranking(tutor, [
         "1,High Street,52.011000,4.358000,100.0,1",
         "2,Mill Lane,52.012000,4.359000,50.1,1",
         "3,The Quay,52.013000,4.361000,25.2,1",
@@ -1699,9 +1659,9 @@ test "the ranking survives a restart, and follows a correction and a setting asi
       start([])
     }
 
-    _ = report(sent[2].0, sent[2].1, "12:00", 480)
-    _ = tutor.put("/set-aside/{sent[0].1}", "")
-    studio.expect_ranking([
+    _ = report(cy, slots[2], "12:00", 480)
+    _ = tutor.put("/set-aside/{slots[0]}", "")
+    expect_ranking(tutor, [
       "1,The Quay,52.013000,4.361000,100.0,1",
       "2,Mill Lane,52.012000,4.359000,25.1,1",
       ",High Street,52.011000,4.358000,,0",
@@ -1712,10 +1672,10 @@ test "the ranking survives a restart, and follows a correction and a setting asi
 
 test "streets that were counted at different hours are ranked through the one that links them" {
   with_server(() => {
-    studio = new_studio()
-    _ = studio.count_at("12:00", [(studio.high, 240), (studio.quay, 60)])
-    _ = studio.count_at("18:00", [(studio.quay, 20), (studio.park, 163)])
-    studio.expect_ranking([
+    Studio { tutor, ann, bo, high, park, quay, .. } = new_studio()
+    _ = count_round("12:00", [(ann, high, 240), (bo, quay, 60)])
+    _ = count_round("18:00", [(ann, quay, 20), (bo, park, 163)])
+    expect_ranking(tutor, [
       "1,Park Row,52.012000,4.360000,100.0,1",
       "2,High Street,52.011000,4.358000,49.8,1",
       "3,The Quay,52.013000,4.361000,12.5,2",
@@ -1726,16 +1686,16 @@ test "streets that were counted at different hours are ranked through the one th
 
 test "the ranking has a street's name and place as they now stand" {
   with_server(() => {
-    studio = new_studio()
-    Studio { tutor, high, mill, park, quay, .. } = studio
-    _ = studio.count_at("12:00", [(high, 240), (mill, 120), (park, 120), (quay, 60)])
+    Studio { tutor, ann, bo, cy, high, mill, park, quay } = new_studio()
+    di = enroll(tutor, "di")
+    _ = count_round("12:00", [(ann, high, 240), (bo, mill, 120), (cy, park, 120), (di, quay, 60)])
     _ = correct_street(tutor, park, Street {
       name: `de "Brücke", east`,
       latitude: -0.5,
       longitude: -12.3456789,
     })
 
-    studio.expect_ranking([
+    expect_ranking(tutor, [
       "1,High Street,52.011000,4.358000,100.0,1",
       `2,"de ""Brücke"", east",-0.500000,-12.345679,50.1,1`,
       "2,Mill Lane,52.012000,4.359000,50.1,1",
@@ -1746,10 +1706,15 @@ test "the ranking has a street's name and place as they now stand" {
 
 test "streets whose percentages are written the same share a rank" {
   with_server(() => {
-    studio = new_studio()
-    Studio { high, mill, park, quay, .. } = studio
-    _ = studio.count_at("12:00", [(high, 9_998), (mill, 10_000), (park, 0), (quay, 5_000)])
-    studio.expect_ranking([
+    Studio { tutor, ann, bo, cy, high, mill, park, quay } = new_studio()
+    di = enroll(tutor, "di")
+    _ = count_round("12:00", [
+      (ann, high, 9_998),
+      (bo, mill, 10_000),
+      (cy, park, 0),
+      (di, quay, 5_000),
+    ])
+    expect_ranking(tutor, [
       "1,High Street,52.011000,4.358000,100.0,1",
       "1,Mill Lane,52.012000,4.359000,100.0,1",
       "3,The Quay,52.013000,4.361000,50.0,1",
@@ -1760,19 +1725,18 @@ test "streets whose percentages are written the same share a rank" {
 
 test "a second group is ranked only once a chain connects it with the first" {
   with_server(() => {
-    studio = new_studio()
-    Studio { high, mill, park, quay, .. } = studio
-    _ = studio.count_at("12:00", [(park, 900), (quay, 60)])
-    _ = studio.count_at("13:00", [(high, 240), (mill, 120)])
-    studio.expect_ranking([
+    Studio { tutor, ann, bo, high, mill, park, quay, .. } = new_studio()
+    _ = count_round("12:00", [(ann, park, 900), (bo, quay, 60)])
+    _ = count_round("13:00", [(ann, high, 240), (bo, mill, 120)])
+    expect_ranking(tutor, [
       "1,High Street,52.011000,4.358000,100.0,1",
       "2,Mill Lane,52.012000,4.359000,50.1,1",
       ",Park Row,52.012000,4.360000,,1",
       ",The Quay,52.013000,4.361000,,1",
     ])
 
-    _ = studio.count_at("14:00", [(mill, 100), (quay, 100)])
-    studio.expect_ranking([
+    _ = count_round("14:00", [(ann, mill, 100), (bo, quay, 100)])
+    expect_ranking(tutor, [
       "1,Park Row,52.012000,4.360000,100.0,1",
       "2,High Street,52.011000,4.358000,13.4,1",
       "3,Mill Lane,52.012000,4.359000,6.7,2",
@@ -1781,22 +1745,16 @@ test "a second group is ranked only once a chain connects it with the first" {
   })
 }
 
-// Each round has the numbers of the first few of five streets, which as many students count
-// together. The rounds are an hour apart. Returns the tutor.
-fn count_rounds(rounds: [List<Int>]) -> TestClient {
+// Sets up a survey with a round each hour, which has the numbers of the first few of five streets.
+// Returns the tutor.
+fn survey_of(rounds: [List<Int>]) -> TestClient {
   tutor = log_in("tutor")
-  places = [high_street, mill_lane, park_row, the_quay, fish_alley]
-
-  streets = places[..rounds[0].size].map(place => add_street(tutor, place).text_at("id"))
+  town = [high_street, mill_lane, park_row, the_quay, fish_alley]
+  streets = town[..rounds[0].size].map(street => add_street(tutor, street).text_at("id"))
   students = List.filled_by(streets.size, i => enroll(tutor, "student{i}"))
-  for round, numbers in rounds {
-    clock = "{10 + round}:00"
-    slots =
-      List.filled_by(streets.size, i => claim_at(students[i], streets[i], clock).text_at("id"))
-    wait_until("{10 + round}:10")
-    for i, slot in slots {
-      expect report(students[i], slot, clock, numbers[i]).status() == 200
-    }
+  for hour, numbers in rounds {
+    counts = List.filled_by(streets.size, i => (students[i], streets[i], numbers[i]))
+    _ = count_round("{10 + hour}:00", counts)
   }
 
   tutor
@@ -1829,7 +1787,7 @@ fn only_suspects(tutor: TestClient) -> List<Suspect> {
 
 test "two slips that are alike have the same figures" {
   with_server(() => {
-    suspects = only_suspects(count_rounds(times(5, [600, 300, 5]) + times(2, [600, 300, 500])))
+    suspects = only_suspects(survey_of(times(5, [600, 300, 5]) + times(2, [600, 300, 500])))
     expect suspects.map(suspect => suspect.pedestrians) == [500, 500]
     expect suspects.all(suspect => 85.0 < suspect.factor < 105.0)
     expect is_near(suspects[0].factor, suspects[1].factor, share: 0.01)
@@ -1839,7 +1797,7 @@ test "two slips that are alike have the same figures" {
 
 test "two unlike slips each have their own factor, and the worse comes first" {
   with_server(() => {
-    tutor = count_rounds([[400, 200, 100, 300], [400, 200, 10, 300], [400, 800, 100, 300]])
+    tutor = survey_of([[400, 200, 100, 300], [400, 200, 10, 300], [400, 800, 100, 300]])
     suspects = only_suspects(tutor)
     expect suspects.map(suspect => suspect.pedestrians).sorted() == [10, 800]
     expect suspects[0].standard_errors >= suspects[1].standard_errors
@@ -1850,7 +1808,7 @@ test "two unlike slips each have their own factor, and the worse comes first" {
 
 test "two slips are blamed, and not the three honest counts of their street" {
   with_server(() => {
-    tutor = count_rounds(times(3, [600, 300, 5]) + times(2, [600, 300, 50]))
+    tutor = survey_of(times(3, [600, 300, 5]) + times(2, [600, 300, 50]))
     suspects = only_suspects(tutor)
     expect suspects.map(suspect => suspect.pedestrians) == [50, 50]
     for suspect in suspects {
@@ -1866,7 +1824,7 @@ test "two slips are blamed, and not the three honest counts of their street" {
 test "two slips are blamed, and not the four or five honest counts of a very quiet street" {
   (honest, usual) = each((4, 3), (5, 1))
   with_server(() => {
-    tutor = count_rounds(times(honest, [600, 300, usual]) + times(2, [600, 300, 300]))
+    tutor = survey_of(times(honest, [600, 300, usual]) + times(2, [600, 300, 300]))
     expect only_suspects(tutor).map(suspect => "{suspect.street_name} {suspect.pedestrians}")
       == ["Park Row 300", "Park Row 300"]
   })
@@ -1874,7 +1832,7 @@ test "two slips are blamed, and not the four or five honest counts of a very qui
 
 test "two slips are blamed, and not the three honest counts of their round" {
   with_server(() => {
-    tutor = count_rounds(times(4, [600, 400, 30, 20, 20]) + [[6_000, 4_000, 30, 20, 20]])
+    tutor = survey_of(times(4, [600, 400, 30, 20, 20]) + [[6_000, 4_000, 30, 20, 20]])
     suspects = only_suspects(tutor)
     expect suspects.map(suspect => suspect.pedestrians).sorted() == [4_000, 6_000]
     expect suspects.all(suspect => 8.0 < suspect.factor < 12.0)
@@ -1888,12 +1846,12 @@ test "a 0 isn't listed where hardly anyone should have passed" {
     times(1, [600, 6]) + [[0, 0]],
   )
 
-  with_server(() => { expect disagreements_for(count_rounds(rounds)).is_empty() })
+  with_server(() => { expect disagreements_for(survey_of(rounds)).is_empty() })
 }
 
 test "a 0 is listed where many should have passed" {
   with_server(() => {
-    suspects = only_suspects(count_rounds(times(3, [600, 300, 100]) + [[600, 300, 0]]))
+    suspects = only_suspects(survey_of(times(3, [600, 300, 100]) + [[600, 300, 0]]))
     expect suspects.size == 1 and suspects[0].pedestrians == 0 and suspects[0].factor < 0.05
   })
 }
@@ -1925,9 +1883,11 @@ test "streets with identical counts share a rank, even at an exact half" {
 
 test "a name that looks like another street's, or can't be seen, is refused" {
   with_server(() => {
-    tutor = count_rounds([[600, 300]])
+    tutor = log_in("tutor")
+    high = add_street(tutor, high_street).text_at("id")
+    mill = add_street(tutor, mill_lane).text_at("id")
+    _ = count_round("10:00", [(enroll(tutor, "ann"), high, 600), (enroll(tutor, "bo"), mill, 300)])
     before = tutor.get("/streets")
-    (high, mill) = (before.text_at("streets.0.id"), before.text_at("streets.1.id"))
     for name in ["High  Street", "high\u{a0}street", "High Street\u{200b}", "\u{feff}High Street"] {
       street = Street { ..mill_lane, name }
       for reply in [add_street(tutor, street), correct_street(tutor, mill, street)] {
