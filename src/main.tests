@@ -78,13 +78,27 @@ fn enroll(tutor: TestClient, name: Str) -> TestClient {
   as_user(name).with_login(join(name, invite(tutor)))
 }
 
+data Person is json.Json { id: Text, name: Text, is_tutor: Bool, is_removed: Bool }
+
+fn people_for(tutor: TestClient) -> List<Person> {
+  json.decode_strict<List<Person>>(tutor.get("/people").json_at("people"))
+}
+
+fn person_named(tutor: TestClient, name: Str) -> Person {
+  people_for(tutor).first_where(person => person.name == name) else panic("nobody has that name")
+}
+
+fn remove_person(tutor: TestClient, name: Str) -> Reply {
+  tutor.delete("/people/{person_named(tutor, name).id}")
+}
+
 test "a student joins by an invitation, which lasts a week" {
   with_server(() => {
     tutor = log_in("tutor")
     ann = enroll(tutor, "ann")
     expect ann.get("/streets").status() == 200
     expect ann.post("/invitations", "").status() == 403
-    expect tutor.get("/people").text_at("people.1.name") == "ann"
+    expect people_for(tutor).map(person => person.name) == ["tutor", "ann"]
     expect join("ann", "a guess").status() == 403
 
     invitation = invite(tutor)
@@ -200,7 +214,7 @@ test "a student reports when they really counted, and only they and the tutor se
     expect report(ann, next, "10:15", 60).text_at("error") == "counts_overlap"
     expect ann.delete("/slots/{slot}").text_at("error") == "already_counted"
 
-    path = "/people/{tutor.get("/people").text_at("people.1.id")}/slots"
+    path = "/people/{person_named(tutor, "ann").id}/slots"
     expect tutor.get(path).int_at("slots.0.count.pedestrians") == 80
     expect bo.get(path).status() == 403
     expect bo.get("/slots").int_at("slots.size") == 0
@@ -245,7 +259,7 @@ test "a count is kept exactly if it was accepted, when it races a cancellation o
   with_server(() => {
     Studio { tutor, ann, high, .. } = new_studio()
     slot = claim_at(ann, high, "10:00").text_at("id")
-    person = "/people/{tutor.get("/people").text_at("people.1.id")}"
+    person = "/people/{person_named(tutor, "ann").id}"
     statuses = simulate(only: [], () => tasks.map_index(2, i => match i {
       0 => report(ann, slot, "08:00", 70, confirm_times: true).status()
       else => if is_removal {
@@ -269,7 +283,7 @@ test "a count is kept exactly if it was accepted, when it races a cancellation o
 test "a student who is removed as they claim is left with no slot" {
   with_server(() => {
     Studio { tutor, ann, high, .. } = new_studio()
-    person = "/people/{tutor.get("/people").text_at("people.1.id")}"
+    person = "/people/{person_named(tutor, "ann").id}"
     statuses = simulate(only: [], () => tasks.map_index(2, i => match i {
       0 => tutor.delete(person).status()
       else => claim_at(ann, high, "10:00").status()
@@ -458,14 +472,14 @@ test "a student who is removed leaves their counts, and nobody is sent to partne
     move_clock(2h)
     _ = report(ann, slots[0], "10:00", 80)
 
-    (people, unused) = (tutor.get("/people"), invite(tutor))
-    expect tutor.delete("/people/{people.text_at("people.0.id")}").text_at("error") == "is_tutor"
-    expect tutor.delete("/people/{people.text_at("people.1.id")}").status() == 204
+    unused = invite(tutor)
+    expect remove_person(tutor, "tutor").text_at("error") == "is_tutor"
+    expect remove_person(tutor, "ann").status() == 204
     expect ann.get("/slots").status() == 401
     expect join("ann2", unused).status() == 403
     expect bo.get("/queue").int_at("offers.size") == 0
 
-    left = tutor.get("/people/{people.text_at("people.1.id")}/slots")
+    left = tutor.get("/people/{person_named(tutor, "ann").id}/slots")
     expect left.int_at("slots.size") == 1 and left.text_at("slots.0.id") == slots[0]
   })
 }
@@ -485,8 +499,10 @@ fn with_streets(scene: fn()) {
 // A customer here is one student, with a count in use, one set aside, and a slot that's open.
 fn set_up_student(name: Str) -> Customer {
   tutor = log_in("tutor")
-  street =
-    tutor.get("/streets").text_at("streets.{tutor.get("/people").int_at("people.size") / 2}.id")
+
+  // Each customer adds two people, so this gives each a street of their own.
+  people = tutor.get("/people").int_at("people.size")
+  street = tutor.get("/streets").text_at("streets.{people / 2}.id")
   student = enroll(tutor, name)
   _ = set_free(student, "12:00", "14:00")
 
@@ -711,7 +727,7 @@ test "a student who was removed still keeps a street from moving away from their
     move_clock(4h)
     _ = report(ann, slots[0].text_at("id"), "12:00", 70)
     _ = report(ann, slots[1].text_at("id"), "12:15", 70)
-    expect tutor.delete("/people/{tutor.get("/people").text_at("people.1.id")}").status() == 204
+    expect remove_person(tutor, "ann").status() == 204
 
     refused = correct_street(tutor, mill, Street { ..mill_lane, latitude: 52.016 })
     expect refused.text_at("message").contains("ann")
@@ -1260,7 +1276,7 @@ test "a count is a sole link until its streets are connected another way" {
       == ["High Street at 12:00, 2", "The Quay at 12:00, 2", at_one[0], at_one[1]]
     expect listed.map(it => it.parted_from) == [[quay], [high], [quay], [mill]]
     expect listed[1].slot == first[1] and listed[1].street == quay
-    expect listed[1].person == tutor.get("/people").text_at("people.2.id")
+    expect listed[1].person == person_named(tutor, "bo").id
     expect ann.get("/sole-links").status() == 403
 
     _ = count_round("14:00", [(ann, high, 100), (bo, quay, 100)])
@@ -1524,7 +1540,7 @@ test "one student starts a recount and another completes it, or a third if they 
     expect statuses_for(tutor) == ["booked"] and is_offered_no_recount(cy)
 
     dropped = if is_removal {
-      tutor.delete("/people/{tutor.get("/people").text_at("people.2.id")}")
+      remove_person(tutor, "bo")
     } else {
       bo.delete("/slots/{slot.text_at("id")}")
     }
