@@ -3,45 +3,23 @@
 import csv
 import json
 import tasks
-import time
 import server/access_test { Customer }
 import server/request_search
 import server/scenarios { Reply, TestClient, anonymous, as_user, day, kill, move_clock, start }
 import server/two_worlds
 import ./helpers { is_near }
+import ./scenes/common {
+  SoleLink, Street, Student, Studio, Suspect, add_street, all_slots, ask, claim_at, compare,
+  correct_street, count_round, disagreements_for, enroll, fish_alley, high_street, invite, join,
+  log_in, mill_lane, moment, move_count, new_studio, offers_for, park_row, people_for, person_named,
+  remove_person, report, rounded, set_free, sole_links_for, statuses_for, the_quay, up_the_road,
+  wait_until,
+}
 
 with scenarios
 
-fn with_server(scene: fn()) {
+pub fn with_server(scene: fn()) {
   scenarios.run(main, settings: ["TUTOR_NAME=tutor", "TUTOR_PASSWORD=tutor password"], scene)
-}
-
-fn log_in(name: Str) -> TestClient {
-  as_user(name)
-    .with_login(anonymous().post("/login", "name={name}&password={name}+password", :form))
-}
-
-// A street as it's sent, which may be one that the server refuses.
-data Street is json.Json { name: Text, latitude: F64, longitude: F64 }
-
-// Mill Lane is 130 meters from High Street, and The Quay is 303.
-const high_street = Street { name: "High Street", latitude: 52.011, longitude: 4.358 }
-const mill_lane = Street { name: "Mill Lane", latitude: 52.012, longitude: 4.359 }
-const park_row = Street { name: "Park Row", latitude: 52.012, longitude: 4.360 }
-const the_quay = Street { name: "The Quay", latitude: 52.013, longitude: 4.361 }
-const fish_alley = Street { name: "Fish Alley", latitude: 52.013, longitude: 4.362 }
-
-// A street about that many meters up a straight road, for a test that chooses its own walks.
-fn up_the_road(name: Str, meters: Int = 0) -> Street {
-  Street { name, latitude: 52.0 + F64(meters) / 111_195.0, longitude: 4.0 }
-}
-
-fn add_street(tutor: TestClient, street: Street) -> Reply {
-  tutor.post("/streets", json.encode(street))
-}
-
-fn correct_street(tutor: TestClient, id: Str, street: Street) -> Reply {
-  tutor.put("/streets/{id}", json.encode(street))
 }
 
 test "the tutor's streets survive a crash" {
@@ -67,31 +45,6 @@ test "a street needs a name of its own and a place on Earth" {
   })
 }
 
-fn invite(tutor: TestClient) -> Text { tutor.post("/invitations", "").text_at("invitation") }
-
-fn join(name: Str, invitation: Str) -> Reply {
-  login = json.object().put("name", name).put("password", "{name} password")
-  anonymous().post("/join", login.put("invitation", invitation).finish())
-}
-
-fn enroll(tutor: TestClient, name: Str) -> TestClient {
-  as_user(name).with_login(join(name, invite(tutor)))
-}
-
-data Person is json.Json { id: Text, name: Text, is_tutor: Bool, is_removed: Bool }
-
-fn people_for(tutor: TestClient) -> List<Person> {
-  json.decode_strict<List<Person>>(tutor.get("/people").json_at("people"))
-}
-
-fn person_named(tutor: TestClient, name: Str) -> Person {
-  people_for(tutor).first_where(person => person.name == name) else panic("nobody has that name")
-}
-
-fn remove_person(tutor: TestClient, name: Str) -> Reply {
-  tutor.delete("/people/{person_named(tutor, name).id}")
-}
-
 test "a student joins by an invitation, which lasts a week" {
   with_server(() => {
     tutor = log_in("tutor")
@@ -113,18 +66,6 @@ test "when two people use one invitation at once, only one joins" {
     statuses = simulate(only: [], () => tasks.map_index(2, i => join("s{i}", invitation).status()))
     expect statuses.sorted() == [201, 403]
   })
-}
-
-// A time of day such as "12:00" or "12:30:01" is on the tests' first day, and any other is written
-// in full. The helpers all take their times this way.
-fn moment(text: Str) -> Moment {
-  seconds = if text.count(":") == 1 { ":00" } else { "" }
-  full = if text.ends_with("Z") { "{text}" } else { "2027-03-01T{text}{seconds}Z" }
-  time.parse(full) else panic("it isn't a time")
-}
-
-fn claim_at(student: TestClient, street: Str, start: Str) -> Reply {
-  student.post("/slots", json.object().put("street", street).put("start", moment(start)).finish())
 }
 
 test "a student can't claim slots without time to walk between them" {
@@ -183,19 +124,6 @@ test "claims that race can't share a slot or put one student in two places" {
 
     expect shared.sorted() == [201, 409] and apart.sorted() == [201, 409]
   })
-}
-
-fn report(
-  student: TestClient,
-  slot: Str,
-  start: Str,
-  pedestrians: Int,
-  length: Duration = 10m,
-  confirm_times: Bool? = none,
-) -> Reply {
-  var body = json.object().put("start", moment(start)).put("end", moment(start) + length)
-  if confirm_times is some(is_confirmed) { body = body.put("confirm_times", is_confirmed) }
-  student.put("/slots/{slot}/count", body.put("pedestrians", pedestrians).finish())
 }
 
 test "a student reports when they really counted, and only they and the tutor see it" {
@@ -294,14 +222,6 @@ test "a student who is removed as they claim is left with no slot" {
   })
 }
 
-fn compare(tutor: TestClient, street: Str, against: Str) -> Reply {
-  tutor.get("/comparison?street={street}&against={against}")
-}
-
-fn rounded(reply: Reply, path: Str, places: u8 = 1) -> Text {
-  (reply.json_at(path).to_float() else panic("it isn't a number")).to_fixed(places)
-}
-
 test "the tutor can compare only the streets whose counts really overlapped" {
   with_server(() => {
     tutor = log_in("tutor")
@@ -365,11 +285,6 @@ test "the tutor is shown a count that disagrees, and can set it aside" {
     expect tutor.delete("/set-aside/{slots[4]}").status() == 204
     expect tutor.get("/disagreements").int_at("disagreements.size") == 1
   })
-}
-
-fn set_free(student: TestClient, start: Str, end: Str) -> Reply {
-  span = json.object().put("start", moment(start)).put("end", moment(end)).finish()
-  student.put("/free-hours", `{"spans":[` + span + "]}")
 }
 
 test "new free hours replace the old ones" {
@@ -766,7 +681,6 @@ test "whatever fails, a street and its slots move together or not at all" {
   })
 }
 
-type Student = ann | bo
 type StreetNumber = Int where 0 <= it < 3
 type Quarter = Int where 0 <= it < 4
 
@@ -802,10 +716,6 @@ fn too_far_apart(held: [Held], spots: [Spot]) -> List<(Held, Held)> {
   }
 
   pairs
-}
-
-fn all_slots(students: [TestClient]) -> List<Text> {
-  students.map(student => student.get("/slots").body)
 }
 
 test "walks are always measured between the streets as they now stand" (steps: StreetSteps) {
@@ -905,10 +815,6 @@ test "a report's other refusals come first, whether or not its times are confirm
     expect report(ann, slots[0], "14:00", 70, confirm_times: confirm_times).text_at("error")
       == "counts_overlap"
   })
-}
-
-fn move_count(student: TestClient, slot: Str, to: Str) -> Reply {
-  student.post("/slots/{slot}/move-count", json.object().put("to", to).finish())
 }
 
 // Ann holds High Street at 12:00 and Mill Lane at 12:15, and has sent her High Street count to the
@@ -1204,62 +1110,6 @@ test "the counts agree with a plain model after every request" (steps: CountStep
   })
 }
 
-data Studio {
-  tutor: TestClient,
-  ann: TestClient,
-  bo: TestClient,
-  cy: TestClient,
-  high: Text,
-  mill: Text,
-  park: Text,
-  quay: Text,
-}
-
-// Park Row is added last, so that a test can tell the order of names from that of the ids.
-fn new_studio(quay: Street = the_quay) -> Studio {
-  tutor = log_in("tutor")
-  Studio {
-    high: add_street(tutor, high_street).text_at("id"),
-    mill: add_street(tutor, mill_lane).text_at("id"),
-    quay: add_street(tutor, quay).text_at("id"),
-    park: add_street(tutor, park_row).text_at("id"),
-    ann: enroll(tutor, "ann"),
-    bo: enroll(tutor, "bo"),
-    cy: enroll(tutor, "cy"),
-    tutor,
-  }
-}
-
-// The clock moves by whole milliseconds, so any fraction would leave it just short.
-fn wait_until(clock: Str) { move_clock(moment(clock) - Clock.now().round_down(1ms)) }
-
-// Each student claims their street for that time, and reports that many pedestrians as the slot
-// ends. Returns the slots.
-fn count_round(start: Str, counts: [(TestClient, Text, Int)]) -> List<Text> {
-  slots = counts.map(((student, street, _)) => claim_at(student, street, start).text_at("id"))
-  wait_until(start)
-  move_clock(10m)
-  for i, (student, _, pedestrians) in counts {
-    expect report(student, slots[i], start, pedestrians).status() == 200
-  }
-
-  slots
-}
-
-data SoleLink is json.Json {
-  slot: Text,
-  person: Text,
-  street: Text,
-  street_name: Text,
-  start: Moment,
-  pairs: Int,
-  parted_from: List<Text>,
-}
-
-fn sole_links_for(tutor: TestClient) -> List<SoleLink> {
-  json.decode_strict<List<SoleLink>>(tutor.get("/sole-links").json_at("counts"))
-}
-
 fn SoleLink.summary(self) -> Text { "{@street_name} at {"{@start}"[11..16]}, {@pairs}" }
 
 test "a count is a sole link until its streets are connected another way" {
@@ -1314,15 +1164,6 @@ test "a count that overlaps two others, which miss each other, parts the most pa
     _ = correct_street(tutor, park, Street { ..park_row, name: "de Markt" })
     expect sole_links_for(tutor)[0].parted_from == [park, high]
   })
-}
-
-fn ask(tutor: TestClient, street: Str, against: Str) -> Reply {
-  tutor.post("/recounts", json.object().put("street", street).put("against", against).finish())
-}
-
-fn statuses_for(tutor: TestClient) -> List<Text> {
-  listed = tutor.get("/recounts")
-  List.filled_by(listed.int_at("recounts.size"), i => listed.text_at("recounts.{i}.status"))
 }
 
 test "the tutor asks for a recount, which lasts until one of its streets is removed" {
@@ -1496,17 +1337,6 @@ test "whatever fails, a street and its recounts go together or not at all" {
 
     left = ["streets", "recounts"].map(rows => tutor.get("/{rows}").int_at("{rows}.size"))
     expect left == [3, 0] or left == [4, 2] and reply.end is not :status(204)
-  })
-}
-
-// The street, time and purpose of each offer in a student's queue.
-fn offers_for(student: TestClient, filter: Str = "") -> List<Text> {
-  listed = student.get("/queue?{filter}")
-  List.filled_by(listed.int_at("offers.size"), i => {
-    [street, start, purpose] = ["street_name", "start", "purpose"].map(
-      field => listed.text_at("offers.{i}.{field}")
-    ) else panic("there are three")
-    "{street} at {start[11..16]}, {purpose}"
   })
 }
 
@@ -1777,20 +1607,6 @@ fn survey_of(rounds: [List<Int>]) -> TestClient {
 }
 
 fn times(count: Size, round: List<Int>) -> List<List<Int>> { List.filled(count, round) }
-
-data Suspect is json.Json {
-  slot: Text,
-  street_name: Text,
-  pedestrians: Int,
-  factor: F64,
-  standard_errors: F64,
-}
-
-data Disagreement is json.Json { suspects: List<Suspect> }
-
-fn disagreements_for(tutor: TestClient) -> List<Disagreement> {
-  json.decode<List<Disagreement>>(tutor.get("/disagreements").json_at("disagreements"))
-}
 
 // The suspect of each disagreement, which has to have just one.
 fn only_suspects(tutor: TestClient) -> List<Suspect> {
