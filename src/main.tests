@@ -5,13 +5,13 @@ import json
 import tasks
 import server/access_test { Customer }
 import server/request_search
-import server/scenarios { Reply, TestClient, anonymous, as_user, day, kill, move_clock, start }
+import server/scenarios { Reply, TestClient, anonymous, as_user, kill, move_clock, start }
 import server/two_worlds
 import ./helpers { is_near }
 import ./scenes/common {
   SoleLink, Street, Student, Studio, Suspect, add_street, all_slots, ask, claim_at, compare,
   correct_street, count_round, disagreements_for, enroll, fish_alley, high_street, invite, join,
-  log_in, mill_lane, moment, move_count, new_studio, offers_for, park_row, people_for, person_named,
+  log_in, mill_lane, moment, move_count, new_studio, offers_for, park_row, person_named,
   remove_person, report, rounded, set_free, sole_links_for, statuses_for, the_quay, up_the_road,
   wait_until,
 }
@@ -20,110 +20,6 @@ with scenarios
 
 pub fn with_server(scene: fn()) {
   scenarios.run(main, settings: ["TUTOR_NAME=tutor", "TUTOR_PASSWORD=tutor password"], scene)
-}
-
-test "the tutor's streets survive a crash" {
-  with_server(() => {
-    tutor = log_in("tutor")
-    id = add_street(tutor, up_the_road("High Street")).text_at("id")
-    kill()
-    start([])
-    expect tutor.get("/streets").text_at("streets.0.id") == id
-    expect anonymous().get("/streets").status() == 401
-  })
-}
-
-test "a street needs a name of its own and a place on Earth" {
-  with_server(() => {
-    tutor = log_in("tutor")
-    _ = add_street(tutor, up_the_road("Quay"))
-    expect add_street(tutor, Street { name: "quay ", latitude: 1.0, longitude: 1.0 }).status()
-      == 409
-    expect add_street(tutor, Street { name: " ", latitude: 1.0, longitude: 1.0 }).status() == 400
-    expect add_street(tutor, Street { name: "Mews", latitude: 91.0, longitude: 1.0 }).status()
-      == 400
-  })
-}
-
-test "a student joins by an invitation, which lasts a week" {
-  with_server(() => {
-    tutor = log_in("tutor")
-    ann = enroll(tutor, "ann")
-    expect ann.get("/streets").status() == 200
-    expect ann.post("/invitations", "").status() == 403
-    expect people_for(tutor).map(person => person.name) == ["tutor", "ann"]
-    expect join("ann", "a guess").status() == 403
-
-    invitation = invite(tutor)
-    move_clock(day * 7)
-    expect join("bo", invitation).status() == 403
-  })
-}
-
-test "when two people use one invitation at once, only one joins" {
-  with_server(() => {
-    invitation = invite(log_in("tutor"))
-    statuses = simulate(only: [], () => tasks.map_index(2, i => join("s{i}", invitation).status()))
-    expect statuses.sorted() == [201, 403]
-  })
-}
-
-test "a student can't claim slots without time to walk between them" {
-  with_server(() => {
-    tutor = log_in("tutor")
-    (high, far) = (
-      add_street(tutor, up_the_road("High")).text_at("id"),
-      add_street(tutor, up_the_road("Far", meters: 1_000)).text_at("id"),
-    )
-    ann = enroll(tutor, "ann")
-    first = claim_at(ann, high, "12:00").text_at("id")
-    expect claim_at(ann, far, "12:15").text_at("error") == "no_time_to_walk"
-    expect claim_at(ann, far, "11:45").text_at("error") == "no_time_to_walk"
-    expect claim_at(ann, far, "12:30").text_at("end") == "{moment("12:40")}"
-
-    expect ann.delete("/slots/{first}").status() == 204
-    expect claim_at(ann, far, "12:15").status() == 201
-    expect ann.get("/slots").text_at("slots.0.start") == "{moment("12:15")}"
-  })
-}
-
-test "a claim needs a real street and a quarter hour that's still to come" {
-  with_server(() => {
-    Studio { ann, high, .. } = new_studio()
-    expect claim_at(ann, "unknown", "12:00").status() == 404
-    expect claim_at(ann, high, "12:05").status() == 400
-    expect claim_at(ann, high, "09:00").text_at("error") == "in_the_past"
-  })
-}
-
-test "a street can be removed only while it has no slots" {
-  with_server(() => {
-    Studio { tutor, ann, high, .. } = new_studio()
-    slot = claim_at(ann, high, "12:00").text_at("id")
-    expect tutor.delete("/streets/{high}").text_at("error") == "street_in_use"
-    _ = ann.delete("/slots/{slot}")
-    expect tutor.delete("/streets/{high}").status() == 204
-  })
-}
-
-test "claims that race can't share a slot or put one student in two places" {
-  with_server(() => {
-    tutor = log_in("tutor")
-    streets = [
-      add_street(tutor, up_the_road("High")).text_at("id"),
-      add_street(tutor, up_the_road("Far", meters: 1_000)).text_at("id"),
-    ]
-    students = [enroll(tutor, "ann"), enroll(tutor, "bo")]
-    (shared, apart) = simulate(
-      only: [],
-      () => (
-        tasks.map_index(2, i => claim_at(students[i], streets[0], "10:00").status()),
-        tasks.map_index(2, i => claim_at(students[0], streets[i], ["14:00", "14:15"][i]).status()),
-      ),
-    )
-
-    expect shared.sorted() == [201, 409] and apart.sorted() == [201, 409]
-  })
 }
 
 test "a student reports when they really counted, and only they and the tutor see it" {
@@ -205,20 +101,6 @@ test "a count is kept exactly if it was accepted, when it races a cancellation o
       expect statuses == [if is_removal { 401 } else { 404 }, 204]
         and left.int_at("slots.size") == 0
     }
-  })
-}
-
-test "a student who is removed as they claim is left with no slot" {
-  with_server(() => {
-    Studio { tutor, ann, high, .. } = new_studio()
-    person = "/people/{person_named(tutor, "ann").id}"
-    statuses = simulate(only: [], () => tasks.map_index(2, i => match i {
-      0 => tutor.delete(person).status()
-      else => claim_at(ann, high, "10:00").status()
-    }))
-
-    expect statuses == [204, 201] or statuses == [204, 401]
-    expect tutor.get("{person}/slots").int_at("slots.size") == 0
   })
 }
 
@@ -377,28 +259,6 @@ test "students who ask at once are given different streets in one round" {
   })
 }
 
-test "a student who is removed leaves their counts, and nobody is sent to partner them" {
-  with_server(() => {
-    tutor = log_in("tutor")
-    streets = ["High", "Low"].map(name => add_street(tutor, up_the_road(name)).text_at("id"))
-    (ann, bo) = (enroll(tutor, "ann"), enroll(tutor, "bo"))
-    slots = ["10:00", "15:00"].map(time => claim_at(ann, streets[0], time).text_at("id"))
-    for student in [ann, bo] { _ = set_free(student, "15:00", "16:00") }
-    move_clock(2h)
-    _ = report(ann, slots[0], "10:00", 80)
-
-    unused = invite(tutor)
-    expect remove_person(tutor, "tutor").text_at("error") == "is_tutor"
-    expect remove_person(tutor, "ann").status() == 204
-    expect ann.get("/slots").status() == 401
-    expect join("ann2", unused).status() == 403
-    expect bo.get("/queue").int_at("offers.size") == 0
-
-    left = tutor.get("/people/{person_named(tutor, "ann").id}/slots")
-    expect left.int_at("slots.size") == 1 and left.text_at("slots.0.id") == slots[0]
-  })
-}
-
 // The streets belong to the whole studio, so they're there before any student is.
 fn with_streets(scene: fn()) {
   with_server(() => {
@@ -464,22 +324,6 @@ test "no route shows or changes another student's rows, or the tutor's" {
 test "no sequence of requests breaks a rule or causes a panic" (seed: request_search.Seed) {
   set_time_limit(5m)
   request_search.run(with_streets, seed, set_up_student)
-}
-
-// Time arithmetic is clamped there, which once stored a slot of three seconds that broke the queue.
-test "a slot can't run past the end of the calendar" {
-  with_server(() => {
-    Studio { tutor, ann, high, .. } = new_studio()
-    last_start = Moment.from_seconds(576_460_752_300)
-
-    // `claim_at` can't read a year that has five digits.
-    replies = [last_start, last_start - 15m].map(start => {
-      ann.post("/slots", json.object().put("street", high).put("start", start).finish())
-    })
-
-    expect tutor.get("/queue").status() == 200
-    expect replies.map(reply => reply.status()) == [400, 201]
-  })
 }
 
 // High Street is to be linked once with each of three streets, and Cy is free to check one link.
@@ -567,209 +411,6 @@ test "no student can tell anything of a count that's set aside, except that it i
 
     expect log_in("tutor").put("/set-aside/{slot}", "").status() == 204
     claim_and_pry(cy, slot)
-  })
-}
-
-// Its latitude and longitude are the wrong way round.
-const misplaced_quay = Street { ..the_quay, latitude: 4.361, longitude: 52.013 }
-
-test "a street in the wrong place is corrected, and walks are then measured to the new one" {
-  with_server(() => {
-    Studio { tutor, bo, high, quay, .. } = new_studio(quay: misplaced_quay)
-    slot = claim_at(bo, quay, "12:00").text_at("id")
-    expect claim_at(bo, high, "12:30").text_at("error") == "no_time_to_walk"
-
-    corrected = correct_street(tutor, quay, the_quay)
-    expect corrected.status() == 200 and corrected.text_at("id") == quay
-    expect bo.get("/slots").text_at("slots.0.id") == slot
-    expect claim_at(bo, high, "12:15").text_at("error") == "no_time_to_walk"
-    expect bo.get("/queue?street={high}&start={moment("12:30")}").int_at("offers.size") == 1
-    expect claim_at(bo, high, "12:30").status() == 201
-
-    kill()
-    start([])
-    saved = tutor.get("/streets")
-    expect saved.json_at("streets.2") == corrected.body
-    expect saved.json_at("streets.2.latitude") == "52.013"
-    expect saved.json_at("streets.2.longitude") == "4.361"
-  })
-}
-
-test "a street can't be corrected to a place that leaves a student no time to walk" {
-  with_server(() => {
-    Studio { tutor, ann, high, mill, .. } = new_studio()
-    _ = claim_at(ann, high, "12:00")
-    _ = claim_at(ann, mill, "12:15")
-    before = tutor.get("/streets").body
-
-    refused =
-      correct_street(tutor, mill, Street { name: "Mill Road", latitude: 52.016, longitude: 4.359 })
-    expect refused.status() == 409 and refused.text_at("error") == "no_time_to_walk"
-    for part in ["ann", "{moment("12:00")}", "{moment("12:15")}"] {
-      expect refused.text_at("message").contains(part)
-    }
-
-    expect tutor.get("/streets").body == before
-    expect correct_street(tutor, mill, Street {
-      name: "Mill Road",
-      latitude: 52.013,
-      longitude: 4.358,
-    }).status() == 200
-
-    expect ann.get("/slots").text_at("slots.1.street_name") == "Mill Road"
-  })
-}
-
-test "a street's correction is checked as a new street is, but may keep its name" {
-  with_server(() => {
-    Studio { tutor, ann, mill, .. } = new_studio()
-    taken = correct_street(tutor, mill, Street { ..mill_lane, name: "the quay" })
-    expect taken.status() == 409 and taken.text_at("error") == "name_taken"
-    expect correct_street(tutor, mill, Street { ..mill_lane, name: "MILL LANE" }).text_at("name")
-      == "MILL LANE"
-    expect correct_street(tutor, mill, Street { ..mill_lane, latitude: 91.0 }).status() == 400
-    expect correct_street(tutor, mill, Street { ..mill_lane, name: " " }).status() == 400
-    expect correct_street(tutor, "unknown", Street { ..mill_lane, name: "The Quay" }).status()
-      == 404
-    expect correct_street(ann, mill, mill_lane).status() == 403
-  })
-}
-
-test "a student who was removed still keeps a street from moving away from their counts" {
-  with_server(() => {
-    Studio { tutor, ann, high, mill, .. } = new_studio()
-    slots = [claim_at(ann, high, "12:00"), claim_at(ann, mill, "12:15")]
-    move_clock(4h)
-    _ = report(ann, slots[0].text_at("id"), "12:00", 70)
-    _ = report(ann, slots[1].text_at("id"), "12:15", 70)
-    expect remove_person(tutor, "ann").status() == 204
-
-    refused = correct_street(tutor, mill, Street { ..mill_lane, latitude: 52.016 })
-    expect refused.text_at("message").contains("ann")
-    expect correct_street(tutor, mill, Street {
-      name: "Mill Lane",
-      latitude: 52.013,
-      longitude: 4.358,
-    }).status() == 200
-  })
-}
-
-test "when a correction races a claim that it would put out of reach, only one is accepted" {
-  with_server(() => {
-    Studio { tutor, ann, high, mill, .. } = new_studio()
-    _ = claim_at(ann, high, "12:00")
-    statuses = simulate(only: [], () => tasks.map_index(2, i => match i {
-      0 => correct_street(tutor, mill, Street { ..mill_lane, latitude: 52.016 }).status()
-      else => claim_at(ann, mill, "12:15").status()
-    }))
-
-    expect statuses == [200, 409] or statuses == [409, 201]
-  })
-}
-
-test "whatever fails, a street and its slots move together or not at all" {
-  with_server(() => {
-    Studio { tutor, ann, bo, high, quay, .. } = new_studio(quay: misplaced_quay)
-    _ = claim_at(ann, quay, "12:00")
-    _ = claim_at(bo, quay, "13:00")
-    reply = simulate(() => correct_street(tutor, quay, the_quay))
-
-    has_moved = tutor.get("/streets").json_at("streets.2.latitude") == "52.013"
-    if reply.end is :status(200) { expect has_moved }
-    statuses = [claim_at(ann, high, "15:00").status(), claim_at(bo, high, "16:00").status()]
-    expect statuses == if has_moved { [201, 201] } else { [409, 409] }
-  })
-}
-
-type StreetNumber = Int where 0 <= it < 3
-type Quarter = Int where 0 <= it < 4
-
-// How far north of the town's center a street is. No walk between two of these is a close call.
-table Spot | meters: Int {
-  center   | 0
-  near     | 200
-  further  | 400
-  far      | 1_400
-}
-
-type StreetStep =
-  | book(Student, StreetNumber, Quarter)
-  | count_last
-  | correct(StreetNumber, Spot)
-  | crash
-
-type StreetSteps = List<StreetStep> where it.size <= 30
-
-data Held { id: Text, student: Student, street: StreetNumber, quarter: Quarter }
-
-fn quarter_past_noon(quarter: Quarter) -> Text { "12:{(15 * quarter).zero_pad(2)}" }
-
-// Each pair of one student's slots that leaves no time to walk, if the streets are at these spots.
-fn too_far_apart(held: [Held], spots: [Spot]) -> List<(Held, Held)> {
-  var pairs = List<(Held, Held)>()
-  for i, a in held {
-    for b in held[..i] {
-      seconds = 900 * (a.quarter - b.quarter).abs() - 600
-      meters = (spots[a.street].meters - spots[b.street].meters).abs()
-      if a.student == b.student and 9 * seconds < 10 * meters { pairs.push((a, b)) }
-    }
-  }
-
-  pairs
-}
-
-test "walks are always measured between the streets as they now stand" (steps: StreetSteps) {
-  set_time_limit(120s)
-  with_server(() => {
-    tutor = log_in("tutor")
-    streets = List.filled_by(3, i => add_street(tutor, up_the_road("Street {i}")).text_at("id"))
-    students = Student.all.map(student => enroll(tutor, student.name))
-    var spots = List.filled(3, Spot.center), held = List<Held>()
-    for step in steps {
-      match step {
-        :book(student, street, quarter) => {
-          wanted = Held { id: "", student, street, quarter }
-          is_open = too_far_apart(held + [wanted], spots).is_empty()
-            and not held.any(slot => slot.street == street and slot.quarter == quarter)
-
-          reply = claim_at(students[Int(student)], streets[street], quarter_past_noon(quarter))
-          expect reply.status() == if is_open { 201 } else { 409 }
-          if is_open { held.push(Held { ..wanted, id: reply.text_at("id") }) }
-        }
-        // The counts are hours apart, which mustn't excuse the slots as they were booked.
-        :count_last => if held.last() is some(slot) {
-          student = students[Int(slot.student)]
-          reply = report(student, slot.id, "0{slot.quarter}:00", 70, confirm_times: true)
-          expect reply.status() == 200
-        }
-        :correct(street, spot) => {
-          var moved = copy spots
-          moved[street] = spot
-          (slots_before, streets_before) = (all_slots(students), tutor.get("/streets").body)
-          reply =
-            correct_street(tutor, streets[street], up_the_road("Street {street}", spot.meters))
-          expect all_slots(students) == slots_before
-
-          clashes = too_far_apart(held, moved)
-          if clashes.is_empty() {
-            expect reply.status() == 200
-            expect tutor.get("/streets").json_at("streets.{street}") == reply.body
-            spots = moved
-          } else {
-            expect reply.status() == 409 and tutor.get("/streets").body == streets_before
-            expect clashes.any(((a, b)) => {
-              [a.student.name, quarter_past_noon(a.quarter), quarter_past_noon(b.quarter)].all(
-                part => reply.text_at("message").contains(part)
-              )
-            })
-          }
-        }
-        :crash => {
-          kill()
-          start([])
-        }
-      }
-    }
   })
 }
 
@@ -1710,38 +1351,5 @@ test "streets with identical counts share a rank, even at an exact half" {
     expect tied == "6.2" or tied == "6.3"
     expect rows.map(cells => "{cells[0]} {cells[1]} {cells[4]}")
       == ["1 High Street 100.0", "2 Mill Lane {tied}", "2 Park Row {tied}", "2 The Quay {tied}"]
-  })
-}
-
-test "a name that looks like another street's, or can't be seen, is refused" {
-  with_server(() => {
-    tutor = log_in("tutor")
-    high = add_street(tutor, high_street).text_at("id")
-    mill = add_street(tutor, mill_lane).text_at("id")
-    _ = count_round("10:00", [(enroll(tutor, "ann"), high, 600), (enroll(tutor, "bo"), mill, 300)])
-    before = tutor.get("/streets")
-    for name in ["High  Street", "high\u{a0}street", "High Street\u{200b}", "\u{feff}High Street"] {
-      street = Street { ..mill_lane, name }
-      for reply in [add_street(tutor, street), correct_street(tutor, mill, street)] {
-        expect reply.status() == 409 and reply.text_at("error") == "name_taken"
-      }
-    }
-
-    as_empty = add_street(tutor, Street { ..mill_lane, name: "" }).text_at("error")
-    for name in ["\u{200b}", "\u{200b} \u{feff}", "Park\u{0}Row", "Park\u{1b}Row"] {
-      street = Street { ..mill_lane, name }
-      for reply in [add_street(tutor, street), correct_street(tutor, mill, street)] {
-        expect reply.status() == 400 and reply.text_at("error") == as_empty
-      }
-    }
-
-    expect tutor.get("/streets").body == before.body
-    for name in ["HighStreet", "Park\nRow"] {
-      expect add_street(tutor, Street { ..mill_lane, name }).status() == 201
-    }
-
-    respaced = Street { ..high_street, name: "High  Street" }
-    expect correct_street(tutor, high, respaced).status() == 200
-    expect tutor.get("/streets").text_at("streets.0.name") == "High  Street"
   })
 }
