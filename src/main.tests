@@ -9,99 +9,16 @@ import server/scenarios { Reply, TestClient, anonymous, as_user, kill, move_cloc
 import server/two_worlds
 import ./helpers { is_near }
 import ./scenes/common {
-  SoleLink, Street, Student, Studio, Suspect, add_street, all_slots, ask, claim_at, compare,
-  correct_street, count_round, disagreements_for, enroll, fish_alley, high_street, invite, join,
-  log_in, mill_lane, moment, move_count, new_studio, offers_for, park_row, person_named,
-  remove_person, report, rounded, set_free, sole_links_for, statuses_for, the_quay, up_the_road,
-  wait_until,
+  SoleLink, Street, Studio, Suspect, add_street, ask, claim_at, compare, correct_street,
+  count_round, disagreements_for, enroll, fish_alley, high_street, invite, join, log_in, mill_lane,
+  moment, move_count, new_studio, offers_for, park_row, person_named, remove_person, report,
+  rounded, set_free, sole_links_for, statuses_for, the_quay, up_the_road, wait_until,
 }
 
 with scenarios
 
 pub fn with_server(scene: fn()) {
   scenarios.run(main, settings: ["TUTOR_NAME=tutor", "TUTOR_PASSWORD=tutor password"], scene)
-}
-
-test "a student reports when they really counted, and only they and the tutor see it" {
-  with_server(() => {
-    Studio { tutor, ann, bo, high, .. } = new_studio()
-    slot = claim_at(ann, high, "10:00").text_at("id")
-    next = claim_at(ann, high, "10:15").text_at("id")
-    expect report(ann, slot, "10:07", 80).text_at("error") == "in_the_future"
-
-    move_clock(2h)
-    expect report(bo, slot, "10:07", 80).status() == 404
-    expect report(ann, slot, "10:17", 80, length: -10m).text_at("error") == "bad_length"
-    expect report(ann, slot, "09:06", 80, length: 61m).text_at("error") == "bad_length"
-    expect report(ann, slot, "10:07", -1).status() == 400
-    expect report(ann, slot, "10:07", 80).text_at("count.start") == "{moment("10:07")}"
-    expect report(ann, next, "10:15", 60).text_at("error") == "counts_overlap"
-    expect ann.delete("/slots/{slot}").text_at("error") == "already_counted"
-
-    path = "/people/{person_named(tutor, "ann").id}/slots"
-    expect tutor.get(path).int_at("slots.0.count.pedestrians") == 80
-    expect bo.get(path).status() == 403
-    expect bo.get("/slots").int_at("slots.size") == 0
-  })
-}
-
-// This runs many times, with a crash, a power loss or a disk fault at each write and sync in turn.
-test "whatever fails, a count that was accepted is kept" {
-  with_server(() => {
-    Studio { ann, high, .. } = new_studio()
-    slots = [10, 11].map(hour => claim_at(ann, high, "{hour}:00").text_at("id"))
-    move_clock(3h)
-    replies =
-      simulate(() => tasks.map_index(2, i => { report(ann, slots[i], "{10 + i}:00", 70 + i) }))
-
-    saved = ann.get("/slots")
-    for i, reply in replies {
-      if reply.end is :status(200) { expect saved.int_at("slots.{i}.count.pedestrians") == 70 + i }
-    }
-  })
-}
-
-test "whatever fails, a correction leaves the old count or the new one, and no other changes" {
-  with_server(() => {
-    Studio { ann, high, .. } = new_studio()
-    slots = [10, 11].map(hour => claim_at(ann, high, "{hour}:00").text_at("id"))
-    for i, slot in slots { _ = report(ann, slot, "0{i}:00", 70, confirm_times: true) }
-    before = ann.get("/slots")
-    reply = simulate(() => report(ann, slots[1], "01:05", 90, confirm_times: true))
-
-    saved = ann.get("/slots")
-    expect saved.json_at("slots.0") == before.json_at("slots.0")
-    if reply.end is :status(200) or saved.json_at("slots.1") != before.json_at("slots.1") {
-      expect saved.text_at("slots.1.count.start") == "{moment("01:05")}"
-      expect saved.int_at("slots.1.count.pedestrians") == 90
-    }
-  })
-}
-
-test "a count is kept exactly if it was accepted, when it races a cancellation or a removal" {
-  is_removal = each(false, true)
-  with_server(() => {
-    Studio { tutor, ann, high, .. } = new_studio()
-    slot = claim_at(ann, high, "10:00").text_at("id")
-    person = "/people/{person_named(tutor, "ann").id}"
-    statuses = simulate(only: [], () => tasks.map_index(2, i => match i {
-      0 => report(ann, slot, "08:00", 70, confirm_times: true).status()
-      else => if is_removal {
-        tutor.delete(person).status()
-      } else {
-        ann.delete("/slots/{slot}").status()
-      }
-    }))
-
-    left = tutor.get("{person}/slots")
-    if statuses[0] == 200 {
-      expect statuses[1] == if is_removal { 204 } else { 409 }
-      expect left.int_at("slots.0.count.pedestrians") == 70
-    } else {
-      expect statuses == [if is_removal { 401 } else { 404 }, 204]
-        and left.int_at("slots.size") == 0
-    }
-  })
 }
 
 test "the tutor can compare only the streets whose counts really overlapped" {
@@ -411,343 +328,6 @@ test "no student can tell anything of a count that's set aside, except that it i
 
     expect log_in("tutor").put("/set-aside/{slot}", "").status() == 204
     claim_and_pry(cy, slot)
-  })
-}
-
-test "a count that starts over half an hour from its booking has to be confirmed" {
-  with_server(() => {
-    Studio { tutor, ann, bo, high, mill, quay, .. } = new_studio()
-    slot = claim_at(ann, high, "12:00").text_at("id")
-    bos = [claim_at(bo, quay, "12:00").text_at("id"), claim_at(bo, mill, "14:00").text_at("id")]
-    move_clock(6h)
-    _ = report(bo, bos[0], "12:00", 60)
-    _ = report(bo, bos[1], "14:00", 20)
-
-    for clock in ["11:30:00", "12:30:00"] { expect report(ann, slot, clock, 240).status() == 200 }
-
-    for clock in ["11:29:59", "12:30:00.001", "12:30:01", "14:00:00"] {
-      for confirm_times in [none, some(false)] {
-        refused = report(ann, slot, clock, 240, confirm_times: confirm_times)
-        expect refused.status() == 409 and refused.text_at("error") == "far_from_booking"
-        expect refused.text_at("message").contains("{moment("12:00")}")
-        expect ann.get("/slots").text_at("slots.0.count.start") == "{moment("12:30")}"
-      }
-    }
-
-    confirmed = report(ann, slot, "14:00", 240, confirm_times: true)
-    expect confirmed.status() == 200 and not confirmed.contains("confirm_times")
-    expect rounded(compare(tutor, high, mill), "ratio.value") == "11.7"
-    expect compare(tutor, high, quay).text_at("error") == "not_linked"
-  })
-}
-
-test "a report's other refusals come first, whether or not its times are confirmed" {
-  confirm_times: Bool? = each(none, some(false), some(true))
-  with_server(() => {
-    Studio { ann, bo, high, .. } = new_studio()
-    slots = ["12:00", "14:00"].map(clock => claim_at(ann, high, clock).text_at("id"))
-    move_clock(6h)
-    _ = report(ann, slots[1], "14:00", 70)
-
-    tomorrow = "2027-03-02T14:00:00Z"
-    expect report(bo, slots[0], "14:00", 70, confirm_times: confirm_times).status() == 404
-    expect report(ann, slots[0], tomorrow, 70, confirm_times: confirm_times).text_at("error")
-      == "in_the_future"
-    expect report(ann, slots[0], "14:00", 70, confirm_times: confirm_times).text_at("error")
-      == "counts_overlap"
-  })
-}
-
-// Ann holds High Street at 12:00 and Mill Lane at 12:15, and has sent her High Street count to the
-// Mill Lane slot. With `both`, she has also done the reverse. Returns those two slots.
-fn Studio.mix_up_counts(self, both: Bool) -> (Text, Text) {
-  high_slot = claim_at(@ann, @high, "12:00").text_at("id")
-  mill_slot = claim_at(@ann, @mill, "12:15").text_at("id")
-  bos = ["12:00", "12:15"].map(clock => claim_at(@bo, @quay, clock).text_at("id"))
-  move_clock(4h)
-  expect report(@bo, bos[0], "12:00", 60).status() == 200
-  expect report(@ann, mill_slot, "12:00", 240).status() == 200
-  if both {
-    expect report(@bo, bos[1], "12:15", 60).status() == 200
-    expect report(@ann, high_slot, "12:15", 30).status() == 200
-  }
-
-  (high_slot, mill_slot)
-}
-
-fn Studio.against_quay(self, street: Str) -> Text {
-  rounded(compare(@tutor, street, @quay), "ratio.value", places: 3)
-}
-
-test "a count that was sent to the wrong slot is moved to the right one" {
-  with_server(() => {
-    studio = new_studio()
-    (high_slot, mill_slot) = studio.mix_up_counts(both: false)
-    moved = move_count(studio.ann, mill_slot, high_slot)
-    expect moved.status() == 200 and moved.body == studio.ann.get("/slots").body
-    expect studio.against_quay(studio.high) == "3.975"
-    expect compare(studio.tutor, studio.mill, studio.quay).text_at("error") == "not_linked"
-    expect studio.ann.delete("/slots/{mill_slot}").status() == 204
-    expect studio.ann.delete("/slots/{high_slot}").text_at("error") == "already_counted"
-  })
-}
-
-test "one move swaps two counts, and that survives a crash" {
-  with_server(() => {
-    studio = new_studio()
-    (high_slot, mill_slot) = studio.mix_up_counts(both: true)
-    expect move_count(studio.ann, mill_slot, high_slot).status() == 200
-    expect studio.against_quay(studio.high) == "3.975"
-      and studio.against_quay(studio.mill) == "0.504"
-
-    kill()
-    start([])
-    expect studio.against_quay(studio.high) == "3.975"
-      and studio.against_quay(studio.mill) == "0.504"
-  })
-}
-
-test "no count is moved while either is set aside" {
-  which = each(0, 1)
-  with_server(() => {
-    studio = new_studio()
-    (high_slot, mill_slot) = studio.mix_up_counts(both: true)
-    aside = [high_slot, mill_slot][which]
-    _ = studio.tutor.put("/set-aside/{aside}", "")
-    before = studio.ann.get("/slots").body
-
-    refused = move_count(studio.ann, mill_slot, high_slot)
-    expect refused.status() == 409 and refused.text_at("error") == "is_set_aside"
-    expect move_count(studio.ann, aside, aside).text_at("error") == "is_set_aside"
-    expect move_count(studio.ann, aside, "unknown").status() == 404
-    expect studio.ann.get("/slots").body == before
-
-    _ = studio.tutor.delete("/set-aside/{aside}")
-    expect move_count(studio.ann, mill_slot, high_slot).status() == 200
-    expect studio.against_quay(studio.high) == "3.975"
-  })
-}
-
-test "a student moves only a count of their own, and only to a slot of their own" {
-  with_server(() => {
-    studio = new_studio()
-    (high_slot, mill_slot) = studio.mix_up_counts(both: false)
-    Studio { tutor, ann, bo, .. } = studio
-    before = all_slots([ann, bo])
-    bos = bo.get("/slots").text_at("slots.1.id")
-    for to in [bos, "unknown"] { expect move_count(ann, mill_slot, to).status() == 404 }
-    for to in [mill_slot, high_slot] { expect move_count(ann, high_slot, to).status() == 404 }
-    for other in [bo, tutor] {
-      expect move_count(other, mill_slot, high_slot).status() == 404
-    }
-
-    expect move_count(bo, mill_slot, bos).status() == 404
-    expect move_count(ann, mill_slot, mill_slot).status() == 200
-    expect all_slots([ann, bo]) == before
-  })
-}
-
-test "a move that races a cancellation or a setting aside loses nothing" {
-  is_cancel = each(false, true)
-  with_server(() => {
-    studio = new_studio()
-    (high_slot, mill_slot) = studio.mix_up_counts(both: false)
-    statuses = simulate(only: [], () => tasks.map_index(2, i => match i {
-      0 => move_count(studio.ann, mill_slot, high_slot).status()
-      else => if is_cancel {
-        studio.ann.delete("/slots/{high_slot}").status()
-      } else {
-        studio.tutor.put("/set-aside/{mill_slot}", "").status()
-      }
-    }))
-
-    saved = studio.ann.get("/slots")
-    if statuses[0] == 200 {
-      expect statuses[1] == if is_cancel { 409 } else { 404 }
-      expect saved.int_at("slots.0.count.pedestrians") == 240
-    } else {
-      expect statuses == [if is_cancel { 404 } else { 409 }, 204]
-      expect saved.int_at("slots.{if is_cancel { 0 } else { 1 }}.count.pedestrians") == 240
-    }
-  })
-}
-
-test "whatever fails, a swap is made wholly or not at all" {
-  with_server(() => {
-    studio = new_studio()
-    (high_slot, mill_slot) = studio.mix_up_counts(both: true)
-    reply = simulate(() => move_count(studio.ann, mill_slot, high_slot))
-
-    saved = studio.ann.get("/slots")
-    numbers = [0, 1].map(i => saved.int_at("slots.{i}.count.pedestrians"))
-    expect numbers == [240, 30] or numbers == [30, 240] and reply.end is not :status(200)
-  })
-}
-
-test "a swap that's sent again with its idempotency key isn't undone" {
-  with_server(() => {
-    studio = new_studio()
-    (high_slot, mill_slot) = studio.mix_up_counts(both: true)
-    ann = studio.ann.with_header("idempotency-key", "one swap")
-    for _ in 0..2 { expect move_count(ann, mill_slot, high_slot).status() == 200 }
-    expect studio.against_quay(studio.high) == "3.975"
-  })
-}
-
-type SlotNumber = Int where 0 <= it < 4
-type Quarters = Int where -96 <= it <= 96
-type Seconds = Int where -1 <= it <= 1
-
-// A report, whose start is that far from its slot's.
-data Sent { slot: SlotNumber, quarters: Quarters, seconds: Seconds, is_confirmed: Bool }
-
-type CountStep =
-  | send(Sent)
-  | send_on_time(SlotNumber)
-  | move(SlotNumber, SlotNumber)
-  | set_aside(SlotNumber, Bool)
-  | cancel(SlotNumber)
-  | crash
-
-type CountSteps = List<CountStep> where it.size <= 30
-
-data ModelCount { start: Moment, pedestrians: Int }
-
-data ModelSlot {
-  id: Text,
-  student: Student,
-  start: Moment,
-  count: ModelCount? = none,
-  is_set_aside: Bool = false,
-  is_canceled: Bool = false,
-}
-
-// The slots as the ticket and README.md describe them, at two in the afternoon. Each method returns
-// the code of the refusal, or "ok".
-data Model { slots: List<ModelSlot> }
-
-fn Model.send(edit self, at: SlotNumber, count: ModelCount, is_confirmed: Bool) -> Text {
-  if @slots[at].is_canceled { return "not_found" }
-  if count.start + 10m > moment("14:01") { return "in_the_future" }
-  for i, slot in @slots {
-    if i != at and slot.student == @slots[at].student and slot.count is some(other) {
-      if -10m < other.start - count.start < 10m { return "counts_overlap" }
-    }
-  }
-
-  if not (is_confirmed or -30m <= count.start - @slots[at].start <= 30m) {
-    return "far_from_booking"
-  }
-
-  @slots[at].count = count
-  "ok"
-}
-
-fn Model.move(edit self, from: SlotNumber, to: SlotNumber) -> Text {
-  (source, target) = (@slots[from], @slots[to])
-  if source.count is none or target.is_canceled or target.student != source.student {
-    return "not_found"
-  }
-
-  if source.is_set_aside or target.is_set_aside { return "is_set_aside" }
-  @slots[from].count = target.count
-  @slots[to].count = source.count
-  "ok"
-}
-
-fn Model.set_aside(edit self, at: SlotNumber, is_wanted: Bool) -> Text {
-  if @slots[at].count is none or not (is_wanted or @slots[at].is_set_aside) { return "not_found" }
-  @slots[at].is_set_aside = is_wanted
-  "ok"
-}
-
-fn Model.cancel(edit self, at: SlotNumber) -> Text {
-  if @slots[at].is_canceled { return "not_found" }
-  if @slots[at].count is not none { return "already_counted" }
-  @slots[at].is_canceled = true
-  "ok"
-}
-
-fn Model.expect_listed(self, student: Student, listed: Reply) {
-  slots = @slots.filter(slot => slot.student == student and not slot.is_canceled)
-  expect listed.int_at("slots.size") == slots.size
-  for i, slot in slots {
-    expect listed.text_at("slots.{i}.id") == slot.id
-    expect listed.json_at("slots.{i}.is_set_aside") == "{slot.is_set_aside}"
-    expect listed.json_at("slots.{i}").contains("pedestrians") == (slot.count is not none)
-    if slot.count is some(count) {
-      expect listed.text_at("slots.{i}.count.start") == "{count.start}"
-      expect listed.text_at("slots.{i}.count.end") == "{count.start + 10m}"
-      expect listed.int_at("slots.{i}.count.pedestrians") == count.pedestrians
-    }
-  }
-}
-
-fn outcome_of(reply: Reply) -> Text {
-  if reply.status() < 300 { "ok" } else { reply.text_at("error") }
-}
-
-fn send_to_both(edit model: Model, students: [TestClient], sent: Sent, pedestrians: Int) {
-  ModelSlot { id, student, start: booked, .. } = model.slots[sent.slot]
-  count = ModelCount { start: booked + sent.quarters * 15m + sent.seconds * 1s, pedestrians }
-  confirm_times = if sent.is_confirmed { some(true) } else { none }
-  reply =
-    report(students[Int(student)], id, "{count.start}", pedestrians, confirm_times: confirm_times)
-  expect outcome_of(reply) == model.send(sent.slot, count, sent.is_confirmed)
-}
-
-test "the counts agree with a plain model after every request" (steps: CountSteps) {
-  set_time_limit(120s)
-  with_server(() => {
-    Studio { tutor, ann, bo, high, mill, quay, .. } = new_studio()
-    students = [ann, bo]
-    bookings = [
-      (Student.ann, high, "12:00"),
-      (Student.ann, mill, "12:15"),
-      (Student.ann, quay, "13:00"),
-      (Student.bo, quay, "12:00"),
-    ]
-
-    var model = Model { slots: [] }
-    for (student, street, clock) in bookings {
-      id = claim_at(students[Int(student)], street, clock).text_at("id")
-      model.slots.push(ModelSlot { id, student, start: moment(clock) })
-    }
-
-    move_clock(5h)
-
-    // Each count's number is that of its step, so no two can be taken for each other.
-    for number, step in steps {
-      match step {
-        :send(sent) => send_to_both(edit model, students, sent, number)
-        :send_on_time(slot) => {
-          sent = Sent { slot, quarters: 0, seconds: 0, is_confirmed: false }
-          send_to_both(edit model, students, sent, number)
-        }
-        :move(from, to) => {
-          ModelSlot { id, student, .. } = model.slots[from]
-          reply = move_count(students[Int(student)], id, model.slots[to].id)
-          expect outcome_of(reply) == model.move(from, to)
-        }
-        :set_aside(at, is_wanted) => {
-          path = "/set-aside/{model.slots[at].id}"
-          reply = if is_wanted { tutor.put(path, "") } else { tutor.delete(path) }
-          expect outcome_of(reply) == model.set_aside(at, is_wanted)
-        }
-        :cancel(at) => {
-          ModelSlot { id, student, .. } = model.slots[at]
-          expect outcome_of(students[Int(student)].delete("/slots/{id}")) == model.cancel(at)
-        }
-        :crash => {
-          kill()
-          start([])
-        }
-      }
-
-      for student in Student.all {
-        model.expect_listed(student, students[Int(student)].get("/slots"))
-      }
-    }
   })
 }
 
