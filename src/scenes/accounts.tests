@@ -1,10 +1,10 @@
 // Joining, logging in, and being removed.
 import tasks
-import server/scenarios { day, move_clock }
+import server/scenarios { day, move_clock, start }
 import ../main { with_server }
 import ./common {
   Studio, add_street, claim_at, enroll, invite, join, log_in, new_studio, people_for, person_named,
-  remove_person, report, set_free, up_the_road,
+  remove_person, report, send_login, set_free, up_the_road,
 }
 
 with scenarios
@@ -29,6 +29,30 @@ test "when two people use one invitation at once, only one joins" {
     invitation = invite(log_in("tutor"))
     statuses = simulate(only: [], () => tasks.map_index(2, i => join("s{i}", invitation).status()))
     expect statuses.sorted() == [201, 403]
+  })
+}
+
+test "logging out ends only that token" {
+  with_server(() => {
+    first = enroll(log_in("tutor"), "ann")
+    second = log_in("ann")
+    expect first.post("/logout", "").status() == 204
+    expect first.get("/slots").status() == 401
+    expect second.get("/slots").status() == 200
+  })
+}
+
+test "a student who is removed keeps their name, and asking for it uses up no invitation" {
+  with_server(() => {
+    tutor = log_in("tutor")
+    _ = enroll(tutor, "ann")
+    expect not person_named(tutor, "ann").is_removed
+    expect remove_person(tutor, "ann").status() == 204
+    expect person_named(tutor, "ann").is_removed
+
+    invitation = invite(tutor)
+    expect join("ann", invitation).status() == 409
+    expect join("bo", invitation).status() == 201
   })
 }
 
@@ -65,5 +89,20 @@ test "a student who is removed as they claim is left with no slot" {
 
     expect statuses == [204, 201] or statuses == [204, 401]
     expect tutor.get("{person}/slots").int_at("slots.size") == 0
+  })
+}
+
+test "a restart doesn't change the tutor's password, and a second tutor can't shut out the first" {
+  with_server(() => {
+    first = log_in("tutor")
+    start(["TUTOR_PASSWORD=a new password"])
+    expect send_login("tutor", "tutor password").status() == 200
+    expect send_login("tutor", "a new password").status() == 401
+
+    start(["TUTOR_NAME=deputy", "TUTOR_PASSWORD=deputy password"])
+    second = log_in("deputy")
+    for tutor in [first, second] { expect tutor.get("/ranking").status() == 200 }
+    refused = remove_person(second, "tutor")
+    expect refused.status() == 403 and refused.text_at("error") == "is_tutor"
   })
 }

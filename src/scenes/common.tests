@@ -14,9 +14,12 @@ pub fn moment(text: Str) -> Moment {
 // The clock moves by whole milliseconds, so any fraction would leave it just short.
 pub fn wait_until(when: Str) { move_clock(moment(when) - Clock.now().round_down(1ms)) }
 
+pub fn send_login(name: Str, password: Str) -> Reply {
+  anonymous().post("/login", "name={name}&password={password.percent_encode()}", :form)
+}
+
 pub fn log_in(name: Str) -> TestClient {
-  as_user(name)
-    .with_login(anonymous().post("/login", "name={name}&password={name}+password", :form))
+  as_user(name).with_login(send_login(name, "{name} password"))
 }
 
 pub fn invite(tutor: TestClient) -> Text { tutor.post("/invitations", "").text_at("invitation") }
@@ -152,8 +155,12 @@ pub fn compare(tutor: TestClient, street: Str, against: Str) -> Reply {
   tutor.get("/comparison?street={street}&against={against}")
 }
 
+pub fn float_at(reply: Reply, path: Str) -> F64 {
+  reply.json_at(path).to_float() else panic("it isn't a number")
+}
+
 pub fn rounded(reply: Reply, path: Str, places: u8 = 1) -> Text {
-  (reply.json_at(path).to_float() else panic("it isn't a number")).to_fixed(places)
+  float_at(reply, path).to_fixed(places)
 }
 
 pub data SoleLink is json.Json {
@@ -182,6 +189,11 @@ pub data Disagreement is json.Json { suspects: List<Suspect> }
 
 pub fn disagreements_for(tutor: TestClient) -> List<Disagreement> {
   json.decode<List<Disagreement>>(tutor.get("/disagreements").json_at("disagreements"))
+}
+
+// The slots of each disagreement's suspects, sorted.
+pub fn suspected_slots(tutor: TestClient) -> List<List<Text>> {
+  disagreements_for(tutor).map(each => each.suspects.map(suspect => suspect.slot).sorted())
 }
 
 pub fn ask(tutor: TestClient, street: Str, against: Str) -> Reply {

@@ -1,7 +1,10 @@
 // The estimates and comparisons.
 import server/scenarios { move_clock }
 import ../main { with_server }
-import ./common { add_street, claim_at, compare, enroll, log_in, report, rounded, up_the_road }
+import ./common {
+  add_street, claim_at, compare, count_round, enroll, high_street, log_in, mill_lane, report,
+  rounded, suspected_slots, up_the_road,
+}
 
 with scenarios
 
@@ -32,5 +35,21 @@ test "the tutor can compare only the streets whose counts really overlapped" {
     expect rounded(estimates, "groups.0.streets.0.traffic.value") == "2.0"
     expect estimates.text_at("unlinked.0.street_name") == "High"
     expect students[0].get("/estimates").status() == 403
+  })
+}
+
+test "an interval doesn't widen when its counts contradict each other" {
+  with_server(() => {
+    tutor = log_in("tutor")
+    high = add_street(tutor, high_street).text_at("id")
+    mill = add_street(tutor, mill_lane).text_at("id")
+    (ann, bo) = (enroll(tutor, "ann"), enroll(tutor, "bo"))
+    first = count_round("10:00", [(ann, high, 240), (bo, mill, 60)])
+    second = count_round("11:00", [(ann, high, 240), (bo, mill, 600)])
+
+    comparison = compare(tutor, mill, high)
+    expect ["value", "low", "high"].map(field => rounded(comparison, "ratio.{field}", places: 2))
+      == ["0.89", "0.64", "1.23"]
+    expect suspected_slots(tutor) == [(first + second).sorted()]
   })
 }

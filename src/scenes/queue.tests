@@ -3,7 +3,10 @@ import json
 import tasks
 import server/scenarios { move_clock }
 import ../main { with_server }
-import ./common { add_street, claim_at, enroll, log_in, moment, report, set_free, up_the_road }
+import ./common {
+  Street, add_street, claim_at, enroll, high_street, log_in, mill_lane, moment, report, set_free,
+  up_the_road,
+}
 
 with scenarios
 
@@ -20,6 +23,26 @@ test "new free hours replace the old ones" {
 
     saved = ann.get("/free-hours")
     expect saved.int_at("spans.size") == 1 and saved.text_at("spans.0.start") == "{moment("14:00")}"
+  })
+}
+
+test "the first queue of a survey opens a round at each of the first 20 quarter hours" {
+  with_server(() => {
+    tutor = log_in("tutor")
+    for street in [high_street, mill_lane] { _ = add_street(tutor, street) }
+    (ann, bo) = (enroll(tutor, "ann"), enroll(tutor, "bo"))
+    eight = "2027-03-02T08:00:00Z"
+    for student in [ann, bo] { _ = set_free(student, eight, "2027-03-02T18:00:00Z") }
+
+    listed = ann.get("/queue")
+    expect listed.int_at("offers.size") == 20
+    for i in 0..20 {
+      expect listed.text_at("offers.{i}.start") == "{moment(eight) + i * 15m}"
+      expect listed.text_at("offers.{i}.purpose") == "opens_round"
+      expect listed.text_at("offers.{i}.street_name") == "High Street"
+      expect listed.int_at("offers.{i}.partners") == 0
+      expect listed.int_at("offers.{i}.others_free") == 1
+    }
   })
 }
 

@@ -3,8 +3,8 @@ import csv
 import server/scenarios { TestClient, anonymous, kill, move_clock, start }
 import ../main { with_server }
 import ./common {
-  Street, Studio, add_street, claim_at, correct_street, count_round, enroll, high_street, log_in,
-  mill_lane, new_studio, park_row, report, the_quay,
+  Street, Studio, add_street, claim_at, compare, correct_street, count_round, enroll, float_at,
+  high_street, log_in, mill_lane, new_studio, park_row, report, the_quay,
 }
 
 with scenarios
@@ -163,5 +163,40 @@ test "a second group is ranked only once a chain connects it with the first" {
       "3,Mill Lane,52.012000,4.359000,6.7,2",
       "3,The Quay,52.013000,4.361000,6.7,2",
     ])
+  })
+}
+
+test "the ranking's counts include the tutor's own, and those that link with nothing" {
+  with_server(() => {
+    tutor = log_in("tutor")
+    high = add_street(tutor, high_street).text_at("id")
+    mill = add_street(tutor, mill_lane).text_at("id")
+    ann = enroll(tutor, "ann")
+    _ = count_round("10:00", [(tutor, high, 240), (ann, mill, 60)])
+    for hour in 11..16 { _ = count_round("{hour}:00", [(ann, mill, 60)]) }
+    expect_ranking(tutor, [
+      "1,High Street,52.011000,4.358000,100.0,1",
+      "2,Mill Lane,52.012000,4.359000,25.2,6",
+    ])
+  })
+}
+
+test "a figure that rests on two 0s is ranked like any other, though its interval is wide" {
+  with_server(() => {
+    tutor = log_in("tutor")
+    high = add_street(tutor, high_street).text_at("id")
+    mill = add_street(tutor, mill_lane).text_at("id")
+    (ann, bo) = (enroll(tutor, "ann"), enroll(tutor, "bo"))
+    park = add_street(tutor, park_row).text_at("id")
+    _ = count_round("10:00", [(ann, high, 600), (bo, mill, 300)])
+    _ = count_round("11:00", [(ann, mill, 0), (bo, park, 0)])
+    expect_ranking(tutor, [
+      "1,High Street,52.011000,4.358000,100.0,1",
+      "2,Mill Lane,52.012000,4.359000,50.0,2",
+      "2,Park Row,52.012000,4.360000,50.0,1",
+    ])
+
+    comparison = compare(tutor, park, high)
+    expect float_at(comparison, "ratio.low") < 0.02 and float_at(comparison, "ratio.high") > 20.0
   })
 }

@@ -3,8 +3,9 @@ import tasks
 import server/scenarios { TestClient, kill, start }
 import ../main { with_server }
 import ./common {
-  Street, Studio, add_street, ask, claim_at, count_round, log_in, moment, move_count, new_studio,
-  offers_for, remove_person, report, set_free, statuses_for, up_the_road, wait_until,
+  Street, Studio, add_street, ask, claim_at, count_round, enroll, high_street, log_in, mill_lane,
+  moment, move_count, new_studio, offers_for, remove_person, report, set_free, statuses_for,
+  up_the_road, wait_until,
 }
 
 with scenarios
@@ -127,6 +128,24 @@ test "a recount takes a direct link between counts that began after it was asked
     expect statuses_for(tutor) == ["open", "open"]
     _ = count_round("18:00", [(ann, quay, 100), (bo, high, 100)])
     expect statuses_for(tutor) == ["done", "done"]
+  })
+}
+
+test "slots far in the future keep a recount booked" {
+  with_server(() => {
+    tutor = log_in("tutor")
+    high = add_street(tutor, high_street).text_at("id")
+    mill = add_street(tutor, mill_lane).text_at("id")
+    (ann, bo) = (enroll(tutor, "ann"), enroll(tutor, "bo"))
+    _ = ask(tutor, high, mill)
+    slot = claim_at(ann, high, "2072-05-01T12:00:00Z").text_at("id")
+    _ = claim_at(bo, mill, "2072-05-01T12:00:00Z")
+    expect statuses_for(tutor) == ["booked"]
+    again = ask(tutor, high, mill)
+    expect again.status() == 409 and again.text_at("error") == "already_asked"
+
+    expect ann.delete("/slots/{slot}").status() == 204
+    expect statuses_for(tutor) == ["open"]
   })
 }
 

@@ -2,8 +2,9 @@
 import server/scenarios
 import ../main { with_server }
 import ./common {
-  SoleLink, Street, Studio, claim_at, correct_street, count_round, new_studio, park_row,
-  person_named, report, sole_links_for, wait_until,
+  SoleLink, Street, Studio, add_street, claim_at, correct_street, count_round, disagreements_for,
+  enroll, high_street, log_in, mill_lane, new_studio, park_row, person_named, report,
+  sole_links_for, suspected_slots, wait_until,
 }
 
 with scenarios
@@ -61,5 +62,27 @@ test "a count that overlaps two others, which miss each other, parts the most pa
     // The streets are in order of name, and not of when they were added or of capitals.
     _ = correct_street(tutor, park, Street { ..park_row, name: "de Markt" })
     expect sole_links_for(tutor)[0].parted_from == [park, high]
+  })
+}
+
+test "a minute's overlap takes a slip off the sole links, but it takes two to make it disagree" {
+  with_server(() => {
+    tutor = log_in("tutor")
+    high = add_street(tutor, high_street).text_at("id")
+    mill = add_street(tutor, mill_lane).text_at("id")
+    (ann, bo) = (enroll(tutor, "ann"), enroll(tutor, "bo"))
+    first = count_round("10:00", [(ann, high, 240), (bo, mill, 600)])
+    expect sole_links_for(tutor).map(it => it.slot) == first
+
+    on_time = claim_at(ann, high, "11:00").text_at("id")
+    late = claim_at(bo, mill, "11:00").text_at("id")
+    wait_until("11:19")
+    expect report(ann, on_time, "11:00", 240).status() == 200
+    expect report(bo, late, "11:09", 60).status() == 200
+    expect sole_links_for(tutor) == [] and disagreements_for(tutor).is_empty()
+    expect tutor.get("/ranking").body.contains("\r\n1,Mill Lane,")
+
+    expect report(bo, late, "11:08", 60).status() == 200
+    expect suspected_slots(tutor) == [(first + [on_time, late]).sorted()]
   })
 }
