@@ -272,7 +272,7 @@ test "an empty street's 0s aren't listed beside a slip, however busy their round
   expect_only_suspects([[600, 300, each(50, 500)]] + numbers, [2])
 }
 
-test "nor is its one busy round's 0, as if its late 0s showed that some pedestrians pass" {
+test "an empty street's 0 in a busy round isn't listed, as if its late 0s showed that some pass" {
   numbers = List<List<Int>>.filled(3, [20, 10, 0]) + [[600, 300, 0], [600, 300, 500]]
   expect_only_suspects(numbers, [14])
 }

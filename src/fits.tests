@@ -76,7 +76,7 @@ test "a street that sees 0 to 6 pedestrians, 3 on average, is 3% of one that see
   expect ratio.low <= 0.03 <= ratio.high
 }
 
-// Below two pedestrians a count, the half that's added makes a street look busier. See NOTES.md.
+// Below two pedestrians a count, the half that's added makes a street look busier. See README.md.
 test "the ratios are centered on the truth and the intervals hold it, however quiet the street" {
   mean = each(2.0, 3.0, 5.0, 10.0, 30.0, 300.0)
   lateness = each(0m, 5m)

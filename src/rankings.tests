@@ -145,7 +145,7 @@ test "no name spills into another cell or row" (names: List<StreetName>) {
   expect_to_read_back(names)
 }
 
-test "nor does any name of up to five awkward characters" {
+test "no name of up to five awkward characters spills into another cell or row" {
   var names: List<Text> = [""]
   for _ in 0..5 {
     names = names.flat_map(name => [",", `"`, "\r", "\n", " ", "é"].map(last => name + last))

@@ -1,4 +1,4 @@
-// The recounts' statuses and offers, against a plain model that's written from the ticket's words.
+// The recounts' statuses and offers, against a plain model of the rules in README.md and NOTES.md.
 import random
 import ./diaries { Count, Slot, slot_at }
 import ./free_hours { FreeHours }

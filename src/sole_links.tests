@@ -28,7 +28,7 @@ test "a count isn't parted from a partner that its street has another way to" {
   expect found(network_of(3, counts)) == [(0, 2, [2]), (2, 2, [0])]
 }
 
-// The ticket's words, tried on every count with nothing dropped.
+// Rule 9 in NOTES.md, tried on every count with no links dropped.
 fn by_setting_each_aside(network: Network) -> List<(Size, Size, List<Size>)> {
   streets = List<Size>.filled_by(network.group_of.size, street => street)
   var listed = List<(Size, Size, List<Size>)>()
@@ -60,7 +60,7 @@ test "sole links agree with setting each count aside" (counts: List<(StreetNumbe
   expect found(network) == by_setting_each_aside(network)
 }
 
-test "so do those of larger surveys, with many partial overlaps" {
+test "sole links agree with setting each count aside in larger surveys, with partial overlaps" {
   var rng = random.new(u64(each(0..40)))
   observations = List.filled_by(60, _ => {
     seen(rng.below(25), rng.below(600), length: (1 + rng.below(30)) * 1m)

@@ -33,7 +33,7 @@ data ModelSlot {
   is_canceled: Bool = false,
 }
 
-// The slots as the ticket and README.md describe them, at two in the afternoon. Each method returns
+// The slots as README.md and NOTES.md describe them, at two in the afternoon. Each method returns
 // the code of the refusal, or "ok".
 data Model { slots: List<ModelSlot> }
 
