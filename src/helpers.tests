@@ -3,8 +3,38 @@ import random
 import ./diaries { Count }
 import ./links { Network, Observation }
 import ./spans { Span }
+import ./state { State }
+import ./walking { Place, Visit }
 
 pub fn minute(n: Int) -> Moment { Moment.epoch() + n * 1m }
+
+pub fn place_of(state: State, street: Str) -> Place {
+  (state.streets.get(street) else panic("there's no such street")).place()
+}
+
+// Stores a slot with none of a route's checks, at its street's place unless it's given another.
+// Returns false if the person has no time to walk there.
+pub fn book(
+  edit state: State,
+  person: Str,
+  id: Str,
+  street: Str,
+  time: Span,
+  place: Place? = none,
+) -> Bool {
+  var diary = state.diary(person)
+  is_booked = diary.book(id, street, Visit { place: place else place_of(state, street), time })
+  if is_booked { state.diaries.put(person, diary) }
+  is_booked
+}
+
+// Stores a slot's count in the same way. Returns false if it overlaps another of that person's.
+pub fn report(edit state: State, person: Str, id: Str, count: Count) -> Bool {
+  var diary = state.diary(person)
+  is_reported = diary.report(diary.find(id) else panic("there's no such slot"), count)
+  if is_reported { state.diaries.put(person, diary) }
+  is_reported
+}
 
 // A count of a street, which starts at that minute.
 pub fn seen(

@@ -1,12 +1,11 @@
 // The studio of SPEC.md: fifty streets, and twelve students with scattered free hours, who take
 // whatever the queue puts first.
 import random
-import ./diaries { Count, Diary, slot_at }
+import ./diaries { Count, slot_at }
 import ./fits { Fit }
-import ./helpers { minute, sample, true_traffic }
+import ./helpers { book, minute, report, sample, true_traffic }
 import ./state { Street }
 import ./surveys { Survey }
-import ./walking { Visit }
 
 // The streets are spread over a square that's `kilometers` wide. Each student is free for two hours
 // on each of five days.
@@ -37,14 +36,7 @@ fn claim_in_turn(edit state: State, turns: Int, students: Int = 12) {
     for student in 0..students {
       offers = best_offers(state, "{student}", Wish { street: none, start: none }, minute(0))
       offer = offers.first() else panic("there's no slot for a student")
-      place = error.found(state.streets.get(offer.street)).place()
-      var diary = state.diary("{student}")
-      expect diary.book("{student}.{turn}", offer.street, Visit {
-        place,
-        time: slot_at(offer.start),
-      })
-
-      state.diaries.put("{student}", diary)
+      expect book(edit state, "{student}", "{student}.{turn}", offer.street, slot_at(offer.start))
     }
   }
 }
@@ -52,14 +44,11 @@ fn claim_in_turn(edit state: State, turns: Int, students: Int = 12) {
 // Everyone counts on time, in a town that's four times as busy at some hours as at others.
 fn count_all(edit state: State, edit rng: random.Rng) {
   for student in 0..12 {
-    var diary = state.diary("{student}")
-    for at, slot in copy diary.slots {
+    for slot in state.diary("{student}").slots {
       bustle = 2.5 + 1.5 * (F64(slot.booked.time.start.seconds()) / 7_000.0).sin()
       pedestrians = sample(edit rng, slot.street.to_int() else panic("it's a number"), bustle)
-      expect diary.report(at, Count { time: slot.booked.time, pedestrians })
+      expect report(edit state, "{student}", slot.id, Count { time: slot.booked.time, pedestrians })
     }
-
-    state.diaries.put("{student}", diary)
   }
 }
 
@@ -111,21 +100,15 @@ test "twenty slots each count every street again, and put nine in ten ratios wit
 // The planner's own tests start from a board, so this one starts from the stored rows.
 test "the queue goes by when counts really ran, and leaves out those set aside" {
   var state = State {}
-  street = Street { name: "Street", latitude: 0.0, longitude: 0.0 }
   (lateness, is_set_aside) = each((0m, false), (15m, false), (0m, true))
   for id in ["a", "b"] {
-    state.streets.insert(id, Street { ..street, name: id })
-    var diary = Diary()
-    expect diary.book(id, id, Visit { place: street.place(), time: slot_at(minute(-120)) })
+    state.streets.insert(id, Street { name: id, latitude: 0.0, longitude: 0.0 })
     start = minute(-120) + if id == "b" { lateness } else { 0m }
-    expect diary.report(0, Count { time: slot_at(start), pedestrians: 7 })
-    if id == "a" {
-      expect diary.book("next", id, Visit { place: street.place(), time: slot_at(minute(60)) })
-    }
-
-    state.diaries.put(id, diary)
+    expect book(edit state, id, id, id, slot_at(minute(-120)))
+    expect report(edit state, id, id, Count { time: slot_at(start), pedestrians: 7 })
   }
 
+  expect book(edit state, "a", "next", "a", slot_at(minute(60)))
   if is_set_aside { state.set_aside.put("b", minute(0)) }
   offers = best_offers(state, "c", Wish { street: none, start: minute(60) }, minute(0))
   is_linked = lateness == 0m and not is_set_aside

@@ -2,7 +2,7 @@
 import random
 import ./diaries { Count, Slot, slot_at }
 import ./free_hours { FreeHours }
-import ./helpers { minute }
+import ./helpers { book, minute, place_of, report }
 import ./planner { Purpose }
 import ./queue { Wish }
 import ./spans { Span }
@@ -46,9 +46,8 @@ fn random_studio(edit rng: random.Rng, now: Int) -> State {
 fn try_to_add_slot(edit state: State, edit rng: random.Rng, id: Str, now: Int) {
   (student, street) = (pick(edit rng, students), pick(edit rng, street_ids))
   time = slot_at(minute(15 * rng.below(quarters)))
-  var diary = state.diary(student)
   if state.is_taken(street, time.start) { return }
-  if not diary.book(id, street, Visit { place: state.place_of(street), time }) { return }
+  if not book(edit state, student, id, street, time) { return }
 
   // A confirmed count may be far from its booking, and even in a slot that's still to come.
   start = time.start + [0, 0, 0, 1, 9, 10, -15, -60][rng.below(8)] * 1m
@@ -57,17 +56,9 @@ fn try_to_add_slot(edit state: State, edit rng: random.Rng, id: Str, now: Int) {
     pedestrians: 7,
   }
 
-  if count.time.end <= minute(now)
-      and rng.below(4) > 0
-      and diary.report(diary.slots.size - 1, count) {
+  if count.time.end <= minute(now) and rng.below(4) > 0 and report(edit state, student, id, count) {
     if rng.below(6) == 0 { state.set_aside.insert(id, minute(now)) }
   }
-
-  state.diaries.put(student, diary)
-}
-
-fn State.place_of(self, street: Str) -> walking.Place {
-  (@streets.get(street) else panic("it's one of the five")).place()
 }
 
 fn slots_in(state: State, streets: [Text], people: [Text] = students) -> List<Slot> {
@@ -161,7 +152,7 @@ fn may_be_offered(
     and street == (wish.street else street)
     and not state.is_taken(street, start)
     and state.diary(student)
-      .has_room_for(Visit { place: state.place_of(street), time: slot_at(start) })
+      .has_room_for(Visit { place: place_of(state, street), time: slot_at(start) })
 }
 
 fn real_offers(state: State, student: Str, wish: Wish, now: Moment) -> List<Offered> {

@@ -1,9 +1,8 @@
 // Which streets are compared is proved. These test that the figures rest on the same counts.
-import ./diaries { Count, Diary, slot_at }
-import ./helpers { is_near, minute }
+import ./diaries { Count, slot_at }
+import ./helpers { book, is_near, minute, report }
 import ./spans { Span }
 import ./state { Street }
-import ./walking { Visit }
 
 const street_ids: List<Text> = ["a", "b", "c", "d", "e"]
 
@@ -22,19 +21,16 @@ data Made {
 // Each count has a student of its own. All were booked for one time, whenever they were made.
 fn state_with(counts: [Made]) -> State {
   var state = State {}
-  street = Street { name: "Street", latitude: 0.0, longitude: 0.0 }
   for id in street_ids {
-    state.streets.put(id, Street { ..street, name: "Street {id}" })
+    state.streets.put(id, Street { name: "Street {id}", latitude: 0.0, longitude: 0.0 })
   }
 
   for i, made in counts {
-    booked = Visit { place: street.place(), time: slot_at(minute(0)) }
+    (student, slot) = ("student {i}", "slot {i}")
     time = Span { start: minute(made.start), end: minute(made.start + made.length) }
-    var diary = Diary()
-    expect diary.book("slot {i}", street_ids[made.street], booked)
-    expect diary.report(0, Count { time, pedestrians: made.pedestrians })
-    state.diaries.put("student {i}", diary)
-    if made.is_set_aside { state.set_aside.put("slot {i}", minute(0)) }
+    expect book(edit state, student, slot, street_ids[made.street], slot_at(minute(0)))
+    expect report(edit state, student, slot, Count { time, pedestrians: made.pedestrians })
+    if made.is_set_aside { state.set_aside.put(slot, minute(0)) }
   }
 
   state

@@ -1,27 +1,24 @@
 // These tests break each rule in `State.rules` on purpose. The routes never do, so nothing else
 // would notice if a rule were weakened or removed.
 
-import ./spans
+import ./diaries { Count, Pedestrians, slot_at }
+import ./helpers { book, minute, report }
+import ./spans { Span }
 
 fn add_street(edit state: State, id: Str) {
   state.streets.put(id, Street { name: "Street {id}", latitude: 0.0, longitude: 0.0 })
 }
 
+// The slot's id is its hour.
 fn add_slot(edit state: State, person: Str, hour: Int, street: Str = "high", latitude: F64 = 0.0) {
-  time = diaries.slot_at(Moment.epoch() + hour * 1h)
-  var diary = state.diary(person)
-  expect diary.book("{hour}", street, walking.Visit {
-    place: walking.place_at(latitude, 0.0),
-    time,
-  })
-
-  state.diaries.put(person, diary)
+  place = walking.place_at(latitude, 0.0)
+  expect book(edit state, person, "{hour}", street, slot_at(minute(60 * hour)), place)
 }
 
-fn add_count(edit state: State, person: Str, pedestrians: diaries.Pedestrians, at: Size = 0) {
-  var diary = state.diary(person)
-  expect diary.report(at, diaries.Count { time: diary.slots[at].booked.time, pedestrians })
-  state.diaries.put(person, diary)
+// The count is made as its slot was booked.
+fn add_count(edit state: State, person: Str, pedestrians: Pedestrians, at: Size = 0) {
+  slot = state.diary(person).slots[at]
+  expect report(edit state, person, slot.id, Count { time: slot.booked.time, pedestrians })
 }
 
 // Returns whether the rules let `user_id` make this edit, in a survey where Ann has a slot in the
@@ -185,11 +182,9 @@ test "a count is never removed, though its student may correct it" {
 // Replaces Cy's diary with one whose only slot has the id and the count of the old one.
 fn rebook_count(edit state: State, street: Str, shift: Duration) {
   slot = state.diary("cy").slots[0]
-  time = diaries.slot_at(slot.booked.time.start + shift)
-  var diary = Diary()
-  expect diary.book(slot.id, street, walking.Visit { ..slot.booked, time })
-  expect diary.report(0, slot.count else panic("Cy has a count"))
-  state.diaries.put("cy", diary)
+  state.diaries.remove("cy")
+  expect book(edit state, "cy", slot.id, street, slot_at(slot.booked.time.start + shift))
+  expect report(edit state, "cy", slot.id, slot.count else panic("Cy has a count"))
 }
 
 test "a counted slot can't change its street or booking, even if it keeps its id" {
@@ -222,12 +217,10 @@ test "only its student moves a count, and not while it's set aside" {
 }
 
 test "a move can't alter a count, or leave one behind" {
-  at: Size = each(0..3)
+  slot = each("-1", "1", "2")
   expect not is_allowed_in(survey_with_two_counts(), "cy", state => {
     swap_counts(edit state, 0, 2)
-    var diary = state.diary("cy")
-    expect diary.report(at, diaries.Count { time: diaries.slot_at(Moment.epoch()), pedestrians: 7 })
-    state.diaries.put("cy", diary)
+    expect report(edit state, "cy", slot, Count { time: slot_at(minute(0)), pedestrians: 7 })
   })
 }
 
@@ -244,12 +237,7 @@ test "a report can't overwrite another count" {
 
 test "a slot lasts ten minutes from a quarter hour" {
   (start, length) = each((15m, 10m), (16m, 10m), (15m, 20m), (15m, 9m))
-  time = spans.Span { start: Moment.epoch() + start, end: Moment.epoch() + start + length }
-  is_saved = is_allowed("bo", state => {
-    var diary = Diary()
-    expect diary.book("a", "high", walking.Visit { place: walking.place_at(0.0, 0.0), time })
-    state.diaries.put("bo", diary)
-  })
-
+  time = Span { start: minute(0) + start, end: minute(0) + start + length }
+  is_saved = is_allowed("bo", state => { expect book(edit state, "bo", "a", "high", time) })
   expect is_saved == (start == 15m and length == 10m)
 }
