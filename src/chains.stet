@@ -42,7 +42,7 @@ pub spec fn are_connected(state: State, a: Str, b: Str) -> Bool {
 }
 
 // Whether a chain connects it with any other street.
-pub spec fn is_linked(state: State, street: Str) -> Bool {
+pub spec fn is_connected_to_another(state: State, street: Str) -> Bool {
   any (other, _) in state.streets.entries() {
     other != street and are_connected(state, street, other)
   }

@@ -48,7 +48,7 @@ pub fn Network.connects(self, a: Size, b: Size) -> Bool {
 }
 
 // Whether its group has another street.
-pub spec fn Network.is_linked(self, street: Int) -> Bool {
+pub spec fn Network.is_connected_to_another(self, street: Int) -> Bool {
   any other, group in @group_of { other != street and @group_of.get(street) == group }
 }
 
@@ -57,19 +57,19 @@ pub fn Network.partition(self) -> (List<List<Size>>, List<Size>) {
   claim are_apart(result.0, @group_of)
   claim every street in result.1 { street < @group_of.size }
   claim every street in 0..@group_of.size {
-    @is_linked(street) == result.0.any(group => group.has(street))
-      and @is_linked(street) != result.1.has(street)
+    @is_connected_to_another(street) == result.0.any(group => group.has(street))
+      and @is_connected_to_another(street) != result.1.has(street)
   }
 
   groups = @groups()
-  linked = groups.filter(group => group.size > 1)
+  connected = groups.filter(group => group.size > 1)
   alone = groups.filter(group => group.size == 1).map(group => group[0])
   prove every group in groups {
-    every street in group { @is_linked(street) == (group.size > 1) }
+    every street in group { @is_connected_to_another(street) == (group.size > 1) }
   }
 
-  prove are_apart(linked, @group_of)
-  (linked.sorted_by(group => -group.size), alone)
+  prove are_apart(connected, @group_of)
+  (connected.sorted_by(group => -group.size), alone)
 }
 
 // Two streets are in the same list exactly when they're in the same group.

@@ -261,9 +261,9 @@ fn Planner.use_of(self, street: Size, partners: [Size]) -> (Purpose, F64) {
   partner = partners.first() else {
     // While there are streets to link, a larger group is better, since that keeps the chains short.
     // After that, rounds open in the street that's least well known.
-    is_all_linked = group_size == @places.size
+    is_all_connected = group_size == @places.size
     variance = @expected.covariance.rows[street][street]
-    return (:opens_round, if is_all_linked { variance } else { F64(group_size) })
+    return (:opens_round, if is_all_connected { variance } else { F64(group_size) })
   }
 
   // The partners are counted together, so they're all in one group.

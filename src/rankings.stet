@@ -15,12 +15,12 @@ pub fn percents(fit: Fit) -> List<Percent?> {
   claim result.size == group_of.size
   claim every a, percent in result {
     percent is none
-      or fit.network.is_linked(a)
+      or fit.network.is_connected_to_another(a)
         and every b in 0..group_of.size { (result[b] is not none) == (group_of[a] == group_of[b]) }
   }
 
   claim every street in 0..group_of.size {
-    if fit.network.is_linked(street) { result.any(percent => percent is not none) }
+    if fit.network.is_connected_to_another(street) { result.any(percent => percent is not none) }
   }
 
   street_count = fit.network.group_of.size

@@ -4,7 +4,8 @@ import json { Json }
 import server/http { Request, Response, Staff }
 import server/verbs { Verbs }
 import ./chains {
-  are_connected, are_the_counts, groups_are_chains, is_linked, sole_links_part, would_part,
+  are_connected, are_the_counts, groups_are_chains, is_connected_to_another, sole_links_part,
+  would_part,
 }
 import ./disagreements
 import ./fits { Fit, Ratio }
@@ -50,8 +51,8 @@ fn estimates_of(state: State) -> Estimates {
 
   // A street gets a figure exactly when a chain connects it with another.
   claim every (id, _) in state.streets.entries() {
-    is_linked(state, id) == result.groups.any(group => group.has(id))
-      and is_linked(state, id) != result.unlinked.any(each => each.street == id)
+    is_connected_to_another(state, id) == result.groups.any(group => group.has(id))
+      and is_connected_to_another(state, id) != result.unlinked.any(each => each.street == id)
   }
 
   survey = Survey.of(state)
@@ -66,8 +67,8 @@ fn estimates_of(state: State) -> Estimates {
     groups_are_chains(state, survey, fit.network, a, b)
   }
 
-  (linked, alone) = fit.network.partition()
-  groups = linked.map(group => group_view(survey, fit, group))
+  (connected, alone) = fit.network.partition()
+  groups = connected.map(group => group_view(survey, fit, group))
   unlinked = alone.map(at => Unlinked {
     street: survey.street_ids[at],
     street_name: survey.streets[at].name,
@@ -78,9 +79,12 @@ fn estimates_of(state: State) -> Estimates {
     every j in 0..ids.size { i == j or ids[i] != ids[j] }
   }
 
-  prove every at in 0..ids.size { is_linked(state, ids[at]) == fit.network.is_linked(at) }
   prove every at in 0..ids.size {
-    groups.any(group => group.has(ids[at])) == linked.any(group => group.has(at))
+    is_connected_to_another(state, ids[at]) == fit.network.is_connected_to_another(at)
+  }
+
+  prove every at in 0..ids.size {
+    groups.any(group => group.has(ids[at])) == connected.any(group => group.has(at))
   }
 
   prove every at in 0..ids.size {
@@ -88,8 +92,8 @@ fn estimates_of(state: State) -> Estimates {
   }
 
   // Without this, the search for the first claim's proof often gives up.
-  prove every i, group in linked {
-    every j, other in linked {
+  prove every i, group in connected {
+    every j, other in connected {
       every a in group {
         every b in other { (i == j) == are_connected(state, ids[a], ids[b]) }
       }
@@ -143,8 +147,11 @@ fn ranking_of(state: State) -> List<Row> {
   }
 
   // No street is ranked alone, and some are ranked as soon as any two are connected.
-  claim every at, (id, _) in stored { result[at].percent is none or is_linked(state, id) }
-  claim if stored.any(((id, _)) => is_linked(state, id)) {
+  claim every at, (id, _) in stored {
+    result[at].percent is none or is_connected_to_another(state, id)
+  }
+
+  claim if stored.any(((id, _)) => is_connected_to_another(state, id)) {
     result.any(row => row.percent is not none)
   }
 
@@ -164,7 +171,9 @@ fn ranking_of(state: State) -> List<Row> {
     every j in 0..ids.size { i == j or ids[i] != ids[j] }
   }
 
-  prove every at in 0..ids.size { is_linked(state, ids[at]) == fit.network.is_linked(at) }
+  prove every at in 0..ids.size {
+    is_connected_to_another(state, ids[at]) == fit.network.is_connected_to_another(at)
+  }
 
   percents = rankings.percents(fit)
   List.filled_by(survey.streets.size, at => Row {
