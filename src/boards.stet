@@ -93,12 +93,7 @@ pub fn Board.real_counts(self) -> List<Observation> {
     booking.progress is not :counted(_) or any seen in result { booking.really_gives(seen) }
   }
 
-  counts = @bookings.filter_map(booking => match booking.progress {
-    :counted(really) => typical_count(booking.street, really)
-    :not_counted | :set_aside => none
-  })
-
-  counts.sorted_by(each => each.count.time.start)
+  @counts_during(booking => booking.real_time())
 }
 
 spec fn Booking.really_gives(self, seen: Observation) -> Bool {
@@ -107,19 +102,26 @@ spec fn Booking.really_gives(self, seen: Observation) -> Bool {
 
 // The same, if the slots with no count that haven't been missed were counted as booked.
 pub fn Board.expected_counts(self, now: Moment) -> List<Observation> {
-  counts = @bookings.filter_map(booking => match booking.progress {
-    :counted(really) => typical_count(booking.street, really)
-    :not_counted if now <= booking.time.end + report_grace => {
-      typical_count(booking.street, booking.time)
-    }
-    :not_counted | :set_aside => none
+  @counts_during(booking => booking.expected_time(now))
+}
+
+// A typical count for each booking that's given a time, in the order that they start.
+fn Board.counts_during(self, time_of: fn(Booking) -> Span?) -> List<Observation> {
+  counts = @bookings.filter_map(booking => {
+    count = Count { time: try time_of(booking), pedestrians: typical_pedestrians }
+    Observation { street: booking.street, count }
   })
 
   counts.sorted_by(each => each.count.time.start)
 }
 
-fn typical_count(street: Size, time: Span) -> Observation {
-  Observation { street, count: Count { time, pedestrians: typical_pedestrians } }
+fn Booking.real_time(self) -> Span? {
+  if @progress is :counted(really) { really } else { none }
+}
+
+fn Booking.expected_time(self, now: Moment) -> Span? {
+  is_awaited = @progress is :not_counted and now <= @time.end + report_grace
+  if is_awaited { @time } else { @real_time() }
 }
 
 // Whether these counts, in the order that they started, give the tutor what was asked for.
