@@ -68,12 +68,12 @@ pub fn find(network: Network, limit: Size = max_disagreements) -> Findings {
 
 // Blames the counts that disagree, or the worst `most` of them.
 fn inquire(network: Network, most: Int) -> Inquiry {
-  log_factors = votes.log_factors(network)
-  numbers = evidence.trusted_numbers(network, log_factors)
-  fit = Fit.weighed_by(network, numbers)
-  log_rates = evidence.log_rates(fit, log_factors)
+  deviations = votes.deviations(network)
+  precisions = evidence.trusted_numbers(network, deviations).map(number => precision_of(number))
+  fit = Fit.with_precisions(network, precisions)
+  log_rates = evidence.capped_log_rates(fit, deviations)
   var inquiry = Inquiry(fit, log_rates)
-  for at in outvoted(log_factors, numbers) {
+  for at in outvoted(deviations, precisions) {
     if inquiry.blamed.size < most and inquiry.checks[at].is_possible() { inquiry.blame(at) }
   }
 
@@ -90,10 +90,9 @@ fn inquire(network: Network, most: Int) -> Inquiry {
 
 // The counts that are surprisingly far from what most imply, with the worst first. That takes the
 // vote as exact, so a review may clear some.
-fn outvoted(log_factors: [F64], numbers: [F64]) -> List<Size> {
-  surprises =
-    List.filled_by(numbers.size, at => log_factors[at].powi(2) * precision_of(numbers[at]))
-  observations = List<Size>.filled_by(numbers.size, at => at)
+fn outvoted(deviations: [F64], precisions: [F64]) -> List<Size> {
+  surprises = List.filled_by(precisions.size, at => deviations[at].powi(2) * precisions[at])
+  observations = List<Size>.filled_by(precisions.size, at => at)
   observations.filter(at => surprises[at] > surprise_limit).sorted_by(at => -surprises[at])
 }
 
@@ -108,7 +107,7 @@ fn worst_of(checks: [Check]) -> Size? {
 fn review(edit inquiry: Inquiry) -> Bool {
   var has_changed = false
   for observation in copy inquiry.blamed {
-    checks = inquiry.checks_with(observation)
+    checks = inquiry.checks_if_cleared(observation)
     worst = worst_of(checks)
     own = checks[observation].surprise()
     if worst is some(at) and checks[at].surprise() < own + surprise_rounding { continue }
@@ -123,7 +122,7 @@ fn review(edit inquiry: Inquiry) -> Bool {
 
 // If the last review changed something, a count that's blamed may no longer disagree.
 fn disagreement_over(inquiry: Inquiry, blamed: Size) -> Disagreement? {
-  checks = inquiry.checks_with(blamed)
+  checks = inquiry.checks_if_cleared(blamed)
   if checks[blamed].surprise() <= surprise_limit { return none }
   Disagreement { suspects: suspects_among(checks, inquiry.checks, checks[blamed]) }
 }

@@ -2,7 +2,7 @@
 //
 // A fit goes by a count's padded number. Where hardly anyone is expected, that's mostly padding, so
 // a 0 or a 1 would seem far too high, and its partners too low. These functions allow for that, by
-// `log_factors`, which say how far above the vote each padded number is.
+// `deviations`, which say how far above the vote each padded number is.
 import ./diaries { Count }
 import ./fits { Fit, crowd_sums, padded }
 import ./links { Network }
@@ -23,32 +23,32 @@ const surprise_per_pedestrian = 1.5
 const min_number = 0.01
 
 // For each observation, the number of pedestrians that it's trusted as much as.
-pub fn trusted_numbers(network: Network, log_factors: [F64]) -> List<F64> {
+pub fn trusted_numbers(network: Network, deviations: [F64]) -> List<F64> {
   counts = network.observations.map(each => each.count)
   passed = crowd_sums(network, counts.map(count => F64(count.pedestrians)))
   List.filled_by(counts.size, at => {
     // A round in which nobody passed suits any ratio.
-    number = if passed[at] == 0.0 { 0.0 } else { trusted_number(counts[at], log_factors[at]) }
+    number = if passed[at] == 0.0 { 0.0 } else { trusted_number(counts[at], deviations[at]) }
     max(number, min_number)
   })
 }
 
-fn trusted_number(count: Count, log_factor: F64) -> F64 {
+fn trusted_number(count: Count, deviation: F64) -> F64 {
   own = padded(count) + extra_weight
-  if log_factor <= 0.0 or count.pedestrians >= few { return own }
+  if deviation <= 0.0 or count.pedestrians >= few { return own }
 
   // The fewer are expected, the less a 0 shows. It can't be ignored, since it may be all that shows
   // another count to be too high.
-  if count.pedestrians == 0 { return own / log_factor.exp() }
+  if count.pedestrians == 0 { return own / deviation.exp() }
 
-  min(own, surprise_per_pedestrian * F64(count.pedestrians) / log_factor)
+  min(own, surprise_per_pedestrian * F64(count.pedestrians) / deviation)
 }
 
 // The fit's log rates, except that no 0 is padded to more than the vote expects.
-pub fn log_rates(fit: Fit, log_factors: [F64]) -> List<F64> {
+pub fn capped_log_rates(fit: Fit, deviations: [F64]) -> List<F64> {
   var rates = fit.log_rates()
   for at, each in fit.network.observations {
-    if each.count.pedestrians == 0 { rates[at] -= max(log_factors[at], 0.0) }
+    if each.count.pedestrians == 0 { rates[at] -= max(deviations[at], 0.0) }
   }
 
   rates

@@ -28,10 +28,10 @@ const interval_width = 1.96
 
 pub type Fit {
   pub readonly network: Network,
-  pub readonly weights: List<F64>,  // For each link, how much it's trusted.
-  pub readonly covariance: Matrix,  // Of the levels.
-  levels: List<F64>,                // They add up to 0 in each group.
-  precisions: List<F64>,            // For each observation, per minute.
+  pub readonly weights: List<F64>,   // For each link, how much it's trusted.
+  pub readonly covariance: Matrix,   // Of the levels.
+  levels: List<F64>,                 // They add up to 0 in each group.
+  precisions_per_minute: List<F64>,  // For each observation.
 }
 
 // A ratio, and its 95% interval.
@@ -44,35 +44,29 @@ pub Ratio is Json
 pub fn Fit.new(take network: Network) -> Fit {
   claim identical(result.network, old network)
 
-  numbers = network.observations.map(each => padded(each.count))
-  var fit = Fit.weighed_by(network, numbers)
+  own = network.observations.map(each => precision_of(padded(each.count)))
+  var fit = Fit.with_precisions(network, own)
   for _ in 0..refits {
-    expected = fit.expected_numbers()
-    fit = Fit.weighed_by(fit.network, expected)
+    expected = fit.expected_numbers().map(number => precision_of(number))
+    fit = Fit.with_precisions(fit.network, expected)
   }
 
   fit
 }
 
-// Trusts each observation as much as a count of that many pedestrians.
-pub fn Fit.weighed_by(take network: Network, numbers: [F64]) -> Fit {
+// An observation's *precision* is how much it's trusted, and is spread evenly over its minutes.
+// `precision_of` gives that of a number of pedestrians.
+pub fn Fit.with_precisions(take network: Network, precisions: [F64]) -> Fit {
   claim identical(result.network, old network)
 
-  Fit.trusting(network, numbers.map(number => precision_of(number)))
-}
-
-// Trusts each observation by that much, spread evenly over its minutes.
-pub fn Fit.trusting(take network: Network, trusts: [F64]) -> Fit {
-  claim identical(result.network, old network)
-
-  precisions = List.filled_by(
-    trusts.size,
-    at => trusts[at] / minutes(network.observations[at].count.time.length()),
+  precisions_per_minute = List.filled_by(
+    precisions.size,
+    at => precisions[at] / minutes(network.observations[at].count.time.length()),
   )
 
-  weights = link_weights(network, precisions)
+  weights = link_weights(network, precisions_per_minute)
   covariance = covariance_of(network, weights)
-  var fit = Fit { network, weights, covariance, levels: [], precisions }
+  var fit = Fit { network, weights, covariance, levels: [], precisions_per_minute }
   fit.levels = fit.levels_for(fit.log_rates())
   fit
 }
@@ -117,8 +111,9 @@ pub fn Fit.log_rates(self) -> List<F64> {
 fn Fit.expected_numbers(self) -> List<F64> {
   observations = @network.observations
   hours = @hours()
-  weighted = List.filled_by(observations.size, at => @precisions[at] * hours[at])
-  (totals, crowds) = (crowd_sums(@network, weighted), crowd_sums(@network, @precisions))
+  weighted = List.filled_by(observations.size, at => @precisions_per_minute[at] * hours[at])
+  totals = crowd_sums(@network, weighted)
+  crowds = crowd_sums(@network, @precisions_per_minute)
   List.filled_by(observations.size, at => {
     rate = (@levels[observations[at].street] + totals[at] / crowds[at]).exp()
 
@@ -183,12 +178,12 @@ pub fn crowd_sums(network: Network, values: [F64]) -> List<F64> {
 // A link weighs only as much as the minutes that its counts shared. And ten counts made together
 // have 45 links but aren't 45 measurements, so each link is divided by its crowd's precision.
 // That's exact for counts that coincide, and cautious for those that partly overlap.
-fn link_weights(network: Network, precisions: [F64]) -> List<F64> {
-  crowds = crowd_sums(network, precisions)
+fn link_weights(network: Network, per_minute: [F64]) -> List<F64> {
+  crowds = crowd_sums(network, per_minute)
   network.links.map(link => {
     shared = shared_time(network.observations[link.a].count, network.observations[link.b].count)
     crowd = max(crowds[link.a], crowds[link.b])
-    max(minutes(shared) * precisions[link.a] * precisions[link.b] / crowd, min_weight)
+    max(minutes(shared) * per_minute[link.a] * per_minute[link.b] / crowd, min_weight)
   })
 }
 

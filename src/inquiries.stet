@@ -58,7 +58,7 @@ pub fn Inquiry.blame(edit self, observation: Size) {
   @blamed.push(observation)
   @effects.push(@effect_of(observation))
   @update_covariance()
-  @checks = @corrected(@blamed.size - 1, sign: -1.0)
+  @checks = @checks_after(:blaming, @blamed.size - 1)
 }
 
 // The misfits that there would be if this count's log rate were 1, and all of the others' were 0.
@@ -77,15 +77,15 @@ fn Inquiry.effect_of(self, faulty: Size) -> List<F64> {
 
 pub fn Inquiry.clear(edit self, observation: Size) {
   at = @position_of(observation)
-  @checks = @corrected(at, sign: 1.0)
+  @checks = @checks_after(:clearing, at)
   _ = @blamed.remove(at)
   _ = @effects.remove(at)
   @update_covariance()
 }
 
 // The checks as they would be if this count were cleared, and the others were still blamed.
-pub fn Inquiry.checks_with(self, observation: Size) -> List<Check> {
-  @corrected(@position_of(observation), sign: 1.0)
+pub fn Inquiry.checks_if_cleared(self, observation: Size) -> List<Check> {
+  @checks_after(:clearing, @position_of(observation))
 }
 
 fn Inquiry.position_of(self, observation: Size) -> Size {
@@ -97,8 +97,16 @@ fn Inquiry.update_covariance(edit self) {
   @covariance.invert()
 }
 
-// Adds to the checks, or takes from them, what one fault explains and the other faults can't.
-fn Inquiry.corrected(self, fault: Size, sign: F64) -> List<Check> {
+type Change = blaming | clearing
+
+// Blaming a count takes from the checks what its fault explains and the other faults can't, and
+// clearing it puts that back. `fault` is its position in `blamed`.
+fn Inquiry.checks_after(self, change: Change, fault: Size) -> List<Check> {
+  sign = match change {
+    :blaming => -1.0
+    :clearing => 1.0
+  }
+
   shares = @covariance.rows[fault]
   var effect = List.filled(@checks.size, 0.0), size = 0.0
   for other, share in shares {

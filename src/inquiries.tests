@@ -2,8 +2,8 @@ import ./helpers { fieldwork, network_of }
 import ./links { Observation }
 
 fn inquiry_into(observations: [Observation]) -> Inquiry {
-  numbers = observations.map(each => fits.padded(each.count))
-  fit = Fit.weighed_by(network_of(50, observations), numbers)
+  precisions = observations.map(each => fits.precision_of(fits.padded(each.count)))
+  fit = Fit.with_precisions(network_of(50, observations), precisions)
   Inquiry(fit, fit.log_rates())
 }
 

@@ -5,7 +5,7 @@
 import json { Json }
 import ./boards { Board, Booking, Pairing, typical_pedestrians }
 import ./diaries { Diary, SlotStart, slot_at }
-import ./fits { Fit }
+import ./fits { Fit, precision_of }
 import ./links { Network }
 import ./walking { Place, Visit }
 
@@ -66,11 +66,11 @@ pub fn Planner.new(board: Board, now: Moment) -> Planner {
   }
 
   network = Network(board.streets.size, board.expected_counts(now))
-  numbers = List.filled(network.observations.size, F64(typical_pedestrians))
+  precisions = List.filled(network.observations.size, precision_of(F64(typical_pedestrians)))
   open_recounts = board.recounts.filter(recount => not recount.is_met_by(network.observations))
   Planner {
     group_sizes: network.group_sizes(),
-    expected: Fit.weighed_by(network, numbers),
+    expected: Fit.with_precisions(network, precisions),
     places: board.streets.map(street => street.place()),
     rounds: rounds_of(board.bookings),
     street_ids: board.street_ids,

@@ -21,34 +21,35 @@ const agreement = 0.1
 // A street whose counts weren't trusted at all would have no level.
 const min_trust = 0.001
 
-// For each observation, the logarithm of how many times its padded number is above what most of the
-// counts imply.
-pub fn log_factors(take network: Network) -> List<F64> {
-  var trusts = List.filled(network.observations.size, 1.0)
-  var fit = Fit.trusting(network, trusts)
+// An observation's *deviation* is the logarithm of how many times its padded number is above what
+// most of the counts imply. It's negative for one that's below.
+pub fn deviations(take network: Network) -> List<F64> {
+  var precisions = List.filled(network.observations.size, 1.0)
+  var fit = Fit.with_precisions(network, precisions)
   for ballot in 0..ballots + tiebreaks {
-    for at, factor in log_factors_in(fit, trusts) {
-      votes = votes_of(fit.network.observations[at].count, factor, is_tiebreak: ballot >= ballots)
-      trusts[at] = max(votes / max(factor.abs(), agreement), min_trust)
+    for at, deviation in deviations_in(fit, precisions) {
+      votes =
+        votes_of(fit.network.observations[at].count, deviation, is_tiebreak: ballot >= ballots)
+      precisions[at] = max(votes / max(deviation.abs(), agreement), min_trust)
     }
 
-    fit = Fit.trusting(fit.network, trusts)
+    fit = Fit.with_precisions(fit.network, precisions)
   }
 
-  log_factors_in(fit, trusts)
+  deviations_in(fit, precisions)
 }
 
 // A count's padding has no vote for more pedestrians, so a 0 can only pull the fit down.
-fn votes_of(count: Count, log_factor: F64, is_tiebreak: Bool) -> F64 {
-  if log_factor <= 0.0 { return 1.0 }
+fn votes_of(count: Count, deviation: F64, is_tiebreak: Bool) -> F64 {
+  if deviation <= 0.0 { return 1.0 }
   votes = F64(count.pedestrians) / padded(count)
-  if is_tiebreak { votes / max(log_factor, 1.0) } else { votes }
+  if is_tiebreak { votes / max(deviation, 1.0) } else { votes }
 }
 
 // Compares how busy each observation found its hour with what its whole crowd found.
-fn log_factors_in(fit: Fit, trusts: [F64]) -> List<F64> {
+fn deviations_in(fit: Fit, precisions: [F64]) -> List<F64> {
   hours = fit.hours()
-  totals = crowd_sums(fit.network, List.filled_by(hours.size, at => trusts[at] * hours[at]))
-  crowds = crowd_sums(fit.network, trusts)
+  totals = crowd_sums(fit.network, List.filled_by(hours.size, at => precisions[at] * hours[at]))
+  crowds = crowd_sums(fit.network, precisions)
   List.filled_by(hours.size, at => hours[at] - totals[at] / crowds[at])
 }
