@@ -4,11 +4,12 @@
 // more than chance would, the count is blamed. One bad count also makes honest ones look wrong, and
 // distorts how wrong another looks, so each is judged with all of the other blamed ones left out.
 // A few bad counts can even look better than more honest ones, so the blame starts with a vote.
-import ./evidence
-import ./fits { Fit, precision_of }
+// Counts of 0 need care at each stage, and zeros.stet has all of that.
+import ./fits { Fit }
 import ./inquiries { Check, Inquiry }
-import ./links { Network, Observation }
+import ./links { Network }
 import ./votes
+import ./zeros
 
 const max_disagreements = 100
 
@@ -17,6 +18,10 @@ const surprise_limit = 9.0
 
 // A count whose surprise is within this of the worst explains the data about as well.
 const surprise_tie = 4.0
+
+// Blaming a count takes nearly all of the surprise from one that looked wrong for the same fault,
+// and hardly any from one with a fault of its own. This share of it is halfway between the two.
+const surprise_left_if_explained = 0.5
 
 // Surprises that are this near differ only by rounding, which mustn't pass the blame to and fro.
 const surprise_rounding = 0.001
@@ -32,11 +37,6 @@ pub data Suspect { observation: Size, factor: F64, standard_errors: F64 }
 pub data Disagreement { suspects: List<Suspect> } where not suspects.is_empty()
 
 fn Disagreement.standard_errors(self) -> F64 { @suspects[0].standard_errors }
-
-// Whether it would say that a count of 0 is too high.
-fn Disagreement.blames_padding(self, observations: [Observation]) -> Bool {
-  @suspects.any(each => observations[each.observation].count.pedestrians == 0 and each.factor > 1.0)
-}
 
 pub data Findings { disagreements: List<Disagreement>, has_more: Bool }
 
@@ -58,9 +58,11 @@ pub fn find(network: Network, limit: Size = max_disagreements) -> Findings {
   inquiry = inquire(network, limit + 1)
   found = inquiry.blamed.filter_map(observation => disagreement_over(inquiry, observation))
 
-  // A 0 can still look too high if the blame ends up far from the vote. Only its padding is at
-  // fault then, so its partners aren't listed either.
-  real = found.filter(each => not each.blames_padding(network.observations))
+  // If one suspect is only a 0's padding, its partners aren't at fault either.
+  real = found.filter(each => not each.suspects.any(suspect => {
+    zeros.blames_padding(network.observations[suspect.observation].count, suspect.factor)
+  }))
+
   var disagreements = real.sorted_by(each => -each.standard_errors())
   disagreements.truncate(limit)
   Findings { disagreements, has_more: inquiry.blamed.size > limit }
@@ -68,15 +70,21 @@ pub fn find(network: Network, limit: Size = max_disagreements) -> Findings {
 
 // Blames the counts that disagree, or the worst `most` of them.
 fn inquire(network: Network, most: Int) -> Inquiry {
+  // The vote says roughly how far off each count is, without being swayed by the wrong ones.
   deviations = votes.deviations(network)
-  precisions = evidence.trusted_numbers(network, deviations).map(number => precision_of(number))
+
+  // The inquiry gives exact figures, but it needs the vote to tell it what a small count shows.
+  precisions = zeros.precisions(network, deviations)
   fit = Fit.with_precisions(network, precisions)
-  log_rates = evidence.capped_log_rates(fit, deviations)
+  log_rates = zeros.capped_log_rates(fit, deviations)
   var inquiry = Inquiry(fit, log_rates)
+
+  // The counts that lost the vote are blamed first, so that they can't make honest ones look wrong.
   for at in outvoted(deviations, precisions) {
     if inquiry.blamed.size < most and inquiry.checks[at].is_possible() { inquiry.blame(at) }
   }
 
+  // Then any that still disagree are blamed, and the blame is reviewed until it settles.
   for _ in 0..max_reviews {
     while inquiry.blamed.size < most and worst_of(inquiry.checks) is some(worst) {
       inquiry.blame(worst)
@@ -124,16 +132,18 @@ fn review(edit inquiry: Inquiry) -> Bool {
 fn disagreement_over(inquiry: Inquiry, blamed: Size) -> Disagreement? {
   checks = inquiry.checks_if_cleared(blamed)
   if checks[blamed].surprise() <= surprise_limit { return none }
-  Disagreement { suspects: suspects_among(checks, inquiry.checks, checks[blamed]) }
+  suspects = suspects_among(before: checks, after: inquiry.checks, blamed: checks[blamed])
+  Disagreement { suspects }
 }
 
-// The counts that look about as bad as the blamed one, and are cleared by blaming it.
-fn suspects_among(checks: [Check], later: [Check], blamed: Check) -> List<Suspect> {
+// The counts that look about as bad as the blamed one, and are explained by blaming it. The two
+// lists have every count's check, from before and after that one is blamed.
+fn suspects_among(before: [Check], after: [Check], blamed: Check) -> List<Suspect> {
   var suspects = List<Suspect>()
-  for observation, check in checks {
+  for observation, check in before {
     surprise = check.surprise()
     if surprise >= blamed.surprise() - surprise_tie
-        and later[observation].surprise() < surprise / 2.0 {
+        and after[observation].surprise() < surprise * surprise_left_if_explained {
       factor = (check.misfit / check.support).exp()
       suspects.push(Suspect { observation, factor, standard_errors: surprise.sqrt() })
     }

@@ -20,8 +20,8 @@ const padding = 0.5
 const refits = 2
 
 // A lighter link would be lost in rounding, and could leave a street with no level. Only the search
-// for disagreements trusts counts little enough to reach this.
-const min_weight = 1e-10
+// for disagreements trusts counts little enough to reach this, as zeros.stet explains.
+const min_link_weight = 1e-10
 
 // A 95% interval reaches this many standard errors each way.
 const interval_width = 1.96
@@ -183,7 +183,7 @@ fn link_weights(network: Network, per_minute: [F64]) -> List<F64> {
   network.links.map(link => {
     shared = shared_time(network.observations[link.a].count, network.observations[link.b].count)
     crowd = max(crowds[link.a], crowds[link.b])
-    max(minutes(shared) * per_minute[link.a] * per_minute[link.b] / crowd, min_weight)
+    max(minutes(shared) * per_minute[link.a] * per_minute[link.b] / crowd, min_link_weight)
   })
 }
 
