@@ -1,44 +1,21 @@
 // Chooses the slots in which a student would do the survey the most good.
 //
 // The slots that start together are a *round*. The planner assumes that the slots already claimed
-// will be counted as booked, so that it doesn't send two students to close the same gap.
-import json { Json }
+// will be counted as booked, so that it doesn't send two students to close the same gap. It works
+// out what each slot would do, and priorities.stet says which of two is better.
 import ./boards { Board, Booking, Pairing, typical_pedestrians }
 import ./diaries { Diary, SlotStart, slot_at }
 import ./fits { Fit, precision_of }
-import ./links { Network }
+import ./links { Network, Observation }
+import ./priorities {
+  ChecksWeakLink, CompletesRecount, LinksGroups, Most, OpensRound, Priority, StartsRecount,
+}
 import ./walking { Place, Visit }
-
-// In order, from the most useful.
-pub type Purpose =
-  | completes_recount  // It joins a student who is in the other street of an open recount.
-  | starts_recount     // It's the first slot of an open recount, for another student to join.
-  | links_groups       // It joins a round whose streets this one isn't connected with.
-  | checks_weak_link   // It joins a round whose streets this one is the least sure against.
-  | opens_round        // It's the first slot at its time, for others to join.
-
-pub Purpose is Json
 
 // A time at which the student could count, and how many others are free then.
 pub data Opening { start: SlotStart, others_free: Size }
 
-pub data Offer {
-  street: Size,
-  visit: Visit,
-  purpose: Purpose,
-  partners: Size,
-  others_free: Size,
-  stays_in_group: Bool,  // Its street is already connected with the count that's nearest in time.
-  need: F64,             // The higher, the more use it is, among offers with the same purpose.
-  turn: Turn,
-}
-
-// Where an offer's recount comes among those with the same purpose, and which of its streets the
-// offer is for. It's the same for all offers that serve no recount.
-pub data Turn { position: Size = 0, is_against: Bool = false }
-
-// For each street that could serve a recount at some time, the best way that it could.
-type Wanted = Map<Size, (Purpose, Turn)>
+pub data Offer { street: Size, visit: Visit, partners: Size, others_free: Size, priority: Priority }
 
 data Round {
   taken: Set<Size> = Set(),
@@ -134,19 +111,20 @@ pub fn Planner.offers(self, diary: Diary, openings: [Opening], streets: [Size]) 
       or every street in streets { not @is_open(diary, street, opening.start) }
   }
 
-  startable = @recounts_to_start(diary)
-  offers = openings.filter_map(opening => @best_offer(diary, opening, streets, startable))
-  offers.sorted_by(offer => (offer.rank(), offer.visit.time.start))
+  may_start = @may_start_recounts(diary)
+  var offers = openings.filter_map(opening => @best_offer(diary, opening, streets, may_start))
+  offers.sort_with((a, b) => a.priority.beats(b.priority))
+  offers
 }
 
-// A student who's already waiting for a partner in one of a recount's streets doesn't start it
-// again. Those that the fewest are waiting in come first, and then the oldest.
-fn Planner.recounts_to_start(self, diary: Diary) -> List<Pairing> {
+// For each open recount, whether the student may start it. They may not while they're already
+// waiting for a partner in one of its streets.
+fn Planner.may_start_recounts(self, diary: Diary) -> List<Bool> {
   to_come = diary.slots.filter(slot => slot.count is none and slot.booked.time.start >= @now)
   held = Set.of(to_come.map(slot => slot.street))
-  @open_recounts
-    .filter(it => not (held.has(@street_ids[it.street]) or held.has(@street_ids[it.against])))
-    .sorted_by(it => @slots_to_come[it.street] + @slots_to_come[it.against])
+  @open_recounts.map(
+    it => not (held.has(@street_ids[it.street]) or held.has(@street_ids[it.against]))
+  )
 }
 
 pub spec fn Planner.is_open(self, diary: Diary, street: Size, start: Moment) -> Bool {
@@ -155,29 +133,12 @@ pub spec fn Planner.is_open(self, diary: Diary, street: Size, start: Moment) -> 
     and diary.has_room_for(Visit { place, time: slot_at(start) })
 }
 
-// Lower is better. A lone partner's count is wasted unless someone joins it, so that comes before
-// the need.
-//
-// Whoever joins a new round may come from the nearest one, with no time to walk anywhere else. So
-// it opens in another group if it can, which they link even by staying where they are. Then it goes
-// where the most students could join it.
-fn Offer.rank(self) -> (Int, Size, Bool, Int, F64) {
-  (is_set_back, company) = match @purpose {
-    :completes_recount => (false, 0)
-    :starts_recount => (false, -@others_free)
-    :links_groups | :checks_weak_link => (@partners > 1, 0)
-    :opens_round => (@stays_in_group, -@others_free)
-  }
-
-  (Int(@purpose), @turn.position, is_set_back, company, -@need)
-}
-
 fn Planner.best_offer(
   self,
   diary: Diary,
   opening: Opening,
   streets: [Size],
-  startable: [Pairing],
+  may_start: [Bool],
 ) -> Offer? {
   claim if result is some(offer) {
     streets.has(offer.street)
@@ -190,86 +151,94 @@ fn Planner.best_offer(
   }
 
   round = @rounds.get(opening.start) else Round {}
-  network = @expected.network
-  nearest = network.nearest_to(opening.start)
-  wanted = @wanted_for_recounts(round, opening, startable)
-  offers = streets.filter(street => not round.taken.has(street)).map(street => {
-    (purpose, need, turn) = @best_use_of(street, round.partners, wanted)
-    Offer {
-      street,
-      visit: Visit { place: @places[street], time: slot_at(opening.start) },
-      purpose,
-      partners: round.partners.size,
-      others_free: opening.others_free,
-      stays_in_group: nearest is some(count) and network.connects(street, count.street),
-      need,
-      turn,
-    }
+  nearest = @expected.network.nearest_to(opening.start)
+  for_recounts = @recount_priorities(round, opening, may_start)
+  var offers = streets.filter(street => not round.taken.has(street)).map(street => Offer {
+    street,
+    visit: Visit { place: @places[street], time: slot_at(opening.start) },
+    partners: round.partners.size,
+    others_free: opening.others_free,
+    priority: for_recounts[street] else @link_priority(street, round, opening, nearest),
   })
 
   // Testing the walks costs the most, so it's done from the best down, until one passes.
-  offers
-    .sorted_by(offer => (offer.rank(), offer.turn.is_against))
-    .first_where(offer => diary.has_room_for(offer.visit))
+  offers.sort_with((a, b) => a.priority.beats(b.priority))
+  offers.first_where(offer => diary.has_room_for(offer.visit))
 }
 
-// The ways are tried from the best down, so a street keeps the first that it's given.
-fn Planner.wanted_for_recounts(
+// For each street, the best way in which it could serve a recount at that time, if there's any.
+fn Planner.recount_priorities(
   self,
   round: Round,
   opening: Opening,
-  startable: [Pairing],
-) -> Wanted {
-  var wanted = Map<Size, (Purpose, Turn)>()
-  for position, recount in @open_recounts {
-    for (own, other) in [(recount.street, recount.against), (recount.against, recount.street)] {
-      if round.partners.has(other) {
-        _ = wanted.get_or_insert(own, (:completes_recount, Turn { position }))
-      }
+  may_start: [Bool],
+) -> List<Priority?> {
+  Opening { start, others_free } = opening
+  var best = List<Priority?>.filled(@places.size, none)
+  for recount, Pairing { street, against, .. } in @open_recounts {
+    completes = Priority.completes_recount(CompletesRecount { recount, start })
+    if round.partners.has(against) { keep_better(edit best[street], completes) }
+    if round.partners.has(street) { keep_better(edit best[against], completes) }
+
+    if not may_start[recount] or others_free == 0 { continue }
+    if round.taken.has(street) or round.taken.has(against) { continue }
+    starts = StartsRecount {
+      slots_to_come: @slots_to_come[street] + @slots_to_come[against],
+      recount,
+      others_free: Most(F64(others_free)),
+      start,
+      is_against: false,
     }
+
+    keep_better(edit best[street], :starts_recount(starts))
+    keep_better(edit best[against], :starts_recount(StartsRecount { ..starts, is_against: true }))
   }
 
-  if opening.others_free == 0 { return wanted }
-  for position, recount in startable {
-    if round.taken.has(recount.street) or round.taken.has(recount.against) { continue }
-    for (own, is_against) in [(recount.street, false), (recount.against, true)] {
-      _ = wanted.get_or_insert(own, (:starts_recount, Turn { position, is_against }))
-    }
+  best
+}
+
+fn keep_better(edit best: Priority?, candidate: Priority) {
+  if best is not some(earlier) or candidate.beats(earlier) { best = candidate }
+}
+
+// What a slot in that street would do for the links. `nearest` is the count that's nearest in time.
+fn Planner.link_priority(
+  self,
+  street: Size,
+  round: Round,
+  opening: Opening,
+  nearest: Observation?,
+) -> Priority {
+  network = @expected.network
+  (group_size, start) = (@group_sizes[street], opening.start)
+  partner = round.partners.first() else {
+    is_all_connected = group_size == @places.size
+    variance = @expected.covariance.rows[street][street]
+    return :opens_round(OpensRound {
+      stays_in_group: nearest is some(count) and network.connects(street, count.street),
+      others_free: Most(F64(opening.others_free)),
+      need: Most(if is_all_connected { variance } else { F64(group_size) }),
+      start,
+    })
   }
 
-  wanted
+  // The partners are counted together, so they're all in one group.
+  has_several_partners = round.partners.size > 1
+  if not network.connects(street, partner) {
+    return :links_groups(LinksGroups {
+      has_several_partners,
+      group_size: Most(F64(group_size)),
+      start,
+    })
+  }
+
+  var total = 0.0
+  for other in round.partners { total += @expected.variance_between(street, other) }
+  variance = Most(total / F64(round.partners.size))
+  :checks_weak_link(ChecksWeakLink { has_several_partners, variance, start })
 }
 
 // Whether anyone else is already booked to count at that time.
 pub fn Planner.has_partners(self, start: Moment) -> Bool {
   @rounds.get(start) is some(round) and not round.partners.is_empty()
-}
-
-fn Planner.best_use_of(
-  self,
-  street: Size,
-  partners: [Size],
-  wanted: Wanted,
-) -> (Purpose, F64, Turn) {
-  if wanted.get(street) is some((purpose, turn)) { return (purpose, 0.0, turn) }
-  (purpose, need) = @use_of(street, partners)
-  (purpose, need, Turn {})
-}
-
-fn Planner.use_of(self, street: Size, partners: [Size]) -> (Purpose, F64) {
-  group_size = @group_sizes[street]
-  partner = partners.first() else {
-    // While there are streets to link, a larger group is better, since that keeps the chains short.
-    // After that, rounds open in the street that's least well known.
-    is_all_connected = group_size == @places.size
-    variance = @expected.covariance.rows[street][street]
-    return (:opens_round, if is_all_connected { variance } else { F64(group_size) })
-  }
-
-  // The partners are counted together, so they're all in one group.
-  if not @expected.network.connects(street, partner) { return (:links_groups, F64(group_size)) }
-
-  var total = 0.0
-  for other in partners { total += @expected.variance_between(street, other) }
-  (:checks_weak_link, total / F64(partners.size))
 }

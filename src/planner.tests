@@ -1,4 +1,5 @@
 import ./helpers { minute }
+import ./priorities { Purpose }
 import ./state { Street }
 
 // Streets in a line, about 111 meters apart.
@@ -40,7 +41,9 @@ fn queue(
     List<Size>.filled_by(board.streets.size, street => street),
   )
 
-  offers.map(offer => (offer.purpose, offer.street, offer.visit.time.start.seconds() / 60))
+  offers.map(
+    offer => (offer.priority.purpose(), offer.street, offer.visit.time.start.seconds() / 60)
+  )
 }
 
 test "a round opens in the largest group but the nearest count's, when the most others are free" {

@@ -7,7 +7,8 @@ import server/verbs { Verbs }
 import ./boards { Board }
 import ./free_hours { FreeHours }
 import ./diaries { SlotStart, can_start_slot, slot_at }
-import ./planner { Offer, Opening, Planner, Purpose }
+import ./planner { Offer, Opening, Planner }
+import ./priorities { Purpose }
 import ./spans { Span }
 import ./state { database, State, Street }
 import ./walking { Visit }
@@ -198,7 +199,7 @@ fn view(board: Board, offer: Offer) -> OfferView {
     street_name: board.streets[offer.street].name,
     start: offer.visit.time.start,
     end: offer.visit.time.end,
-    purpose: offer.purpose,
+    purpose: offer.priority.purpose(),
     partners: offer.partners,
     others_free: offer.others_free,
   }

@@ -3,7 +3,7 @@ import random
 import ./diaries { Count, Slot, slot_at }
 import ./free_hours { FreeHours }
 import ./helpers { book, minute, place_of, report }
-import ./planner { Purpose }
+import ./priorities { Purpose }
 import ./queue { Wish }
 import ./spans { Span }
 import ./state { Street }
