@@ -14,6 +14,7 @@ import ./privacy
 import ./queue
 import ./recounts
 import ./results
+import ./set_aside
 import ./slots
 import ./state { database, max_people, tutor_role }
 import ./streets
@@ -24,6 +25,7 @@ fn add_routes(edit router: http.Router<Text>) {
   queue.add_routes(edit router)
   slots.add_routes(edit router)
   results.add_routes(edit router)
+  set_aside.add_routes(edit router)
   recounts.add_routes(edit router)
   router.health("/healthz", () => true)
 }

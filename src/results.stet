@@ -24,8 +24,6 @@ pub fn add_routes(edit router: http.Router<Text>) {
   router.read("GET /comparison", compare)
   router.read("GET /disagreements", list_disagreements)
   router.read("GET /sole-links", list_sole_links)
-  router.write("PUT /set-aside/:id", set_aside)
-  router.write("DELETE /set-aside/:id", restore)
 }
 
 data Estimate is Json { street: Text, street_name: Text, counts: Int, traffic: Ratio }
@@ -341,21 +339,4 @@ fn sole_links_of(state: State) -> SoleLinkList {
   SoleLinkList {
     counts: views.sorted_by(view => (-view.pairs, view.start, names.key(view.street_name))),
   }
-}
-
-// A count that's set aside stays in its diary, but links with nothing.
-fn set_aside(tutor: Staff<Text>, request: Request, id: Str) -> Response {
-  database.write(request, tutor, (state, tx) => {
-    if state.diaries.count_by(it => it.counted, id) == 0 { fail error.not_found() }
-    if not state.set_aside.has(id) { state.set_aside.insert(id, tx.now) }
-    http.empty(204)
-  })
-}
-
-fn restore(tutor: Staff<Text>, request: Request, id: Str) -> Response {
-  database.write(request, tutor, (state, _) => {
-    _ = error.found(state.set_aside.get(id))
-    state.set_aside.remove(id)
-    http.empty(204)
-  })
 }
