@@ -89,6 +89,29 @@ pub proof fn groups_are_chains(state: State, survey: Survey, network: Network, a
   }
 }
 
+// The same for all of the streets at once, as a report on the whole survey needs it.
+pub proof fn all_groups_are_chains(state: State, survey: Survey, network: Network) {
+  spec ids = survey.street_ids
+
+  require survey.describes(state), survey.has_network(network)
+
+  claim every a in 0..ids.size {
+    every b in 0..ids.size {
+      (network.group_of[a] == network.group_of[b]) == are_connected(state, ids[a], ids[b])
+    }
+  } by {
+    groups_are_chains(state, survey, network, a, b)
+  }
+
+  claim every a in 0..ids.size {
+    every b in 0..ids.size { a == b or ids[a] != ids[b] }
+  }
+
+  claim every at in 0..ids.size {
+    is_connected_to_another(state, ids[at]) == network.is_connected_to_another(at)
+  }
+}
+
 proof fn follows_chain(
   state: State,
   survey: Survey,

@@ -1,19 +1,22 @@
 // The routes for what the tutor learns from the survey.
 import error
+import format { Flat }
 import json { Json }
 import server/http { Request, Response, Staff }
 import server/verbs { Verbs }
 import ./chains {
-  are_connected, are_the_counts, groups_are_chains, is_connected_to_another, sole_links_part,
-  would_part,
+  all_groups_are_chains, are_connected, are_the_counts, groups_are_chains, is_connected_to_another,
+  sole_links_part, would_part,
 }
+import ./diaries { Slot }
 import ./disagreements
 import ./fits { Fit, Ratio }
+import ./links { Observation }
 import ./names
 import ./rankings { Row }
 import ./sole_links
 import ./state { database, State }
-import ./surveys { Survey }
+import ./surveys { Entry, Survey }
 
 pub fn add_routes(edit router: http.Router<Text>) {
   // Only the tutor may call any of these.
@@ -55,15 +58,7 @@ fn estimates_of(state: State) -> Estimates {
 
   survey = Survey.of(state)
   fit = Fit(survey.network())
-  spec ids = survey.street_ids
-  spec group_of = fit.network.group_of
-  prove every a in 0..ids.size {
-    every b in 0..ids.size {
-      (group_of[a] == group_of[b]) == are_connected(state, ids[a], ids[b])
-    }
-  } by {
-    groups_are_chains(state, survey, fit.network, a, b)
-  }
+  proof all_groups_are_chains(state, survey, fit.network)
 
   (connected, alone) = fit.network.partition()
   groups = connected.map(group => group_view(survey, fit, group))
@@ -73,14 +68,7 @@ fn estimates_of(state: State) -> Estimates {
     counts: fit.network.counts_of(at),
   })
 
-  prove every i in 0..ids.size {
-    every j in 0..ids.size { i == j or ids[i] != ids[j] }
-  }
-
-  prove every at in 0..ids.size {
-    is_connected_to_another(state, ids[at]) == fit.network.is_connected_to_another(at)
-  }
-
+  spec ids = survey.street_ids
   prove every at in 0..ids.size {
     groups.any(group => group.has(ids[at])) == connected.any(group => group.has(at))
   }
@@ -155,23 +143,7 @@ fn ranking_of(state: State) -> List<Row> {
 
   survey = Survey.of(state)
   fit = Fit(survey.network())
-  spec ids = survey.street_ids
-  spec group_of = fit.network.group_of
-  prove every a in 0..ids.size {
-    every b in 0..ids.size {
-      (group_of[a] == group_of[b]) == are_connected(state, ids[a], ids[b])
-    }
-  } by {
-    groups_are_chains(state, survey, fit.network, a, b)
-  }
-
-  prove every i in 0..ids.size {
-    every j in 0..ids.size { i == j or ids[i] != ids[j] }
-  }
-
-  prove every at in 0..ids.size {
-    is_connected_to_another(state, ids[at]) == fit.network.is_connected_to_another(at)
-  }
+  proof all_groups_are_chains(state, survey, fit.network)
 
   percents = rankings.percents(fit)
   List.filled_by(survey.streets.size, at => Row {
@@ -205,12 +177,29 @@ fn comparison_of(state: State, pair: Pair) -> Comparison {
   Comparison { ratio }
 }
 
+// Which count a row of a report is about. The `start` is when it really began.
+data CountLabel is Json { slot: Text, person: Text, street: Text, street_name: Text, start: Moment }
+
+fn label_of(survey: Survey, entry: Entry, observation: Observation) -> CountLabel {
+  CountLabel {
+    slot: entry.slot.id,
+    person: entry.person,
+    street: entry.slot.street,
+    street_name: survey.streets[entry.street].name,
+    start: observation.count.time.start,
+  }
+}
+
+// That slot has the label's id and street, and a count that began then.
+spec fn CountLabel.matches(self, slot: Slot) -> Bool {
+  slot.id == @slot
+    and slot.street == @street
+    and slot.count is some(count)
+    and count.time.start == @start
+}
+
 data SuspectView is Json {
-  slot: Text,
-  person: Text,
-  street: Text,
-  street_name: Text,
-  start: Moment,
+  label: Flat<CountLabel>,
   pedestrians: Int,
   factor: F64,
   standard_errors: F64,
@@ -225,7 +214,9 @@ fn list_disagreements(_: Staff<Text>, request: Request) -> DisagreementList {
 
 fn disagreements_of(state: State) -> DisagreementList {
   claim every disagreement in result.disagreements {
-    every suspect in disagreement.suspects { is_count_in_use(state, suspect) }
+    every suspect in disagreement.suspects {
+      is_count_in_use(state, suspect.label.value, suspect.pedestrians)
+    }
   }
 
   // A count of 0 is never said to be too high.
@@ -249,11 +240,7 @@ fn disagreements_of(state: State) -> DisagreementList {
     suspects = disagreement.suspects.map(suspect => {
       (entry, observation) = counted[suspect.observation]
       SuspectView {
-        slot: entry.slot.id,
-        person: entry.person,
-        street: entry.slot.street,
-        street_name: survey.streets[entry.street].name,
-        start: observation.count.time.start,
+        label: Flat(label_of(survey, entry, observation)),
         pedestrians: observation.count.pedestrians,
         factor: suspect.factor,
         standard_errors: suspect.standard_errors,
@@ -267,25 +254,13 @@ fn disagreements_of(state: State) -> DisagreementList {
 }
 
 // It's one of that person's counts, as they reported it, and hasn't been set aside.
-spec fn is_count_in_use(state: State, suspect: SuspectView) -> Bool {
-  state.set_aside.row(suspect.slot) is none and any slot in state.diary(suspect.person).slots {
-    slot.id == suspect.slot
-      and slot.street == suspect.street
-      and slot.count is some(count)
-      and count.time.start == suspect.start
-      and count.pedestrians == suspect.pedestrians
+spec fn is_count_in_use(state: State, label: CountLabel, pedestrians: Int) -> Bool {
+  state.set_aside.row(label.slot) is none and any slot in state.diary(label.person).slots {
+    label.matches(slot) and slot.count is some(count) and count.pedestrians == pedestrians
   }
 }
 
-data SoleLinkView is Json {
-  slot: Text,
-  person: Text,
-  street: Text,
-  street_name: Text,
-  start: Moment,
-  pairs: Int,
-  parted_from: List<Text>,
-}
+data SoleLinkView is Json { label: Flat<CountLabel>, pairs: Int, parted_from: List<Text> }
 
 data SoleLinkList is Json { counts: List<SoleLinkView> }
 
@@ -297,17 +272,12 @@ fn sole_links_of(state: State) -> SoleLinkList {
   // The store gives each slot an id of its own.
   claim if state.slots().all_distinct(slot => slot.id) {
     every id: Text {
-      result.counts.any(view => view.slot == id) == would_part(state, id)
+      result.counts.any(view => view.label.value.slot == id) == would_part(state, id)
     }
   }
 
   claim every view in result.counts {
-    any slot in state.diary(view.person).slots {
-      slot.id == view.slot
-        and slot.street == view.street
-        and slot.count is some(count)
-        and count.time.start == view.start
-    }
+    any slot in state.diary(view.label.value.person).slots { view.label.value.matches(slot) }
   }
 
   survey = Survey.of(state)
@@ -317,11 +287,7 @@ fn sole_links_of(state: State) -> SoleLinkList {
   views = found.map(sole => {
     (entry, observation) = counted[sole.observation]
     SoleLinkView {
-      slot: entry.slot.id,
-      person: entry.person,
-      street: entry.slot.street,
-      street_name: survey.streets[entry.street].name,
-      start: observation.count.time.start,
+      label: Flat(label_of(survey, entry, observation)),
       pairs: sole.pairs,
       parted_from: sole.parted_from.sorted_by(at => keys[at]).map(at => survey.street_ids[at]),
     }
@@ -329,14 +295,22 @@ fn sole_links_of(state: State) -> SoleLinkList {
 
   spec has_own_ids = state.slots().all_distinct(slot => slot.id)
   prove if has_own_ids { are_the_counts(state, survey.street_ids, counted, network) }
-  prove every i in 0..found.size { views[i].slot == counted[found[i].observation].0.slot.id }
+  prove every i in 0..found.size {
+    views[i].label.value.slot == counted[found[i].observation].0.slot.id
+  }
+
   prove every id: Text {
-    if has_own_ids { views.any(view => view.slot == id) == would_part(state, id) }
+    if has_own_ids {
+      views.any(view => view.label.value.slot == id) == would_part(state, id)
+    }
   } by {
     sole_links_part(state, survey, counted, network, id)
   }
 
-  SoleLinkList {
-    counts: views.sorted_by(view => (-view.pairs, view.start, names.key(view.street_name))),
-  }
+  counts = views.sorted_by(view => {
+    label = view.label.value
+    (-view.pairs, label.start, names.key(label.street_name))
+  })
+
+  SoleLinkList { counts }
 }
