@@ -8,4 +8,4 @@ limits src/main.stet
   may edit ($DATA or data) including $MORE_DATA
   nobody may use saved_state.Tx.skip_proof
   // These read everyone's counts. The results are the tutor's, and a board leaves the numbers out.
-  only src/results, src/boards, src/chains may use src/surveys.stet
+  only src/results/, src/boards, src/chains may use src/surveys.stet

@@ -13,7 +13,7 @@ import ./accounts
 import ./privacy
 import ./queue
 import ./recounts
-import ./results
+import ./results/routes as results
 import ./set_aside
 import ./slots
 import ./state { database, max_people, tutor_role }

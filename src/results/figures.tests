@@ -1,8 +1,11 @@
 // Which streets are compared is proved. These test that the figures rest on the same counts.
-import ./diaries { Count, slot_at }
-import ./helpers { book, is_near, minute, report }
-import ./spans { Span }
-import ./state { Street }
+import ../diaries { Count, slot_at }
+import ../helpers { book, is_near, minute, report }
+import ../spans { Span }
+import ../state { State, Street }
+import ./comparisons { Pair, comparison_of }
+import ./estimates { estimates_of }
+import ./ranking { ranking_of }
 
 const street_ids: List<Text> = ["a", "b", "c", "d", "e"]
 
