@@ -46,7 +46,7 @@ pub fn Slot.placed_at(self, place: Place) -> Slot {
 
 pub type Diary { pub readonly slots: List<Slot> = [] }
   // There's time to walk between any two slots, and not only between neighbors.
-  // allow(slow-guard): `State.rules` keeps a diary to 200 slots.
+  // allow(slow-guard): rules.stet keeps a diary to 200 slots.
   claim every i in 0..@slots.size {
     every j in 0..i { can_make_both(@slots[i].booked, @slots[j].booked) }
   }

@@ -1,17 +1,15 @@
-// The stored data, and the rules that every change to it has to pass.
+// The stored data. rules.stet has the rules that every change to it has to pass.
 import unicode
 import server/saved_state { Tx }
 import server/store
-import ./diaries { Diary, Slot, is_regular, is_walkable, with_counts_swapped }
+import ./diaries { Diary, Slot, is_regular, is_walkable }
 import ./free_hours { FreeHours }
 import ./names
+import ./rules
 import ./walking { Place, Visit }
 
 pub const tutor_role = 1
-pub const max_streets = 200
 pub const max_people = 100
-pub const max_slots_each = 200
-pub const max_recounts = 200
 
 pub type StreetName = Text
   where it.char_count() <= 120 and not unicode.trim(it).is_empty(), "must have 1 to 120 characters"
@@ -186,185 +184,24 @@ pub State is saved_state.Stored {
 
   fn rules(before: State, after: State, edit tx: Tx) {
     // A new table won't compile until it's listed here.
-    State {
-      streets,
-      diaries: all_diaries,
-      free_hours: all_hours,
-      set_aside,
-      invitations,
-      recounts,
-    } = after
+    State { streets: _, diaries: _, free_hours: _, set_aside: _, invitations: _, recounts: _ } =
+      after
 
-    is_tutor = tx.role >= tutor_role
+    rules.guard_streets(before, after, edit tx)
+    rules.guard_diaries(before, after, edit tx)
+    rules.guard_free_hours(before, after, edit tx)
+    rules.guard_set_aside(before, after, edit tx)
+    rules.guard_invitations(before, after, edit tx)
+    rules.guard_recounts(before, after, edit tx)
 
-    tutor_keeps_streets = streets.all_changes(before.streets, (_, _, _) => is_tutor)
-    kept_tutor_keeps_streets =
-      tx.keeps_rule("only the tutor changes the streets", tutor_keeps_streets)
-    proved require kept_tutor_keeps_streets
-
-    tx.guard_rule(
-      "there are at most 200 streets",
-      streets.size() <= max_streets,
-      message: "The survey has too many streets.",
-    )
-
-    // Older versions stored names that break this, and those stay until their street is corrected.
-    names_are_clear = streets.all_changes(before.streets, (id, _, new) => {
-      new is not some(street)
-        or names.is_legible(street.name) and not after.is_name_taken(id, street.name)
-    })
-
-    tx.guard_rule("a street is given a name that can be seen, and told apart", names_are_clear)
-
-    // A diary works out its walks from the places in its slots, so those have to stay true.
-    slots_match_streets = all_diaries.all_changes(before.diaries, (_, _, new) => {
-      new is not some(diary)
-        or diary.slots.all(slot => streets.get(slot.street)?.place() == slot.booked.place)
-    })
-
-    tx.guard_rule("a slot is where its street is", slots_match_streets)
-
-    // The index `booking` compares only starts, so it would miss slots that partly overlap.
-    slots_are_regular = all_diaries.all_changes(before.diaries, (person, _, _) => {
-      after.diary(person).slots.all(slot => is_regular(slot.booked.time))
-    })
-
-    tx.guard_rule("a slot lasts ten minutes from a quarter hour", slots_are_regular)
-
-    slots_follow_streets = streets.all_changes(before.streets, (id, _, new) => {
-      all_diaries.all_with_key(it => it.street, id).keys().all(person => {
-        after.diary(person).slots
-          .all(slot => slot.street != id or new?.place() == slot.booked.place)
-      })
-    })
-
-    tx.guard_rule("a street that has slots stays, and they move with it", slots_follow_streets)
-
-    own_diary = all_diaries.all_changes(before.diaries, (person, _, _) => {
-      (earlier, later) = (before.diary(person), after.diary(person).slots)
-      person == tx.user_id
-        or is_tutor and (later == earlier.counted() or differ_only_in_places(earlier.slots, later))
-    })
-
-    kept_own_diary = tx.keeps_rule(
-      "a diary is its student's, though the tutor may release or relocate its slots",
-      own_diary,
-    )
-    proved require kept_own_diary
-
-    counts_stay = all_diaries.all_changes(before.diaries, (person, _, _) => {
-      (earlier, later) = (before.diary(person).slots, after.diary(person).slots)
-      differ_only_in_places(earlier, later)
-        or is_move(earlier, later, before.set_aside)
-        or keeps_counts(earlier, later) and reports_at_most_one(earlier, later)
-    })
-
-    kept_counts_stay = tx.keeps_rule(
-      "a count is never removed, and a change makes only one of a student's reports or moves",
-      counts_stay,
-    )
-    proved require kept_counts_stay
-
-    tx.guard_rule(
-      "a student has at most 200 slots",
-      after.diary(tx.user_id).slots.size <= max_slots_each,
-      message: "You have too many slots.",
-    )
-
-    own_hours = all_hours.all_changes(
-      before.free_hours,
-      (person, _, new) => person == tx.user_id or is_tutor and new is none,
-    )
-    kept_own_hours =
-      tx.keeps_rule("free hours are their student's, though the tutor may clear them", own_hours)
-    proved require kept_own_hours
-
-    tutor_sets_aside = set_aside.all_changes(before.set_aside, (_, _, _) => is_tutor)
-    kept_tutor_sets_aside = tx.keeps_rule("only the tutor sets counts aside", tutor_sets_aside)
-    proved require kept_tutor_sets_aside
-
-    tutor_invites =
-      invitations.all_changes(before.invitations, (_, _, new) => new is none or is_tutor)
-    kept_tutor_invites = tx.keeps_rule("only the tutor invites people", tutor_invites)
-    proved require kept_tutor_invites
-
-    tutor_asks = recounts.all_changes(before.recounts, (_, _, _) => is_tutor)
-    kept_tutor_asks =
-      tx.keeps_rule("only the tutor asks for recounts or withdraws them", tutor_asks)
-    proved require kept_tutor_asks
-
-    tx.guard_rule(
-      "there are at most 200 recounts",
-      recounts.size() <= max_recounts,
-      message: "The survey has too many recounts.",
-    )
-
-    asks_for_streets = recounts.all_changes(before.recounts, (_, _, new) => {
-      new is not some(recount) or streets.has(recount.street) and streets.has(recount.against)
-    })
-
-    recounts_go_with_streets = streets.all_changes(before.streets, (id, _, new) => {
-      new is not none or not recounts.all().values().any(recount => recount.has(id))
-    })
-
-    tx.guard_rule("a recount's streets exist", asks_for_streets and recounts_go_with_streets)
-
-    // These rest on rows that the change doesn't touch.
+    // Valid data stays valid, which rests on rows that the change doesn't touch. These lines have
+    // to stay in this function, since only one that has a `proved require` of its own passes those
+    // of the guards on to the routes.
     if not tx.skips_proof {
-      proved require if before.has_slots_on_streets() {
-        after.has_slots_on_streets() and slots_match_streets and slots_follow_streets
-      }
-
+      proved require if before.has_slots_on_streets() { after.has_slots_on_streets() }
       proved require if before.has_regular_slots() and before.keeps_students_apart() {
-        after.has_regular_slots() and after.keeps_students_apart() and slots_are_regular
+        after.has_regular_slots() and after.keeps_students_apart()
       }
     }
   }
-}
-
-// This is all that a street's correction does to a diary.
-fn differ_only_in_places(before: [Slot], after: [Slot]) -> Bool {
-  before.size == after.size
-    and every i in 0..after.size { after[i] == before[i].placed_at(after[i].booked.place) }
-}
-
-// Two slots that aren't set aside have exchanged what they held, and all else is as it was.
-fn is_move(before: [Slot], after: [Slot], set_aside: store.Table<Text, Moment>) -> Bool {
-  claim result == any i in 0..before.size {
-    any j in 0..before.size {
-      after != before
-        and after == with_counts_swapped(before, i, j)
-        and set_aside.row(before[i].id) is none
-        and set_aside.row(before[j].id) is none
-    }
-  }
-
-  if before.size != after.size { return false }
-  for i in 0..after.size {
-    if after[i] == before[i] { continue }
-    for j in 0..after.size {
-      if after[i] == Slot { ..before[i], count: before[j].count }
-          and after[j] == Slot { ..before[j], count: before[i].count }
-          and not (set_aside.has(before[i].id) or set_aside.has(before[j].id))
-          and every k in 0..after.size { k == i or k == j or after[k] == before[k] } {
-        return true
-      }
-    }
-  }
-
-  false
-}
-
-// Each slot that had a count still has one, and is otherwise as it was.
-fn keeps_counts(before: [Slot], after: [Slot]) -> Bool {
-  before.all(earlier => {
-    earlier.count is none
-      or after.any(slot => slot.count is not none and slot == Slot { ..earlier, count: slot.count })
-  })
-}
-
-// So a report can't overwrite another count along the way.
-fn reports_at_most_one(before: [Slot], after: [Slot]) -> Bool {
-  reported = after.filter(slot => slot.count is not none and not before.has(slot))
-  reported.all(slot => slot == reported[0])
 }

@@ -1,9 +1,12 @@
-// These tests break each rule in `State.rules` on purpose. The routes never do, so nothing else
-// would notice if a rule were weakened or removed.
+// These tests break each rule on purpose. The routes never do, so nothing else would notice if a
+// rule were weakened or removed.
 
 import ./diaries { Count, Pedestrians, slot_at }
+import ./free_hours { FreeHours }
 import ./helpers { book, minute, report }
 import ./spans { Span }
+import ./state { Invitation, Recount, Street, StreetName }
+import ./walking
 
 fn add_street(edit state: State, id: Str) {
   state.streets.put(id, Street { name: "Street {id}", latitude: 0.0, longitude: 0.0 })
